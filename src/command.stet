@@ -1,0 +1,63 @@
+// Reads the lines that players type.
+import unicode
+
+const max_name_length = 12
+
+pub type Command = help | quit | join(kitchen: Text, name: Text) | act(Action)
+
+// What a player can do once they have a seat in a kitchen.
+pub type Action = say(Text)
+
+pub const help = """
+  join KITCHEN NAME   take a seat; agree on the kitchen's name beforehand
+  say WORDS           talk to everyone in your kitchen
+  help, quit
+  """
+
+pub type BadLine = not_text | unknown_command | usage(Text) | bad_name
+
+pub BadLine is Shown {
+  fn text(self) -> Text {
+    match self {
+      :not_text => "I can only read plain text."
+      :unknown_command => "I don't know that command. Type: help"
+      :usage(form) => "that command goes like this: {form}"
+      :bad_name => "a name is one word of up to {max_name_length} letters or digits."
+    }
+  }
+}
+
+// Returns none for a blank line.
+pub fn parse(line: [u8]) -> Command? {
+  words = unicode.words(line.utf8() else fail BadLine.not_text)
+
+  // With a control character, one player's words could redraw another's screen.
+  if words.any(word => word.char_list().any(c => c.is_unsafe_to_print())) { fail BadLine.not_text }
+
+  verb = try words.first()
+  rest = words[1..]
+  match verb.lower_ascii() {
+    "help" => :help
+    "quit" => :quit
+    "join" => {
+      [kitchen, name] = rest else fail BadLine.usage("join KITCHEN NAME")
+      :join(unicode.name_key(parse_name(kitchen)), parse_name(name))
+    }
+    "say" => {
+      if rest.is_empty() { fail BadLine.usage("say WORDS") }
+      :act(:say(rest.join(" ")))
+    }
+    else => fail BadLine.unknown_command
+  }
+}
+
+// A name begins many lines, so it has no punctuation that could make it pass for something else.
+fn parse_name(word: Str) -> Text {
+  name = unicode.nfc(word)
+  is_plain = name.char_list().all(c => unicode.is_letter(c) or c.is_digit() or is_mark(c))
+  if not is_plain or name.char_count() > max_name_length { fail BadLine.bad_name }
+  name
+}
+
+// Many scripts write their vowels as marks.
+fn is_mark(c: Char) -> Bool { unicode.category(c) is :nonspacing_mark | :spacing_mark }

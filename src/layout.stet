@@ -1,0 +1,31 @@
+// Fits text to a plain terminal.
+import unicode
+import unicode/wrapping
+
+pub const screen_width = 79
+const hanging_indent = "    "
+
+// Wraps each line that's wider than `width`, and indents what's carried over. So the end of a
+// player's long remark can't pass for a line from the server.
+pub fn wrap(text: Str, width: Int) -> List<Text> {
+  var rows = List<Text>()
+  for line in text.split('\n') {
+    if unicode.display_width(line) <= width {
+      rows.push(line)
+      continue
+    }
+
+    room = F64(width - hanging_indent.size)
+    for at, row in wrapping.at_spaces(line, room, word => F64(unicode.display_width(word))) {
+      rows.push(if at == 0 { row } else { hanging_indent + row })
+    }
+  }
+
+  rows
+}
+
+// Returns the text as it's sent, with a newline after each row.
+pub fn for_screen(text: Str) -> Text { wrap(text, screen_width).join("\n") + "\n" }
+
+expect wrap("  a  b\n\nc", 10) == ["  a  b", "", "c"]
+expect wrap("one two three four", 12) == ["one two", "    three", "    four"]

@@ -1,0 +1,83 @@
+// These tests run the real main on a simulated network and clock.
+import tasks
+import server/scenarios { checkpoint, close, send_sigterm, write_bytes }
+
+fn with_server(scenario: fn()) {
+  scenarios.run(main, settings: ["--listen", "127.0.0.1:8090"], scenario)
+}
+
+// Sends text on the named connection, and returns what arrives, with wrapped lines joined again.
+fn send(connection: Str, text: Str) -> Text {
+  write_bytes(connection, text, 200ms).bytes().utf8_lossy().replace("\n    ", " ")
+}
+
+fn receive(connection: Str) -> Text { send(connection, "") }
+
+// Connects each player under their own name, and reads all that they've been sent.
+fn gather(kitchen: Str, names: [Str]) {
+  for name in names { _ = send(name, "join {kitchen} {name}\n") }
+  for name in names { _ = receive(name) }
+}
+
+test "a family meets in its kitchen, and no other kitchen hears them" with scenarios {
+  with_server(() => {
+    expect receive("Ann").starts_with("THE WAY SHE MADE IT\n")
+    expect send("Ann", "join novak Ann\r\n") == "Ann comes in. In the kitchen: Ann (her husband).\n"
+    gather("NOVAK", ["Ben"])
+    gather("silva", ["Cy"])
+    expect receive("Ann")
+      == "Ben comes in. In the kitchen: Ann (her husband), Ben (her daughter).\n"
+
+    expect send("Ben", "say hello\n") == "Ben says: hello\n"
+    expect receive("Ann") == "Ben says: hello\n"
+    expect receive("Cy") == ""
+
+    close("Ben")
+    expect receive("Ann") == "Ben goes home.\n"
+    expect write_bytes("Ann", "quit\n", 1s).is_closed()
+  })
+}
+
+test "a mistake gets an explanation, and the player can carry on" with scenarios {
+  with_server(() => {
+    gather("novak", ["Ann"])
+    expect send("other", "say hi\n").contains("Sorry, you're not in a kitchen yet.")
+    expect send("other", "join novak ANN\n").contains("already has that name")
+    expect send("Ann", "join silva Ann\n") == "Sorry, you're already in a kitchen.\n"
+    expect send("Ann", "\ndance\n") == "Sorry, I don't know that command. Type: help\n"
+    expect send("Ann", "x".repeat(5000) + "\nsay hi\n")
+      == "Sorry, that line is too long.\nAnn says: hi\n"
+  })
+}
+
+test "of two who reach for the last seat, one gets it" with scenarios {
+  with_server(() => {
+    gather("novak", ["A", "B", "C", "D", "E"])
+    replies =
+      simulate(only: [], () => tasks.map(["F", "G"], name => send(name, "join novak {name}\n")))
+    expect replies.count(reply => reply.contains("(her sister)")) == 1
+    expect replies.count(reply => reply.contains("all 6 seats in that kitchen are taken")) == 1
+  })
+}
+
+test "a player who stops reading is dropped, and doesn't hold up the others" with scenarios {
+  with_server(() => {
+    gather("novak", ["Ann", "Ben"])
+    burst = "say {"crumb ".repeat(80)}\n".repeat(50)
+    for _ in 0..8 { expect send("Ann", burst).count("Ann says:") == 50 }
+
+    expect receive("Ben").ends_with("You fell too far behind, and have been disconnected.\n")
+    expect receive("Ann") == "Ben goes home.\n"
+  })
+}
+
+test "a shutdown says goodbye, and doesn't wait for an idle player" with scenarios {
+  with_server(() => {
+    gather("novak", ["Ann"])
+    since = checkpoint()
+    send_sigterm()
+    expect since.exit_codes() == [0]
+    expect checkpoint().at - since.at < 3000
+    expect receive("Ann") == "The server is closing. Goodbye.\n"
+  })
+}

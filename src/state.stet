@@ -1,0 +1,99 @@
+// The state that all connections share: the kitchens, and an outbox for each client. A change runs
+// on a draft, so if it fails or panics, the state stays as it was and the other players carry on.
+import shared_state { SharedState, Table, Tx, Visitor }
+import tasks
+import ./command { Action }
+import ./kitchen { Kitchen }
+import ./layout
+import ./mail { ClientId, Mail }
+
+pub const max_outbox_size = 64 << 10  // A client that falls further behind is disconnected.
+const mail_arrived = tasks.Notify.new()
+
+pub shared port Shared = SharedState<State>
+
+// What a client has yet to be sent. If `is_last` is set, its connection ends after that.
+pub data Outbox { text: Text = "", is_last: Bool = false }
+
+data Client { outbox: Outbox = Outbox {}, kitchen: Text? = none }
+
+pub type State {
+  kitchens: Table<Text, Kitchen> = Table(),
+  clients: Table<ClientId, Client> = Table(),
+  connection_count: Int = 0,
+}
+
+pub type Refusal = already_seated | not_seated
+
+pub Refusal is Shown {
+  fn text(self) -> Text {
+    match self {
+      :already_seated => "you're already in a kitchen."
+      :not_seated => "you're not in a kitchen yet. Type: join KITCHEN NAME"
+    }
+  }
+}
+
+fn State.visit_tables(edit self, edit visitor: Visitor) {
+  @kitchens.visit(edit visitor)
+  @clients.visit(edit visitor)
+}
+
+pub fn new() -> SharedState<State> { shared_state.new(State {}, State.visit_tables) }
+
+pub fn State.connect(edit self) -> ClientId {
+  @connection_count += 1
+  client = ClientId(@connection_count)
+  @clients.put(client, Client {})
+  client
+}
+
+// This is safe to repeat, as a cleanup has to be.
+pub fn State.disconnect(edit self, edit tx: Tx, client: ClientId) {
+  kitchen_name = @clients.get(client)?.kitchen
+  @clients.remove(client)
+  name = kitchen_name else return
+
+  var mail = Mail()
+  @kitchens.at_to_edit(name).leave(edit mail, client)
+  if @kitchens.at(name).is_empty() { @kitchens.remove(name) }
+  @deliver(edit tx, mail)
+}
+
+pub fn State.join(edit self, edit tx: Tx, client: ClientId, kitchen_name: Str, name: Str) {
+  if @clients.at(client).kitchen is not none { fail Refusal.already_seated }
+
+  var mail = Mail()
+  @kitchens.get_or_insert(kitchen_name, Kitchen()).join(edit mail, client, name)
+  @clients.at_to_edit(client).kitchen = kitchen_name
+  @deliver(edit tx, mail)
+}
+
+pub fn State.act(edit self, edit tx: Tx, client: ClientId, action: Action) {
+  name = @clients.at(client).kitchen else fail Refusal.not_seated
+
+  var mail = Mail()
+  @kitchens.at_to_edit(name).act(edit mail, client, action)
+  @deliver(edit tx, mail)
+}
+
+fn State.deliver(edit self, edit tx: Tx, mail: Mail) {
+  for letter in mail.letters {
+    @clients.at_to_edit(letter.to).outbox.add(layout.for_screen(letter.text))
+    tx.wake_all(mail_for(letter.to))
+  }
+}
+
+fn Outbox.add(edit self, text: Str) {
+  if @is_last { return }
+  @is_last = @text.size + text.size > max_outbox_size
+  @text.add(if @is_last { "You fell too far behind, and have been disconnected.\n" } else { text })
+}
+
+pub fn mail_for(client: ClientId) -> tasks.Notify { mail_arrived.derive(Int(client)) }
+
+pub fn State.has_mail(self, client: ClientId) -> Bool { @clients.at(client).outbox.text != "" }
+
+pub fn State.take_outbox(edit self, client: ClientId) -> Outbox {
+  replace(edit @clients.at_to_edit(client).outbox, Outbox {})
+}

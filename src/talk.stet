@@ -1,0 +1,94 @@
+// Handles one connection: it sends the player their mail, and runs the lines that they type.
+import net
+import shared_state
+import server/listener
+import ./command { Command }
+import ./layout
+import ./mail { ClientId }
+import ./state { Shared }
+
+const max_line_size = 512
+
+pub const options: listener.Options = listener.Options {
+  idle_timeout: 2h,  // A player may be waiting for the rest of the family to arrive.
+  shutdown_timeout: 4s,
+  files_per_connection: 0,
+  memory_per_connection: 2 * state.max_outbox_size,
+}
+
+const welcome = """
+  THE WAY SHE MADE IT
+
+  Marta baked the same bread every Sunday for forty years, and never needed
+  to look at the card. Now the card is all that's left, and it is smudged.
+  Each of you remembers one thing about her loaf.
+
+  Type: join KITCHEN NAME   (such as: join novak Ann), or: help
+  """
+
+// However the connection ends, even in a panic, its Visit is dropped, and that runs the cleanup.
+unique type Visit { client: ClientId } cleanup disconnect(client)
+
+fn disconnect(client: ClientId) {
+  shared_state.change(Shared, (shared, tx) => shared.disconnect(edit tx, client))
+}
+
+pub fn handle_connection(edit connection: listener.Connection) {
+  visit = Visit { client: shared_state.change(Shared, (shared, _) => shared.connect()) }
+  connection.send(layout.for_screen(welcome))
+  loop {
+    outbox = shared_state.change(Shared, (shared, _) => shared.take_outbox(visit.client))
+    connection.send(outbox.text)
+    if outbox.is_last { return }
+
+    line = read_line_or_mail(edit connection, visit.client) else continue
+    match answer(visit.client, line) {
+      :by_mail => {}
+      :reply(text) => connection.send(layout.for_screen(text))
+      :farewell(text) => return connection.send(layout.for_screen(text))
+    }
+  }
+}
+
+// Returns none if there's no line to run, which is usually because mail has arrived.
+fn read_line_or_mail(edit connection: listener.Connection, client: ClientId) -> List<u8>? {
+  connection.mark_idle()  // A shutdown doesn't wait for a connection that is between commands.
+  connection.read_line_or(
+    max_line_size,
+    state.mail_for(client),
+    () => shared_state.read(Shared, shared => shared.has_mail(client)),
+  ) catch :too_long {
+    connection.skip_line()
+    connection.send("Sorry, that line is too long.\n")
+    none
+  }
+}
+
+type Answer = by_mail | reply(Text) | farewell(Text)
+
+fn answer(client: ClientId, line: [u8]) -> Answer {
+  { run(client, command.parse(line) else return :by_mail) } catch e { :reply("Sorry, {e}") }
+}
+
+fn run(client: ClientId, typed: Command) -> Answer {
+  match typed {
+    :help => return :reply(command.help)
+    :quit => return :farewell("Goodbye.")
+    :join(kitchen, name) => {
+      shared_state.change(Shared, (shared, tx) => shared.join(edit tx, client, kitchen, name))
+    }
+    :act(action) => shared_state.change(Shared, (shared, tx) => shared.act(edit tx, client, action))
+  }
+
+  :by_mail
+}
+
+// The listener calls this whenever a connection ends, unless handle_connection returned normally.
+pub fn send_goodbye(socket: net.Conn, reason: listener.EndReason) {
+  match reason {
+    :full => _ = Net.write(socket, "The server is full. Please try later.\n")
+    :draining => _ = Net.write(socket, "The server is closing. Goodbye.\n")
+    :idle => _ = Net.write(socket, "You've been quiet for a long time. Goodbye.\n")
+    :too_long | :stopped(_) | :closed | :aborted => {}
+  }
+}

@@ -3,13 +3,14 @@ import unicode
 
 const max_name_length = 12
 
-pub type Command = help | quit | join(kitchen: Text, name: Text) | act(Action)
+pub type Command = help | tips | quit | join(kitchen: Text, name: Text) | act(Action)
 
 // What a player can do once they have a seat in a kitchen.
 pub type Action = say(Text)
 
 pub const help = """
   join KITCHEN NAME   take a seat; agree on the kitchen's name beforehand
+  tips                what each ingredient and timing does
   say WORDS           talk to everyone in your kitchen
   help, quit
   """
@@ -38,6 +39,7 @@ pub fn parse(line: [u8]) -> Command? {
   rest = words[1..]
   match verb.lower_ascii() {
     "help" => :help
+    "tips" => :tips
     "quit" => :quit
     "join" => {
       [kitchen, name] = rest else fail BadLine.usage("join KITCHEN NAME")

@@ -38,6 +38,12 @@ test "a family meets in its kitchen, and no other kitchen hears them" with scena
   })
 }
 
+test "anyone may read the tips" with scenarios {
+  with_server(() => {
+    expect send("Ann", "tips\n").contains("\n  rising    sourer, airier, taller\n")
+  })
+}
+
 test "a mistake gets an explanation, and the player can carry on" with scenarios {
   with_server(() => {
     gather("novak", ["Ann"])

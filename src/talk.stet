@@ -5,6 +5,7 @@ import server/listener
 import ./command { Command }
 import ./layout
 import ./mail { ClientId }
+import ./pages
 import ./state { Shared }
 
 const max_line_size = 512
@@ -73,6 +74,7 @@ fn answer(client: ClientId, line: [u8]) -> Answer {
 fn run(client: ClientId, typed: Command) -> Answer {
   match typed {
     :help => return :reply(command.help)
+    :tips => return :reply(pages.tips())
     :quit => return :farewell("Goodbye.")
     :join(kitchen, name) => {
       shared_state.change(Shared, (shared, tx) => shared.join(edit tx, client, kitchen, name))

@@ -1,0 +1,57 @@
+// The invented model of baking. It uses whole numbers and no ports, so the same recipe always bakes
+// the same loaf.
+import arrays
+import ./recipe { Item, Notch, Recipe }
+
+pub table Quality | more: Str  | less: Str {
+  crust           | "crustier" | "softer"
+  sourness        | "sourer"   | "milder"
+  height          | "taller"   | "flatter"
+  crumb           | "airier"   | "denser"
+  color           | "darker"   | "paler"
+  moisture        | "moister"  | "drier"
+}
+
+// How much of a quality a loaf has. The usual recipe scores 0 in each.
+pub type Score = Int where -50 <= it <= 50
+
+pub type Loaf { scores: [Score; 6] }
+
+pub fn Loaf.score(self, quality: Quality) -> Score { @scores[Int(quality)] }
+
+// What one more step of an item adds to each quality, before `height_adjustment`.
+pub fn effect(item: Item, quality: Quality) -> Int { effects(item)[Int(quality)] }
+
+table effects(item: Item) -> [Int; 6] {
+  //           crust, sourness, height, crumb, color, moisture
+  :water    => [-4, 0, 0, 7, 0, 7]
+  :rye      => [0, 4, -6, 0, 5, 4]
+  :starter  => [0, 5, 4, 0, -4, 0]
+  :honey    => [-5, -5, 0, 0, 6, 0]
+  :kneading => [4, 0, 6, -6, 0, 0]
+  :rising   => [0, 7, 3, 5, 0, 0]
+  :baking   => [7, 0, 0, 0, 5, -7]
+}
+
+// A dough that ferments too far collapses, and a wet dough gains the most from kneading.
+fn height_adjustment(recipe: Recipe) -> Int {
+  overproofing = max(recipe.notch(:starter) + recipe.notch(:rising) - 1, 0)
+  recipe.notch(:water) * recipe.notch(:kneading) - 8 * overproofing
+}
+
+fn score(recipe: Recipe, quality: Quality) -> Score {
+  total = Item.all.sum(item => effect(item, quality) * recipe.notch(item))
+  if quality is :height { total + height_adjustment(recipe) } else { total }
+}
+
+pub fn bake(recipe: Recipe) -> Loaf uses nothing {
+  Loaf { scores: arrays.map(Quality.all, quality => score(recipe, quality)) }
+}
+
+pub proof fn a_change_affects_several_qualities(recipe: Recipe, item: Item, notch: Notch) {
+  require notch != recipe.notch(item)
+
+  claim Quality.all.count(
+    quality => bake(recipe.changed(item, notch)).score(quality) != bake(recipe).score(quality)
+  ) >= 2
+}

@@ -1,0 +1,20 @@
+import ./recipe { usual }
+
+expect bake(usual).scores == [0, 0, 0, 0, 0, 0]
+expect bake(usual.changed(:rye, 2).changed(:baking, -1)).scores == [-7, 8, -12, 0, 5, 15]
+
+test "a longer rise lifts the loaf, until the dough collapses" {
+  lively = usual.changed(:starter, 1)
+  heights = recipe.notches.map(notch => bake(lively.changed(:rising, notch)).score(:height))
+  expect heights == [-2, 1, 4, -1, -6]
+}
+
+// The tips are worded from `effect`, and say that height has exceptions.
+test "more of an item does what the tips say" (start: Recipe, item: Item, quality: Quality) {
+  if start.notch(item) == 2 { return }
+  if quality is :height and item is :water | :starter | :rising { return }
+
+  more = start.changed(item, start.notch(item) + 1)
+  gain = bake(more).score(quality) - bake(start).score(quality)
+  expect gain.sign() == effect(item, quality).sign()
+}

@@ -1,0 +1,62 @@
+// Deals one game's secrets: her recipe, what's left of its card, and a memory for each player.
+import arrays
+import random { Rng }
+import ./card { Card }
+import ./memory { Memory }
+import ./oven { Quality }
+import ./recipe { Item, Recipe }
+
+pub const min_players = 2
+pub const max_players = 6  // There's a quality for each.
+const smudge_count = 4
+
+pub type PlayerCount = Int where min_players <= it <= max_players
+
+pub type Puzzle {
+  pub readonly original: Recipe,
+  pub readonly card: Card,
+  pub readonly memories: List<Memory>,
+}
+  claim min_players <= @memories.size <= max_players
+
+  // What can be read on the card is true.
+  claim @card.is_true_of(@original)
+
+  // There's a winning recipe, and like any Recipe, it has only allowed amounts.
+  claim every memory in @memories { memory.is_satisfied_by(oven.bake(@original)) }
+
+pub fn Puzzle.is_solved_by(self, attempt: Recipe) -> Bool {
+  claim result == every memory in @memories { memory.is_satisfied_by(oven.bake(attempt)) }
+
+  loaf = oven.bake(attempt)
+  @memories.all(memory => memory.is_satisfied_by(loaf))
+}
+
+pub fn deal(seed: Int, player_count: PlayerCount) -> Puzzle {
+  claim result.memories.size == player_count
+
+  var rng = random.new(seed)
+  loop {
+    puzzle = draw(edit rng, player_count)
+    if not puzzle.is_too_easy() { return puzzle }
+  }
+}
+
+fn draw(edit rng: Rng, player_count: PlayerCount) -> Puzzle {
+  claim result.memories.size == player_count
+
+  original = Recipe(arrays.map(Item.all, _ => rng.between(-2, 2)))
+  loaf = oven.bake(original)
+  Puzzle {
+    original,
+    card: card.smudge(edit rng, original, smudge_count),
+    memories: rng.sample(Quality.all, player_count)
+      .map(quality => Memory { quality, score: loaf.score(quality) }),
+  }
+}
+
+// A puzzle is too easy if the best guess at the card wins, or one lucky change to it would.
+fn Puzzle.is_too_easy(self) -> Bool {
+  guess = @card.best_guess()
+  Item.all.any(item => recipe.notches.any(notch => @is_solved_by(guess.changed(item, notch))))
+}

@@ -1,0 +1,15 @@
+test "each player remembers a different quality" (seed: Int, player_count: PlayerCount) {
+  qualities = deal(seed, player_count).memories.map(memory => memory.quality)
+  expect Set.of(qualities).size == player_count
+}
+
+test "four amounts are lost, and filling them in wins" (seed: Int, player_count: PlayerCount) {
+  puzzle = deal(seed, player_count)
+  lost = Item.all.filter(item => puzzle.card.line(item) is not :legible(_))
+  expect lost.size == 4
+
+  var attempt = puzzle.card.best_guess()
+  expect not puzzle.is_solved_by(attempt)
+  for item in lost { attempt = attempt.changed(item, puzzle.original.notch(item)) }
+  expect puzzle.is_solved_by(attempt)
+}

@@ -1,0 +1,110 @@
+// The rules of one game. Players are numbered from 0, and loaves from 1.
+import ./card { Card }
+import ./memory { Memory }
+import ./oven
+import ./puzzle { Puzzle }
+import ./recipe { Item, Notch, Recipe }
+
+pub const sundays = 4
+pub const loaves_per_sunday = 3
+
+// The first loaf is the widower's best guess at the card, from before the first Sunday.
+pub const max_loaves = 1 + sundays * loaves_per_sunday
+
+pub data Turn { baker: Size, item: Item }
+
+// One loaf's page in the diary. The first loaf took nobody's turn.
+pub data Entry { recipe: Recipe, turn: Turn? = none }
+
+pub type Game {
+  puzzle: Puzzle,
+  pub readonly diary: List<Entry>,
+  pub readonly baker: Size,  // whose turn it is to change the recipe
+}
+  claim 1 <= @diary.size <= max_loaves
+  claim @baker < @puzzle.memories.size
+
+  // Each loaf differs from the one before in just the item that the diary names.
+  claim every at in 1..@diary.size { follows(@diary[at], @diary[at - 1].recipe) }
+
+  // Play never goes on past a winning loaf.
+  claim every at in 0..@diary.size - 1 { not @puzzle.is_solved_by(@diary[at].recipe) }
+
+  // Her recipe, the card and the memories stay as they were dealt.
+  claim every method { @puzzle == old @puzzle }
+
+spec fn follows(entry: Entry, before: Recipe) -> Bool {
+  entry.turn is some(turn) and every item: Item {
+    (entry.recipe.notch(item) != before.notch(item)) == (item == turn.item)
+  }
+}
+
+pub type Outcome = won | out_of_sundays
+
+pub type Refusal = over | not_your_turn | no_change
+
+pub Refusal is Shown {
+  fn text(self) -> Text {
+    match self {
+      :over => "the game is over."
+      :not_your_turn => "it isn't your turn to bake."
+      :no_change => "the last loaf already had that amount."
+    }
+  }
+}
+
+pub fn Game.new(take dealt: Puzzle) -> Game {
+  first = Entry { recipe: dealt.card.best_guess() }
+  Game { puzzle: dealt, diary: [first], baker: 0 }
+}
+
+pub fn Game.player_count(self) -> Size { @puzzle.memories.size }
+
+pub fn Game.card(self) -> Card { @puzzle.card }
+
+pub fn Game.memory_of(self, player: Size) -> Memory { @puzzle.memories[player] }
+
+pub fn Game.latest(self) -> read Entry { @diary[@diary.size - 1] }
+
+// Returns none while the game goes on.
+pub fn Game.outcome(self) -> Outcome? {
+  // Only the memories decide a win, and her own recipe doesn't come into it.
+  claim (result == :won)
+    == every memory in @puzzle.memories { memory.is_satisfied_by(oven.bake(@latest().recipe)) }
+  claim (result == :out_of_sundays) == (result != :won and @diary.size == max_loaves)
+
+  if @puzzle.is_solved_by(@latest().recipe) { return :won }
+  if @diary.size == max_loaves { :out_of_sundays } else { none }
+}
+
+// This is the only way to get her recipe from a game.
+pub fn Game.original(self) -> Recipe? {
+  claim result == if @outcome() is none { none } else { some(@puzzle.original) }
+
+  if @outcome() is none { none } else { @puzzle.original }
+}
+
+// Takes the player's turn, which bakes the latest recipe with one item changed.
+pub fn Game.change(edit self, player: Size, item: Item, notch: Notch) {
+  spec was = old self
+  claim succeeds
+    == (was.outcome() is none and player == was.baker and notch != was.latest().recipe.notch(item))
+  claim if fails { self == was }
+  claim if succeeds {
+    @diary.size == was.diary.size + 1
+      and @diary[..was.diary.size] == was.diary
+      and @latest().recipe == was.latest().recipe.changed(item, notch)
+      and @baker == (player + 1) % @player_count()
+  }
+
+  if @outcome() is not none { fail Refusal.over }
+  if player != @baker { fail Refusal.not_your_turn }
+  before = @latest().recipe
+  if before.notch(item) == notch { fail Refusal.no_change }
+
+  @diary.push(Entry { recipe: before.changed(item, notch), turn: Turn { baker: player, item } })
+  @baker = (@baker + 1) % @player_count()
+}
+
+// Returns the Sunday on which a loaf is baked, or 0 for the first loaf.
+pub fn sunday_of(loaf_number: Int) -> Int { (loaf_number - 1).ceil_div(loaves_per_sunday) }

@@ -1,0 +1,60 @@
+import ./puzzle { PlayerCount }
+
+test sunday_of {
+  1  => 0
+  2  => 1
+  4  => 1
+  5  => 2
+  13 => 4
+}
+
+// Changes one item after another to the goal's, until the game ends.
+fn Game.bake_toward(edit self, goal: Recipe) {
+  for item in Item.all {
+    if @outcome() is none and @latest().recipe.notch(item) != goal.notch(item) {
+      @change(@baker, item, goal.notch(item))
+    }
+  }
+}
+
+test "every game can be won in its Sundays" (seed: Int, player_count: PlayerCount) {
+  dealt = puzzle.deal(seed, player_count)
+  var game = Game(dealt)
+  expect game.original() is none
+  game.bake_toward(dealt.original)
+  expect game.outcome() == :won
+  expect game.original() == dealt.original
+  expect game.change(game.baker, :rye, 0) fails Refusal.over
+}
+
+test "a recipe that isn't hers wins if it satisfies every memory" {
+  dealt = puzzle.deal(1, 2)
+  is_unnoticed = Item.all.map(
+    item => dealt.memories.all(
+      memory => memory.quality != :height and oven.effect(item, memory.quality) == 0
+    )
+  )
+  item = Item.all[is_unnoticed.find(true) else panic("this deal has no such item")]
+  other_notch = if dealt.original.notch(item) == 2 { 1 } else { 2 }
+
+  var game = Game(dealt)
+  game.change(0, item, other_notch)
+  game.bake_toward(dealt.original.changed(item, other_notch))
+  expect game.outcome() == :won
+  expect game.latest().recipe != dealt.original
+}
+
+test "players take turns, until the Sundays run out" {
+  var game = Game(puzzle.deal(1, 3))
+  start = game.latest().recipe.notch(:honey)
+  other = if start == 0 { 1 } else { 0 }
+  expect game.change(1, :honey, other) fails Refusal.not_your_turn
+  expect game.change(0, :honey, start) fails Refusal.no_change
+
+  for turn in 0..12 {
+    expect game.outcome() is none
+    game.change(turn % 3, :honey, if turn % 2 == 0 { other } else { start })
+  }
+
+  expect game.outcome() == :out_of_sundays
+}

@@ -6,10 +6,13 @@ const max_name_length = 12
 pub type Command = help | tips | quit | join(kitchen: Text, name: Text) | act(Action)
 
 // What a player can do once they have a seat in a kitchen.
-pub type Action = say(Text)
+pub type Action = say(Text) | start | show_card | show_memory
 
 pub const help = """
   join KITCHEN NAME   take a seat; agree on the kitchen's name beforehand
+  start               begin, once the whole family is there
+  card                her card, the latest recipe and the allowed amounts
+  memory              what only you remember, and what you made of each loaf
   tips                what each ingredient and timing does
   say WORDS           talk to everyone in your kitchen
   help, quit
@@ -41,6 +44,9 @@ pub fn parse(line: [u8]) -> Command? {
     "help" => :help
     "tips" => :tips
     "quit" => :quit
+    "start" => :act(:start)
+    "card" => :act(:show_card)
+    "memory" => :act(:show_memory)
     "join" => {
       [kitchen, name] = rest else fail BadLine.usage("join KITCHEN NAME")
       :join(unicode.name_key(parse_name(kitchen)), parse_name(name))

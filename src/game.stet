@@ -1,7 +1,7 @@
 // The rules of one game. Players are numbered from 0, and loaves from 1.
 import ./card { Card }
 import ./memory { Memory }
-import ./oven
+import ./oven { Loaf }
 import ./puzzle { Puzzle }
 import ./recipe { Item, Notch, Recipe }
 
@@ -65,6 +65,8 @@ pub fn Game.card(self) -> Card { @puzzle.card }
 pub fn Game.memory_of(self, player: Size) -> Memory { @puzzle.memories[player] }
 
 pub fn Game.latest(self) -> read Entry { @diary[@diary.size - 1] }
+
+pub fn Game.loaf(self, number: Int) -> Loaf { oven.bake(@diary[number - 1].recipe) }
 
 // Returns none while the game goes on.
 pub fn Game.outcome(self) -> Outcome? {

@@ -1,50 +1,90 @@
 // One family's kitchen: who has a seat, and what each of them is told.
 import unicode
 import ./command { Action }
+import ./game { Game }
 import ./mail { ClientId, Mail }
+import ./pages
+import ./puzzle { PlayerCount }
 
 // The seats are given out in this order.
 const roles: List<Text> = [
   "her husband", "her daughter", "her son", "her granddaughter", "her brother", "her sister",
 ]
 
-data Seat { name: Text, client: ClientId }
+// A player who leaves during a game keeps their seat, since their memory still counts.
+data Seat { name: Text, client: ClientId? }
 
-pub type Kitchen { seats: List<Seat> = [] }
+// During a game, a player's number is the position of their seat.
+pub type Kitchen { seats: List<Seat> = [], game: Game? = none }
 
-pub type Refusal = name_taken | full
+pub type Refusal = name_taken | full | too_few_players | not_started | already_started
 
 pub Refusal is Shown {
   fn text(self) -> Text {
     match self {
       :name_taken => "someone in that kitchen already has that name."
       :full => "all {roles.size} seats in that kitchen are taken."
+      :too_few_players => "it takes at least {puzzle.min_players} to bake. Wait for the family."
+      :not_started => "the baking hasn't begun. Type: start"
+      :already_started => "that kitchen is in the middle of a game."
     }
   }
 }
 
 pub fn Kitchen.new() -> Kitchen { Kitchen {} }
 
-pub fn Kitchen.is_empty(self) -> Bool { @seats.is_empty() }
+pub fn Kitchen.is_empty(self) -> Bool { @seats.all(seat => seat.client is none) }
 
 pub fn Kitchen.join(edit self, edit mail: Mail, client: ClientId, name: Str) {
+  if @game is not none { fail Refusal.already_started }
   key = unicode.name_key(name)
   if @seats.any(seat => unicode.name_key(seat.name) == key) { fail Refusal.name_taken }
   if @seats.size >= roles.size { fail Refusal.full }
 
   @seats.push(Seat { name, client })
   @announce(edit mail, "{name} comes in. In the kitchen: {@family()}.")
+  mail.send(client, "When everyone is here, any of you can type: start")
 }
 
 pub fn Kitchen.leave(edit self, edit mail: Mail, client: ClientId) {
-  seat = @seats.remove(@seat_of(client))
-  @announce(edit mail, "{seat.name} goes home.")
+  player = @seat_of(client)
+  @seats[player].client = none
+  @announce(edit mail, "{@seats[player].name} goes home.")
+  if @game is none { _ = @seats.remove(player) }
 }
 
-pub fn Kitchen.act(edit self, edit mail: Mail, client: ClientId, action: Action) {
+// The seed deals the puzzle, if the action starts a game.
+pub fn Kitchen.act(edit self, edit mail: Mail, client: ClientId, action: Action, seed: Int) {
   player = @seat_of(client)
   match action {
     :say(words) => @announce(edit mail, "{@seats[player].name} says: {words}")
+    :start => @start(edit mail, seed)
+    :show_card => mail.send(client, pages.smudged_card(@playing()))
+    :show_memory => mail.send(client, pages.private_notes(@playing(), player))
+  }
+}
+
+fn Kitchen.playing(self) -> read Game { @game else fail Refusal.not_started }
+
+fn Kitchen.start(edit self, edit mail: Mail, seed: Int) {
+  if @game is not none { fail Refusal.already_started }
+  player_count = PlayerCount.of(@seats.size) else fail Refusal.too_few_players
+  started = Game(puzzle.deal(seed, player_count))
+  @game = started
+
+  @announce(edit mail, """
+
+    {@seats[0].name} baked loaf 1 alone, guessing at the smudges (~~~). It wasn't hers.
+    Now you have {game.sundays} Sundays together, with {game.loaves_per_sunday} loaves on each, to bake one that
+    satisfies every memory. Whatever you can read on the card is true.
+
+    {pages.smudged_card(started)}
+
+    {pages.tips()}
+
+    """)
+  for player in 0..@seats.size {
+    @tell(edit mail, player, pages.private_notes(started, player))
   }
 }
 
@@ -57,5 +97,9 @@ fn Kitchen.family(self) -> Text {
 }
 
 fn Kitchen.announce(self, edit mail: Mail, text: Str) {
-  for seat in @seats { mail.send(seat.client, text) }
+  for player in 0..@seats.size { @tell(edit mail, player, text) }
+}
+
+fn Kitchen.tell(self, edit mail: Mail, player: Size, text: Str) {
+  if @seats[player].client is some(client) { mail.send(client, text) }
 }

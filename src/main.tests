@@ -22,7 +22,9 @@ fn gather(kitchen: Str, names: [Str]) {
 test "a family meets in its kitchen, and no other kitchen hears them" with scenarios {
   with_server(() => {
     expect receive("Ann").starts_with("THE WAY SHE MADE IT\n")
-    expect send("Ann", "join novak Ann\r\n") == "Ann comes in. In the kitchen: Ann (her husband).\n"
+    expect send("Ann", "join novak Ann\r\n")
+      == "Ann comes in. In the kitchen: Ann (her husband).\n"
+        + "When everyone is here, any of you can type: start\n"
     gather("NOVAK", ["Ben"])
     gather("silva", ["Cy"])
     expect receive("Ann")
@@ -53,6 +55,24 @@ test "a mistake gets an explanation, and the player can carry on" with scenarios
     expect send("Ann", "\ndance\n") == "Sorry, I don't know that command. Type: help\n"
     expect send("Ann", "x".repeat(5000) + "\nsay hi\n")
       == "Sorry, that line is too long.\nAnn says: hi\n"
+  })
+}
+
+test "two who start at once get one game, and a memory each" with scenarios {
+  with_server(() => {
+    gather("novak", ["Ann"])
+    expect send("Ann", "start\n").contains("it takes at least 2")
+    expect send("Ann", "card\n").contains("the baking hasn't begun")
+    gather("novak", ["Ben"])
+
+    replies = simulate(only: [], () => tasks.map(["Ann", "Ben"], name => send(name, "start\n")))
+    expect replies.count(reply => reply.contains("in the middle of a game")) == 1
+    expect replies.all(reply => reply.count("(only you) You remember") == 1)
+
+    expect send("Ann", "card\n") == send("Ben", "card\n")
+    expect send("Ann", "memory\n") != send("Ben", "memory\n")
+    expect receive("Ann") == ""
+    expect send("Cy", "join novak Cy\n").contains("in the middle of a game")
   })
 }
 

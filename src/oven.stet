@@ -3,13 +3,13 @@
 import arrays
 import ./recipe { Item, Notch, Recipe }
 
-pub table Quality | more: Str  | less: Str {
-  crust           | "crustier" | "softer"
-  sourness        | "sourer"   | "milder"
-  height          | "taller"   | "flatter"
-  crumb           | "airier"   | "denser"
-  color           | "darker"   | "paler"
-  moisture        | "moister"  | "drier"
+pub table Quality | high: Str | more: Str  | low: Str | less: Str {
+  crust           | "crusty"  | "crustier" | "soft"   | "softer"
+  sourness        | "sour"    | "sourer"   | "mild"   | "milder"
+  height          | "tall"    | "taller"   | "flat"   | "flatter"
+  crumb           | "airy"    | "airier"   | "dense"  | "denser"
+  color           | "dark"    | "darker"   | "pale"   | "paler"
+  moisture        | "moist"   | "moister"  | "dry"    | "drier"
 }
 
 // How much of a quality a loaf has. The usual recipe scores 0 in each.

@@ -1,7 +1,52 @@
-// The pages that anyone at the table may read.
+// The longer things that players read. Those named private are for one player alone.
 import unicode
+import ./card { Line }
+import ./game { Game }
 import ./oven { Quality }
 import ./recipe { Item }
+import ./wording
+
+pub const private_mark = "(only you)"
+
+// The card, beside the latest recipe and the amounts that could be tried next.
+pub fn smudged_card(played: Game) -> Text {
+  var rows: List<List<Text>> = [["", "her card", "loaf {played.diary.size}", "allowed amounts"]]
+  for item in Item.all {
+    rows.push([
+      "  {item.name}",
+      card_line(item, played.card().line(item)),
+      wording.amount(item, played.latest().recipe.notch(item)),
+      wording.allowed_amounts(item),
+    ])
+  }
+
+  columns(rows)
+}
+
+fn card_line(item: Item, line: Line) -> Text {
+  match line {
+    :legible(notch) => wording.amount(item, notch)
+    :more_than_usual => "~~~ \"more than {wording.amount(item, 0)}!\""
+    :less_than_usual => "~~~ \"less than {wording.amount(item, 0)}!\""
+    :smudged => "~~~"
+  }
+}
+
+// The player's memory, and what they made of each loaf so far.
+pub fn private_notes(played: Game, player: Size) -> Text {
+  remembered = played.memory_of(player)
+  var lines: List<Text> = [
+    "{private_mark} You remember the {remembered.quality.name}: {wording.recollection(remembered)}.",
+  ]
+  for number in 1..=played.diary.size { lines.push(private_taste(played, player, number)) }
+  lines.join("\n")
+}
+
+pub fn private_taste(played: Game, player: Size, loaf_number: Int) -> Text {
+  remembered = played.memory_of(player)
+  verdict = wording.taste(remembered.quality, remembered.taste(played.loaf(loaf_number)))
+  "{private_mark} Loaf {loaf_number} is {verdict}."
+}
 
 pub fn tips() -> Text {
   rows: List<List<Text>> = Item.all.map(item => ["  {item.name}", tip(item)])

@@ -73,7 +73,7 @@ pub fn State.act(edit self, edit tx: Tx, client: ClientId, action: Action) {
   name = @clients.at(client).kitchen else fail Refusal.not_seated
 
   var mail = Mail()
-  @kitchens.at_to_edit(name).act(edit mail, client, action)
+  @kitchens.at_to_edit(name).act(edit mail, client, action, Random.below(Int.max_value()))
   @deliver(edit tx, mail)
 }
 

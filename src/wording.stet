@@ -1,0 +1,85 @@
+// Puts amounts, memories and tastes into the family's words.
+import ./memory { Memory, Taste }
+import ./oven { Quality }
+import ./recipe { Item, Notch }
+
+pub fn amount(item: Item, notch: Notch) -> Text { "{item.amount(notch)} {item.unit}" }
+
+pub fn allowed_amounts(item: Item) -> Text {
+  numbers = recipe.notches.map(notch => "{item.amount(notch)}")
+  "{numbers.join(" ")} {item.unit}"
+}
+
+// From the least of a quality to the most.
+table recollections(quality: Quality) -> [Str; 5] {
+  :crust    => [
+    "so soft that it tore without a sound",
+    "thin and tender",
+    "firm, with a little give",
+    "it crackled as it cooled",
+    "so thick that it took the big knife",
+  ]
+  :sourness => [
+    "almost as sweet as cake",
+    "mild enough for the children",
+    "a quiet tang, once you'd swallowed",
+    "sharp enough to stand up to cheese",
+    "it made visitors blink",
+  ]
+  :height   => [
+    "low and broad, like a doorstep",
+    "it never quite reached the rim of the tin",
+    "level with the rim of the tin",
+    "a proud dome above the tin",
+    "the slices stuck out of the toaster",
+  ]
+  :crumb    => [
+    "so close that you could slice it like ham",
+    "fine and even, made for sandwiches",
+    "small holes, with a big one now and then",
+    "open enough to hold pools of butter",
+    "the jam fell straight through",
+  ]
+  :color    => [
+    "as pale as the tablecloth",
+    "the color of straw",
+    "gold, like her wedding ring",
+    "as brown as a chestnut",
+    "so dark that guests thought she'd burned it",
+  ]
+  :moisture => [
+    "dry, and meant for dipping in soup",
+    "it left crumbs all over the table",
+    "just right until Tuesday",
+    "cool and moist to the touch",
+    "it clung to the knife",
+  ]
+}
+
+pub fn recollection(remembered: Memory) -> Str {
+  band = match remembered.score {
+    -50..=-15 => 0
+    -14..=-5 => 1
+    -4..=4 => 2
+    5..=14 => 3
+    else => 4
+  }
+
+  recollections(remembered.quality)[band]
+}
+
+pub fn taste(quality: Quality, verdict: Taste) -> Text {
+  match verdict {
+    :far_under => "far too {quality.low}"
+    :under => "a little too {quality.low}"
+    :right => "just as you remember"
+    :over => "a little too {quality.high}"
+    :far_over => "far too {quality.high}"
+  }
+}
+
+expect allowed_amounts(:rising) == "4 6 8 10 12 h"
+expect recollection(Memory { quality: :color, score: -15 }) == "as pale as the tablecloth"
+expect recollection(Memory { quality: :color, score: 5 }) == "as brown as a chestnut"
+expect taste(:sourness, :far_under) == "far too mild"
+expect taste(:height, :over) == "a little too tall"

@@ -1,16 +1,19 @@
 // Reads the lines that players type.
 import unicode
+import ./recipe { Item, Notch }
+import ./wording
 
 const max_name_length = 12
 
 pub type Command = help | tips | quit | join(kitchen: Text, name: Text) | act(Action)
 
 // What a player can do once they have a seat in a kitchen.
-pub type Action = say(Text) | start | show_card | show_memory
+pub type Action = say(Text) | start | show_card | show_memory | change(Item, Notch)
 
 pub const help = """
   join KITCHEN NAME   take a seat; agree on the kitchen's name beforehand
   start               begin, once the whole family is there
+  change ITEM AMOUNT  on your turn, bake with one change, as in: change rye 50
   card                her card, the latest recipe and the allowed amounts
   memory              what only you remember, and what you made of each loaf
   tips                what each ingredient and timing does
@@ -18,7 +21,13 @@ pub const help = """
   help, quit
   """
 
-pub type BadLine = not_text | unknown_command | usage(Text) | bad_name
+pub type BadLine =
+  | not_text
+  | unknown_command
+  | usage(Text)
+  | bad_name
+  | unknown_item
+  | bad_amount(Item)
 
 pub BadLine is Shown {
   fn text(self) -> Text {
@@ -27,6 +36,8 @@ pub BadLine is Shown {
       :unknown_command => "I don't know that command. Type: help"
       :usage(form) => "that command goes like this: {form}"
       :bad_name => "a name is one word of up to {max_name_length} letters or digits."
+      :unknown_item => "you can change: {Item.all.map(item => item.name).join(", ")}."
+      :bad_amount(item) => "the allowed amounts of {item.name} are {wording.allowed_amounts(item)}."
     }
   }
 }
@@ -51,12 +62,22 @@ pub fn parse(line: [u8]) -> Command? {
       [kitchen, name] = rest else fail BadLine.usage("join KITCHEN NAME")
       :join(unicode.name_key(parse_name(kitchen)), parse_name(name))
     }
+    "change" => :act(parse_change(rest))
     "say" => {
       if rest.is_empty() { fail BadLine.usage("say WORDS") }
       :act(:say(rest.join(" ")))
     }
     else => fail BadLine.unknown_command
   }
+}
+
+// The amount may be followed by its unit, as it is on the card.
+fn parse_change(words: [Str]) -> Action {
+  if words.size is not 2 | 3 { fail BadLine.usage("change ITEM AMOUNT") }
+  item = Item.from_name(words[0].lower_ascii()) else fail BadLine.unknown_item
+  typed = words[1..].join(" ").lower_ascii()
+  amount = typed.trim_suffix(item.unit).trim().to_int() else fail BadLine.bad_amount(item)
+  :change(item, item.notch_for(amount) else fail BadLine.bad_amount(item))
 }
 
 // A name begins many lines, so it has no punctuation that could make it pass for something else.

@@ -1,6 +1,9 @@
 test parse {
   ""                     => none
   " \t "                 => none
+  "change Rye 0"         => :act(:change(:rye, -2))
+  "change water 375g"    => :act(:change(:water, 1))
+  "change rising 12 h"   => :act(:change(:rising, 2))
   "HELP"                 => :help
   " join  Novak  Zoë "   => :join("novak", "Zoë")
   "join 12 abcdefghijkl" => :join("12", "abcdefghijkl")
@@ -9,6 +12,13 @@ test parse {
 
 expect parse("dance") fails BadLine.unknown_command
 expect parse("join novak") fails BadLine.usage(_)
+expect parse("change rye") fails BadLine.usage(_)
+expect parse("change salt 5") fails BadLine.unknown_item
+expect parse("change rye 75") fails BadLine.bad_amount(:rye)
+expect parse("change rye -50") fails BadLine.bad_amount(:rye)
+expect parse("change rye 5 0") fails BadLine.bad_amount(:rye)
+expect parse("change rising 8 min") fails BadLine.bad_amount(:rising)
+expect parse("change rye 99999999999999999999") fails BadLine.bad_amount(:rye)
 expect parse("say") fails BadLine.usage(_)
 expect parse("join novak abcdefghijklm") fails BadLine.bad_name
 expect parse("join novak Ann:") fails BadLine.bad_name

@@ -1,10 +1,12 @@
 // One family's kitchen: who has a seat, and what each of them is told.
 import unicode
 import ./command { Action }
-import ./game { Game }
+import ./game { Game, Outcome }
 import ./mail { ClientId, Mail }
 import ./pages
 import ./puzzle { PlayerCount }
+import ./recipe { Item, Notch }
+import ./wording
 
 // The seats are given out in this order.
 const roles: List<Text> = [
@@ -59,6 +61,7 @@ pub fn Kitchen.act(edit self, edit mail: Mail, client: ClientId, action: Action,
   match action {
     :say(words) => @announce(edit mail, "{@seats[player].name} says: {words}")
     :start => @start(edit mail, seed)
+    :change(item, notch) => @change(edit mail, player, item, notch)
     :show_card => mail.send(client, pages.smudged_card(@playing()))
     :show_memory => mail.send(client, pages.private_notes(@playing(), player))
   }
@@ -86,6 +89,53 @@ fn Kitchen.start(edit self, edit mail: Mail, seed: Int) {
   for player in 0..@seats.size {
     @tell(edit mail, player, pages.private_notes(started, player))
   }
+
+  @call_baker(edit mail)
+}
+
+fn Kitchen.change(edit self, edit mail: Mail, baker: Size, item: Item, notch: Notch) {
+  edit current = @game else fail Refusal.not_started
+  before = wording.amount(item, current.latest().recipe.notch(item))
+  current.change(baker, item, notch)
+
+  played = @playing()
+  number = played.diary.size
+  @announce(edit mail, """
+
+    {@seats[baker].name} changes the {item.name} from {before} to {wording.amount(item, notch)}, and bakes loaf {number}.
+    """)
+  for player in 0..@seats.size {
+    @tell(edit mail, player, pages.private_taste(played, player, number))
+  }
+
+  if played.outcome() is some(outcome) {
+    @finish(edit mail, outcome)
+  } else {
+    @call_baker(edit mail)
+  }
+}
+
+fn Kitchen.call_baker(self, edit mail: Mail) {
+  played = @playing()
+  number = played.diary.size + 1
+  heading =
+    "\nSunday {game.sunday_of(number)} of {game.sundays}, loaf {number} of {game.max_loaves}."
+  for player in 0..@seats.size {
+    call = if player == played.baker {
+      "Your turn. Type: change ITEM AMOUNT"
+    } else {
+      "It's {@seats[played.baker].name}'s turn."
+    }
+
+    @tell(edit mail, player, "{heading} {call}")
+  }
+}
+
+// Ends the game, and leaves the kitchen ready for another.
+fn Kitchen.finish(edit self, edit mail: Mail, outcome: Outcome) {
+  @announce(edit mail, "\n{wording.ending(outcome, @seats[0].name)}\n\nTo play again, type: start")
+  @game = none
+  @seats.retain(seat => seat.client is not none)
 }
 
 fn Kitchen.seat_of(self, client: ClientId) -> Size {

@@ -1,4 +1,5 @@
 // Puts amounts, memories and tastes into the family's words.
+import ./game { Outcome }
 import ./memory { Memory, Taste }
 import ./oven { Quality }
 import ./recipe { Item, Notch }
@@ -75,6 +76,19 @@ pub fn taste(quality: Quality, verdict: Taste) -> Text {
     :right => "just as you remember"
     :over => "a little too {quality.high}"
     :far_over => "far too {quality.high}"
+  }
+}
+
+pub fn ending(outcome: Outcome, widower: Str) -> Text {
+  match outcome {
+    :won => """
+      Nobody speaks. {widower} cuts another slice, and eats it standing at the window.
+      "That's it. That's the way she made it." You have won.
+      """
+    :out_of_sundays => """
+      The Sundays have run out, and the loaf isn't quite hers. {widower} wraps it in her cloth.
+      "Still, it got you all round the table."
+      """
   }
 }
 

@@ -1,0 +1,80 @@
+import ./recipe { Recipe }
+
+const seed = 1
+const names: List<Text> = ["Ann", "Ben", "Cy", "Di", "Ed", "Flo"]
+
+// A kitchen under test, in which player n has client n.
+type Scene { kitchen: Kitchen = Kitchen(), mail: Mail = Mail() }
+
+// Returns a game that has just started. With three players, they remember the moisture, the crust
+// and the color.
+fn Scene.new(player_count: PlayerCount) -> Scene {
+  var scene = Scene {}
+  for player in 0..player_count {
+    scene.kitchen.join(edit scene.mail, ClientId(player), names[player])
+  }
+
+  scene.act(0, :start)
+  scene
+}
+
+fn Scene.act(edit self, player: Int, action: Action) {
+  @mail = Mail()
+  @kitchen.act(edit @mail, ClientId(player), action, seed)
+}
+
+// Returns what the latest action told the player.
+fn Scene.heard(self, player: Int) -> Text {
+  @mail.letters
+    .filter(letter => letter.to == ClientId(player))
+    .map(letter => letter.text)
+    .join("\n")
+}
+
+fn Scene.bake(edit self, item: Item, notch: Notch) {
+  @act(@kitchen.playing().baker, :change(item, notch))
+}
+
+fn Scene.bake_toward(edit self, goal: Recipe) {
+  for item in Item.all {
+    if @kitchen.game is some(played) and played.latest().recipe.notch(item) != goal.notch(item) {
+      @bake(item, goal.notch(item))
+    }
+  }
+}
+
+test "everyone sees a change, and tastes the loaf in private" {
+  var scene = Scene(3)
+  expect scene.heard(0)
+    .ends_with("Sunday 1 of 4, loaf 2 of 13. Your turn. Type: change ITEM AMOUNT")
+  expect scene.heard(1).ends_with("Sunday 1 of 4, loaf 2 of 13. It's Ann's turn.")
+  expect scene.act(1, :change(:water, 2)) fails game.Refusal.not_your_turn
+
+  scene.act(0, :change(:water, 2))
+  expect scene.heard(1) == """
+
+    Ann changes the water from 375 g to 400 g, and bakes loaf 2.
+    (only you) Loaf 2 is a little too crusty.
+
+    Sunday 1 of 4, loaf 3 of 13. Your turn. Type: change ITEM AMOUNT
+    """
+}
+
+test "a family that wins can play again" {
+  var scene = Scene(3)
+  scene.bake_toward(puzzle.deal(seed, 3).original)
+  expect [0, 1, 2].all(player => scene.heard(player).contains("You have won."))
+  expect scene.act(0, :change(:water, 0)) fails Refusal.not_started
+
+  scene.act(2, :start)
+  expect scene.heard(0).contains("Your turn.")
+}
+
+test "the twelfth change is the last" {
+  var scene = Scene(3)
+  for turn in 0..12 {
+    scene.bake(:honey, if turn % 2 == 0 { 2 } else { -2 })
+  }
+
+  expect scene.heard(0).contains("The Sundays have run out")
+}

@@ -4,16 +4,24 @@ import ./recipe { Item, Notch }
 import ./wording
 
 const max_name_length = 12
+const max_remark_length = 40
 
 pub type Command = help | tips | quit | join(kitchen: Text, name: Text) | act(Action)
 
 // What a player can do once they have a seat in a kitchen.
-pub type Action = say(Text) | start | show_card | show_memory | change(Item, Notch)
+pub type Action =
+  | say(Text)
+  | start
+  | show_card
+  | show_memory
+  | change(Item, Notch)
+  | compare(earlier: Int, words: Text)
 
 pub const help = """
   join KITCHEN NAME   take a seat; agree on the kitchen's name beforehand
   start               begin, once the whole family is there
   change ITEM AMOUNT  on your turn, bake with one change, as in: change rye 50
+  compare N [WORDS]   compare the new loaf with loaf N, and add a few words
   card                her card, the latest recipe and the allowed amounts
   memory              what only you remember, and what you made of each loaf
   tips                what each ingredient and timing does
@@ -28,6 +36,7 @@ pub type BadLine =
   | bad_name
   | unknown_item
   | bad_amount(Item)
+  | long_remark
 
 pub BadLine is Shown {
   fn text(self) -> Text {
@@ -36,6 +45,7 @@ pub BadLine is Shown {
       :unknown_command => "I don't know that command. Type: help"
       :usage(form) => "that command goes like this: {form}"
       :bad_name => "a name is one word of up to {max_name_length} letters or digits."
+      :long_remark => "keep it brief: {max_remark_length} characters at most."
       :unknown_item => "you can change: {Item.all.map(item => item.name).join(", ")}."
       :bad_amount(item) => "the allowed amounts of {item.name} are {wording.allowed_amounts(item)}."
     }
@@ -63,6 +73,7 @@ pub fn parse(line: [u8]) -> Command? {
       :join(unicode.name_key(parse_name(kitchen)), parse_name(name))
     }
     "change" => :act(parse_change(rest))
+    "compare" => :act(parse_compare(rest))
     "say" => {
       if rest.is_empty() { fail BadLine.usage("say WORDS") }
       :act(:say(rest.join(" ")))
@@ -78,6 +89,14 @@ fn parse_change(words: [Str]) -> Action {
   typed = words[1..].join(" ").lower_ascii()
   amount = typed.trim_suffix(item.unit).trim().to_int() else fail BadLine.bad_amount(item)
   :change(item, item.notch_for(amount) else fail BadLine.bad_amount(item))
+}
+
+fn parse_compare(words: [Str]) -> Action {
+  earlier =
+    words.first()?.to_int() else fail BadLine.usage("compare N [WORDS], where N is a loaf's number")
+  remark = words[1..].join(" ")
+  if remark.char_count() > max_remark_length { fail BadLine.long_remark }
+  :compare(earlier, remark)
 }
 
 // A name begins many lines, so it has no punctuation that could make it pass for something else.

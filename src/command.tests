@@ -4,6 +4,8 @@ test parse {
   "change Rye 0"         => :act(:change(:rye, -2))
   "change water 375g"    => :act(:change(:water, 1))
   "change rising 12 h"   => :act(:change(:rising, 2))
+  "compare 2"            => :act(:compare(2, ""))
+  "compare 2 so close"   => :act(:compare(2, "so close"))
   "HELP"                 => :help
   " join  Novak  Zoë "   => :join("novak", "Zoë")
   "join 12 abcdefghijkl" => :join("12", "abcdefghijkl")
@@ -19,6 +21,9 @@ expect parse("change rye -50") fails BadLine.bad_amount(:rye)
 expect parse("change rye 5 0") fails BadLine.bad_amount(:rye)
 expect parse("change rising 8 min") fails BadLine.bad_amount(:rising)
 expect parse("change rye 99999999999999999999") fails BadLine.bad_amount(:rye)
+expect parse(each("compare", "compare sourer")) fails BadLine.usage(_)
+expect parse("compare 1 {"é".repeat(40)}") succeeds
+expect parse("compare 1 {"é".repeat(41)}") fails BadLine.long_remark
 expect parse("say") fails BadLine.usage(_)
 expect parse("join novak abcdefghijklm") fails BadLine.bad_name
 expect parse("join novak Ann:") fails BadLine.bad_name

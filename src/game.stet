@@ -1,6 +1,6 @@
 // The rules of one game. Players are numbered from 0, and loaves from 1.
 import ./card { Card }
-import ./memory { Memory }
+import ./memory { Comparison, Memory }
 import ./oven { Loaf }
 import ./puzzle { Puzzle }
 import ./recipe { Item, Notch, Recipe }
@@ -13,8 +13,11 @@ pub const max_loaves = 1 + sundays * loaves_per_sunday
 
 pub data Turn { baker: Size, item: Item }
 
+// What a player said of a loaf: how it compares with an earlier one, and a few words of their own.
+pub data Remark { player: Size, earlier: Int, comparison: Comparison, words: Text }
+
 // One loaf's page in the diary. The first loaf took nobody's turn.
-pub data Entry { recipe: Recipe, turn: Turn? = none }
+pub data Entry { recipe: Recipe, turn: Turn? = none, remarks: List<Remark> = [] }
 
 pub type Game {
   puzzle: Puzzle,
@@ -30,6 +33,20 @@ pub type Game {
   // Play never goes on past a winning loaf.
   claim every at in 0..@diary.size - 1 { not @puzzle.is_solved_by(@diary[at].recipe) }
 
+  // Every comparison in the diary is true.
+  claim every at, entry in @diary {
+    every remark in entry.remarks {
+      remark.player < @puzzle.memories.size
+        and 1 <= remark.earlier <= at
+        and memory.is_truthful(
+          remark.comparison,
+          @puzzle.memories[remark.player],
+          oven.bake(entry.recipe),
+          oven.bake(@diary[remark.earlier - 1].recipe),
+        )
+    }
+  }
+
   // Her recipe, the card and the memories stay as they were dealt.
   claim every method { @puzzle == old @puzzle }
 
@@ -41,7 +58,13 @@ spec fn follows(entry: Entry, before: Recipe) -> Bool {
 
 pub type Outcome = won | out_of_sundays
 
-pub type Refusal = over | not_your_turn | no_change
+pub type Refusal =
+  | over
+  | not_your_turn
+  | no_change
+  | still_tasting
+  | no_comparison_due
+  | not_earlier
 
 pub Refusal is Shown {
   fn text(self) -> Text {
@@ -49,6 +72,9 @@ pub Refusal is Shown {
       :over => "the game is over."
       :not_your_turn => "it isn't your turn to bake."
       :no_change => "the last loaf already had that amount."
+      :still_tasting => "everyone has to compare this loaf before the next is baked."
+      :no_comparison_due => "you can compare once, after each new loaf."
+      :not_earlier => "you have to compare this loaf with an earlier one."
     }
   }
 }
@@ -86,11 +112,55 @@ pub fn Game.original(self) -> Recipe? {
   if @outcome() is none { none } else { @puzzle.original }
 }
 
+// Each player compares each loaf but the first, unless it ends the game.
+pub fn Game.owes_comparison(self, player: Size) -> Bool {
+  player < @player_count()
+    and @diary.size > 1
+    and @outcome() is none
+    and not @latest().remarks.any(remark => remark.player == player)
+}
+
+// Returns the players who have yet to compare the latest loaf.
+pub fn Game.tasters(self) -> List<Size> {
+  claim every player: Size { result.has(player) == @owes_comparison(player) }
+
+  var waiting = List<Size>()
+  for player in 0..@player_count() {
+    if @owes_comparison(player) { waiting.push(player) }
+  }
+
+  waiting
+}
+
+// Records how the latest loaf compares with an earlier one, for the quality that the player
+// remembers.
+pub fn Game.compare(edit self, player: Size, earlier: Int, words: Str) -> Remark {
+  spec was = old self
+  claim succeeds == (was.owes_comparison(player) and 1 <= earlier < was.diary.size)
+  claim if fails { self == was }
+  claim if succeeds {
+    result.player == player
+      and result.earlier == earlier
+      and @latest().remarks == was.latest().remarks + [result]
+  }
+
+  if not @owes_comparison(player) { fail Refusal.no_comparison_due }
+  if not (1 <= earlier < @diary.size) { fail Refusal.not_earlier }
+
+  comparison = @memory_of(player).compare(@loaf(@diary.size), @loaf(earlier))
+  remark = Remark { player, earlier, comparison, words }
+  @diary[@diary.size - 1].remarks.push(remark)
+  remark
+}
+
 // Takes the player's turn, which bakes the latest recipe with one item changed.
 pub fn Game.change(edit self, player: Size, item: Item, notch: Notch) {
   spec was = old self
   claim succeeds
-    == (was.outcome() is none and player == was.baker and notch != was.latest().recipe.notch(item))
+    == (was.outcome() is none
+      and was.tasters().is_empty()
+      and player == was.baker
+      and notch != was.latest().recipe.notch(item))
   claim if fails { self == was }
   claim if succeeds {
     @diary.size == was.diary.size + 1
@@ -101,6 +171,7 @@ pub fn Game.change(edit self, player: Size, item: Item, notch: Notch) {
 
   if @outcome() is not none { fail Refusal.over }
   if player != @baker { fail Refusal.not_your_turn }
+  if not @tasters().is_empty() { fail Refusal.still_tasting }
   before = @latest().recipe
   if before.notch(item) == notch { fail Refusal.no_change }
 

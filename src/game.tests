@@ -8,11 +8,17 @@ test sunday_of {
   13 => 4
 }
 
+// Takes a turn, and has everyone compare the loaf with the first.
+fn Game.play(edit self, baker: Size, item: Item, notch: Notch) {
+  @change(baker, item, notch)
+  for player in @tasters() { _ = @compare(player, 1, "") }
+}
+
 // Changes one item after another to the goal's, until the game ends.
 fn Game.bake_toward(edit self, goal: Recipe) {
   for item in Item.all {
     if @outcome() is none and @latest().recipe.notch(item) != goal.notch(item) {
-      @change(@baker, item, goal.notch(item))
+      @play(@baker, item, goal.notch(item))
     }
   }
 }
@@ -38,7 +44,7 @@ test "a recipe that isn't hers wins if it satisfies every memory" {
   other_notch = if dealt.original.notch(item) == 2 { 1 } else { 2 }
 
   var game = Game(dealt)
-  game.change(0, item, other_notch)
+  game.play(0, item, other_notch)
   game.bake_toward(dealt.original.changed(item, other_notch))
   expect game.outcome() == :won
   expect game.latest().recipe != dealt.original
@@ -53,8 +59,24 @@ test "players take turns, until the Sundays run out" {
 
   for turn in 0..12 {
     expect game.outcome() is none
-    game.change(turn % 3, :honey, if turn % 2 == 0 { other } else { start })
+    game.play(turn % 3, :honey, if turn % 2 == 0 { other } else { start })
   }
 
   expect game.outcome() == :out_of_sundays
+}
+
+test "the oven waits until everyone has compared the loaf once, with an earlier one" {
+  var game = Game(puzzle.deal(1, 3))
+  expect game.compare(0, 1, "") fails Refusal.no_comparison_due
+  game.change(0, :water, 2)
+
+  expect game.compare(0, each(-1, 0, 2, 3), "") fails Refusal.not_earlier
+  expect game.compare(0, 1, "").comparison
+    == Comparison { quality: :moisture, direction: :more, progress: :closer }
+  expect game.compare(0, 1, "") fails Refusal.no_comparison_due
+  expect game.tasters() == [1, 2]
+  expect game.change(1, :rye, 2) fails Refusal.still_tasting
+
+  for player in [1, 2] { _ = game.compare(player, 1, "") }
+  expect game.change(1, :rye, 2) succeeds
 }

@@ -62,6 +62,10 @@ pub fn Kitchen.act(edit self, edit mail: Mail, client: ClientId, action: Action,
     :say(words) => @announce(edit mail, "{@seats[player].name} says: {words}")
     :start => @start(edit mail, seed)
     :change(item, notch) => @change(edit mail, player, item, notch)
+    :compare(earlier, words) => {
+      @compare(edit mail, player, earlier, words)
+      @move_on(edit mail)
+    }
     :show_card => mail.send(client, pages.smudged_card(@playing()))
     :show_memory => mail.send(client, pages.private_notes(@playing(), player))
   }
@@ -108,11 +112,19 @@ fn Kitchen.change(edit self, edit mail: Mail, baker: Size, item: Item, notch: No
     @tell(edit mail, player, pages.private_taste(played, player, number))
   }
 
-  if played.outcome() is some(outcome) {
-    @finish(edit mail, outcome)
-  } else {
-    @call_baker(edit mail)
-  }
+  if played.outcome() is some(outcome) { return @finish(edit mail, outcome) }
+  @announce(edit mail, wording.call_to_compare(number))
+}
+
+fn Kitchen.compare(edit self, edit mail: Mail, player: Size, earlier: Int, words: Str) {
+  edit current = @game else fail Refusal.not_started
+  remark = current.compare(player, earlier, words)
+  @announce(edit mail, "{@seats[player].name}: It's {wording.remark(remark)}")
+}
+
+// Calls the next baker once everyone has compared the loaf.
+fn Kitchen.move_on(self, edit mail: Mail) {
+  if @playing().tasters().is_empty() { @call_baker(edit mail) }
 }
 
 fn Kitchen.call_baker(self, edit mail: Mail) {

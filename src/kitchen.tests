@@ -31,8 +31,10 @@ fn Scene.heard(self, player: Int) -> Text {
     .join("\n")
 }
 
+// Takes a turn, and has everyone compare the loaf with the first.
 fn Scene.bake(edit self, item: Item, notch: Notch) {
   @act(@kitchen.playing().baker, :change(item, notch))
+  for player in @kitchen.game?.tasters() else [] { @act(player, :compare(1, "")) }
 }
 
 fn Scene.bake_toward(edit self, goal: Recipe) {
@@ -55,6 +57,20 @@ test "everyone sees a change, and tastes the loaf in private" {
 
     Ann changes the water from 375 g to 400 g, and bakes loaf 2.
     (only you) Loaf 2 is a little too crusty.
+    Compare it with the first loaf. Type: compare 1
+    """
+}
+
+test "everyone hears each comparison, and the last one calls the next baker" {
+  var scene = Scene(3)
+  scene.act(0, :change(:water, 2))
+  scene.act(1, :compare(1, "Getting there"))
+  expect scene.heard(2) == `Ben: It's softer than loaf 1, and closer to hers. "Getting there"`
+
+  scene.act(0, :compare(1, ""))
+  scene.act(2, :compare(1, ""))
+  expect scene.heard(1) == """
+    Cy: It's as dark as loaf 1, and no closer to hers.
 
     Sunday 1 of 4, loaf 3 of 13. Your turn. Type: change ITEM AMOUNT
     """

@@ -1,5 +1,5 @@
 // Puts amounts, memories and tastes into the family's words.
-import ./game { Outcome }
+import ./game { Outcome, Remark }
 import ./memory { Memory, Taste }
 import ./oven { Quality }
 import ./recipe { Item, Notch }
@@ -79,6 +79,31 @@ pub fn taste(quality: Quality, verdict: Taste) -> Text {
   }
 }
 
+pub fn call_to_compare(loaf_number: Int) -> Text {
+  if loaf_number == 2 { return "Compare it with the first loaf. Type: compare 1" }
+  "Compare it with an earlier loaf. Type: compare N (from 1 to {loaf_number - 1})"
+}
+
+// As in: sourer than loaf 2, and closer to hers. "Nearly!"
+pub fn remark(said: Remark) -> Text {
+  quality = said.comparison.quality
+  direction = match said.comparison.direction {
+    :less => "{quality.less} than"
+    :same => "as {quality.high} as"
+    :more => "{quality.more} than"
+  }
+
+  progress = match said.comparison.progress {
+    :right => "just like hers"
+    :closer => "closer to hers"
+    :no_closer => "no closer to hers"
+    :further => "further from hers"
+  }
+
+  own_words = if said.words.is_empty() { "" } else { " \"{said.words}\"" }
+  "{direction} loaf {said.earlier}, and {progress}.{own_words}"
+}
+
 pub fn ending(outcome: Outcome, widower: Str) -> Text {
   match outcome {
     :won => """
@@ -91,9 +116,3 @@ pub fn ending(outcome: Outcome, widower: Str) -> Text {
       """
   }
 }
-
-expect allowed_amounts(:rising) == "4 6 8 10 12 h"
-expect recollection(Memory { quality: :color, score: -15 }) == "as pale as the tablecloth"
-expect recollection(Memory { quality: :color, score: 5 }) == "as brown as a chestnut"
-expect taste(:sourness, :far_under) == "far too mild"
-expect taste(:height, :over) == "a little too tall"

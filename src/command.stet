@@ -13,6 +13,7 @@ pub type Action =
   | say(Text)
   | start
   | show_card
+  | show_diary
   | show_memory
   | change(Item, Notch)
   | compare(earlier: Int, words: Text)
@@ -23,6 +24,7 @@ pub const help = """
   change ITEM AMOUNT  on your turn, bake with one change, as in: change rye 50
   compare N [WORDS]   compare the new loaf with loaf N, and add a few words
   card                her card, the latest recipe and the allowed amounts
+  diary               every change and comparison so far
   memory              what only you remember, and what you made of each loaf
   tips                what each ingredient and timing does
   say WORDS           talk to everyone in your kitchen
@@ -66,6 +68,7 @@ pub fn parse(line: [u8]) -> Command? {
     "tips" => :tips
     "quit" => :quit
     "start" => :act(:start)
+    "diary" => :act(:show_diary)
     "card" => :act(:show_card)
     "memory" => :act(:show_memory)
     "join" => {

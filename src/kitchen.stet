@@ -1,6 +1,7 @@
 // One family's kitchen: who has a seat, and what each of them is told.
 import unicode
 import ./command { Action }
+import ./diary
 import ./game { Game, Outcome }
 import ./mail { ClientId, Mail }
 import ./pages
@@ -17,7 +18,11 @@ const roles: List<Text> = [
 data Seat { name: Text, client: ClientId? }
 
 // During a game, a player's number is the position of their seat.
-pub type Kitchen { seats: List<Seat> = [], game: Game? = none }
+pub type Kitchen {
+  seats: List<Seat> = [],
+  game: Game? = none,
+  last_page: Text? = none,  // of the latest game that ended
+}
 
 pub type Refusal = name_taken | full | too_few_players | not_started | already_started
 
@@ -66,12 +71,18 @@ pub fn Kitchen.act(edit self, edit mail: Mail, client: ClientId, action: Action,
       @compare(edit mail, player, earlier, words)
       @move_on(edit mail)
     }
+    :show_diary => mail.send(client, @diary_page())
     :show_card => mail.send(client, pages.smudged_card(@playing()))
     :show_memory => mail.send(client, pages.private_notes(@playing(), player))
   }
 }
 
 fn Kitchen.playing(self) -> read Game { @game else fail Refusal.not_started }
+
+fn Kitchen.diary_page(self) -> Text {
+  if @game is some(played) { return diary.entries(played, @names()) }
+  @last_page else fail Refusal.not_started
+}
 
 fn Kitchen.start(edit self, edit mail: Mail, seed: Int) {
   if @game is not none { fail Refusal.already_started }
@@ -99,15 +110,13 @@ fn Kitchen.start(edit self, edit mail: Mail, seed: Int) {
 
 fn Kitchen.change(edit self, edit mail: Mail, baker: Size, item: Item, notch: Notch) {
   edit current = @game else fail Refusal.not_started
-  before = wording.amount(item, current.latest().recipe.notch(item))
+  before = current.latest().recipe
   current.change(baker, item, notch)
 
   played = @playing()
   number = played.diary.size
-  @announce(edit mail, """
-
-    {@seats[baker].name} changes the {item.name} from {before} to {wording.amount(item, notch)}, and bakes loaf {number}.
-    """)
+  change = wording.change(item, before, played.latest().recipe)
+  @announce(edit mail, "\n{@seats[baker].name} changes {change}, and bakes loaf {number}.")
   for player in 0..@seats.size {
     @tell(edit mail, player, pages.private_taste(played, player, number))
   }
@@ -145,7 +154,10 @@ fn Kitchen.call_baker(self, edit mail: Mail) {
 
 // Ends the game, and leaves the kitchen ready for another.
 fn Kitchen.finish(edit self, edit mail: Mail, outcome: Outcome) {
-  @announce(edit mail, "\n{wording.ending(outcome, @seats[0].name)}\n\nTo play again, type: start")
+  page = diary.last_page(@playing(), @names())
+  @announce(edit mail, "\n{wording.ending(outcome, @seats[0].name)}\n\n{page}")
+  @announce(edit mail, "\nTo play again, type: start")
+  @last_page = page
   @game = none
   @seats.retain(seat => seat.client is not none)
 }
@@ -153,6 +165,8 @@ fn Kitchen.finish(edit self, edit mail: Mail, outcome: Outcome) {
 fn Kitchen.seat_of(self, client: ClientId) -> Size {
   @seats.find_where(seat => seat.client == client) else panic("the client has no seat here")
 }
+
+fn Kitchen.names(self) -> List<Text> { @seats.map(seat => seat.name) }
 
 fn Kitchen.family(self) -> Text {
   List.filled_by(@seats.size, player => "{@seats[player].name} ({roles[player]})").join(", ")

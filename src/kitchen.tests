@@ -82,8 +82,13 @@ test "a family that wins can play again" {
   expect [0, 1, 2].all(player => scene.heard(player).contains("You have won."))
   expect scene.act(0, :change(:water, 0)) fails Refusal.not_started
 
+  scene.act(1, :show_diary)
+  expect scene.heard(1).contains("MARTA'S SUNDAY BREAD")
+
   scene.act(2, :start)
   expect scene.heard(0).contains("Your turn.")
+  scene.act(1, :show_diary)
+  expect scene.heard(1).starts_with("OUR BAKING DIARY\n") and not scene.heard(1).contains("MARTA")
 }
 
 test "the twelfth change is the last" {

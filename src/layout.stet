@@ -15,9 +15,10 @@ pub fn wrap(text: Str, width: Int) -> List<Text> {
       continue
     }
 
+    indent = line[..line.size - line.trim_start().size]
     room = F64(width - hanging_indent.size)
     for at, row in wrapping.at_spaces(line, room, word => F64(unicode.display_width(word))) {
-      rows.push(if at == 0 { row } else { hanging_indent + row })
+      rows.push((if at == 0 { indent } else { hanging_indent }) + row)
     }
   }
 
@@ -29,3 +30,4 @@ pub fn for_screen(text: Str) -> Text { wrap(text, screen_width).join("\n") + "\n
 
 expect wrap("  a  b\n\nc", 10) == ["  a  b", "", "c"]
 expect wrap("one two three four", 12) == ["one two", "    three", "    four"]
+expect wrap("  one two three", 12) == ["  one two", "    three"]

@@ -2,13 +2,17 @@
 import ./game { Outcome, Remark }
 import ./memory { Memory, Taste }
 import ./oven { Quality }
-import ./recipe { Item, Notch }
+import ./recipe { Item, Notch, Recipe }
 
 pub fn amount(item: Item, notch: Notch) -> Text { "{item.amount(notch)} {item.unit}" }
 
 pub fn allowed_amounts(item: Item) -> Text {
   numbers = recipe.notches.map(notch => "{item.amount(notch)}")
   "{numbers.join(" ")} {item.unit}"
+}
+
+pub fn change(item: Item, before: Recipe, after: Recipe) -> Text {
+  "the {item.name} from {amount(item, before.notch(item))} to {amount(item, after.notch(item))}"
 }
 
 // From the least of a quality to the most.
@@ -73,7 +77,7 @@ pub fn taste(quality: Quality, verdict: Taste) -> Text {
   match verdict {
     :far_under => "far too {quality.low}"
     :under => "a little too {quality.low}"
-    :right => "just as you remember"
+    :right => "just like hers"
     :over => "a little too {quality.high}"
     :far_over => "far too {quality.high}"
   }

@@ -1,0 +1,82 @@
+// Writes out the family's baking diary, and the last page, which sets it beside her card.
+import unicode
+import ./game { Game }
+import ./layout
+import ./recipe { Item }
+import ./wording
+
+const card_width = 29
+const gutter = 2
+const diary_width = layout.screen_width - gutter - card_width
+
+// The names are the players', in order.
+pub fn entries(played: Game, names: [Text]) -> Text {
+  var lines: List<Text> = ["OUR BAKING DIARY", "", "Before the first Sunday"]
+  for at, entry in played.diary {
+    number = at + 1
+    sunday = game.sunday_of(number)
+    if at > 0 and sunday != game.sunday_of(number - 1) { lines.append(["", "Sunday {sunday}"]) }
+
+    if entry.turn is some(turn) {
+      change = wording.change(turn.item, played.diary[at - 1].recipe, entry.recipe)
+      lines.push("Loaf {number}. {names[turn.baker]} changed {change}.")
+    } else {
+      amounts = Item.all.map(item => "{item.name} {wording.amount(item, entry.recipe.notch(item))}")
+      lines.push("Loaf {number}. {names[0]}'s guess: {amounts.join(", ")}.")
+    }
+
+    for remark in entry.remarks {
+      lines.push("  {names[remark.player]}: {wording.remark(remark)}")
+    }
+  }
+
+  lines.join("\n")
+}
+
+// The game has to be over, since this gives away her recipe and every memory.
+pub fn last_page(played: Game, names: [Text]) -> Text {
+  left = layout.wrap(entries(played, names), diary_width)
+  right = original_card(played) + layout.wrap(memories(played, names), card_width)
+  List
+    .filled_by(max(left.size, right.size), row => {
+      line = unicode.pad_end(left.get(row) else "", diary_width + gutter) + (right.get(row) else "")
+      copy line.trim_end()
+    })
+    .join("\n")
+}
+
+fn original_card(played: Game) -> List<Text> {
+  original = played.original() else panic("the game isn't over")
+  var lines: List<Text> = ["MARTA'S SUNDAY BREAD", "", card_row("", "hers", "ours")]
+  for item in Item.all {
+    lines.push(
+      card_row(
+        if played.card().line(item) is :legible(_) { item.name } else { "{item.name}*" },
+        wording.amount(item, original.notch(item)),
+        wording.amount(item, played.latest().recipe.notch(item)),
+      )
+    )
+  }
+
+  lines.append(["", "* was smudged"])
+  edge = "+{"-".repeat(card_width - 2)}+"
+  var rows: List<Text> = [edge]
+  for line in lines { rows.push("| {line.pad_end(card_width - 4)} |") }
+  rows + [edge]
+}
+
+fn card_row(label: Str, hers: Str, ours: Str) -> Text {
+  label.pad_end(9) + hers.pad_start(8) + ours.pad_start(8)
+}
+
+fn memories(played: Game, names: [Text]) -> Text {
+  var text = "\nWHAT WE REMEMBERED"
+  for player, name in names {
+    remembered = played.memory_of(player)
+    verdict = wording.taste(remembered.quality, remembered.taste(played.loaf(played.diary.size)))
+    text.add("\n\n{name}, the {remembered.quality.name}: {wording.recollection(remembered)}.")
+    text.add(" Ours was {verdict}.")
+  }
+
+  text
+}

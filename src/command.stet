@@ -12,6 +12,7 @@ pub type Command = help | tips | quit | join(kitchen: Text, name: Text) | act(Ac
 pub type Action =
   | say(Text)
   | start
+  | skip
   | show_card
   | show_diary
   | show_memory
@@ -27,6 +28,7 @@ pub const help = """
   diary               every change and comparison so far
   memory              what only you remember, and what you made of each loaf
   tips                what each ingredient and timing does
+  skip                go on without a player who is keeping everyone waiting
   say WORDS           talk to everyone in your kitchen
   help, quit
   """
@@ -69,6 +71,7 @@ pub fn parse(line: [u8]) -> Command? {
     "quit" => :quit
     "start" => :act(:start)
     "diary" => :act(:show_diary)
+    "skip" => :act(:skip)
     "card" => :act(:show_card)
     "memory" => :act(:show_memory)
     "join" => {

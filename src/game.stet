@@ -176,6 +176,13 @@ pub fn Game.change(edit self, player: Size, item: Item, notch: Notch) {
   if before.notch(item) == notch { fail Refusal.no_change }
 
   @diary.push(Entry { recipe: before.changed(item, notch), turn: Turn { baker: player, item } })
+  @pass_turn()
+}
+
+// Gives the turn to the next player. It doesn't use up a loaf.
+pub fn Game.pass_turn(edit self) {
+  claim @diary == old @diary and @baker == (old @baker + 1) % @player_count()
+
   @baker = (@baker + 1) % @player_count()
 }
 

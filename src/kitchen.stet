@@ -14,6 +14,8 @@ const roles: List<Text> = [
   "her husband", "her daughter", "her son", "her granddaughter", "her brother", "her sister",
 ]
 
+const patience = 2m  // How long the family waits for a player before anyone may skip them.
+
 // A player who leaves during a game keeps their seat, since their memory still counts.
 data Seat { name: Text, client: ClientId? }
 
@@ -21,10 +23,17 @@ data Seat { name: Text, client: ClientId? }
 pub type Kitchen {
   seats: List<Seat> = [],
   game: Game? = none,
-  last_page: Text? = none,  // of the latest game that ended
+  waiting_since: MonotonicTime = MonotonicTime.distant_past(),  // when the game last moved on
+  last_page: Text? = none,                                      // of the latest game that ended
 }
 
-pub type Refusal = name_taken | full | too_few_players | not_started | already_started
+pub type Refusal =
+  | name_taken
+  | full
+  | too_few_players
+  | not_started
+  | already_started
+  | too_soon(Duration)
 
 pub Refusal is Shown {
   fn text(self) -> Text {
@@ -34,6 +43,8 @@ pub Refusal is Shown {
       :too_few_players => "it takes at least {puzzle.min_players} to bake. Wait for the family."
       :not_started => "the baking hasn't begun. Type: start"
       :already_started => "that kitchen is in the middle of a game."
+      :too_soon(left) =>
+        "give them another {left.ms().ceil_div(1000).with_noun("second", "seconds")}."
     }
   }
 }
@@ -53,31 +64,44 @@ pub fn Kitchen.join(edit self, edit mail: Mail, client: ClientId, name: Str) {
   mail.send(client, "When everyone is here, any of you can type: start")
 }
 
-pub fn Kitchen.leave(edit self, edit mail: Mail, client: ClientId) {
+pub fn Kitchen.leave(edit self, edit mail: Mail, client: ClientId, now: MonotonicTime) {
   player = @seat_of(client)
   @seats[player].client = none
   @announce(edit mail, "{@seats[player].name} goes home.")
-  if @game is none { _ = @seats.remove(player) }
+  if @game is none {
+    _ = @seats.remove(player)
+  } else if @awaited().has(player) {
+    @move_on(edit mail, now)
+  }
 }
 
 // The seed deals the puzzle, if the action starts a game.
-pub fn Kitchen.act(edit self, edit mail: Mail, client: ClientId, action: Action, seed: Int) {
+pub fn Kitchen.act(
+  edit self,
+  edit mail: Mail,
+  client: ClientId,
+  action: Action,
+  now: MonotonicTime,
+  seed: Int,
+) {
   player = @seat_of(client)
+  if @game is none and action is not :say(_) | :start | :show_diary { fail Refusal.not_started }
+
   match action {
     :say(words) => @announce(edit mail, "{@seats[player].name} says: {words}")
     :start => @start(edit mail, seed)
     :change(item, notch) => @change(edit mail, player, item, notch)
-    :compare(earlier, words) => {
-      @compare(edit mail, player, earlier, words)
-      @move_on(edit mail)
-    }
+    :compare(earlier, words) => @compare(edit mail, player, earlier, words)
+    :skip => @skip(edit mail, player, now)
     :show_diary => mail.send(client, @diary_page())
-    :show_card => mail.send(client, pages.smudged_card(@playing()))
+    :show_card => mail.send(client, "{pages.smudged_card(@playing())}\n{@prompt(player)}")
     :show_memory => mail.send(client, pages.private_notes(@playing(), player))
   }
+
+  if action is :start | :change(_, _) | :compare(_, _) | :skip { @move_on(edit mail, now) }
 }
 
-fn Kitchen.playing(self) -> read Game { @game else fail Refusal.not_started }
+fn Kitchen.playing(self) -> edit Game { @game else panic("no game is being played") }
 
 fn Kitchen.diary_page(self) -> Text {
   if @game is some(played) { return diary.entries(played, @names()) }
@@ -104,14 +128,11 @@ fn Kitchen.start(edit self, edit mail: Mail, seed: Int) {
   for player in 0..@seats.size {
     @tell(edit mail, player, pages.private_notes(started, player))
   }
-
-  @call_baker(edit mail)
 }
 
 fn Kitchen.change(edit self, edit mail: Mail, baker: Size, item: Item, notch: Notch) {
-  edit current = @game else fail Refusal.not_started
-  before = current.latest().recipe
-  current.change(baker, item, notch)
+  before = @playing().latest().recipe
+  @playing().change(baker, item, notch)
 
   played = @playing()
   number = played.diary.size
@@ -126,30 +147,68 @@ fn Kitchen.change(edit self, edit mail: Mail, baker: Size, item: Item, notch: No
 }
 
 fn Kitchen.compare(edit self, edit mail: Mail, player: Size, earlier: Int, words: Str) {
-  edit current = @game else fail Refusal.not_started
-  remark = current.compare(player, earlier, words)
+  remark = @playing().compare(player, earlier, words)
   @announce(edit mail, "{@seats[player].name}: It's {wording.remark(remark)}")
 }
 
-// Calls the next baker once everyone has compared the loaf.
-fn Kitchen.move_on(self, edit mail: Mail) {
-  if @playing().tasters().is_empty() { @call_baker(edit mail) }
+fn Kitchen.skip(edit self, edit mail: Mail, player: Size, now: MonotonicTime) {
+  is_tasting = not @playing().tasters().is_empty()
+  waited = now - @waiting_since
+  if waited < patience { fail Refusal.too_soon(patience - waited) }
+
+  skipped = @awaited()
+  skipped_names = skipped.map(late => @seats[late].name).join(", ")
+  @announce(edit mail, "{@seats[player].name} won't wait any longer for {skipped_names}.")
+  if is_tasting {
+    for taster in skipped { @compare_for(edit mail, taster) }
+  } else {
+    @playing().pass_turn()
+  }
 }
 
-fn Kitchen.call_baker(self, edit mail: Mail) {
-  played = @playing()
-  number = played.diary.size + 1
-  heading =
-    "\nSunday {game.sunday_of(number)} of {game.sundays}, loaf {number} of {game.max_loaves}."
-  for player in 0..@seats.size {
-    call = if player == played.baker {
-      "Your turn. Type: change ITEM AMOUNT"
-    } else {
-      "It's {@seats[played.baker].name}'s turn."
-    }
+// Returns the players whom the game is waiting for: those yet to compare, or else the baker.
+fn Kitchen.awaited(self) -> List<Size> {
+  tasters = @playing().tasters()
+  if tasters.is_empty() { [@playing().baker] } else { tasters }
+}
 
-    @tell(edit mail, player, "{heading} {call}")
+// Goes on without the players who are away, and calls the next baker once the tasting is over. The
+// game stands still while everyone is away.
+fn Kitchen.move_on(edit self, edit mail: Mail, now: MonotonicTime) {
+  if @game is none or @is_empty() { return }
+  @waiting_since = now
+  for taster in @playing().tasters() {
+    if @is_away(taster) { @compare_for(edit mail, taster) }
   }
+
+  if not @playing().tasters().is_empty() { return }
+  while @is_away(@playing().baker) { @playing().pass_turn() }
+  for player in 0..@seats.size { @tell(edit mail, player, "\n{@prompt(player)}") }
+}
+
+// Without a missing player's comparisons, the others would have no way to satisfy their memory.
+fn Kitchen.compare_for(edit self, edit mail: Mail, player: Size) {
+  previous = @playing().diary.size - 1
+  remark = @playing().compare(player, previous, "") catch _ { panic("no comparison was due") }
+  @announce(edit mail, "{@seats[player].name} sends word: It's {wording.remark(remark)}")
+}
+
+// Tells a player what the game is waiting for.
+fn Kitchen.prompt(self, player: Size) -> Text {
+  played = @playing()
+  if played.owes_comparison(player) { return wording.call_to_compare(played.diary.size) }
+
+  awaited = @awaited().map(other => @seats[other].name).join(", ")
+  if not played.tasters().is_empty() { return "Waiting for a comparison from {awaited}." }
+
+  number = played.diary.size + 1
+  call = if player == played.baker {
+    "Your turn. Type: change ITEM AMOUNT"
+  } else {
+    "It's {awaited}'s turn."
+  }
+
+  "Sunday {game.sunday_of(number)} of {game.sundays}, loaf {number} of {game.max_loaves}. {call}"
 }
 
 // Ends the game, and leaves the kitchen ready for another.
@@ -165,6 +224,8 @@ fn Kitchen.finish(edit self, edit mail: Mail, outcome: Outcome) {
 fn Kitchen.seat_of(self, client: ClientId) -> Size {
   @seats.find_where(seat => seat.client == client) else panic("the client has no seat here")
 }
+
+fn Kitchen.is_away(self, player: Size) -> Bool { @seats[player].client is none }
 
 fn Kitchen.names(self) -> List<Text> { @seats.map(seat => seat.name) }
 

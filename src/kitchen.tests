@@ -4,12 +4,12 @@ const seed = 1
 const names: List<Text> = ["Ann", "Ben", "Cy", "Di", "Ed", "Flo"]
 
 // A kitchen under test, in which player n has client n.
-type Scene { kitchen: Kitchen = Kitchen(), mail: Mail = Mail() }
+type Scene { kitchen: Kitchen = Kitchen(), mail: Mail = Mail(), now: MonotonicTime }
 
 // Returns a game that has just started. With three players, they remember the moisture, the crust
 // and the color.
 fn Scene.new(player_count: PlayerCount) -> Scene {
-  var scene = Scene {}
+  var scene = Scene { now: Clock.monotonic() }
   for player in 0..player_count {
     scene.kitchen.join(edit scene.mail, ClientId(player), names[player])
   }
@@ -20,7 +20,12 @@ fn Scene.new(player_count: PlayerCount) -> Scene {
 
 fn Scene.act(edit self, player: Int, action: Action) {
   @mail = Mail()
-  @kitchen.act(edit @mail, ClientId(player), action, seed)
+  @kitchen.act(edit @mail, ClientId(player), action, @now, seed)
+}
+
+fn Scene.leave(edit self, player: Int) {
+  @mail = Mail()
+  @kitchen.leave(edit @mail, ClientId(player), @now)
 }
 
 // Returns what the latest action told the player.
@@ -98,4 +103,42 @@ test "the twelfth change is the last" {
   }
 
   expect scene.heard(0).contains("The Sundays have run out")
+}
+
+test "a player who leaves loses their turns, but still sends comparisons" {
+  var scene = Scene(3)
+  scene.leave(0)
+  expect scene.heard(2) == "Ann goes home.\n\nSunday 1 of 4, loaf 2 of 13. It's Ben's turn."
+
+  scene.act(1, :change(:water, 2))
+  expect scene.heard(2).ends_with("Ann sends word: It's moister than loaf 1, and closer to hers.")
+  scene.act(1, :compare(1, ""))
+  scene.leave(2)
+  expect scene.heard(1) == """
+    Cy goes home.
+    Cy sends word: It's as dark as loaf 1, and no closer to hers.
+
+    Sunday 1 of 4, loaf 3 of 13. Your turn. Type: change ITEM AMOUNT
+    """
+}
+
+test "after two minutes, anyone may skip a silent baker or taster" {
+  var scene = Scene(3)
+  scene.now += 119s
+  scene.act(0, :say("thinking"))
+  expect scene.act(1, :skip) fails Refusal.too_soon(1s)
+  scene.now += 1s
+  scene.act(2, :skip)
+  expect scene.heard(0)
+    == "Cy won't wait any longer for Ann.\n\nSunday 1 of 4, loaf 2 of 13. It's Ben's turn."
+  expect scene.act(2, :skip) fails Refusal.too_soon(2m)
+
+  scene.act(1, :change(:water, 2))
+  scene.act(1, :compare(1, ""))
+  scene.act(1, :show_card)
+  expect scene.heard(1).ends_with("Waiting for a comparison from Ann, Cy.")
+  scene.now += 2m
+  scene.act(1, :skip)
+  expect scene.heard(1).count("sends word") == 2
+  expect scene.heard(1).ends_with("It's Cy's turn.")
 }

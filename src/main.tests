@@ -69,7 +69,9 @@ test "two who start at once get one game, and a memory each" with scenarios {
     expect replies.count(reply => reply.contains("in the middle of a game")) == 1
     expect replies.all(reply => reply.count("(only you) You remember") == 1)
 
-    expect send("Ann", "card\n") == send("Ben", "card\n")
+    card = send("Ann", "card\n")
+    expect card.replace("Your turn. Type: change ITEM AMOUNT", "It's Ann's turn.")
+      == send("Ben", "card\n")
     expect send("Ann", "memory\n") != send("Ben", "memory\n")
     expect receive("Ann") == ""
     expect send("Cy", "join novak Cy\n").contains("in the middle of a game")

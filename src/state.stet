@@ -55,7 +55,7 @@ pub fn State.disconnect(edit self, edit tx: Tx, client: ClientId) {
   name = kitchen_name else return
 
   var mail = Mail()
-  @kitchens.at_to_edit(name).leave(edit mail, client)
+  @kitchens.at_to_edit(name).leave(edit mail, client, Clock.monotonic())
   if @kitchens.at(name).is_empty() { @kitchens.remove(name) }
   @deliver(edit tx, mail)
 }
@@ -73,7 +73,8 @@ pub fn State.act(edit self, edit tx: Tx, client: ClientId, action: Action) {
   name = @clients.at(client).kitchen else fail Refusal.not_seated
 
   var mail = Mail()
-  @kitchens.at_to_edit(name).act(edit mail, client, action, Random.below(Int.max_value()))
+  seed = Random.below(Int.max_value())
+  @kitchens.at_to_edit(name).act(edit mail, client, action, Clock.monotonic(), seed)
   @deliver(edit tx, mail)
 }
 

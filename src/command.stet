@@ -6,7 +6,13 @@ import ./wording
 const max_name_length = 12
 const max_remark_length = 40
 
-pub type Command = help | tips | quit | join(kitchen: Text, name: Text) | act(Action)
+pub type Command =
+  | help
+  | tips
+  | quit
+  | join(kitchen: Text, name: Text)
+  | rejoin(kitchen: Text, key: Text)
+  | act(Action)
 
 // What a player can do once they have a seat in a kitchen.
 pub type Action =
@@ -21,6 +27,7 @@ pub type Action =
 
 pub const help = """
   join KITCHEN NAME   take a seat; agree on the kitchen's name beforehand
+  rejoin KITCHEN KEY  get your seat back, if you lose your connection
   start               begin, once the whole family is there
   change ITEM AMOUNT  on your turn, bake with one change, as in: change rye 50
   compare N [WORDS]   compare the new loaf with loaf N, and add a few words
@@ -77,6 +84,10 @@ pub fn parse(line: [u8]) -> Command? {
     "join" => {
       [kitchen, name] = rest else fail BadLine.usage("join KITCHEN NAME")
       :join(unicode.name_key(parse_name(kitchen)), parse_name(name))
+    }
+    "rejoin" => {
+      [kitchen, key] = rest else fail BadLine.usage("rejoin KITCHEN KEY")
+      :rejoin(unicode.name_key(parse_name(kitchen)), key)
     }
     "change" => :act(parse_change(rest))
     "compare" => :act(parse_compare(rest))

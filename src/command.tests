@@ -6,6 +6,7 @@ test parse {
   "change rising 12 h"   => :act(:change(:rising, 2))
   "compare 2"            => :act(:compare(2, ""))
   "compare 2 so close"   => :act(:compare(2, "so close"))
+  "rejoin Novak 0a1b"    => :rejoin("novak", "0a1b")
   "HELP"                 => :help
   " join  Novak  Zoë "   => :join("novak", "Zoë")
   "join 12 abcdefghijkl" => :join("12", "abcdefghijkl")

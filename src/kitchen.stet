@@ -1,4 +1,5 @@
 // One family's kitchen: who has a seat, and what each of them is told.
+import sha256
 import unicode
 import ./command { Action }
 import ./diary
@@ -14,17 +15,20 @@ const roles: List<Text> = [
   "her husband", "her daughter", "her son", "her granddaughter", "her brother", "her sister",
 ]
 
-const patience = 2m  // How long the family waits for a player before anyone may skip them.
+const patience = 2m   // How long the family waits for a player before anyone may skip them.
+const hold_time = 1h  // How long a game that everyone has left keeps its kitchen's name.
 
-// A player who leaves during a game keeps their seat, since their memory still counts.
-data Seat { name: Text, client: ClientId? }
+// A player who leaves during a game keeps their seat, since their memory still counts. It takes
+// the key to get it back, so that nobody else can sit down and read that memory.
+data Seat { name: Text, key: Text, client: ClientId? }
 
 // During a game, a player's number is the position of their seat.
 pub type Kitchen {
   seats: List<Seat> = [],
   game: Game? = none,
   waiting_since: MonotonicTime = MonotonicTime.distant_past(),  // when the game last moved on
-  last_page: Text? = none,                                      // of the latest game that ended
+  last_left_at: MonotonicTime = MonotonicTime.distant_past(),
+  last_page: Text? = none,  // of the latest game that ended
 }
 
 pub type Refusal =
@@ -33,6 +37,8 @@ pub type Refusal =
   | too_few_players
   | not_started
   | already_started
+  | name_in_use
+  | no_such_seat
   | too_soon(Duration)
 
 pub Refusal is Shown {
@@ -43,6 +49,10 @@ pub Refusal is Shown {
       :too_few_players => "it takes at least {puzzle.min_players} to bake. Wait for the family."
       :not_started => "the baking hasn't begun. Type: start"
       :already_started => "that kitchen is in the middle of a game."
+      :name_in_use =>
+        "a game is going on in that kitchen. Pick another, or type: rejoin KITCHEN KEY"
+      :no_such_seat =>
+        "no seat there has that key. If your game has ended, join again and type: diary"
       :too_soon(left) =>
         "give them another {left.ms().ceil_div(1000).with_noun("second", "seconds")}."
     }
@@ -53,20 +63,55 @@ pub fn Kitchen.new() -> Kitchen { Kitchen {} }
 
 pub fn Kitchen.is_empty(self) -> Bool { @seats.all(seat => seat.client is none) }
 
-pub fn Kitchen.join(edit self, edit mail: Mail, client: ClientId, name: Str) {
-  if @game is not none { fail Refusal.already_started }
-  key = unicode.name_key(name)
-  if @seats.any(seat => unicode.name_key(seat.name) == key) { fail Refusal.name_taken }
+pub fn Kitchen.has_game(self) -> Bool { @game is not none }
+
+pub fn Kitchen.is_abandoned(self, now: MonotonicTime) -> Bool {
+  @is_empty() and now - @last_left_at >= hold_time
+}
+
+pub fn Kitchen.join(edit self, edit mail: Mail, client: ClientId, name: Str, key: Str) {
+  if @has_game() { fail Refusal.name_in_use }
+  if @seats.any(seat => unicode.name_key(seat.name) == unicode.name_key(name)) {
+    fail Refusal.name_taken
+  }
+
   if @seats.size >= roles.size { fail Refusal.full }
 
-  @seats.push(Seat { name, client })
+  @seats.push(Seat { name, key, client })
   @announce(edit mail, "{name} comes in. In the kitchen: {@family()}.")
   mail.send(client, "When everyone is here, any of you can type: start")
+}
+
+// Returns the client that had the seat, if the server hadn't yet seen its connection drop.
+pub fn Kitchen.rejoin(
+  edit self,
+  edit mail: Mail,
+  client: ClientId,
+  key: Str,
+  now: MonotonicTime,
+) -> ClientId? {
+  player =
+    @seats.find_where(seat => sha256.constant_time_eq(seat.key, key)) else fail Refusal.no_such_seat
+  was_empty = @is_empty()
+  displaced = replace(edit @seats[player].client, client)
+  @announce(edit mail, "{@seats[player].name} is back.")
+
+  if @game is some(played) {
+    mail.send(client, "\n{diary.entries(played, @names())}\n\n{pages.smudged_card(played)}\n")
+    mail.send(client, pages.private_notes(played, player))
+    if was_empty { @move_on(edit mail, now) }
+
+    // Moving on has already called the baker, unless this player has yet to compare.
+    if not was_empty or @playing().owes_comparison(player) { mail.send(client, @prompt(player)) }
+  }
+
+  displaced
 }
 
 pub fn Kitchen.leave(edit self, edit mail: Mail, client: ClientId, now: MonotonicTime) {
   player = @seat_of(client)
   @seats[player].client = none
+  @last_left_at = now
   @announce(edit mail, "{@seats[player].name} goes home.")
   if @game is none {
     _ = @seats.remove(player)

@@ -11,7 +11,7 @@ type Scene { kitchen: Kitchen = Kitchen(), mail: Mail = Mail(), now: MonotonicTi
 fn Scene.new(player_count: PlayerCount) -> Scene {
   var scene = Scene { now: Clock.monotonic() }
   for player in 0..player_count {
-    scene.kitchen.join(edit scene.mail, ClientId(player), names[player])
+    scene.kitchen.join(edit scene.mail, ClientId(player), names[player], "key-{player}")
   }
 
   scene.act(0, :start)
@@ -26,6 +26,11 @@ fn Scene.act(edit self, player: Int, action: Action) {
 fn Scene.leave(edit self, player: Int) {
   @mail = Mail()
   @kitchen.leave(edit @mail, ClientId(player), @now)
+}
+
+fn Scene.rejoin(edit self, player: Int) {
+  @mail = Mail()
+  _ = @kitchen.rejoin(edit @mail, ClientId(player), "key-{player}", @now)
 }
 
 // Returns what the latest action told the player.
@@ -141,4 +146,19 @@ test "after two minutes, anyone may skip a silent baker or taster" {
   scene.act(1, :skip)
   expect scene.heard(1).count("sends word") == 2
   expect scene.heard(1).ends_with("It's Cy's turn.")
+}
+
+test "a game stands still while everyone is away, and goes on for the first one back" {
+  var scene = Scene(2)
+  scene.act(0, :change(:water, 2))
+  for player in [0, 1] { scene.leave(player) }
+
+  scene.rejoin(1)
+  expect scene.heard(1).contains("Loaf 2. Ann changed the water from 375 g to 400 g.")
+  expect scene.heard(1).ends_with("Type: compare 1")
+  scene.leave(1)
+
+  scene.rejoin(0)
+  expect scene.heard(0).contains("Ben sends word: It's softer than loaf 1")
+  expect scene.heard(0).count("Your turn.") == 1
 }

@@ -1,6 +1,6 @@
 // These tests run the real main on a simulated network and clock.
 import tasks
-import server/scenarios { checkpoint, close, send_sigterm, write_bytes }
+import server/scenarios { checkpoint, close, send_sigterm, wait, write_bytes }
 
 fn with_server(scenario: fn()) {
   scenarios.run(main, settings: ["--listen", "127.0.0.1:8090"], scenario)
@@ -13,6 +13,17 @@ fn send(connection: Str, text: Str) -> Text {
 
 fn receive(connection: Str) -> Text { send(connection, "") }
 
+fn key_in(reply_to_join: Str) -> Text { copy reply_to_join.words().last() else panic("no reply") }
+
+// Starts a game of Ann and Ben, and returns Ann's key.
+fn start_game() -> Text {
+  key = key_in(send("Ann", "join novak Ann\n"))
+  gather("novak", ["Ben"])
+  _ = send("Ann", "start\n")
+  _ = receive("Ben")
+  key
+}
+
 // Connects each player under their own name, and reads all that they've been sent.
 fn gather(kitchen: Str, names: [Str]) {
   for name in names { _ = send(name, "join {kitchen} {name}\n") }
@@ -22,9 +33,14 @@ fn gather(kitchen: Str, names: [Str]) {
 test "a family meets in its kitchen, and no other kitchen hears them" with scenarios {
   with_server(() => {
     expect receive("Ann").starts_with("THE WAY SHE MADE IT\n")
-    expect send("Ann", "join novak Ann\r\n")
-      == "Ann comes in. In the kitchen: Ann (her husband).\n"
-        + "When everyone is here, any of you can type: start\n"
+    joined = send("Ann", "join novak Ann\r\n")
+    expect joined == """
+      Ann comes in. In the kitchen: Ann (her husband).
+      When everyone is here, any of you can type: start
+      (only you) If you lose your connection, come back with:
+      (only you) rejoin novak {key_in(joined)}
+
+      """
     gather("NOVAK", ["Ben"])
     gather("silva", ["Cy"])
     expect receive("Ann")
@@ -74,7 +90,53 @@ test "two who start at once get one game, and a memory each" with scenarios {
       == send("Ben", "card\n")
     expect send("Ann", "memory\n") != send("Ben", "memory\n")
     expect receive("Ann") == ""
-    expect send("Cy", "join novak Cy\n").contains("in the middle of a game")
+    expect send("Cy", "join novak Cy\n").contains("a game is going on in that kitchen")
+  })
+}
+
+test "only the key gets a seat back, with its memory" with scenarios {
+  with_server(() => {
+    key = start_game()
+    remembered = send("Ann", "memory\n")
+    close("Ann")
+    expect receive("Ben").starts_with("Ann goes home.\n")
+
+    expect send("Eve", "join novak Ann\n").contains("a game is going on")
+    expect send("Eve", "rejoin novak {key[1..]}\n").contains("no seat there has that key")
+    expect send("Eve", "rejoin silva {key}\n").contains("no such kitchen")
+    expect send("Ben", "rejoin novak {key}\n") == "Sorry, you're already in a kitchen.\n"
+    expect send("Ann", "rejoin novak {key}\n").contains(remembered)
+    expect receive("Ben") == "Ann is back.\n"
+  })
+}
+
+test "of several connections with one key, only the latest keeps the seat" with scenarios {
+  with_server(() => {
+    key = start_game()
+    replies = simulate(
+      only: [],
+      () => tasks.map(["phone", "laptop"], device => send(device, "rejoin novak {key}\n")),
+    )
+    expect replies.count(reply => reply.ends_with("from somewhere else. Goodbye.\n")) == 1
+    expect write_bytes("Ann", "", 1s).is_closed()
+    expect receive("Ben") == "Ann is back.\nAnn is back.\n"
+  })
+}
+
+test "a game that everyone has left keeps its kitchen for an hour" with scenarios {
+  with_server(() => {
+    key = start_game()
+    close("Ben")
+    close("Ann")
+    wait(59m, jumps: 2)
+    expect send("Cy", "join novak Cy\n").contains("a game is going on")
+    expect send("Ann", "rejoin novak {key}\n").contains("Your turn.")
+
+    close("Ann")
+    wait(61m, jumps: 2)
+    expect send("Cy", "join novak Cy\n")
+      .starts_with("Cy comes in. In the kitchen: Cy (her husband).")
+    expect send("Ann", "rejoin novak {key}\n").contains("no seat there has that key")
   })
 }
 

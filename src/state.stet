@@ -1,13 +1,19 @@
 // The state that all connections share: the kitchens, and an outbox for each client. A change runs
 // on a draft, so if it fails or panics, the state stays as it was and the other players carry on.
-import shared_state { SharedState, Table, Tx, Visitor }
+import codec
+import shared_state { KeyQueue, SharedState, Table, Tx, Visitor }
 import tasks
 import ./command { Action }
 import ./kitchen { Kitchen }
 import ./layout
 import ./mail { ClientId, Mail }
+import ./pages
 
 pub const max_outbox_size = 64 << 10  // A client that falls further behind is disconnected.
+
+// Every other kitchen has a connection, so the listener's limit on those limits them too.
+const max_deserted_kitchens = 1000
+
 const mail_arrived = tasks.Notify.new()
 
 pub shared port Shared = SharedState<State>
@@ -19,16 +25,18 @@ data Client { outbox: Outbox = Outbox {}, kitchen: Text? = none }
 
 pub type State {
   kitchens: Table<Text, Kitchen> = Table(),
+  deserted: KeyQueue<Text> = KeyQueue(),  // kitchens with a game but no players, oldest first
   clients: Table<ClientId, Client> = Table(),
   connection_count: Int = 0,
 }
 
-pub type Refusal = already_seated | not_seated
+pub type Refusal = already_seated | not_seated | no_such_kitchen
 
 pub Refusal is Shown {
   fn text(self) -> Text {
     match self {
       :already_seated => "you're already in a kitchen."
+      :no_such_kitchen => "there's no such kitchen. Type: join KITCHEN NAME"
       :not_seated => "you're not in a kitchen yet. Type: join KITCHEN NAME"
     }
   }
@@ -36,6 +44,7 @@ pub Refusal is Shown {
 
 fn State.visit_tables(edit self, edit visitor: Visitor) {
   @kitchens.visit(edit visitor)
+  @deserted.visit(edit visitor)
   @clients.visit(edit visitor)
 }
 
@@ -56,17 +65,59 @@ pub fn State.disconnect(edit self, edit tx: Tx, client: ClientId) {
 
   var mail = Mail()
   @kitchens.at_to_edit(name).leave(edit mail, client, Clock.monotonic())
-  if @kitchens.at(name).is_empty() { @kitchens.remove(name) }
+  if @kitchens.at(name).is_empty() { @desert(name) }
   @deliver(edit tx, mail)
+}
+
+// Keeps an empty kitchen only if it has a game to come back to.
+fn State.desert(edit self, name: Str) {
+  if not @kitchens.at(name).has_game() { return @kitchens.remove(name) }
+  @deserted.push_back(name)
+  if @deserted.size() > max_deserted_kitchens and @deserted.pop_front() is some(oldest) {
+    @kitchens.remove(oldest)
+  }
 }
 
 pub fn State.join(edit self, edit tx: Tx, client: ClientId, kitchen_name: Str, name: Str) {
   if @clients.at(client).kitchen is not none { fail Refusal.already_seated }
 
+  edit joined = @kitchens.get_or_insert(kitchen_name, Kitchen())
+  if joined.is_abandoned(Clock.monotonic()) { joined = Kitchen() }
+
   var mail = Mail()
-  @kitchens.get_or_insert(kitchen_name, Kitchen()).join(edit mail, client, name)
-  @clients.at_to_edit(client).kitchen = kitchen_name
+  key = codec.hex(Random.bytes(16))
+  joined.join(edit mail, client, name, key)
+  mail.send(client, "{pages.private_mark} If you lose your connection, come back with:")
+  mail.send(client, "{pages.private_mark} rejoin {kitchen_name} {key}")
+  @enter(client, kitchen_name)
   @deliver(edit tx, mail)
+}
+
+pub fn State.rejoin(edit self, edit tx: Tx, client: ClientId, kitchen_name: Str, key: Str) {
+  if @clients.at(client).kitchen is not none { fail Refusal.already_seated }
+  edit joined = @kitchens.get_to_edit(kitchen_name) else fail Refusal.no_such_kitchen
+
+  var mail = Mail()
+  if joined.rejoin(edit mail, client, key, Clock.monotonic()) is some(displaced) {
+    @dismiss(edit tx, displaced)
+  }
+
+  @enter(client, kitchen_name)
+  @deliver(edit tx, mail)
+}
+
+fn State.enter(edit self, client: ClientId, kitchen_name: Str) {
+  @clients.at_to_edit(client).kitchen = kitchen_name
+  @deserted.remove(kitchen_name)
+}
+
+// Ends the connection of a client whose seat has gone to a newer one.
+fn State.dismiss(edit self, edit tx: Tx, client: ClientId) {
+  edit dismissed = @clients.at_to_edit(client)
+  dismissed.kitchen = none
+  dismissed.outbox.add("You've rejoined from somewhere else. Goodbye.\n")
+  dismissed.outbox.is_last = true
+  tx.wake_all(mail_for(client))
 }
 
 pub fn State.act(edit self, edit tx: Tx, client: ClientId, action: Action) {

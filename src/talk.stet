@@ -79,6 +79,9 @@ fn run(client: ClientId, typed: Command) -> Answer {
     :join(kitchen, name) => {
       shared_state.change(Shared, (shared, tx) => shared.join(edit tx, client, kitchen, name))
     }
+    :rejoin(kitchen, key) => {
+      shared_state.change(Shared, (shared, tx) => shared.rejoin(edit tx, client, kitchen, key))
+    }
     :act(action) => shared_state.change(Shared, (shared, tx) => shared.act(edit tx, client, action))
   }
 

@@ -162,3 +162,69 @@ test "a game stands still while everyone is away, and goes on for the first one 
   expect scene.heard(0).contains("Ben sends word: It's softer than loaf 1")
   expect scene.heard(0).count("Your turn.") == 1
 }
+
+type Player = Int where 0 <= it < 6
+type Step = bake(Item, Notch) | compare_all | act(Player, Action) | come_or_go(Player) | wait
+
+// Some steps will be refused, and a refusal is only shown to the player who asked.
+fn Scene.try_step(edit self, step: Step) {
+  seat_count = @kitchen.seats.size
+  match step {
+    :bake(item, notch) => @try_action(@kitchen.playing().baker, :change(item, notch))
+    :compare_all => for player in @kitchen.playing().tasters() {
+      @try_action(player, :compare(1, ""))
+    }
+    :act(player, action) => @try_action(player % seat_count, discreet(action))
+    :come_or_go(player) if @kitchen.is_away(player % seat_count) => @rejoin(player % seat_count)
+    :come_or_go(player) => @leave(player % seat_count)
+    :wait => @now += patience
+  }
+}
+
+// A player may give a secret away in their own words. That isn't the server's doing.
+fn discreet(action: Action) -> Action {
+  match action {
+    :say(_) => :say("hello")
+    :compare(earlier, _) => :compare(earlier, "hello")
+    else => action
+  }
+}
+
+fn Scene.try_action(edit self, player: Size, action: Action) {
+  if not @kitchen.is_away(player) {
+    @act(player, action) catch _ {}
+  }
+}
+
+test "whatever players do, secrets are kept and the game never waits for someone who is away" (
+  player_count: PlayerCount,
+  steps: List<Step>,
+) {
+  var scene = Scene(player_count)
+  expect_secrets_kept(scene)
+  for step in steps {
+    scene.try_step(step)
+    if not scene.kitchen.has_game() { return }
+
+    expect_secrets_kept(scene)
+    expect scene.kitchen.is_empty()
+      or scene.kitchen.awaited().all(player => not scene.kitchen.is_away(player))
+  }
+}
+
+fn expect_secrets_kept(scene: Scene) {
+  played = scene.kitchen.playing()
+  for player in 0..played.player_count() {
+    heard = scene.heard(player)
+    expect not heard.contains("MARTA'S SUNDAY BREAD")
+
+    own_notes = pages.private_notes(played, player)
+    for line in heard.lines() {
+      if line.starts_with("(only you)") { expect own_notes.lines().has(line) }
+    }
+
+    for other in 0..played.player_count() {
+      expect other == player or not heard.contains(wording.recollection(played.memory_of(other)))
+    }
+  }
+}

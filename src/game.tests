@@ -34,18 +34,10 @@ test "every game can be won in its Sundays" (seed: Int, player_count: PlayerCoun
 }
 
 test "a recipe that isn't hers wins if it satisfies every memory" {
-  dealt = puzzle.deal(1, 2)
-  is_unnoticed = Item.all.map(
-    item => dealt.memories.all(
-      memory => memory.quality != :height and oven.effect(item, memory.quality) == 0
-    )
-  )
-  item = Item.all[is_unnoticed.find(true) else panic("this deal has no such item")]
-  other_notch = if dealt.original.notch(item) == 2 { 1 } else { 2 }
-
+  dealt = puzzle.deal(1, 2)  // They remember the height and the moisture, which honey leaves alone.
   var game = Game(dealt)
-  game.play(0, item, other_notch)
-  game.bake_toward(dealt.original.changed(item, other_notch))
+  game.play(0, :honey, 2)
+  game.bake_toward(dealt.original.changed(:honey, 2))
   expect game.outcome() == :won
   expect game.latest().recipe != dealt.original
 }
@@ -68,11 +60,11 @@ test "players take turns, until the Sundays run out" {
 test "the oven waits until everyone has compared the loaf once, with an earlier one" {
   var game = Game(puzzle.deal(1, 3))
   expect game.compare(0, 1, "") fails Refusal.no_comparison_due
-  game.change(0, :water, 2)
+  game.change(0, :baking, -1)
 
   expect game.compare(0, each(-1, 0, 2, 3), "") fails Refusal.not_earlier
   expect game.compare(0, 1, "").comparison
-    == Comparison { quality: :moisture, direction: :more, progress: :closer }
+    == Comparison { quality: :moisture, direction: :more, progress: :right }
   expect game.compare(0, 1, "") fails Refusal.no_comparison_due
   expect game.tasters() == [1, 2]
   expect game.change(1, :rye, 2) fails Refusal.still_tasting

@@ -6,8 +6,8 @@ const names: List<Text> = ["Ann", "Ben", "Cy", "Di", "Ed", "Flo"]
 // A kitchen under test, in which player n has client n.
 type Scene { kitchen: Kitchen = Kitchen(), mail: Mail = Mail(), now: MonotonicTime }
 
-// Returns a game that has just started. With three players, they remember the moisture, the crust
-// and the color.
+// Returns a game that has just started. With three players, they remember the moisture, the color
+// and the crust.
 fn Scene.new(player_count: PlayerCount) -> Scene {
   var scene = Scene { now: Clock.monotonic() }
   for player in 0..player_count {
@@ -60,27 +60,27 @@ test "everyone sees a change, and tastes the loaf in private" {
   expect scene.heard(0)
     .ends_with("Sunday 1 of 4, loaf 2 of 13. Your turn. Type: change ITEM AMOUNT")
   expect scene.heard(1).ends_with("Sunday 1 of 4, loaf 2 of 13. It's Ann's turn.")
-  expect scene.act(1, :change(:water, 2)) fails game.Refusal.not_your_turn
+  expect scene.act(1, :change(:baking, -1)) fails game.Refusal.not_your_turn
 
-  scene.act(0, :change(:water, 2))
+  scene.act(0, :change(:baking, -1))
   expect scene.heard(1) == """
 
-    Ann changes the water from 375 g to 400 g, and bakes loaf 2.
-    (only you) Loaf 2 is a little too crusty.
+    Ann changes the baking from 40 min to 35 min, and bakes loaf 2.
+    (only you) Loaf 2 is far too dark.
     Compare it with the first loaf. Type: compare 1
     """
 }
 
 test "everyone hears each comparison, and the last one calls the next baker" {
   var scene = Scene(3)
-  scene.act(0, :change(:water, 2))
+  scene.act(0, :change(:baking, -1))
   scene.act(1, :compare(1, "Getting there"))
-  expect scene.heard(2) == `Ben: It's softer than loaf 1, and closer to hers. "Getting there"`
+  expect scene.heard(2) == `Ben: It's paler than loaf 1, and closer to hers. "Getting there"`
 
   scene.act(0, :compare(1, ""))
   scene.act(2, :compare(1, ""))
   expect scene.heard(1) == """
-    Cy: It's as dark as loaf 1, and no closer to hers.
+    Cy: It's softer than loaf 1, and further from hers.
 
     Sunday 1 of 4, loaf 3 of 13. Your turn. Type: change ITEM AMOUNT
     """
@@ -115,13 +115,13 @@ test "a player who leaves loses their turns, but still sends comparisons" {
   scene.leave(0)
   expect scene.heard(2) == "Ann goes home.\n\nSunday 1 of 4, loaf 2 of 13. It's Ben's turn."
 
-  scene.act(1, :change(:water, 2))
-  expect scene.heard(2).ends_with("Ann sends word: It's moister than loaf 1, and closer to hers.")
+  scene.act(1, :change(:baking, -1))
+  expect scene.heard(2).ends_with("Ann sends word: It's moister than loaf 1, and just like hers.")
   scene.act(1, :compare(1, ""))
   scene.leave(2)
   expect scene.heard(1) == """
     Cy goes home.
-    Cy sends word: It's as dark as loaf 1, and no closer to hers.
+    Cy sends word: It's softer than loaf 1, and further from hers.
 
     Sunday 1 of 4, loaf 3 of 13. Your turn. Type: change ITEM AMOUNT
     """
@@ -138,7 +138,7 @@ test "after two minutes, anyone may skip a silent baker or taster" {
     == "Cy won't wait any longer for Ann.\n\nSunday 1 of 4, loaf 2 of 13. It's Ben's turn."
   expect scene.act(2, :skip) fails Refusal.too_soon(2m)
 
-  scene.act(1, :change(:water, 2))
+  scene.act(1, :change(:baking, -1))
   scene.act(1, :compare(1, ""))
   scene.act(1, :show_card)
   expect scene.heard(1).ends_with("Waiting for a comparison from Ann, Cy.")
@@ -150,16 +150,16 @@ test "after two minutes, anyone may skip a silent baker or taster" {
 
 test "a game stands still while everyone is away, and goes on for the first one back" {
   var scene = Scene(2)
-  scene.act(0, :change(:water, 2))
+  scene.act(0, :change(:baking, -1))
   for player in [0, 1] { scene.leave(player) }
 
   scene.rejoin(1)
-  expect scene.heard(1).contains("Loaf 2. Ann changed the water from 375 g to 400 g.")
+  expect scene.heard(1).contains("Loaf 2. Ann changed the baking from 40 min to 35 min.")
   expect scene.heard(1).ends_with("Type: compare 1")
   scene.leave(1)
 
   scene.rejoin(0)
-  expect scene.heard(0).contains("Ben sends word: It's softer than loaf 1")
+  expect scene.heard(0).contains("Ben sends word: It's moister than loaf 1")
   expect scene.heard(0).count("Your turn.") == 1
 }
 

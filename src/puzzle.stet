@@ -8,7 +8,7 @@ import ./recipe { Item, Recipe }
 
 pub const min_players = 2
 pub const max_players = 6  // There's a quality for each.
-const smudge_count = 4
+const smudge_count = 5
 
 pub type PlayerCount = Int where min_players <= it <= max_players
 
@@ -55,8 +55,12 @@ fn draw(edit rng: Rng, player_count: PlayerCount) -> Puzzle {
   }
 }
 
-// A puzzle is too easy if the best guess at the card wins, or one lucky change to it would.
+// A puzzle is too easy if two lucky changes to the best guess at the card would win. Changing an
+// item to the amount that it has is among those tried, so this covers fewer changes too.
 fn Puzzle.is_too_easy(self) -> Bool {
-  guess = @card.best_guess()
-  Item.all.any(item => recipe.notches.any(notch => @is_solved_by(guess.changed(item, notch))))
+  neighbors(@card.best_guess()).any(near => neighbors(near).any(attempt => @is_solved_by(attempt)))
+}
+
+fn neighbors(start: Recipe) -> List<Recipe> {
+  Item.all.flat_map(item => recipe.notches.map(notch => start.changed(item, notch)))
 }

@@ -3,13 +3,26 @@ test "each player remembers a different quality" (seed: Int, player_count: Playe
   expect Set.of(qualities).size == player_count
 }
 
-test "four amounts are lost, and filling them in wins" (seed: Int, player_count: PlayerCount) {
+test "five amounts are lost, and filling them in wins" (seed: Int, player_count: PlayerCount) {
   puzzle = deal(seed, player_count)
   lost = Item.all.filter(item => puzzle.card.line(item) is not :legible(_))
-  expect lost.size == 4
+  expect lost.size == 5
 
   var attempt = puzzle.card.best_guess()
   expect not puzzle.is_solved_by(attempt)
   for item in lost { attempt = attempt.changed(item, puzzle.original.notch(item)) }
   expect puzzle.is_solved_by(attempt)
+}
+
+test "no two changes win" (
+  seed: Int,
+  player_count: PlayerCount,
+  changes: [(Item, recipe.Notch); 2],
+) {
+  puzzle = deal(seed, player_count)
+  var attempt = puzzle.card.best_guess()
+  for (item, notch) in changes {
+    attempt = attempt.changed(item, notch)
+    expect not puzzle.is_solved_by(attempt)
+  }
 }

@@ -1,8 +1,63 @@
-// Checks the built server over real sockets. PROGRAM is its path, and PORT is a free port.
+// Plays a hundred of the longest games at once on the built server, over real sockets: six players
+// in each, the longest names and remarks, and all thirteen loaves.
+// PROGRAM is the server's path, and PORT is a free port.
 import exec
 import net
 import settings
 import unix
+
+const kitchen_count = 100
+const player_count = 6
+
+type Player { socket: net.Conn, unread: List<u8> = [] }
+
+fn Player.send(self, line: Str) { @socket.add("{line}\n".bytes) }
+
+// Returns all that has arrived up to the marker.
+fn Player.read_until(edit self, marker: Str) -> Text {
+  loop {
+    if @unread.find_bytes(marker) is some(at) {
+      text = @unread[..at].utf8_lossy()
+      @unread.remove_range(0, at + marker.size)
+      return text
+    }
+
+    @unread.extend(@socket.next() else panic("the connection ended before: {marker}"))
+  }
+}
+
+fn gather(port: net.Port, kitchen: Int) -> List<Player> {
+  var family = List<Player>()
+  for number in 0..player_count {
+    var player = Player { socket: net.connect("127.0.0.1", port) }
+    player.send("join kitchen{kitchen} Maximiliane{number}")
+    _ = player.read_until("rejoin kitchen{kitchen}")
+    family.push(player)
+  }
+
+  family[0].send("start")
+  family
+}
+
+// Only the honey ever changes, and no puzzle can be won with one item.
+fn play_turn(edit family: List<Player>, loaf: Int) {
+  edit baker = family[(loaf - 2) % player_count]
+  _ = baker.read_until("Your turn.")
+  baker.send("change honey 10\nchange honey 30")  // Whichever is a change goes through.
+
+  for edit player in family {
+    _ = player.read_until("(only you) Loaf {loaf} is")
+    if loaf < 13 { player.send("compare {loaf - 1} {"é".repeat(40)}") }
+  }
+}
+
+fn check_ending(edit player: Player) {
+  ending = player.read_until("To play again")
+  if not ending.contains("The Sundays have run out") { panic("the game wasn't lost") }
+  if not ending.contains("MARTA'S SUNDAY BREAD") { panic("her card is missing") }
+  if ending.count("é".repeat(40)) != 11 * player_count { panic("the diary lacks a remark") }
+  if ending.lines().any(line => line.char_count() > 79) { panic("a line is too wide") }
+}
 
 fn main() {
   program = Env.get("PROGRAM") else panic("PROGRAM isn't set")
@@ -12,8 +67,15 @@ fn main() {
     else panic("the server didn't start")
   if Exec.stream(server, :output)?.next() is none { panic("the server didn't start") }
 
-  client = net.connect("127.0.0.1", port)
-  if not (client.next() else []).starts_with("THE WAY SHE MADE IT") { panic("no welcome") }
+  var families = List<List<Player>>()
+  for kitchen in 0..kitchen_count { families.push(gather(port, kitchen)) }
+  for loaf in 2..=13 {
+    for edit family in families { play_turn(edit family, loaf) }
+  }
+
+  for edit family in families {
+    for edit player in family { check_ending(edit player) }
+  }
 
   // On Windows, :term is a kill.
   stopped = exec.stop(server, :term, 10s)

@@ -1,5 +1,4 @@
 // The smudged recipe card.
-import arrays
 import random { Rng }
 import ./recipe { Item, Notch, Recipe }
 
@@ -26,13 +25,16 @@ pub fn smudge(edit rng: Rng, original: Recipe, smudge_count: Size) -> Card {
   claim result.is_true_of(original)
 
   lost = rng.sample(Item.all, smudge_count)
-  Card {
-    lines: arrays.map(Item.all, item => match lost.find(item) {
+  var card = Card { lines: [:smudged; 7] }
+  for item in Item.all {
+    card.lines[Int(item)] = match lost.find(item) {
       none => :legible(original.notch(item))
       some(0) => margin_note(original.notch(item))
       some(_) => :smudged
-    }),
+    }
   }
+
+  card
 }
 
 fn margin_note(notch: Notch) -> Line {
@@ -43,10 +45,16 @@ fn margin_note(notch: Notch) -> Line {
 pub fn Card.best_guess(self) -> Recipe {
   claim @is_true_of(result)
 
-  Recipe(arrays.map(@lines, line => match line {
+  var guess = recipe.usual
+  for item in Item.all { guess = guess.changed(item, @line(item).best_guess()) }
+  guess
+}
+
+fn Line.best_guess(self) -> Notch {
+  match self {
     :legible(notch) => notch
     :more_than_usual => 1
     :less_than_usual => -1
     :smudged => 0
-  }))
+  }
 }

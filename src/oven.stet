@@ -1,6 +1,5 @@
 // The invented model of baking. It uses whole numbers and no ports, so the same recipe always bakes
 // the same loaf.
-import arrays
 import ./recipe { Item, Notch, Recipe }
 
 pub table Quality | high: Str | more: Str  | low: Str | less: Str {
@@ -45,7 +44,11 @@ fn score(recipe: Recipe, quality: Quality) -> Score {
 }
 
 pub fn bake(recipe: Recipe) -> Loaf uses nothing {
-  Loaf { scores: arrays.map(Quality.all, quality => score(recipe, quality)) }
+  claim every quality: Quality { result.score(quality) == score(recipe, quality) }
+
+  var loaf = Loaf { scores: [0; 6] }
+  for quality in Quality.all { loaf.scores[Int(quality)] = score(recipe, quality) }
+  loaf
 }
 
 pub proof fn a_change_affects_several_qualities(recipe: Recipe, item: Item, notch: Notch) {

@@ -1,5 +1,4 @@
 // Deals one game's secrets: her recipe, what's left of its card, and a memory for each player.
-import arrays
 import random { Rng }
 import ./card { Card }
 import ./memory { Memory }
@@ -45,7 +44,8 @@ pub fn deal(seed: Int, player_count: PlayerCount) -> Puzzle {
 fn draw(edit rng: Rng, player_count: PlayerCount) -> Puzzle {
   claim result.memories.size == player_count
 
-  original = Recipe(arrays.map(Item.all, _ => rng.between(-2, 2)))
+  var original = recipe.usual
+  for item in Item.all { original = original.changed(item, rng.between(-2, 2)) }
   loaf = oven.bake(original)
   Puzzle {
     original,

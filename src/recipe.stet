@@ -33,9 +33,6 @@ pub type Recipe { notches: [Notch; 7] }
 
 pub const usual: Recipe = Recipe { notches: [0; 7] }
 
-// The notches are in the order of `Item.all`.
-pub fn Recipe.new(amounts: [Notch; 7]) -> Recipe { Recipe { notches: amounts } }
-
 pub fn Recipe.notch(self, item: Item) -> Notch { @notches[Int(item)] }
 
 pub fn Recipe.changed(self, item: Item, notch: Notch) -> Recipe {

@@ -14,3 +14,23 @@
 5. A turn changes exactly one ingredient or timing, and nobody bakes out of turn.
 6. Nobody else is shown my memory, and nobody is shown her recipe, until the game is over.
 7. A comparison never lies.
+
+## Other rules that a player would notice
+- Five of the card's seven amounts are smudged, and one of those may keep a note of "more than" or
+  "less than" the usual amount. Each item has five allowed amounts. Legible ones may be changed too.
+- Loaf 1 is the widower's best guess at the card, takes no turn, and gets no comparisons. No puzzle
+  can be won in fewer than three changes.
+- A memory is satisfied by a loaf within 3 points of hers, where one step of an item is worth 3 to 7.
+  A miss of over 10 tastes "far" off. Players never see the points.
+- The next loaf waits for everyone's comparison. Its own words may be 40 characters long.
+- The first to join plays the widower, and turns go in the order of joining. Nobody can join during
+  a game, but until it starts, anyone who knows the kitchen's name can.
+- The memory of a player who leaves still counts. Their turns pass to the next player, at no cost in
+  loaves, and the server compares each loaf with the one before for them. It does the same once for a
+  player who is skipped.
+- A seat is kept until its game ends, even after `quit`. Rejoining ends the seat's older connection.
+- A game that everyone has left is kept for at least an hour, unless 1,000 others are left after it.
+  After that hour, a `join` takes over the kitchen.
+- After a game, `diary` shows its last page until the next one starts or the kitchen empties.
+- Names have up to 12 letters or digits, and their case doesn't matter. A line has up to 512 bytes.
+- A player is disconnected after two silent hours, or on falling 64 KB behind in reading.

@@ -87,7 +87,9 @@ pub fn parse(line: [u8]) -> Command? {
     }
     "rejoin" => {
       [kitchen, key] = rest else fail BadLine.usage("rejoin KITCHEN KEY")
-      :rejoin(unicode.name_key(parse_name(kitchen)), key)
+
+      // The server spelled this name, and folding its case may have made it longer than a new one.
+      :rejoin(unicode.name_key(kitchen), key)
     }
     "change" => :act(parse_change(rest))
     "compare" => :act(parse_compare(rest))
@@ -112,7 +114,8 @@ fn parse_compare(words: [Str]) -> Action {
   earlier =
     words.first()?.to_int() else fail BadLine.usage("compare N [WORDS], where N is a loaf's number")
   remark = words[1..].join(" ")
-  if remark.char_count() > max_remark_length { fail BadLine.long_remark }
+  length = max(remark.char_count(), unicode.display_width(remark))  // It has to fit the diary.
+  if length > max_remark_length { fail BadLine.long_remark }
   :compare(earlier, remark)
 }
 

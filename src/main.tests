@@ -56,8 +56,9 @@ test "a family meets in its kitchen, and no other kitchen hears them" with scena
   })
 }
 
-test "anyone may read the tips" with scenarios {
+test "anyone may read the help and the tips" with scenarios {
   with_server(() => {
+    expect send("Ann", "help\n").contains("\nchange ITEM AMOUNT  on your turn")
     expect send("Ann", "tips\n").contains("\n  rising    sourer, airier, taller\n")
   })
 }
@@ -94,6 +95,19 @@ test "two who start at once get one game, and a memory each" with scenarios {
   })
 }
 
+test "two who bake at once use up one turn" with scenarios {
+  with_server(() => {
+    _ = start_game()
+
+    // The card may already have one of these amounts, but not both.
+    changes = "change honey 10\nchange honey 30\n"
+    replies = simulate(only: [], () => tasks.map(["Ann", "Ben"], name => send(name, changes)))
+    expect replies.all(reply => reply.count("Ann changes the honey") == 1)
+    expect not send("Ann", "diary\n").contains("Loaf 3")
+    expect send("Ben", changes).contains("Sorry, everyone has to compare this loaf")
+  })
+}
+
 test "only the key gets a seat back, with its memory" with scenarios {
   with_server(() => {
     key = start_game()
@@ -107,6 +121,15 @@ test "only the key gets a seat back, with its memory" with scenarios {
     expect send("Ben", "rejoin novak {key}\n") == "Sorry, you're already in a kitchen.\n"
     expect send("Ann", "rejoin novak {key}\n").contains(remembered)
     expect receive("Ben") == "Ann is back.\n"
+  })
+}
+
+test "the rejoin line works as it's given, even if the kitchen's name grew" with scenarios {
+  with_server(() => {
+    joined = send("Ann", "join Großstraße12 Ann\n")
+    expect joined.contains("rejoin grossstrasse12 ")
+    _ = receive("phone")  // the welcome
+    expect send("phone", "rejoin grossstrasse12 {key_in(joined)}\n") == "Ann is back.\n"
   })
 }
 
@@ -158,6 +181,16 @@ test "a player who stops reading is dropped, and doesn't hold up the others" wit
 
     expect receive("Ben").ends_with("You fell too far behind, and have been disconnected.\n")
     expect receive("Ann") == "Ben goes home.\n"
+  })
+}
+
+test "a player who is silent for two hours is told goodbye" with scenarios {
+  with_server(() => {
+    gather("novak", ["Ann"])
+    wait(119m, jumps: 2)
+    expect receive("Ann") == ""
+    wait(2m, jumps: 2)
+    expect receive("Ann") == "You've been quiet for a long time. Goodbye.\n"
   })
 }
 

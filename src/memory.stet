@@ -22,6 +22,11 @@ pub fn Memory.taste(self, loaf: Loaf) -> Taste {
   claim if result is :far_under | :under { loaf.score(@quality) < @score }
   claim if result is :far_over | :over { loaf.score(@quality) > @score }
 
+  // These are the numbers in NOTES.md, written out so that a slip in a constant can't change both.
+  spec miss = (loaf.score(@quality) - @score).abs()
+  claim (result is :under | :over) == (3 < miss <= 10)
+  claim (result is :far_under | :far_over) == (miss > 10)
+
   if @is_satisfied_by(loaf) { return :right }
   is_far = @distance(loaf) > near_miss
   if loaf.score(@quality) < @score {

@@ -29,3 +29,13 @@ test card_line {
   :rising, :less_than_usual => `~~~ "less than 8 h!"`
   :rye, :smudged            => "~~~"
 }
+
+test tip {
+  :water    => "airier, moister, softer"
+  :rye      => "flatter, darker, sourer, moister"
+  :starter  => "sourer, taller, paler"
+  :honey    => "darker, softer, milder"
+  :kneading => "taller, denser, crustier"
+  :rising   => "sourer, airier, taller"
+  :baking   => "crustier, drier, darker"
+}

@@ -1,4 +1,6 @@
 // The rules of one game. Players are numbered from 0, and loaves from 1.
+part proofs/winnable
+
 import ./card { Card }
 import ./memory { Comparison, Memory }
 import ./oven { Loaf }

@@ -18,6 +18,11 @@ pub type Puzzle {
 }
   claim min_players <= @memories.size <= max_players
 
+  // No two players remember the same quality.
+  claim every later in 0..@memories.size {
+    every earlier in 0..later { @memories[earlier].quality != @memories[later].quality }
+  }
+
   // What can be read on the card is true.
   claim @card.is_true_of(@original)
 
@@ -33,6 +38,9 @@ pub fn Puzzle.is_solved_by(self, attempt: Recipe) -> Bool {
 
 pub fn deal(seed: Int, player_count: PlayerCount) -> Puzzle {
   claim result.memories.size == player_count
+
+  // The game isn't over before it has begun.
+  claim not result.is_solved_by(result.card.best_guess())
 
   var rng = random.new(seed)
   loop {

@@ -1,0 +1,305 @@
+// Plays generated games in a kitchen, and checks what its players read against a record that's kept
+// here. The record has its own amounts, words and judgments, and shares only the deal and the oven.
+import ./command { Action }
+import ./kitchen { Kitchen }
+import ./mail { ClientId, Mail }
+import ./oven { Quality }
+import ./puzzle { PlayerCount, Puzzle }
+import ./recipe { Item, Notch, Recipe }
+import ./wording
+
+table amounts(item: Item) -> ([Int; 5], Str) {
+  :water    => ([300, 325, 350, 375, 400], "g")
+  :rye      => ([0, 50, 100, 150, 200], "g")
+  :starter  => ([50, 100, 150, 200, 250], "g")
+  :honey    => ([0, 10, 20, 30, 40], "g")
+  :kneading => ([0, 5, 10, 15, 20], "min")
+  :rising   => ([4, 6, 8, 10, 12], "h")
+  :baking   => ([30, 35, 40, 45, 50], "min")
+}
+
+fn amount(item: Item, notch: Notch) -> Text { "{amounts(item).0[notch + 2]} {amounts(item).1}" }
+
+table adjectives(quality: Quality) -> (Str, Str, Str, Str) {
+  :crust    => ("soft", "softer", "crusty", "crustier")
+  :sourness => ("mild", "milder", "sour", "sourer")
+  :height   => ("flat", "flatter", "tall", "taller")
+  :crumb    => ("dense", "denser", "airy", "airier")
+  :color    => ("pale", "paler", "dark", "darker")
+  :moisture => ("dry", "drier", "moist", "moister")
+}
+
+// What has happened in one game.
+type Record { dealt: Puzzle, names: List<Text>, recipes: List<Recipe>, diary: Text }
+
+fn Record.new(dealt: Puzzle, names: [Text]) -> Record {
+  guess = dealt.card.best_guess()
+  listed = Item.all.map(item => "{item.name} {amount(item, guess.notch(item))}").join(", ")
+  diary = "OUR BAKING DIARY Before the first Sunday Loaf 1. {names[0]}'s guess: {listed}."
+  Record { dealt, names: copy names, recipes: [guess], diary }
+}
+
+fn Record.latest(self) -> Recipe { @recipes[@recipes.size - 1] }
+
+// How much more of the player's quality a loaf has than hers had.
+fn Record.excess(self, player: Int, loaf: Int) -> Int {
+  quality = @dealt.memories[player].quality
+  oven.bake(@recipes[loaf - 1]).score(quality) - oven.bake(@dealt.original).score(quality)
+}
+
+fn Record.taste(self, player: Int, loaf: Int) -> Text {
+  (low, _, high, _) = adjectives(@dealt.memories[player].quality)
+  excess = @excess(player, loaf)
+  if excess.abs() <= 3 { return "just like hers" }
+  "{if excess.abs() > 10 { "far" } else { "a little" }} too {if excess < 0 { low } else { high }}"
+}
+
+fn Record.is_won(self) -> Bool {
+  every player in 0..@names.size { @excess(player, @recipes.size).abs() <= 3 }
+}
+
+// Returns what everyone should be told.
+fn Record.change(edit self, baker: Int, item: Item, notch: Notch) -> Text {
+  what = "the {item.name} from {amount(item, @latest().notch(item))} to {amount(item, notch)}"
+  if @recipes.size % 3 == 1 { @diary.add(" Sunday {@recipes.size / 3 + 1}") }
+  @recipes.push(@latest().changed(item, notch))
+  @diary.add(" Loaf {@recipes.size}. {@names[baker]} changed {what}.")
+  "{@names[baker]} changes {what}, and bakes loaf {@recipes.size}."
+}
+
+// Returns what everyone should be told, after the player's name.
+fn Record.compare(edit self, player: Int, earlier: Int, own_words: Str) -> Text {
+  (_, less, high, more) = adjectives(@dealt.memories[player].quality)
+  (now, before) = (@excess(player, @recipes.size), @excess(player, earlier))
+  direction = if now == before {
+    "as {high} as"
+  } else {
+    "{if now < before { less } else { more }} than"
+  }
+
+  progress = match (now.abs() - before.abs()).sign() {
+    _ if now.abs() <= 3 => "just like"
+    -1 => "closer to"
+    0 => "no closer to"
+    else => "further from"
+  }
+
+  var said = "{direction} loaf {earlier}, and {progress} hers."
+  if own_words != "" { said.add(" \"{own_words}\"") }
+  @diary.add(" {@names[player]}: {said}")
+  "It's {said}"
+}
+
+fn Record.card(self) -> Text {
+  rows = Item.all.map(item => {
+    hers = @dealt.original.notch(item)
+    written: Text = match @dealt.card.line(item) {
+      :legible(_) => amount(item, hers)
+      :smudged => "~~~"
+      else => "~~~ \"{if hers > 0 { "more" } else { "less" }} than {amount(item, 0)}!\""
+    }
+
+    allowed = amounts(item).0.map(number => "{number}").join(" ")
+    "{item.name} {written} {amount(item, @latest().notch(item))} {allowed} {amounts(item).1}"
+  })
+
+  "her card loaf {@recipes.size} allowed amounts {rows.join(" ")}"
+}
+
+fn Record.recollection(self, player: Int) -> Text {
+  remembered = @dealt.memories[player]
+  "the {remembered.quality.name}: {wording.recollection(remembered)}."
+}
+
+fn Record.notes(self, player: Int) -> Text {
+  var notes = "(only you) You remember {@recollection(player)}"
+  for loaf in 1..=@recipes.size {
+    notes.add(" (only you) Loaf {loaf} is {@taste(player, loaf)}.")
+  }
+
+  notes
+}
+
+// The right half of the last page, without the card's border.
+fn Record.revelation(self) -> Text {
+  var text = "MARTA'S SUNDAY BREAD hers ours"
+  for item in Item.all {
+    text.add(" {item.name}{if @dealt.card.line(item) is :legible(_) { "" } else { "*" }}")
+    text.add(" {amount(item, @dealt.original.notch(item))} {amount(item, @latest().notch(item))}")
+  }
+
+  text.add(" * was smudged WHAT WE REMEMBERED")
+  for player, name in @names {
+    text.add(" {name}, {@recollection(player)} Ours was {@taste(player, @recipes.size)}.")
+  }
+
+  text
+}
+
+// Each player's name is also their key.
+type Family {
+  kitchen: Kitchen = Kitchen(),
+  mail: Mail = Mail(),
+  names: List<Text> = [],
+  clients: Map<Text, ClientId> = Map(),
+  connection_count: Int = 0,
+}
+
+fn Family.connect(edit self, name: Str) -> ClientId {
+  @mail = Mail()
+  @connection_count += 1
+  @clients[name] = ClientId(@connection_count)
+  @clients[name]
+}
+
+fn Family.join(edit self, name: Str) {
+  client = @connect(name)
+  @kitchen.join(edit @mail, client, name, name)
+  @names.push(name)
+}
+
+fn Family.rejoin(edit self, player: Int) {
+  client = @connect(@names[player])
+  _ = @kitchen.rejoin(edit @mail, client, @names[player], Clock.monotonic())
+}
+
+fn Family.leave(edit self, player: Int) {
+  @kitchen.leave(edit @mail, @clients[@names[player]], Clock.monotonic())
+}
+
+fn Family.act(edit self, player: Int, action: Action, seed: Int = 0) {
+  @mail = Mail()
+  @kitchen.act(edit @mail, @clients[@names[player]], action, Clock.monotonic(), seed)
+}
+
+fn Family.heard(self, player: Int) -> Text {
+  letters = @mail.letters.filter(letter => letter.to == @clients[@names[player]])
+  letters.map(letter => letter.text).join("\n")
+}
+
+// Returns what the player was last told, with one space between its words.
+fn Family.words(self, player: Int) -> Text { squeezed(@heard(player)) }
+
+fn squeezed(text: Str) -> Text { text.words().list().join(" ") }
+
+type Player = Int where 0 <= it < 6
+
+// Most rounds that `aim` set an item to her amount, so that some games are won.
+data Round { item: Item, notch: Notch, aim: Bool, away: Player?, first: Player, earlier: [u8; 6] }
+data Play { seed: Int, rounds: [Round; 12] }
+
+fn Round.change(self, record: Record) -> (Item, Notch) {
+  (hers, ours) = (record.dealt.original, record.latest())
+  if @aim and Item.all.first_where(item => hers.notch(item) != ours.notch(item)) is some(item) {
+    return (item, hers.notch(item))
+  }
+
+  (@item, if @notch != ours.notch(@item) { @notch } else if @notch == 2 { -2 } else { @notch + 1 })
+}
+
+fn Family.play(edit self, play: Play) {
+  count = PlayerCount(@names.size)
+  var record = Record(puzzle.deal(play.seed, count), @names), baker = 0
+  @act(count - 1, :start, play.seed)
+  for player in 0..count {
+    expect @words(player).contains("{@names[0]} baked loaf 1 alone")
+    expect @words(player).contains(record.card()) and @words(player).contains(record.notes(player))
+  }
+
+  for round in play.rounds {
+    away = round.away.map(player => player % count)
+    if away is some(player) { @leave(player) }
+    if away == baker { baker = (baker + 1) % count }
+    present =
+      List.filled_by(count, at => (round.first + at) % count).filter(player => away != player)
+
+    (item, notch) = round.change(record)
+    @act(baker, :change(item, notch))
+    news = record.change(baker, item, notch)
+    loaf = record.recipes.size
+    for player in present {
+      expect @words(player)
+        .starts_with("{news} (only you) Loaf {loaf} is {record.taste(player, loaf)}.")
+    }
+
+    if record.is_won() or loaf == 13 {
+      @expect_ending(record, present[0])
+      if away is some(player) { _ = @names.remove(player) }
+      return
+    }
+
+    if away is some(absent) {
+      word = "{@names[absent]} sends word: {record.compare(absent, loaf - 1, "")}"
+      expect present.all(player => @words(player).ends_with(word))
+    }
+
+    for taster in present {
+      earlier = 1 + round.earlier[taster] % (loaf - 1)
+      own_words = if round.aim { "" } else { "says {taster}" }
+      @act(taster, :compare(earlier, own_words))
+      said = "{@names[taster]}: {record.compare(taster, earlier, own_words)}"
+      expect present.all(player => @heard(player).lines()[0] == said)
+    }
+
+    baker = (baker + if away == (baker + 1) % count { 2 } else { 1 }) % count
+    if away is some(player) {
+      @rejoin(player)
+      pages = "{record.diary} {record.card()} {record.notes(player)}"
+      expect @words(player) == "{@names[player]} is back. {pages} {@prompt(record, baker, player)}"
+    }
+
+    @expect_pages(record, baker, present[0])
+  }
+}
+
+fn Family.prompt(self, record: Record, baker: Int, player: Int) -> Text {
+  call: Text = if player == baker {
+    "Your turn. Type: change ITEM AMOUNT"
+  } else {
+    "It's {@names[baker]}'s turn."
+  }
+
+  "Sunday {(record.recipes.size + 2) / 3} of 4, loaf {record.recipes.size + 1} of 13. {call}"
+}
+
+fn Family.expect_pages(edit self, record: Record, baker: Int, reader: Int) {
+  @act(reader, :show_card)
+  expect @words(reader) == "{record.card()} {@prompt(record, baker, reader)}"
+  @act(reader, :show_diary)
+  expect @words(reader) == record.diary
+  @act(reader, :show_memory)
+  expect @words(reader) == record.notes(reader)
+}
+
+fn Family.expect_ending(edit self, record: Record, reader: Int) {
+  ending = @heard(reader)
+  expect ending.contains("Nobody speaks. {@names[0]} cuts") == record.is_won()
+  expect ending.contains("isn't quite hers. {@names[0]} wraps") == not record.is_won()
+
+  @act(reader, :show_diary)
+  page = @heard(reader)
+  expect ending.ends_with("\n\n{page}\n\nTo play again, type: start")
+  left = page.lines().map(line => line.first_bytes(50))
+  right = page.lines().map(line => line[min(50, line.size)..].trim_chars(border))
+  expect squeezed(left.join(" ")) == record.diary
+  expect squeezed(right.join(" ")) == record.revelation()
+}
+
+const border = ascii_set("+-|")
+
+test "every page and every word that players read is true of their own game" (
+  player_count: PlayerCount,
+  early_leaver: Player,
+  plays: [Play; 2],
+) {
+  var family = Family {}
+  for name in ["Ann", "Ben", "Cy", "Di", "Ed", "Flo"][..player_count] { family.join(name) }
+
+  // The seats move up when someone leaves between games, so nobody's number is to be relied on.
+  family.leave(early_leaver % player_count)
+  _ = family.names.remove(early_leaver % player_count)
+  family.join("Gus")
+  family.play(plays[0])
+  if family.names.size < 6 { family.join("Maximiliane") }
+  family.play(plays[1])
+}

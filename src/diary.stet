@@ -1,6 +1,6 @@
 // Writes out the family's baking diary, and the last page, which sets it beside her card.
 import unicode
-import ./game { Game }
+import ./game { Entry, Game }
 import ./layout
 import ./recipe { Item }
 import ./wording
@@ -10,15 +10,15 @@ const gutter = 2
 const diary_width = layout.screen_width - gutter - card_width
 
 // The names are the players', in order.
-pub fn entries(played: Game, names: [Text]) -> Text {
+pub fn entries(loaves: [Entry], names: [Text]) -> Text {
   var lines: List<Text> = ["OUR BAKING DIARY", "", "Before the first Sunday"]
-  for at, entry in played.diary {
+  for at, entry in loaves {
     number = at + 1
     sunday = game.sunday_of(number)
     if at > 0 and sunday != game.sunday_of(number - 1) { lines.append(["", "Sunday {sunday}"]) }
 
     if entry.turn is some(turn) {
-      change = wording.change(turn.item, played.diary[at - 1].recipe, entry.recipe)
+      change = wording.change(turn.item, loaves[at - 1].recipe, entry.recipe)
       lines.push("Loaf {number}. {names[turn.baker]} changed {change}.")
     } else {
       amounts = Item.all.map(item => "{item.name} {wording.amount(item, entry.recipe.notch(item))}")
@@ -35,7 +35,7 @@ pub fn entries(played: Game, names: [Text]) -> Text {
 
 // The game has to be over, since this gives away her recipe and every memory.
 pub fn last_page(played: Game, names: [Text]) -> Text {
-  left = layout.wrap(entries(played, names), diary_width)
+  left = layout.wrap(entries(played.diary, names), diary_width)
   right = original_card(played) + layout.wrap(memories(played, names), card_width)
   List
     .filled_by(max(left.size, right.size), row => {

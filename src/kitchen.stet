@@ -97,8 +97,8 @@ pub fn Kitchen.rejoin(
   @announce(edit mail, "{@seats[player].name} is back.")
 
   if @game is some(played) {
-    mail.send(client, "\n{diary.entries(played, @names())}\n\n{pages.smudged_card(played)}\n")
-    mail.send(client, pages.private_notes(played, player))
+    mail.send(client, "\n{diary.entries(played.diary, @names())}\n\n{@card_page()}\n")
+    mail.send(client, @notes(player))
     if was_empty { @move_on(edit mail, now) }
 
     // Moving on has already called the baker, unless this player has yet to compare.
@@ -139,8 +139,8 @@ pub fn Kitchen.act(
     :compare(earlier, words) => @compare(edit mail, player, earlier, words)
     :skip => @skip(edit mail, player, now)
     :show_diary => mail.send(client, @diary_page())
-    :show_card => mail.send(client, "{pages.smudged_card(@playing())}\n{@prompt(player)}")
-    :show_memory => mail.send(client, pages.private_notes(@playing(), player))
+    :show_card => mail.send(client, "{@card_page()}\n{@prompt(player)}")
+    :show_memory => mail.send(client, @notes(player))
   }
 
   if action is :start | :change(_, _) | :compare(_, _) | :skip { @move_on(edit mail, now) }
@@ -148,16 +148,21 @@ pub fn Kitchen.act(
 
 fn Kitchen.playing(self) -> edit Game { @game else panic("no game is being played") }
 
+fn Kitchen.card_page(self) -> Text { pages.smudged_card(@playing().card(), @playing().diary) }
+
+fn Kitchen.notes(self, player: Size) -> Text {
+  pages.private_notes(@playing().memory_of(player), @playing().diary)
+}
+
 fn Kitchen.diary_page(self) -> Text {
-  if @game is some(played) { return diary.entries(played, @names()) }
+  if @game is some(played) { return diary.entries(played.diary, @names()) }
   @last_page else fail Refusal.not_started
 }
 
 fn Kitchen.start(edit self, edit mail: Mail, seed: Int) {
   if @game is not none { fail Refusal.already_started }
   player_count = PlayerCount.of(@seats.size) else fail Refusal.too_few_players
-  started = Game(puzzle.deal(seed, player_count))
-  @game = started
+  @game = Game(puzzle.deal(seed, player_count))
 
   @announce(edit mail, """
 
@@ -165,14 +170,12 @@ fn Kitchen.start(edit self, edit mail: Mail, seed: Int) {
     Now you have {game.sundays} Sundays together, with {game.loaves_per_sunday} loaves on each, to bake one that
     satisfies every memory. Whatever you can read on the card is true.
 
-    {pages.smudged_card(started)}
+    {@card_page()}
 
     {pages.tips()}
 
     """)
-  for player in 0..@seats.size {
-    @tell(edit mail, player, pages.private_notes(started, player))
-  }
+  for player in 0..@seats.size { @tell(edit mail, player, @notes(player)) }
 }
 
 fn Kitchen.change(edit self, edit mail: Mail, baker: Size, item: Item, notch: Notch) {
@@ -184,7 +187,8 @@ fn Kitchen.change(edit self, edit mail: Mail, baker: Size, item: Item, notch: No
   change = wording.change(item, before, played.latest().recipe)
   @announce(edit mail, "\n{@seats[baker].name} changes {change}, and bakes loaf {number}.")
   for player in 0..@seats.size {
-    @tell(edit mail, player, pages.private_taste(played, player, number))
+    taste = pages.private_taste(played.memory_of(player), number, played.latest().recipe)
+    @tell(edit mail, player, taste)
   }
 
   if played.outcome() is some(outcome) { return @finish(edit mail, outcome) }

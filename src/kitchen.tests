@@ -218,7 +218,7 @@ fn expect_secrets_kept(scene: Scene) {
     heard = scene.heard(player)
     expect not heard.contains("MARTA'S SUNDAY BREAD")
 
-    own_notes = pages.private_notes(played, player)
+    own_notes = pages.private_notes(played.memory_of(player), played.diary)
     for line in heard.lines() {
       if line.starts_with("(only you)") { expect own_notes.lines().has(line) }
     }

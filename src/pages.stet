@@ -1,21 +1,23 @@
-// The longer things that players read. Those named private are for one player alone.
+// The longer things that players read. Those named private are for one player alone. None is given
+// the whole game, so none can show a secret that isn't its reader's.
 import unicode
-import ./card { Line }
-import ./game { Game }
+import ./card { Card, Line }
+import ./game { Entry }
+import ./memory { Memory }
 import ./oven { Quality }
-import ./recipe { Item }
+import ./recipe { Item, Recipe }
 import ./wording
 
 pub const private_mark = "(only you)"
 
 // The card, beside the latest recipe and the amounts that could be tried next.
-pub fn smudged_card(played: Game) -> Text {
-  var rows: List<List<Text>> = [["", "her card", "loaf {played.diary.size}", "allowed amounts"]]
+pub fn smudged_card(hers: Card, loaves: [Entry]) -> Text {
+  var rows: List<List<Text>> = [["", "her card", "loaf {loaves.size}", "allowed amounts"]]
   for item in Item.all {
     rows.push([
       "  {item.name}",
-      card_line(item, played.card().line(item)),
-      wording.amount(item, played.latest().recipe.notch(item)),
+      card_line(item, hers.line(item)),
+      wording.amount(item, loaves[loaves.size - 1].recipe.notch(item)),
       wording.allowed_amounts(item),
     ])
   }
@@ -33,18 +35,16 @@ fn card_line(item: Item, line: Line) -> Text {
 }
 
 // The player's memory, and what they made of each loaf so far.
-pub fn private_notes(played: Game, player: Size) -> Text {
-  remembered = played.memory_of(player)
+pub fn private_notes(remembered: Memory, loaves: [Entry]) -> Text {
   var lines: List<Text> = [
     "{private_mark} You remember the {remembered.quality.name}: {wording.recollection(remembered)}.",
   ]
-  for number in 1..=played.diary.size { lines.push(private_taste(played, player, number)) }
+  for at, entry in loaves { lines.push(private_taste(remembered, at + 1, entry.recipe)) }
   lines.join("\n")
 }
 
-pub fn private_taste(played: Game, player: Size, loaf_number: Int) -> Text {
-  remembered = played.memory_of(player)
-  verdict = wording.taste(remembered.quality, remembered.taste(played.loaf(loaf_number)))
+pub fn private_taste(remembered: Memory, loaf_number: Int, baked: Recipe) -> Text {
+  verdict = wording.taste(remembered.quality, remembered.taste(oven.bake(baked)))
   "{private_mark} Loaf {loaf_number} is {verdict}."
 }
 

@@ -1,7 +1,9 @@
+import ./game { Game }
 import ./puzzle
 
 test "the card shows what's legible and her notes, and hides the rest" {
-  expect smudged_card(Game(puzzle.deal(1, 3))) == """
+  played = Game(puzzle.deal(1, 3))
+  expect smudged_card(played.card(), played.diary) == """
                 her card                 loaf 1  allowed amounts
       water     ~~~                      350 g   300 325 350 375 400 g
       rye       ~~~                      100 g   0 50 100 150 200 g
@@ -16,7 +18,7 @@ test "the card shows what's legible and her notes, and hides the rest" {
 test "a player's notes have their memory and their taste of each loaf" {
   var played = Game(puzzle.deal(1, 2))
   played.change(0, :rye, 2)
-  expect private_notes(played, 1) == """
+  expect private_notes(played.memory_of(1), played.diary) == """
     (only you) You remember the moisture: cool and moist to the touch.
     (only you) Loaf 1 is a little too dry.
     (only you) Loaf 2 is just like hers.

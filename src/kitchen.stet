@@ -30,6 +30,23 @@ pub type Kitchen {
   last_left_at: MonotonicTime = MonotonicTime.distant_past(),
   last_page: Text? = none,  // of the latest game that ended
 }
+  // There's a memory for each seat.
+  claim if @game is some(played) { played.player_count() == @seats.size }
+
+  // No connection has two seats.
+  claim every later in 0..@seats.size {
+    every earlier in 0..later {
+      @seats[later].client is none or @seats[later].client != @seats[earlier].client
+    }
+  }
+
+pub spec fn Kitchen.has_client(self, client: ClientId) -> Bool {
+  any seat in @seats { seat.client == client }
+}
+
+spec fn Kitchen.is_seated(self, client: ClientId?, player: Int) -> Bool {
+  0 <= player < @seats.size and @seats[player].client == client
+}
 
 pub type Refusal =
   | name_taken
@@ -70,6 +87,10 @@ pub fn Kitchen.is_abandoned(self, now: MonotonicTime) -> Bool {
 }
 
 pub fn Kitchen.join(edit self, edit mail: Mail, client: ClientId, name: Str, key: Str) {
+  require not @seats.any(seat => seat.client == client)
+
+  claim @seats == if succeeds { old @seats + [Seat { name, key, client }] } else { old @seats }
+
   if @has_game() { fail Refusal.name_in_use }
   if @seats.any(seat => unicode.name_key(seat.name) == unicode.name_key(name)) {
     fail Refusal.name_taken
@@ -90,6 +111,20 @@ pub fn Kitchen.rejoin(
   key: Str,
   now: MonotonicTime,
 ) -> ClientId? {
+  require not @seats.any(seat => seat.client == client)
+
+  // It takes a seat's key to get it, and the key opens no other.
+  spec was = old self
+  claim succeeds == any seat in was.seats { seat.key == key }
+  claim if fails { self == was and mail == old mail }
+  claim if succeeds {
+    any at, seat in was.seats {
+      seat.key == key
+        and result == seat.client
+        and @seats == was.seats.with_item_at(at, Seat { ..seat, client })
+    }
+  }
+
   player =
     @seats.find_where(seat => sha256.constant_time_eq(seat.key, key)) else fail Refusal.no_such_seat
   was_empty = @is_empty()
@@ -109,6 +144,18 @@ pub fn Kitchen.rejoin(
 }
 
 pub fn Kitchen.leave(edit self, edit mail: Mail, client: ClientId, now: MonotonicTime) {
+  // Only the client's own seat is given up, and during a game it's kept for them.
+  spec was = old self
+  claim any at, seat in was.seats {
+    seat.client == client
+      and @seats
+        == if was.has_game() {
+          was.seats.with_item_at(at, Seat { ..seat, client: none })
+        } else {
+          was.seats.without(at)
+        }
+  }
+
   player = @seat_of(client)
   @seats[player].client = none
   @last_left_at = now
@@ -129,6 +176,54 @@ pub fn Kitchen.act(
   now: MonotonicTime,
   seed: Int,
 ) {
+  spec was = old self
+
+  // A turn is only taken from the baker's own connection, and with the change that they asked for.
+  claim before Game.change(_, baker, item, notch) {
+    was.is_seated(client, baker) and action == :change(item, notch)
+  }
+
+  // The server may compare for a player who is away or skipped, but it puts no words in their
+  // mouth.
+  spec is_fair_skip = action is :skip and now - was.waiting_since >= 2m
+  claim before Game.compare(_, taster, earlier, words) {
+    is_own = was.is_seated(client, taster) and action == :compare(earlier, words)
+    is_own or words == "" and (was.is_seated(none, taster) or is_fair_skip)
+  }
+
+  // Nobody loses their turn unless they're away or skipped.
+  claim before Game.pass_turn(played) {
+    action is :change(_, _) and was.is_seated(client, played.baker)
+      or is_fair_skip
+      or was.is_seated(none, played.baker)
+  }
+
+  // A player's fair change or comparison is always accepted.
+  claim if was.game is some(played) {
+    match action {
+      :change(item, notch) => succeeds
+        == (was.is_seated(client, played.baker)
+          and played.outcome() is none
+          and played.tasters().is_empty()
+          and notch != played.latest().recipe.notch(item))
+      :compare(earlier, _) => succeeds
+        == (1 <= earlier < played.diary.size
+          and any taster in played.tasters() { was.is_seated(client, taster) })
+      else => true
+    }
+  }
+
+  // Nobody outside the kitchen is told anything.
+  claim before Mail.send(_, to, _) { was.has_client(to) }
+
+  // Everyone keeps their seat, except that those who are away lose theirs when the game ends.
+  claim @seats
+    == if was.has_game() and not @has_game() {
+      was.seats.filter(seat => seat.client is not none)
+    } else {
+      was.seats
+    }
+
   player = @seat_of(client)
   if @game is none and action is not :say(_) | :start | :show_diary { fail Refusal.not_started }
 
@@ -175,7 +270,7 @@ fn Kitchen.start(edit self, edit mail: Mail, seed: Int) {
     {pages.tips()}
 
     """)
-  for player in 0..@seats.size { @tell(edit mail, player, @notes(player)) }
+  @tell_each(edit mail, List.filled_by(@seats.size, player => @notes(player)))
 }
 
 fn Kitchen.change(edit self, edit mail: Mail, baker: Size, item: Item, notch: Notch) {
@@ -186,10 +281,12 @@ fn Kitchen.change(edit self, edit mail: Mail, baker: Size, item: Item, notch: No
   number = played.diary.size
   change = wording.change(item, before, played.latest().recipe)
   @announce(edit mail, "\n{@seats[baker].name} changes {change}, and bakes loaf {number}.")
-  for player in 0..@seats.size {
-    taste = pages.private_taste(played.memory_of(player), number, played.latest().recipe)
-    @tell(edit mail, player, taste)
-  }
+  baked = played.latest().recipe
+  tastes = List.filled_by(
+    @seats.size,
+    player => pages.private_taste(played.memory_of(player), number, baked),
+  )
+  @tell_each(edit mail, tastes)
 
   if played.outcome() is some(outcome) { return @finish(edit mail, outcome) }
   @announce(edit mail, wording.call_to_compare(number))
@@ -208,11 +305,7 @@ fn Kitchen.skip(edit self, edit mail: Mail, player: Size, now: MonotonicTime) {
   skipped = @awaited()
   skipped_names = skipped.map(late => @seats[late].name).join(", ")
   @announce(edit mail, "{@seats[player].name} won't wait any longer for {skipped_names}.")
-  if is_tasting {
-    for taster in skipped { @compare_for(edit mail, taster) }
-  } else {
-    @playing().pass_turn()
-  }
+  if is_tasting { @compare_for(edit mail, skipped) } else { @playing().pass_turn() }
 }
 
 // Returns the players whom the game is waiting for: those yet to compare, or else the baker.
@@ -224,22 +317,37 @@ fn Kitchen.awaited(self) -> List<Size> {
 // Goes on without the players who are away, and calls the next baker once the tasting is over. The
 // game stands still while everyone is away.
 fn Kitchen.move_on(edit self, edit mail: Mail, now: MonotonicTime) {
+  spec was = old self
+  claim before Game.compare(_, taster, _, words) { was.is_seated(none, taster) and words == "" }
+  claim before Game.pass_turn(played) { was.is_seated(none, played.baker) }
+
   if @game is none or @is_empty() { return }
   @waiting_since = now
-  for taster in @playing().tasters() {
-    if @is_away(taster) { @compare_for(edit mail, taster) }
-  }
-
+  @compare_for(edit mail, @playing().tasters().filter(taster => @is_away(taster)))
   if not @playing().tasters().is_empty() { return }
+
+  @find_baker()
+  @tell_each(edit mail, List.filled_by(@seats.size, player => "\n{@prompt(player)}"))
+}
+
+// Passes the turn on until it reaches a player who is here.
+fn Kitchen.find_baker(edit self) {
+  spec was = old self
+  claim @has_game() and self == Kitchen { ..was, game: @game }
+
   while @is_away(@playing().baker) { @playing().pass_turn() }
-  for player in 0..@seats.size { @tell(edit mail, player, "\n{@prompt(player)}") }
 }
 
 // Without a missing player's comparisons, the others would have no way to satisfy their memory.
-fn Kitchen.compare_for(edit self, edit mail: Mail, player: Size) {
+fn Kitchen.compare_for(edit self, edit mail: Mail, tasters: [Size]) {
+  spec was = old self
+  claim @has_game() and self == Kitchen { ..was, game: @game }
+
   previous = @playing().diary.size - 1
-  remark = @playing().compare(player, previous, "") catch _ { panic("no comparison was due") }
-  @announce(edit mail, "{@seats[player].name} sends word: It's {wording.remark(remark)}")
+  for taster in tasters {
+    remark = @playing().compare(taster, previous, "") catch _ { panic("no comparison was due") }
+    @announce(edit mail, "{@seats[taster].name} sends word: It's {wording.remark(remark)}")
+  }
 }
 
 // Tells a player what the game is waiting for.
@@ -283,9 +391,25 @@ fn Kitchen.family(self) -> Text {
 }
 
 fn Kitchen.announce(self, edit mail: Mail, text: Str) {
-  for player in 0..@seats.size { @tell(edit mail, player, text) }
+  @tell_each(edit mail, List.filled(@seats.size, copy text))
 }
 
-fn Kitchen.tell(self, edit mail: Mail, player: Size, text: Str) {
-  if @seats[player].client is some(client) { mail.send(client, text) }
+// There's a text for each seat, and it goes to whoever is sitting there.
+fn Kitchen.tell_each(self, edit mail: Mail, texts: [Text]) {
+  require texts.size == @seats.size
+
+  spec was = old mail
+  claim every player, seat in @seats {
+    if seat.client is some(client) {
+      mail.texts_for(client) == was.texts_for(client) + [texts[player]]
+    }
+  }
+
+  claim every other: ClientId {
+    @has_client(other) or mail.texts_for(other) == was.texts_for(other)
+  }
+
+  for player, seat in @seats {
+    if seat.client is some(client) { mail.send(client, texts[player]) }
+  }
 }

@@ -8,4 +8,14 @@ pub type Mail { pub readonly letters: List<Letter> = [] }
 
 pub fn Mail.new() -> Mail { Mail {} }
 
-pub fn Mail.send(edit self, to: ClientId, text: Str) { @letters.push(Letter { to, text }) }
+pub spec fn Mail.texts_for(self, client: ClientId) -> [Text] {
+  @letters.filter(letter => letter.to == client).map(letter => letter.text)
+}
+
+pub fn Mail.send(edit self, to: ClientId, text: Str) {
+  spec was = old self
+  claim @texts_for(to) == was.texts_for(to) + [text]
+  claim every other: ClientId { other == to or @texts_for(other) == was.texts_for(other) }
+
+  @letters.push(Letter { to, text })
+}

@@ -4,8 +4,15 @@ import cli
 import net
 import tasks
 import server/listener
+import ./game { Game }
+import ./kitchen { Kitchen }
 import ./state { Shared }
 import ./talk
+
+// A game only moves through these functions, whose claims say who may move it.
+claim never uses Game.change except [Kitchen.act]
+claim never uses Game.compare except [Kitchen.act, Kitchen.move_on]
+claim never uses Game.pass_turn except [Kitchen.act, Kitchen.move_on]
 
 data Options is cli.Cli {
   listen: net.Address,  // where players connect

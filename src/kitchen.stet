@@ -87,7 +87,7 @@ pub fn Kitchen.is_abandoned(self, now: MonotonicTime) -> Bool {
 }
 
 pub fn Kitchen.join(edit self, edit mail: Mail, client: ClientId, name: Str, key: Str) {
-  require not @seats.any(seat => seat.client == client)
+  proved require not @has_client(client)
 
   claim @seats == if succeeds { old @seats + [Seat { name, key, client }] } else { old @seats }
 
@@ -111,7 +111,7 @@ pub fn Kitchen.rejoin(
   key: Str,
   now: MonotonicTime,
 ) -> ClientId? {
-  require not @seats.any(seat => seat.client == client)
+  proved require not @has_client(client)
 
   // It takes a seat's key to get it, and the key opens no other.
   spec was = old self

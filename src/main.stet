@@ -6,13 +6,30 @@ import tasks
 import server/listener
 import ./game { Game }
 import ./kitchen { Kitchen }
-import ./state { Shared }
+import ./state { Shared, State }
 import ./talk
 
 // A game only moves through these functions, whose claims say who may move it.
 claim never uses Game.change except [Kitchen.act]
 claim never uses Game.compare except [Kitchen.act, Kitchen.move_on]
 claim never uses Game.pass_turn except [Kitchen.act, Kitchen.move_on]
+
+// Each connection acts, and reads its mail, under the id that it was given when it connected.
+claim before State.join(_, _, client, _, _) inside talk.handle_connection {
+  State.connect returned client
+}
+
+claim before State.rejoin(_, _, client, _, _) inside talk.handle_connection {
+  State.connect returned client
+}
+
+claim before State.act(_, _, client, _) inside talk.handle_connection {
+  State.connect returned client
+}
+
+claim before State.take_outbox(_, client) inside talk.handle_connection {
+  State.connect returned client
+}
 
 data Options is cli.Cli {
   listen: net.Address,  // where players connect

@@ -6,7 +6,7 @@ import tasks
 import ./command { Action }
 import ./kitchen { Kitchen }
 import ./layout
-import ./mail { ClientId, Mail }
+import ./mail { ClientId, Letter, Mail }
 import ./pages
 
 pub const max_outbox_size = 64 << 10  // A client that falls further behind is disconnected.
@@ -28,6 +28,24 @@ pub type State {
   deserted: KeyQueue<Text> = KeyQueue(),  // kitchens with a game but no players, oldest first
   clients: Table<ClientId, Client> = Table(),
   connection_count: Int = 0,
+}
+  // No id is used twice.
+  claim every client: ClientId {
+    if @clients.has(client) { Int(client) <= @connection_count }
+  }
+
+  // A connection has a seat in the kitchen that it entered, and in no other.
+  claim every client: ClientId {
+    every name: Text {
+      (@kitchens.get(name) is some(kitchen) and kitchen.has_client(client))
+        == (@clients.get(client)?.kitchen == name)
+    }
+  }
+
+spec fn State.has_same_kitchens_as(self, other: State, but: Text?) -> Bool {
+  every name: Text {
+    but == name or identical(@kitchens.get(name), other.kitchens.get(name))
+  }
 }
 
 pub type Refusal = already_seated | not_seated | no_such_kitchen
@@ -51,6 +69,9 @@ fn State.visit_tables(edit self, edit visitor: Visitor) {
 pub fn new() -> SharedState<State> { shared_state.new(State {}, State.visit_tables) }
 
 pub fn State.connect(edit self) -> ClientId {
+  claim not (old self).clients.has(result)
+  claim @clients.get(result) is some(new) and new.kitchen is none and new.outbox.text == ""
+
   @connection_count += 1
   client = ClientId(@connection_count)
   @clients.put(client, Client {})
@@ -59,6 +80,11 @@ pub fn State.connect(edit self) -> ClientId {
 
 // This is safe to repeat, as a cleanup has to be.
 pub fn State.disconnect(edit self, edit tx: Tx, client: ClientId) {
+  claim before Kitchen.leave(_, _, leaver, _) { leaver == client }
+  claim before State.deliver(_, _, mail) {
+    any Kitchen.leave(_, written, _, _) returned _ { mail == written }
+  }
+
   kitchen_name = @clients.get(client)?.kitchen
   @clients.remove(client)
   name = kitchen_name else return
@@ -71,14 +97,32 @@ pub fn State.disconnect(edit self, edit tx: Tx, client: ClientId) {
 
 // Keeps an empty kitchen only if it has a game to come back to.
 fn State.desert(edit self, name: Str) {
-  if not @kitchens.at(name).has_game() { return @kitchens.remove(name) }
+  if not @kitchens.at(name).has_game() { return @close(name) }
   @deserted.push_back(name)
   if @deserted.size() > max_deserted_kitchens and @deserted.pop_front() is some(oldest) {
-    @kitchens.remove(oldest)
+    @close(oldest)
   }
 }
 
+fn State.close(edit self, name: Str) {
+  require @kitchens.at(name).is_empty()
+
+  @kitchens.remove(name)
+}
+
 pub fn State.join(edit self, edit tx: Tx, client: ClientId, kitchen_name: Str, name: Str) {
+  claim before Kitchen.join(_, _, joiner, _, _) { joiner == client }
+  claim (old self).has_same_kitchens_as(self, but: kitchen_name)
+
+  // The others are only sent what the kitchen wrote, which has no key in it.
+  claim before State.deliver(_, _, mail) {
+    any Kitchen.join(_, written, _, _, _) returned _ {
+      every other: ClientId {
+        other == client or mail.texts_for(other) == written.texts_for(other)
+      }
+    }
+  }
+
   if @clients.at(client).kitchen is not none { fail Refusal.already_seated }
 
   edit joined = @kitchens.get_or_insert(kitchen_name, Kitchen())
@@ -89,38 +133,49 @@ pub fn State.join(edit self, edit tx: Tx, client: ClientId, kitchen_name: Str, n
   joined.join(edit mail, client, name, key)
   mail.send(client, "{pages.private_mark} If you lose your connection, come back with:")
   mail.send(client, "{pages.private_mark} rejoin {kitchen_name} {key}")
-  @enter(client, kitchen_name)
+  @clients.at_to_edit(client).kitchen = kitchen_name
+  @deserted.remove(kitchen_name)
   @deliver(edit tx, mail)
 }
 
 pub fn State.rejoin(edit self, edit tx: Tx, client: ClientId, kitchen_name: Str, key: Str) {
+  claim before Kitchen.rejoin(_, _, joiner, tried, _) { joiner == client and tried == key }
+  claim (old self).has_same_kitchens_as(self, but: kitchen_name)
+  claim before State.deliver(_, _, mail) {
+    any Kitchen.rejoin(_, written, _, _, _) returned _ { mail == written }
+  }
+
   if @clients.at(client).kitchen is not none { fail Refusal.already_seated }
   edit joined = @kitchens.get_to_edit(kitchen_name) else fail Refusal.no_such_kitchen
 
   var mail = Mail()
   if joined.rejoin(edit mail, client, key, Clock.monotonic()) is some(displaced) {
-    @dismiss(edit tx, displaced)
+    @clients.at_to_edit(displaced).dismiss()
+    tx.wake_all(mail_for(displaced))
   }
 
-  @enter(client, kitchen_name)
+  @clients.at_to_edit(client).kitchen = kitchen_name
+  @deserted.remove(kitchen_name)
   @deliver(edit tx, mail)
 }
 
-fn State.enter(edit self, client: ClientId, kitchen_name: Str) {
-  @clients.at_to_edit(client).kitchen = kitchen_name
-  @deserted.remove(kitchen_name)
-}
-
 // Ends the connection of a client whose seat has gone to a newer one.
-fn State.dismiss(edit self, edit tx: Tx, client: ClientId) {
-  edit dismissed = @clients.at_to_edit(client)
-  dismissed.kitchen = none
-  dismissed.outbox.add("You've rejoined from somewhere else. Goodbye.\n")
-  dismissed.outbox.is_last = true
-  tx.wake_all(mail_for(client))
+fn Client.dismiss(edit self) {
+  @kitchen = none
+  @outbox.add("You've rejoined from somewhere else. Goodbye.\n")
+  @outbox.is_last = true
 }
 
 pub fn State.act(edit self, edit tx: Tx, client: ClientId, action: Action) {
+  claim before Kitchen.act(kitchen, _, actor, asked, _, _) {
+    actor == client and asked == action and kitchen.has_client(client)
+  }
+
+  claim (old self).has_same_kitchens_as(self, but: (old self).clients.get(client)?.kitchen)
+  claim before State.deliver(_, _, mail) {
+    any Kitchen.act(_, written, _, _, _, _) returned _ { mail == written }
+  }
+
   name = @clients.at(client).kitchen else fail Refusal.not_seated
 
   var mail = Mail()
@@ -130,10 +185,18 @@ pub fn State.act(edit self, edit tx: Tx, client: ClientId, action: Action) {
 }
 
 fn State.deliver(edit self, edit tx: Tx, mail: Mail) {
-  for letter in mail.letters {
-    @clients.at_to_edit(letter.to).outbox.add(layout.for_screen(letter.text))
-    tx.wake_all(mail_for(letter.to))
+  claim before State.post(_, _, letter) { mail.letters.has(letter) }
+
+  for letter in mail.letters { @post(edit tx, letter) }
+}
+
+fn State.post(edit self, edit tx: Tx, letter: Letter) {
+  claim every other: ClientId {
+    other == letter.to or @clients.get(other) == (old self).clients.get(other)
   }
+
+  @clients.at_to_edit(letter.to).outbox.add(layout.for_screen(letter.text))
+  tx.wake_all(mail_for(letter.to))
 }
 
 fn Outbox.add(edit self, text: Str) {
@@ -147,5 +210,7 @@ pub fn mail_for(client: ClientId) -> tasks.Notify { mail_arrived.derive(Int(clie
 pub fn State.has_mail(self, client: ClientId) -> Bool { @clients.at(client).outbox.text != "" }
 
 pub fn State.take_outbox(edit self, client: ClientId) -> Outbox {
+  claim result == (old self).clients.at(client).outbox
+
   replace(edit @clients.at_to_edit(client).outbox, Outbox {})
 }

@@ -82,8 +82,25 @@ pub Refusal is Shown {
 }
 
 pub fn Game.new(take dealt: Puzzle) -> Game {
+  // The first loaf, which everyone sees, comes from the card alone.
+  claim result.diary == [Entry { recipe: (old dealt).card.best_guess() }]
+
   first = Entry { recipe: dealt.card.best_guess() }
   Game { puzzle: dealt, diary: [first], baker: 0 }
+}
+
+pub spec fn Game.dealt(self) -> Puzzle { @puzzle }
+
+// Whether this game is the earlier one, except for whose turn it is and for remarks that have been
+// added to its latest loaf.
+pub spec fn Game.extends(self, earlier: Game) -> Bool {
+  last = earlier.diary.size - 1
+  @puzzle == earlier.puzzle
+    and @diary.size == earlier.diary.size
+    and @diary[..last] == earlier.diary[..last]
+    and @diary[last].recipe == earlier.diary[last].recipe
+    and @diary[last].turn == earlier.diary[last].turn
+    and earlier.diary[last].remarks.is_prefix_of(@diary[last].remarks)
 }
 
 pub fn Game.player_count(self) -> Size { @puzzle.memories.size }
@@ -126,9 +143,19 @@ pub fn Game.owes_comparison(self, player: Size) -> Bool {
 pub fn Game.tasters(self) -> List<Size> {
   claim every player: Size { result.has(player) == @owes_comparison(player) }
 
+  if @diary.size == 1 or @outcome() is not none { return [] }
+  @latest().silent_players(@player_count())
+}
+
+fn Entry.silent_players(self, player_count: Size) -> List<Size> {
+  claim every player: Size {
+    result.has(player)
+      == (player < player_count and not @remarks.any(remark => remark.player == player))
+  }
+
   var waiting = List<Size>()
-  for player in 0..@player_count() {
-    if @owes_comparison(player) { waiting.push(player) }
+  for player in 0..player_count {
+    if not @remarks.any(remark => remark.player == player) { waiting.push(player) }
   }
 
   waiting

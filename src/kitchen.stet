@@ -1,9 +1,11 @@
 // One family's kitchen: who has a seat, and what each of them is told.
+part proofs/secrets, proofs/secret_steps, proofs/telling
+
 import sha256
 import unicode
 import ./command { Action }
 import ./diary
-import ./game { Game, Outcome }
+import ./game { Entry, Game, Outcome, Remark }
 import ./mail { ClientId, Mail }
 import ./pages
 import ./puzzle { PlayerCount }
@@ -125,22 +127,29 @@ pub fn Kitchen.rejoin(
     }
   }
 
+  was_empty = @is_empty()
+  displaced = @take_seat(edit mail, client, key)
+  if was_empty { @move_on(edit mail, now) }
+  @remind(edit mail, client, was_empty)
+  displaced
+}
+
+fn Kitchen.take_seat(edit self, edit mail: Mail, client: ClientId, key: Str) -> ClientId? {
+  proved require not @has_client(client)
+
   player =
     @seats.find_where(seat => sha256.constant_time_eq(seat.key, key)) else fail Refusal.no_such_seat
-  was_empty = @is_empty()
   displaced = replace(edit @seats[player].client, client)
-  @announce(edit mail, "{@seats[player].name} is back.")
-
-  if @game is some(played) {
-    mail.send(client, "\n{diary.entries(played.diary, @names())}\n\n{@card_page()}\n")
-    mail.send(client, @notes(player))
-    if was_empty { @move_on(edit mail, now) }
-
-    // Moving on has already called the baker, unless this player has yet to compare.
-    if not was_empty or @playing().owes_comparison(player) { mail.send(client, @prompt(player)) }
-  }
-
+  @welcome_back(edit mail, client, player)
   displaced
+}
+
+// Moving on has already called the baker, unless this player has yet to compare.
+fn Kitchen.remind(self, edit mail: Mail, client: ClientId, has_moved_on: Bool) {
+  player = @seat_of(client)
+  if @game is some(played) and (not has_moved_on or played.owes_comparison(player)) {
+    mail.send(client, @prompt(player))
+  }
 }
 
 pub fn Kitchen.leave(edit self, edit mail: Mail, client: ClientId, now: MonotonicTime) {
@@ -216,6 +225,13 @@ pub fn Kitchen.act(
   // Nobody outside the kitchen is told anything.
   claim before Mail.send(_, to, _) { was.has_client(to) }
 
+  // The last page only comes out for a loaf that wins, or for the last loaf of all.
+  claim if was.game is some(played) and not @has_game() {
+    action is :change(item, notch)
+      and (played.dealt().is_solved_by(played.latest().recipe.changed(item, notch))
+        or played.diary.size + 1 == game.max_loaves)
+  }
+
   // Everyone keeps their seat, except that those who are away lose theirs when the game ends.
   claim @seats
     == if was.has_game() and not @has_game() {
@@ -224,6 +240,22 @@ pub fn Kitchen.act(
       was.seats
     }
 
+  @carry_out(edit mail, client, action, now, seed)
+  if moves_the_game(action) { @move_on(edit mail, now) }
+}
+
+fn moves_the_game(action: Action) -> Bool {
+  action is :start | :change(_, _) | :compare(_, _) | :skip
+}
+
+fn Kitchen.carry_out(
+  edit self,
+  edit mail: Mail,
+  client: ClientId,
+  action: Action,
+  now: MonotonicTime,
+  seed: Int,
+) {
   player = @seat_of(client)
   if @game is none and action is not :say(_) | :start | :show_diary { fail Refusal.not_started }
 
@@ -237,16 +269,68 @@ pub fn Kitchen.act(
     :show_card => mail.send(client, "{@card_page()}\n{@prompt(player)}")
     :show_memory => mail.send(client, @notes(player))
   }
-
-  if action is :start | :change(_, _) | :compare(_, _) | :skip { @move_on(edit mail, now) }
 }
 
 fn Kitchen.playing(self) -> edit Game { @game else panic("no game is being played") }
 
 fn Kitchen.card_page(self) -> Text { pages.smudged_card(@playing().card(), @playing().diary) }
 
+fn Kitchen.recap(self) -> Text {
+  "\n{diary.entries(@playing().diary, @names())}\n\n{@card_page()}\n"
+}
+
+fn Kitchen.welcome_back(self, edit mail: Mail, client: ClientId, player: Size) {
+  claim every reader: ClientId {
+    mail.texts_for(reader)
+      == (old mail).texts_for(reader)
+        + (if @has_client(reader) { [wording.is_back(@seats[player].name)] } else { [] })
+        + (if reader == client and @has_game() { [@recap(), @notes(player)] } else { [] })
+  }
+
+  @announce(edit mail, wording.is_back(@seats[player].name))
+  if not @has_game() { return }
+  mail.send(client, @recap())
+  mail.send(client, @notes(player))
+}
+
 fn Kitchen.notes(self, player: Size) -> Text {
   pages.private_notes(@playing().memory_of(player), @playing().diary)
+}
+
+fn Kitchen.tell_notes(self, edit mail: Mail) {
+  claim every client: ClientId {
+    mail.texts_for(client)
+      == (old mail).texts_for(client)
+        + if @player_at(client) is some(player) { [@notes(player)] } else { [] }
+  }
+
+  @tell_each(edit mail, List.filled_by(@seats.size, player => @notes(player)))
+}
+
+fn Kitchen.taste(self, player: Size) -> Text {
+  played = @playing()
+  pages.private_taste(played.memory_of(player), played.diary.size, played.latest().recipe)
+}
+
+// Tells everyone what was changed, and each player how the new loaf tastes to them.
+fn Kitchen.tell_of_loaf(self, edit mail: Mail, baker: Size, item: Item) {
+  claim every client: ClientId {
+    mail.texts_for(client)
+      == (old mail).texts_for(client)
+        + if @player_at(client) is some(player) {
+          [news(@seats[baker].name, item, @playing().diary), @taste(player)]
+        } else {
+          []
+        }
+  }
+
+  @announce(edit mail, news(@seats[baker].name, item, @playing().diary))
+  @tell_each(edit mail, List.filled_by(@seats.size, player => @taste(player)))
+}
+
+fn news(baker: Str, item: Item, loaves: [Entry]) -> Text {
+  change = wording.change(item, loaves[loaves.size - 2].recipe, loaves[loaves.size - 1].recipe)
+  "\n{baker} changes {change}, and bakes loaf {loaves.size}."
 }
 
 fn Kitchen.diary_page(self) -> Text {
@@ -270,26 +354,23 @@ fn Kitchen.start(edit self, edit mail: Mail, seed: Int) {
     {pages.tips()}
 
     """)
-  @tell_each(edit mail, List.filled_by(@seats.size, player => @notes(player)))
+  @tell_notes(edit mail)
 }
 
 fn Kitchen.change(edit self, edit mail: Mail, baker: Size, item: Item, notch: Notch) {
-  before = @playing().latest().recipe
+  @bake(edit mail, baker, item, notch)
+  @serve(edit mail)
+}
+
+fn Kitchen.bake(edit self, edit mail: Mail, baker: Size, item: Item, notch: Notch) {
   @playing().change(baker, item, notch)
+  @tell_of_loaf(edit mail, baker, item)
+}
 
-  played = @playing()
-  number = played.diary.size
-  change = wording.change(item, before, played.latest().recipe)
-  @announce(edit mail, "\n{@seats[baker].name} changes {change}, and bakes loaf {number}.")
-  baked = played.latest().recipe
-  tastes = List.filled_by(
-    @seats.size,
-    player => pages.private_taste(played.memory_of(player), number, baked),
-  )
-  @tell_each(edit mail, tastes)
-
-  if played.outcome() is some(outcome) { return @finish(edit mail, outcome) }
-  @announce(edit mail, wording.call_to_compare(number))
+// Calls for comparisons of the new loaf, unless it has ended the game.
+fn Kitchen.serve(edit self, edit mail: Mail) {
+  if @playing().outcome() is some(outcome) { return @finish(edit mail, outcome) }
+  @announce(edit mail, wording.call_to_compare(@playing().diary.size))
 }
 
 fn Kitchen.compare(edit self, edit mail: Mail, player: Size, earlier: Int, words: Str) {
@@ -298,14 +379,23 @@ fn Kitchen.compare(edit self, edit mail: Mail, player: Size, earlier: Int, words
 }
 
 fn Kitchen.skip(edit self, edit mail: Mail, player: Size, now: MonotonicTime) {
-  is_tasting = not @playing().tasters().is_empty()
+  spec was = old self
+  claim if succeeds {
+    words =
+      sent_words(was.names(), @playing().latest().remarks[was.playing().latest().remarks.size..])
+    @has_announced(old mail, mail, [was.impatience(player)] + words)
+  }
+
   waited = now - @waiting_since
   if waited < patience { fail Refusal.too_soon(patience - waited) }
 
-  skipped = @awaited()
-  skipped_names = skipped.map(late => @seats[late].name).join(", ")
-  @announce(edit mail, "{@seats[player].name} won't wait any longer for {skipped_names}.")
-  if is_tasting { @compare_for(edit mail, skipped) } else { @playing().pass_turn() }
+  @announce(edit mail, @impatience(player))
+  tasters = @playing().tasters()
+  if tasters.is_empty() { @playing().pass_turn() } else { @compare_for(edit mail, tasters) }
+}
+
+fn Kitchen.impatience(self, player: Size) -> Text {
+  "{@seats[player].name} won't wait any longer for {listed(@names(), @awaited())}."
 }
 
 // Returns the players whom the game is waiting for: those yet to compare, or else the baker.
@@ -320,6 +410,9 @@ fn Kitchen.move_on(edit self, edit mail: Mail, now: MonotonicTime) {
   spec was = old self
   claim before Game.compare(_, taster, _, words) { was.is_seated(none, taster) and words == "" }
   claim before Game.pass_turn(played) { was.is_seated(none, played.baker) }
+  claim @has_moved_on(was, old mail, mail, now)
+  claim @seats == was.seats and @has_game() == was.has_game()
+  claim if @has_game() { @playing().extends(was.playing()) }
 
   if @game is none or @is_empty() { return }
   @waiting_since = now
@@ -327,27 +420,60 @@ fn Kitchen.move_on(edit self, edit mail: Mail, now: MonotonicTime) {
   if not @playing().tasters().is_empty() { return }
 
   @find_baker()
-  @tell_each(edit mail, List.filled_by(@seats.size, player => "\n{@prompt(player)}"))
+  @tell_each(edit mail, @prompts())
+}
+
+fn Kitchen.prompts(self) -> List<Text> {
+  claim result.size == @seats.size
+  claim every player, text in result { text == "\n{@prompt(player)}" }
+
+  List.filled_by(@seats.size, player => "\n{@prompt(player)}")
 }
 
 // Passes the turn on until it reaches a player who is here.
 fn Kitchen.find_baker(edit self) {
   spec was = old self
+  spec first = was.playing().baker
+  proved require @has_game() and not @is_empty()
   claim @has_game() and self == Kitchen { ..was, game: @game }
+  claim @playing().dealt() == was.playing().dealt() and @playing().diary == was.playing().diary
+  claim not @is_away(@playing().baker) and @are_away_between(first, @playing().baker)
 
-  while @is_away(@playing().baker) { @playing().pass_turn() }
+  while @is_away(@playing().baker) {
+    invariant @has_game() and @are_away_between(first, @playing().baker)
+
+    @playing().pass_turn()
+  }
 }
 
 // Without a missing player's comparisons, the others would have no way to satisfy their memory.
 fn Kitchen.compare_for(edit self, edit mail: Mail, tasters: [Size]) {
   spec was = old self
+  spec said = was.playing().latest().remarks.size
+  proved require @has_game()
   claim @has_game() and self == Kitchen { ..was, game: @game }
+  claim @playing().extends(was.playing()) and @playing().baker == was.playing().baker
+  claim @playing().latest().remarks.size == said + tasters.size
+  claim @has_announced(old mail, mail, sent_words(@names(), @playing().latest().remarks[said..]))
 
   previous = @playing().diary.size - 1
-  for taster in tasters {
+  for at, taster in tasters {
+    invariant @has_game() and self == Kitchen { ..was, game: @game }
+    invariant @playing().extends(was.playing()) and @playing().baker == was.playing().baker
+    invariant @playing().latest().remarks.size == said + at
+    invariant @has_announced(
+      old mail,
+      mail,
+      sent_words(@names(), @playing().latest().remarks[said..]),
+    )
+
     remark = @playing().compare(taster, previous, "") catch _ { panic("no comparison was due") }
-    @announce(edit mail, "{@seats[taster].name} sends word: It's {wording.remark(remark)}")
+    @announce(edit mail, sent_word(@names(), remark))
   }
+}
+
+fn sent_word(names: [Text], said: Remark) -> Text {
+  "{names[said.player]} sends word: It's {wording.remark(said)}"
 }
 
 // Tells a player what the game is waiting for.
@@ -355,7 +481,7 @@ fn Kitchen.prompt(self, player: Size) -> Text {
   played = @playing()
   if played.owes_comparison(player) { return wording.call_to_compare(played.diary.size) }
 
-  awaited = @awaited().map(other => @seats[other].name).join(", ")
+  awaited = listed(@names(), @awaited())
   if not played.tasters().is_empty() { return "Waiting for a comparison from {awaited}." }
 
   number = played.diary.size + 1
@@ -371,8 +497,8 @@ fn Kitchen.prompt(self, player: Size) -> Text {
 // Ends the game, and leaves the kitchen ready for another.
 fn Kitchen.finish(edit self, edit mail: Mail, outcome: Outcome) {
   page = diary.last_page(@playing(), @names())
-  @announce(edit mail, "\n{wording.ending(outcome, @seats[0].name)}\n\n{page}")
-  @announce(edit mail, "\nTo play again, type: start")
+  ending = wording.ending(outcome, @seats[0].name)
+  @announce(edit mail, "\n{ending}\n\n{page}\n\nTo play again, type: start")
   @last_page = page
   @game = none
   @seats.retain(seat => seat.client is not none)
@@ -386,11 +512,17 @@ fn Kitchen.is_away(self, player: Size) -> Bool { @seats[player].client is none }
 
 fn Kitchen.names(self) -> List<Text> { @seats.map(seat => seat.name) }
 
+fn listed(names: [Text], players: [Size]) -> Text {
+  players.map(player => names[player]).join(", ")
+}
+
 fn Kitchen.family(self) -> Text {
   List.filled_by(@seats.size, player => "{@seats[player].name} ({roles[player]})").join(", ")
 }
 
 fn Kitchen.announce(self, edit mail: Mail, text: Str) {
+  claim @has_announced(old mail, mail, [text])
+
   @tell_each(edit mail, List.filled(@seats.size, copy text))
 }
 
@@ -398,15 +530,8 @@ fn Kitchen.announce(self, edit mail: Mail, text: Str) {
 fn Kitchen.tell_each(self, edit mail: Mail, texts: [Text]) {
   require texts.size == @seats.size
 
-  spec was = old mail
-  claim every player, seat in @seats {
-    if seat.client is some(client) {
-      mail.texts_for(client) == was.texts_for(client) + [texts[player]]
-    }
-  }
-
-  claim every other: ClientId {
-    @has_client(other) or mail.texts_for(other) == was.texts_for(other)
+  claim every client: ClientId {
+    mail.texts_for(client) == (old mail).texts_for(client) + @share_of(texts, client)
   }
 
   for player, seat in @seats {

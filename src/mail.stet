@@ -9,6 +9,8 @@ pub type Mail { pub readonly letters: List<Letter> = [] }
 pub fn Mail.new() -> Mail { Mail {} }
 
 pub spec fn Mail.texts_for(self, client: ClientId) -> [Text] {
+  opaque
+
   @letters.filter(letter => letter.to == client).map(letter => letter.text)
 }
 

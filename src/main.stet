@@ -6,13 +6,16 @@ import tasks
 import server/listener
 import ./game { Game }
 import ./kitchen { Kitchen }
-import ./state { Shared, State }
+import ./state { Outbox, Shared, State }
 import ./talk
 
 // A game only moves through these functions, whose claims say who may move it.
 claim never uses Game.change except [Kitchen.act]
 claim never uses Game.compare except [Kitchen.act, Kitchen.move_on]
 claim never uses Game.pass_turn except [Kitchen.act, Kitchen.move_on]
+
+// Only a kitchen's mail reaches an outbox, apart from the goodbye to a displaced connection.
+claim never uses Outbox.add except [State.deliver, state.Client.dismiss]
 
 // Each connection acts, and reads its mail, under the id that it was given when it connected.
 claim before State.join(_, _, client, _, _) inside talk.handle_connection {

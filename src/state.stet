@@ -111,7 +111,7 @@ fn State.close(edit self, name: Str) {
 }
 
 pub fn State.join(edit self, edit tx: Tx, client: ClientId, kitchen_name: Str, name: Str) {
-  claim before Kitchen.join(_, _, joiner, _, _) { joiner == client }
+  claim before Kitchen.join(_, _, joiner, named, _) { joiner == client and named == name }
   claim (old self).has_same_kitchens_as(self, but: kitchen_name)
 
   // The others are only sent what the kitchen wrote, which has no key in it.

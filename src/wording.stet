@@ -108,6 +108,8 @@ pub fn remark(said: Remark) -> Text {
   "{direction} loaf {said.earlier}, and {progress}.{own_words}"
 }
 
+pub fn is_back(name: Str) -> Text { "{name} is back." }
+
 pub fn ending(outcome: Outcome, widower: Str) -> Text {
   match outcome {
     :won => """

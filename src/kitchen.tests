@@ -1,36 +1,50 @@
+import ./mail { Letter }
 import ./recipe { Recipe }
 
 const seed = 1
 const names: List<Text> = ["Ann", "Ben", "Cy", "Di", "Ed", "Flo"]
 
 // A kitchen under test, in which player n has client n.
-type Scene { kitchen: Kitchen = Kitchen(), mail: Mail = Mail(), now: MonotonicTime }
+type Scene {
+  kitchen: Kitchen = Kitchen(),
+  mail: Mail = Mail(),
+  filed: List<Letter> = [],
+  now: MonotonicTime,
+  deal_seed: Int,
+}
 
 // Returns a game that has just started. With three players, they remember the moisture, the color
 // and the crust.
-fn Scene.new(player_count: PlayerCount) -> Scene {
-  var scene = Scene { now: Clock.monotonic() }
+fn Scene.new(player_count: PlayerCount, deal_seed: Int = seed) -> Scene {
+  var scene = Scene { now: Clock.monotonic(), deal_seed }
   for player in 0..player_count {
-    scene.kitchen.join(edit scene.mail, ClientId(player), names[player], "key-{player}")
+    scene.kitchen.join(edit scene.mail, ClientId(player), names[player], scene.key(player))
   }
 
   scene.act(0, :start)
   scene
 }
 
-fn Scene.act(edit self, player: Int, action: Action) {
+fn Scene.key(self, player: Int) -> Text { "key-{@deal_seed}-{player}" }
+
+fn Scene.file_mail(edit self) {
+  @filed.append(@mail.letters)
   @mail = Mail()
-  @kitchen.act(edit @mail, ClientId(player), action, @now, seed)
+}
+
+fn Scene.act(edit self, player: Int, action: Action) {
+  @file_mail()
+  @kitchen.act(edit @mail, ClientId(player), action, @now, @deal_seed)
 }
 
 fn Scene.leave(edit self, player: Int) {
-  @mail = Mail()
+  @file_mail()
   @kitchen.leave(edit @mail, ClientId(player), @now)
 }
 
 fn Scene.rejoin(edit self, player: Int) {
-  @mail = Mail()
-  _ = @kitchen.rejoin(edit @mail, ClientId(player), "key-{player}", @now)
+  @file_mail()
+  _ = @kitchen.rejoin(edit @mail, ClientId(player), @key(player), @now)
 }
 
 // Returns what the latest action told the player.
@@ -192,7 +206,7 @@ fn discreet(action: Action) -> Action {
 
 fn Scene.try_action(edit self, player: Size, action: Action) {
   if not @kitchen.is_away(player) {
-    @act(player, action) catch _ {}
+    @act(player, action) catch refusal { @mail.send(ClientId(player), "Sorry, {refusal}") }
   }
 }
 
@@ -225,6 +239,53 @@ fn expect_secrets_kept(scene: Scene) {
 
     for other in 0..played.player_count() {
       expect other == player or not heard.contains(wording.recollection(played.memory_of(other)))
+      expect not heard.contains(scene.key(other))
     }
+  }
+}
+
+// Returns all that a player has been told, with each comparison blanked out.
+fn Scene.transcript(self, player: Int) -> Text {
+  letters = (@filed + @mail.letters).filter(letter => letter.to == ClientId(player))
+  var text = letters.map(letter => letter.text).join("\n")
+  for entry in @kitchen.playing().diary {
+    for remark in entry.remarks {
+      text = text.replace(wording.remark(Remark { ..remark, words: "" }), "(a comparison)")
+    }
+  }
+
+  text
+}
+
+// Returns the transcript, after the player has also asked for every page and tried their luck.
+fn Scene.pried(self, player: Size) -> Text {
+  var scene = copy self
+  for action in [Action.show_card, :show_diary, :show_memory, :start, :skip, :compare(0, "")] {
+    scene.try_action(player, action)
+  }
+
+  scene.transcript(player)
+}
+
+// proofs/secrets.stet proves this of any two kitchens. If that proof fails, this may show the leak.
+test "a player can't tell apart two games that differ only in what's hidden from them" (
+  steps: List<Step>,
+) {
+  // These seeds were found by a search. The expects below say what they have in common.
+  (viewer, seeds) = each((0, (4336, 4986)), (1, (1657, 5609)), (2, (2807, 5817)))
+  (first, second) = (puzzle.deal(seeds.0, 3), puzzle.deal(seeds.1, 3))
+  expect first.card == second.card
+  expect Item.all.count(item => first.original.notch(item) != second.original.notch(item)) == 5
+  expect every player in 0..3 {
+    (first.memories[player] == second.memories[player]) == (player == viewer)
+  }
+
+  var one = Scene(3, seeds.0), other = Scene(3, seeds.1)
+  expect one.pried(viewer) == other.pried(viewer)
+  for step in steps {
+    one.try_step(step)
+    other.try_step(step)
+    if not one.kitchen.has_game() or not other.kitchen.has_game() { return }
+    expect one.pried(viewer) == other.pried(viewer)
   }
 }

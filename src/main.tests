@@ -204,3 +204,111 @@ test "a shutdown says goodbye, and doesn't wait for an idle player" with scenari
     expect receive("Ann") == "The server is closing. Goodbye.\n"
   })
 }
+
+// Returns every word that could be a key.
+fn keys_in(text: Str) -> List<Text> {
+  text.words().filter(word => word.size >= 32).map(word => copy word)
+}
+
+type Guest = Int where 0 <= it < 5
+type Move = join(is_novak: Bool) | rejoin(Guest) | hang_up | say | play(Line)
+type Line = start | card | diary | memory | skip | bake | compare | nonsense
+type Moves = List<(Guest, Move)> where it.size <= 24
+
+table typed(line: Line) -> Str {
+  :bake     => "change honey 10"
+  :compare  => "compare 1"
+  :nonsense => "change salt 5"
+  :start    => "start"
+  :card     => "card"
+  :diary    => "diary"
+  :memory   => "memory"
+  :skip     => "skip"
+}
+
+data Place { kitchen: Text, name: Text, key: Text }
+
+// A plain record of five connections: where each of them sits, and the last seat that it joined.
+type Guests {
+  sitting: [Place?; 5] = [none; 5],
+  joined: [Place?; 5] = [none; 5],
+  keys: Set<Text> = Set(),
+}
+
+fn Guests.make(edit self, guest: Guest, move: Move) {
+  before = @sitting
+  var reply = "", displaced: Int? = none
+  match move {
+    :join(is_novak) => {
+      (kitchen, name) = (if is_novak { "novak" } else { "silva" }, "P{@keys.size}")
+      reply = send("{guest}", "join {kitchen} {name}\n")
+      if not reply.contains("Sorry") {
+        place = Place { kitchen, name, key: key_in(reply) }
+        expect before[guest] is none and keys_in(reply) == [place.key] and @keys.add(place.key)
+        (@sitting[guest], @joined[guest]) = (place, place)
+      }
+    }
+    :rejoin(owner) => {
+      place = @joined[owner] else return
+      reply = send("{guest}", "rejoin {place.kitchen} {place.key}\n")
+      if before[guest] is none and before.has(place) { expect not reply.contains("Sorry") }
+      if not reply.contains("Sorry") {
+        expect before[guest] is none and reply.contains("{place.name} is back.\n")
+        displaced = before.find(place)
+        @sitting[guest] = place
+      }
+    }
+    :hang_up => {
+      reply = receive("{guest}")  // This connects first, if there's no connection to close.
+      close("{guest}")
+      @sitting[guest] = none
+    }
+    :say => reply = send("{guest}", "say hello\n")
+    :play(line) => reply = send("{guest}", "{typed(line)}\n")
+  }
+
+  if move is not :join(_) { expect keys_in(reply).is_empty() }
+  kitchen = (@sitting[guest] else before[guest])?.kitchen
+  for other in 0..5 {
+    if other == guest or before[other] is none { continue }
+    heard = receive("{other}")
+    if other == displaced {
+      expect heard == "You've rejoined from somewhere else. Goodbye.\n"
+      close("{other}")
+      @sitting[other] = none
+    } else if before[other]?.kitchen != kitchen
+        or reply.contains("Sorry")
+        or move is :play(:card | :diary | :memory) {
+      expect heard == ""
+    } else {
+      expect heard != "" and keys_in(heard).is_empty()
+      if move is :say {
+        expect heard == "{before[guest]?.name else "?"} says: hello\n"
+      }
+    }
+  }
+}
+
+test "whatever connections do, each speaks only for its seat, and no key or refusal goes astray" (
+  moves: Moves,
+) with scenarios {
+  with_server(() => {
+    var guests = Guests {}
+    for guest in 0..4 { guests.make(guest, :join(guest < 2)) }
+    guests.make(0, :play(:start))
+    for (guest, move) in moves { guests.make(guest, move) }
+  })
+}
+
+test "each game is dealt afresh, so one game's ending doesn't give away the next" with scenarios {
+  with_server(() => {
+    var cards = Set<Text>()
+    for kitchen in ["a", "b", "c", "d"] {
+      gather(kitchen, ["{kitchen}1", "{kitchen}2"])
+      _ = send("{kitchen}1", "start\n")
+      cards.add(send("{kitchen}1", "card\n"))
+    }
+
+    expect cards.size == 4
+  })
+}

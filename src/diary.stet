@@ -35,6 +35,8 @@ pub fn entries(loaves: [Entry], names: [Text]) -> Text {
 
 // The game has to be over, since this gives away her recipe and every memory.
 pub fn last_page(played: Game, names: [Text]) -> Text {
+  proved require played.outcome() is not none and names.size == played.player_count()
+
   left = layout.wrap(entries(played.diary, names), diary_width)
   right = original_card(played) + layout.wrap(memories(played, names), card_width)
   List
@@ -46,6 +48,14 @@ pub fn last_page(played: Game, names: [Text]) -> Text {
 }
 
 fn original_card(played: Game) -> List<Text> {
+  // Each item has a row, with her amount and then the family's last.
+  claim every item: Item {
+    any card_row(_, hers, ours) returned _ {
+      hers == wording.amount(item, played.dealt().original.notch(item))
+        and ours == wording.amount(item, played.latest().recipe.notch(item))
+    }
+  }
+
   original = played.original() else panic("the game isn't over")
   var lines: List<Text> = ["MARTA'S SUNDAY BREAD", "", card_row("", "hers", "ours")]
   for item in Item.all {

@@ -170,6 +170,7 @@ pub fn Game.compare(edit self, player: Size, earlier: Int, words: Str) -> Remark
   claim if succeeds {
     result.player == player
       and result.earlier == earlier
+      and result.words == words
       and @latest().remarks == was.latest().remarks + [result]
   }
 
@@ -195,6 +196,7 @@ pub fn Game.change(edit self, player: Size, item: Item, notch: Notch) {
     @diary.size == was.diary.size + 1
       and @diary[..was.diary.size] == was.diary
       and @latest().recipe == was.latest().recipe.changed(item, notch)
+      and @latest().turn == Turn { baker: player, item }
       and @baker == (player + 1) % @player_count()
   }
 

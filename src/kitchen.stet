@@ -222,6 +222,20 @@ pub fn Kitchen.act(
     }
   }
 
+  // Whoever asks for a page gets that of their own game, and their own memory.
+  claim if was.game is some(played) and was.player_at(client) is some(player) {
+    told = mail.texts_for(client)
+    earlier = (old mail).texts_for(client)
+    match action {
+      :show_card => told
+        == earlier + ["{pages.smudged_card(played.card(), played.diary)}\n{was.prompt(player)}"]
+      :show_diary => told == earlier + [diary.entries(played.diary, was.names())]
+      :show_memory =>
+        told == earlier + [pages.private_notes(played.dealt().memories[player], played.diary)]
+      else => true
+    }
+  }
+
   // Nobody outside the kitchen is told anything.
   claim before Mail.send(_, to, _) { was.has_client(to) }
 
@@ -496,6 +510,11 @@ fn Kitchen.prompt(self, player: Size) -> Text {
 
 // Ends the game, and leaves the kitchen ready for another.
 fn Kitchen.finish(edit self, edit mail: Mail, outcome: Outcome) {
+  proved require @game is some(played) and played.outcome() == outcome
+
+  // The last page is of this kitchen's game.
+  claim @last_page == diary.last_page((old self).playing(), (old self).names())
+
   page = diary.last_page(@playing(), @names())
   ending = wording.ending(outcome, @seats[0].name)
   @announce(edit mail, "\n{ending}\n\n{page}\n\nTo play again, type: start")
@@ -510,7 +529,12 @@ fn Kitchen.seat_of(self, client: ClientId) -> Size {
 
 fn Kitchen.is_away(self, player: Size) -> Bool { @seats[player].client is none }
 
-fn Kitchen.names(self) -> List<Text> { @seats.map(seat => seat.name) }
+fn Kitchen.names(self) -> List<Text> {
+  claim result.size == @seats.size
+  claim every player, seat in @seats { result[player] == seat.name }
+
+  @seats.map(seat => seat.name)
+}
 
 fn listed(names: [Text], players: [Size]) -> Text {
   players.map(player => names[player]).join(", ")

@@ -12,6 +12,18 @@ pub const private_mark = "(only you)"
 
 // The card, beside the latest recipe and the amounts that could be tried next.
 pub fn smudged_card(hers: Card, loaves: [Entry]) -> Text {
+  // Each item's row has its own line of the card, and its own amount in the latest loaf.
+  claim before columns(rows) {
+    rows.size == 1 + Item.all.size and every at, item in Item.all {
+      rows[1 + at] == [
+        "  {item.name}",
+        card_line(item, hers.line(item)),
+        wording.amount(item, loaves[loaves.size - 1].recipe.notch(item)),
+        wording.allowed_amounts(item),
+      ]
+    }
+  }
+
   var rows: List<List<Text>> = [["", "her card", "loaf {loaves.size}", "allowed amounts"]]
   for item in Item.all {
     rows.push([

@@ -366,5 +366,4 @@ proof fn reminding(x: Run, y: Run, viewer: ClientId, client: ClientId, was_empty
   claim seem_alike(reminded(x, client, was_empty), reminded(y, client, was_empty), viewer)
 
   same_table(x.kitchen, y.kitchen, viewer)
-  prove x.kitchen.player_at(client) == y.kitchen.player_at(client)
 }

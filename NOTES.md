@@ -4,6 +4,9 @@
 - **May players talk freely?** The spec has them give "brief comparisons". Here each player gives
   one comparison per loaf, which the server words truthfully, and there is also table talk. So a
   player can choose to tell the others their memory. The server never does it for them.
+- **May the others learn which quality I remember?** A comparison such as "crustier than loaf 1"
+  names it, even when the server sends it for a player who is away. So rule 6 is taken to cover how
+  much of it I remember, and my tastes, beyond what my comparisons say.
 - **Must a game outlive the server?** The spec doesn't ask for that, so games are kept in memory.
 
 ## Rules that must always hold
@@ -14,6 +17,8 @@
 5. A turn changes exactly one ingredient or timing, and nobody bakes out of turn.
 6. Nobody else is shown my memory, and nobody is shown her recipe, until the game is over.
 7. A comparison never lies.
+8. Nobody else can act from my seat, and nobody else is ever shown its key.
+9. The card, the diary and the last page show our own game's amounts and names.
 
 ## Other rules that a player would notice
 - Five of the card's seven amounts are smudged, and one of those may keep a note of "more than" or

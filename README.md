@@ -42,20 +42,58 @@ game ends with your baking diary beside her original card.
 
 ## How far it's checked
 
-These are proved of the game's rules:
-- Changing any one amount changes at least two qualities of the loaf.
-- A game is won exactly when its latest loaf satisfies every memory, and lost exactly when the
-  thirteenth doesn't. No loaf is baked after either.
+### Proved
+
+The game's rules:
+- Changing any one amount changes at least two qualities of the loaf. The same recipe always bakes
+  the same loaf, because the compiler checks that baking uses nothing but the recipe.
+- A game is won exactly when its latest loaf satisfies every memory, and lost exactly when its last
+  allowed loaf doesn't. No loaf is baked after either.
 - Whatever can be read on a dealt card, including a note in the margin, is true of her recipe.
 - Her recipe satisfies every memory, and like every recipe, it holds only allowed amounts.
-- A turn changes exactly one item, and only the player whose turn it is can take it.
-- Every comparison in the diary is true, and so is whether a taste says too much, too little or just
-  right. A player's own added words can be anything.
+- Every dealt game can be won within its Sundays: a family that bakes her amounts one by one is never
+  refused, and wins. That they can work those amounts out isn't proved. The first loaf never wins.
+- A turn changes exactly one item, only the player whose turn it is can take it, and the diary
+  records that player and that item.
+- Every comparison in the diary is true. So is whether a taste says too much, too little or just
+  right, and whether it says "far" or "a little". A player's own added words can be anything.
 
-The same recipe always bakes the same loaf, because the compiler checks that baking uses nothing but
-the recipe.
+Seats:
+- A connection acts under its own id, and has at most one seat, in one kitchen. Its commands change
+  no other kitchen.
+- Only the baker's connection can bake, and only a player's own can compare for them, except that the
+  server does so, adding no words, for one who is away or skipped. Nobody else loses a turn, and a
+  skip takes two minutes' wait. A fair change or comparison is always accepted.
+- It takes a seat's key to get it back, and leaving gives up only your own seat.
 
-The rest is only tested: that memories stay private, that a game can be won in its Sundays, that the
-tips are true, reading commands, putting the card, tastes and comparisons into words, matching
-players to seats, leaving, skipping and rejoining, and 600 players at once. That the last page isn't
-written before the game is over is checked each time that it's written.
+Secrets (src/proofs/secrets.stet):
+- Until the game ends, nothing that a kitchen tells you, even in a refusal, depends on a smudged
+  amount or on another player's memory, beyond what's on the card and in the diary. The diary has the
+  comparisons, which are meant to give something away. Going on also shows that a loaf hasn't won.
+- Nothing that a kitchen tells you depends on anyone's key, even at the end, except whether a key
+  that's tried opens a seat. The line with a new key is addressed only to its owner.
+- The last page only comes out for a winning loaf or the last one.
+
+Pages:
+- `card`, `diary` and `memory` are made from your own game, its players' names in order, and your own
+  memory, and the last page from the game that just ended. Each item's amounts on the card and the
+  last page are taken from that game.
+
+These proofs say nothing of how long a reply takes, or of a command that panics, which changes
+nothing and ends its connection. They stop where a page's contents are put into words and columns,
+and where mail is put in an outbox.
+
+### Only tested
+
+- The words. Every taste, comparison, recollection and tip is spelled out in a test. Generated games
+  are played with players coming and going, and their cards, diaries, notes and last pages are read
+  back against a separate record (src/reading.tests).
+- That the tips are true, that five amounts are smudged, and that no game is won in two changes.
+- That each key and each deal is drawn afresh, and that a refusal goes only to the player who asked.
+- Reading commands, the name on table talk, whose seat a dropped connection leaves, that a game
+  never waits for someone who is away, how long games and connections are kept, and 600 players at
+  once.
+
+### Checked as it runs
+
+When a deserted kitchen is thrown away, the server first checks that nobody is in it.

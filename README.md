@@ -59,8 +59,8 @@ The game's rules:
   right, and whether it says "far" or "a little". A player's own added words can be anything.
 
 Seats:
-- A connection acts under its own id, and has at most one seat, in one kitchen. Its commands change
-  no other kitchen.
+- A connection acts under its own id, and has at most one seat, in one kitchen. Joining or playing
+  there changes no other kitchen.
 - Only the baker's connection can bake, and only a player's own can compare for them, except that the
   server does so, adding no words, for one who is away or skipped. Nobody else loses a turn, and a
   skip takes two minutes' wait. A fair change or comparison is always accepted.

@@ -75,6 +75,14 @@ test "a mistake gets an explanation, and the player can carry on" with scenarios
   })
 }
 
+test "talk that lacks its `say` doesn't start the game without the rest" with scenarios {
+  with_server(() => {
+    gather("novak", ["Ann", "Ben"])
+    expect send("Ann", "start when Cy gets here\n").starts_with("Sorry, ")
+    expect send("Cy", "join novak Cy\n").contains("Cy comes in.")
+  })
+}
+
 test "two who start at once get one game, and a memory each" with scenarios {
   with_server(() => {
     gather("novak", ["Ann"])

@@ -36,3 +36,21 @@ expect parse([0xff]) fails BadLine.not_text
 test "no line makes the parser panic" (line: List<u8>) {
   _ = parse(line) catch _ { none }
 }
+
+fn only_shows(typed: Command) -> Bool {
+  typed is :help | :tips | :act(:show_card | :show_diary | :show_memory)
+}
+
+type Word = Text where not it.is_empty() and it.bytes.all(byte => byte is 'a'..='z')
+
+// The verbs come from the help, so a new command is tried too.
+test "a command that changes anything makes use of every word on its line" (extra: Word) {
+  verbs = help.lines().map(line => copy line.cut(' ').0.trim_suffix(",")) + ["quit"]
+  for verb in verbs {
+    for arguments in ["", "1", "rye 50 g", "novak Ann"] {
+      plain = parse("{verb} {arguments}") catch _ { none }
+      longer = parse("{verb} {arguments} {extra}") catch _ { none }
+      if plain is some(typed) and not only_shows(typed) { expect longer != plain }
+    }
+  }
+}

@@ -44,6 +44,7 @@ pub type BadLine =
   | not_text
   | unknown_command
   | usage(Text)
+  | not_alone(verb: Text)
   | bad_name
   | unknown_item
   | bad_amount(Item)
@@ -55,6 +56,7 @@ pub BadLine is Shown {
       :not_text => "I can only read plain text."
       :unknown_command => "I don't know that command. Type: help"
       :usage(form) => "that command goes like this: {form}"
+      :not_alone(verb) => "{verb} goes on a line by itself. To talk, type: say WORDS"
       :bad_name => "a name is one word of up to {max_name_length} letters or digits."
       :long_remark => "keep it brief: {max_remark_length} characters at most."
       :unknown_item => "you can change: {Item.all.map(item => item.name).join(", ")}."
@@ -75,10 +77,10 @@ pub fn parse(line: [u8]) -> Command? {
   match verb.lower_ascii() {
     "help" => :help
     "tips" => :tips
-    "quit" => :quit
-    "start" => :act(:start)
+    "quit" => alone(:quit, words)
+    "start" => alone(:act(:start), words)
     "diary" => :act(:show_diary)
-    "skip" => :act(:skip)
+    "skip" => alone(:act(:skip), words)
     "card" => :act(:show_card)
     "memory" => :act(:show_memory)
     "join" => {
@@ -99,6 +101,12 @@ pub fn parse(line: [u8]) -> Command? {
     }
     else => fail BadLine.unknown_command
   }
+}
+
+// A line such as "start when Cy gets here" is talk that lacks its `say`, and mustn't be obeyed.
+fn alone(take command: Command, words: [Str]) -> Command {
+  if words.size > 1 { fail BadLine.not_alone(words[0].lower_ascii()) }
+  command
 }
 
 // The amount may be followed by its unit, as it is on the card.

@@ -8,6 +8,8 @@ test parse {
   "compare 2 so close"   => :act(:compare(2, "so close"))
   "rejoin Novak 0a1b"    => :rejoin("novak", "0a1b")
   "HELP"                 => :help
+  "help me"              => :help
+  " Skip "               => :act(:skip)
   " join  Novak  Zoë "   => :join("novak", "Zoë")
   "join 12 abcdefghijkl" => :join("12", "abcdefghijkl")
   "say  more\trye?"      => :act(:say("more rye?"))
@@ -27,6 +29,7 @@ expect parse("compare 1 {"é".repeat(40)}") succeeds
 expect parse("compare 1 {"é".repeat(41)}") fails BadLine.long_remark
 expect parse("compare 1 {"酸".repeat(21)}") fails BadLine.long_remark
 expect parse("rejoin novak") fails BadLine.usage(_)
+expect parse(each("start soon", "skip the rye", "quit it")) fails BadLine.not_alone(_)
 expect parse("say") fails BadLine.usage(_)
 expect parse("join novak abcdefghijklm") fails BadLine.bad_name
 expect parse("join novak Ann:") fails BadLine.bad_name

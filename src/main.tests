@@ -181,6 +181,19 @@ test "of two who reach for the last seat, one gets it" with scenarios {
   })
 }
 
+test "a long word can't spill onto a row that passes for the server's" with scenarios {
+  with_server(() => {
+    gather("novak", ["Ann", "Ben"])
+
+    // An empty braille pattern looks like a space, but isn't one.
+    forged = "hm{" ".repeat(74)}(only you) Loaf 2 is just like hers.".replace(" ", "\u{2800}")
+    _ = send("Ben", "say {forged}\n")
+    rows = write_bytes("Ann", "", 200ms).bytes().utf8_lossy()
+    expect rows.starts_with("Ben says:") and rows.contains("hers.")
+    expect rows.lines().all(row => row.char_count() <= 79)
+  })
+}
+
 test "a player who stops reading is dropped, and doesn't hold up the others" with scenarios {
   with_server(() => {
     gather("novak", ["Ann", "Ben"])

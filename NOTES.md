@@ -38,5 +38,6 @@
   After that hour, a `join` takes over the kitchen.
 - After a game, `diary` shows its last page until the next one starts or the kitchen empties.
 - Names have up to 12 letters or digits, and their case doesn't matter. A line has up to 512 bytes.
+- Lines are wrapped at 79 columns, even inside a word, and what's carried over is indented.
 - `start`, `skip` and `quit` are refused if words follow them, since that's probably talk.
 - A player is disconnected after two silent hours, or on falling 64 KB behind in reading.

@@ -16,13 +16,28 @@ pub fn wrap(text: Str, width: Int) -> List<Text> {
     }
 
     indent = line[..line.size - line.trim_start().size]
-    room = F64(width - hanging_indent.size)
-    for at, row in wrapping.at_spaces(line, room, word => F64(unicode.display_width(word))) {
+    room = width - hanging_indent.size
+    filled = wrapping.at_spaces(line, F64(room), word => F64(unicode.display_width(word)))
+    for at, row in filled.flat_map(row => cut_to_fit(row, room)) {
       rows.push((if at == 0 { indent } else { hanging_indent }) + row)
     }
   }
 
   rows
+}
+
+// A word may be wider than a row. If the terminal were left to break it, it wouldn't indent the
+// rest.
+fn cut_to_fit(row: Str, room: Int) -> List<Text> {
+  if unicode.display_width(row) <= room { return [row] }
+
+  var pieces = List<Text>(), piece = ""
+  for c in row.chars {
+    if unicode.display_width("{piece}{c}") > room { pieces.push(replace(edit piece, "")) }
+    piece.push_char(c)
+  }
+
+  pieces + [piece]
 }
 
 // Returns the text as it's sent, with a newline after each row.
@@ -31,3 +46,4 @@ pub fn for_screen(text: Str) -> Text { wrap(text, screen_width).join("\n") + "\n
 expect wrap("  a  b\n\nc", 10) == ["  a  b", "", "c"]
 expect wrap("one two three four", 12) == ["one two", "    three", "    four"]
 expect wrap("  one two three", 12) == ["  one two", "    three"]
+expect wrap("a bcdefghijklm n", 10) == ["a", "    bcdefg", "    hijklm", "    n"]

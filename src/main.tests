@@ -75,6 +75,15 @@ test "a mistake gets an explanation, and the player can carry on" with scenarios
   })
 }
 
+test "nobody can sit down as a second Ann, or with no name to be seen" with scenarios {
+  with_server(() => {
+    gather("novak", ["Ann"])
+    name = each("Ann\u{34f}", "\u{1d5a0}nn", "\u{3164}", "\u{301}")
+    expect send("Eve", "join novak {name}\n").contains("Sorry, ")
+    expect receive("Ann") == ""
+  })
+}
+
 test "talk that lacks its `say` doesn't start the game without the rest" with scenarios {
   with_server(() => {
     gather("novak", ["Ann", "Ben"])

@@ -1,0 +1,56 @@
+// Tries names from the line that's typed to the seat that's given.
+import unicode
+import ./command
+import ./kitchen { Kitchen }
+import ./mail { ClientId, Mail }
+
+// Whether each of them gets a seat in one kitchen.
+fn can_all_sit(names: [Str]) -> Bool {
+  var family = Kitchen(), sent = Mail()
+  for at, typed in names {
+    joining = command.parse("join novak {typed}") catch _ { return false }
+    some(:join(_, name)) = joining else return false
+    family.join(edit sent, ClientId(at), name, "key") catch _ { return false }
+  }
+
+  true
+}
+
+// Unicode has assigned nothing outside these, apart from ideographs and private characters.
+fn characters() -> List<Char> {
+  var all = List<Char>()
+  for (first, end) in [(0, 0x2_0000), (0xe_0000, 0xe_1000)] {
+    for code in first..end {
+      if Char.of(u32(code)) is some(c) { all.push(c) }
+    }
+  }
+
+  all
+}
+
+test "no invisible character makes a name, or makes one name into another" {
+  for c in characters() {
+    if unicode.char_width(c) == 0 or unicode.is_default_ignorable(c) {
+      expect not can_all_sit(["{c}"])
+      expect not can_all_sit(["Ann", "{c}Ann"])
+    }
+
+    // An accent has no width either, but it can be seen on a letter.
+    if unicode.is_default_ignorable(c) {
+      expect not can_all_sit(["Ann", "A{c}nn"]) and not can_all_sit(["Ann{c}", "Ann"])
+      expect not can_all_sit(["Zoë", "Zoe{c}\u{308}"])
+    }
+  }
+}
+
+test "no other form of a letter makes one name into another" {
+  for c in characters() {
+    plain = unicode.nfkc("{c}")
+    if plain != "{c}" { expect not can_all_sit(["A{plain}", "A{c}"]) }
+  }
+}
+
+test "names that people really have can share a kitchen" {
+  expect can_all_sit(["Zoe", "Zoë", "Ann", "Anna", "Ann2", "2"])
+  expect can_all_sit(["कमल", "कमला", "น้ำ", "민준", "مريم", "葛\u{e0100}城"])
+}

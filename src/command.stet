@@ -132,7 +132,12 @@ fn parse_name(word: Str) -> Text {
   name = unicode.nfc(word)
   is_plain = name.char_list().all(c => unicode.is_letter(c) or c.is_digit() or is_mark(c))
   if not is_plain or name.char_count() > max_name_length { fail BadLine.bad_name }
+  if not is_visible(name.char_list()[0]) { fail BadLine.bad_name }
   name
+}
+
+fn is_visible(c: Char) -> Bool {
+  unicode.char_width(c) > 0 and not unicode.is_default_ignorable(c)
 }
 
 // Many scripts write their vowels as marks.

@@ -94,15 +94,23 @@ pub fn Kitchen.join(edit self, edit mail: Mail, client: ClientId, name: Str, key
   claim @seats == if succeeds { old @seats + [Seat { name, key, client }] } else { old @seats }
 
   if @has_game() { fail Refusal.name_in_use }
-  if @seats.any(seat => unicode.name_key(seat.name) == unicode.name_key(name)) {
-    fail Refusal.name_taken
-  }
-
+  if @seats.any(seat => as_read(seat.name) == as_read(name)) { fail Refusal.name_taken }
   if @seats.size >= roles.size { fail Refusal.full }
 
   @seats.push(Seat { name, key, client })
   @announce(edit mail, "{name} comes in. In the kitchen: {@family()}.")
   mail.send(client, "When everyone is here, any of you can type: start")
+}
+
+// Names are the same to a reader if they differ only in case, in the form of a letter, or in what
+// can't be seen.
+fn as_read(name: Str) -> Text {
+  var seen = ""
+  for c in name.chars {
+    if not unicode.is_default_ignorable(c) { seen.push_char(c) }
+  }
+
+  unicode.name_key(unicode.nfkc(seen))
 }
 
 // Returns the client that had the seat, if the server hadn't yet seen its connection drop.

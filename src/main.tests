@@ -141,6 +141,18 @@ test "only the key gets a seat back, with its memory" with scenarios {
   })
 }
 
+test "a player who drops out before the game is told how to come back" with scenarios {
+  with_server(() => {
+    joined = send("Ann", "join novak Ann\n")
+    gather("novak", ["Ben"])
+    close("Ann")
+    _ = receive("Ann")  // the welcome
+    expect send("Ann", "rejoin novak {key_in(joined)}\n").contains("Type: join KITCHEN NAME")
+    expect send("Ann", "join novak Ann\n").starts_with("Ann comes in.")
+    expect joined.contains("If you lose your connection during a game, come back with:")
+  })
+}
+
 test "the rejoin line works as it's given, even if the kitchen's name grew" with scenarios {
   with_server(() => {
     joined = send("Ann", "join Großstraße12 Ann\n")

@@ -153,6 +153,40 @@ test "a player who drops out before the game is told how to come back" with scen
   })
 }
 
+// Loses the game of Ann and Ben, in which Ann is away. No puzzle can be won with honey alone.
+fn lose_without_ann() {
+  for _ in 0..6 {
+    _ = send("Ben", "change honey 10\ncompare 1\nchange honey 30\ncompare 1\n")
+  }
+
+  _ = send("Ben", "change honey 10\n")  // The first was no change, if the card had that amount.
+  expect send("Ben", "diary\n").contains("MARTA'S SUNDAY BREAD")
+}
+
+type Stage = gathering | playing | over
+
+test "whenever a player drops out, doing as they're told gets them back in" with scenarios {
+  (stage, is_ben_there) = (each(Stage.all), each(true, false))
+  with_server(() => {
+    key = key_in(send("Ann", "join novak Ann\n"))
+    gather("novak", ["Ben"])
+    if stage is not :gathering { _ = send("Ann", "start\n") }
+    close("Ann")
+    if stage is :over { lose_without_ann() }
+    if not is_ben_there { close("Ben") }
+
+    _ = receive("Ann")  // the welcome
+    reply = send("Ann", "rejoin novak {key}\n")
+    expect reply.contains("Ann is back.") == (stage is :playing)
+    if stage is not :playing {
+      expect reply.contains("Type: join KITCHEN NAME")
+      expect send("Ann", "join novak Ann\n").starts_with("Ann comes in.")
+    }
+
+    expect send("Ann", "diary\n").contains("MARTA'S SUNDAY") == (stage is :over and is_ben_there)
+  })
+}
+
 test "the rejoin line works as it's given, even if the kitchen's name grew" with scenarios {
   with_server(() => {
     joined = send("Ann", "join Großstraße12 Ann\n")

@@ -33,7 +33,8 @@
 - The memory of a player who leaves still counts. Their turns pass to the next player, at no cost in
   loaves, and the server compares each loaf with the one before for them. It does the same once for a
   player who is skipped.
-- A seat is kept until its game ends, even after `quit`. Rejoining ends the seat's older connection.
+- A seat is kept until its game ends, even after `quit`. Between games, a player who leaves has to
+  `join` again. Rejoining ends the seat's older connection.
 - A game that everyone has left is kept for at least an hour, unless 1,000 others are left after it.
   After that hour, a `join` takes over the kitchen.
 - After a game, `diary` shows its last page until the next one starts or the kitchen empties.

@@ -37,7 +37,7 @@ game ends with your baking diary beside her original card.
 | `tips` | Says what each ingredient and timing does |
 | `say WORDS` | Talks to the table. The game is best if you keep your memory to yourself |
 | `skip` | Goes on without whoever has kept the game waiting for two minutes |
-| `rejoin KITCHEN KEY` | Gets your seat back. You're given this line when you join |
+| `rejoin KITCHEN KEY` | Gets your seat back during a game. You're given this line when you join |
 | `help`, `quit` | List the commands, and leave |
 
 ## How far it's checked

@@ -27,7 +27,7 @@ pub type Action =
 
 pub const help = """
   join KITCHEN NAME   take a seat; agree on the kitchen's name beforehand
-  rejoin KITCHEN KEY  get your seat back, if you lose your connection
+  rejoin KITCHEN KEY  get your seat back, if you drop out during a game
   start               begin, once the whole family is there
   change ITEM AMOUNT  on your turn, bake with one change, as in: change rye 50
   compare N [WORDS]   compare the new loaf with loaf N, and add a few words

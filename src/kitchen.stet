@@ -70,8 +70,10 @@ pub Refusal is Shown {
       :already_started => "that kitchen is in the middle of a game."
       :name_in_use =>
         "a game is going on in that kitchen. Pick another, or type: rejoin KITCHEN KEY"
-      :no_such_seat =>
-        "no seat there has that key. If your game has ended, join again and type: diary"
+      :no_such_seat => """
+        no seat there has that key. Seats are only kept during a game.
+        Type: join KITCHEN NAME (and then, if you missed the ending: diary)
+        """
       :too_soon(left) =>
         "give them another {left.ms().ceil_div(1000).with_noun("second", "seconds")}."
     }

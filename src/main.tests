@@ -37,7 +37,7 @@ test "a family meets in its kitchen, and no other kitchen hears them" with scena
     expect joined == """
       Ann comes in. In the kitchen: Ann (her husband).
       When everyone is here, any of you can type: start
-      (only you) If you lose your connection, come back with:
+      (only you) If you lose your connection during a game, come back with:
       (only you) rejoin novak {key_in(joined)}
 
       """

@@ -131,7 +131,10 @@ pub fn State.join(edit self, edit tx: Tx, client: ClientId, kitchen_name: Str, n
   var mail = Mail()
   key = codec.hex(Random.bytes(16))
   joined.join(edit mail, client, name, key)
-  mail.send(client, "{pages.private_mark} If you lose your connection, come back with:")
+  mail.send(
+    client,
+    "{pages.private_mark} If you lose your connection during a game, come back with:",
+  )
   mail.send(client, "{pages.private_mark} rejoin {kitchen_name} {key}")
   @clients.at_to_edit(client).kitchen = kitchen_name
   @deserted.remove(kitchen_name)

@@ -210,11 +210,17 @@ pub fn Kitchen.act(
     is_own or words == "" and (was.is_seated(none, taster) or is_fair_skip)
   }
 
-  // Nobody loses their turn unless they're away or skipped.
+  // Nobody loses their turn unless they're away, or are the baker whom a skip was waiting for.
   claim before Game.pass_turn(played) {
     action is :change(_, _) and was.is_seated(client, played.baker)
-      or is_fair_skip
+      or is_fair_skip and was.playing().tasters().is_empty() and played.baker == was.playing().baker
       or was.is_seated(none, played.baker)
+  }
+
+  // Each move starts the wait for a skip afresh, and nothing else that a player types does.
+  spec is_move = action is :start | :change(_, _) | :compare(_, _) | :skip
+  claim if succeeds and @has_game() {
+    @waiting_since == if is_move { now } else { was.waiting_since }
   }
 
   // A player's fair change or comparison is always accepted.

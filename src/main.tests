@@ -125,6 +125,19 @@ test "two who bake at once use up one turn" with scenarios {
   })
 }
 
+test "a silent baker can be skipped after two minutes, and only once" with scenarios {
+  with_server(() => {
+    _ = start_game()
+    wait(110s, jumps: 2)
+    expect send("Ben", "skip\n").starts_with("Sorry, give them another ")
+    wait(10s, jumps: 2)
+    replies = simulate(only: [], () => tasks.map(["Ann", "Ben"], name => send(name, "skip\n")))
+    expect replies.all(reply => reply.count("won't wait any longer for Ann.") == 1)
+    expect replies.count(reply => reply.contains("Sorry, give them another ")) == 1
+    expect send("Ann", "card\n").ends_with("It's Ben's turn.\n")
+  })
+}
+
 test "only the key gets a seat back, with its memory" with scenarios {
   with_server(() => {
     key = start_game()

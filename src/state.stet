@@ -174,6 +174,9 @@ pub fn State.act(edit self, edit tx: Tx, client: ClientId, action: Action) {
     actor == client and asked == action and kitchen.has_client(client)
   }
 
+  // The kitchen is given the real time, which decides whether a skip is fair.
+  claim before Kitchen.act(_, _, _, _, now, _) { Clock.monotonic returned now }
+
   claim (old self).has_same_kitchens_as(self, but: (old self).clients.get(client)?.kitchen)
   claim before State.deliver(_, _, mail) {
     any Kitchen.act(_, written, _, _, _, _) returned _ { mail == written }

@@ -217,6 +217,8 @@ pub fn Kitchen.act(
       or was.is_seated(none, played.baker)
   }
 
+  claim before puzzle.deal(dealt_from, _) { dealt_from == seed }
+
   // Each move starts the wait for a skip afresh, and nothing else that a player types does.
   spec is_move = action is :start | :change(_, _) | :compare(_, _) | :skip
   claim if succeeds and @has_game() {

@@ -114,6 +114,11 @@ pub fn State.join(edit self, edit tx: Tx, client: ClientId, kitchen_name: Str, n
   claim before Kitchen.join(_, _, joiner, named, _) { joiner == client and named == name }
   claim (old self).has_same_kitchens_as(self, but: kitchen_name)
 
+  // The key is random, and too long to guess.
+  claim before Kitchen.join(_, _, _, _, key) {
+    any Random.bytes(count) returned drawn { count >= 16 and key == codec.hex(drawn) }
+  }
+
   // The others are only sent what the kitchen wrote, which has no key in it.
   claim before State.deliver(_, _, mail) {
     any Kitchen.join(_, written, _, _, _) returned _ {
@@ -176,6 +181,9 @@ pub fn State.act(edit self, edit tx: Tx, client: ClientId, action: Action) {
 
   // The kitchen is given the real time, which decides whether a skip is fair.
   claim before Kitchen.act(_, _, _, _, now, _) { Clock.monotonic returned now }
+
+  // The seed is random, since guessing it would give away the whole deal.
+  claim before Kitchen.act(_, _, _, _, _, seed) { Random.below(Int.max_value()) returned seed }
 
   claim (old self).has_same_kitchens_as(self, but: (old self).clients.get(client)?.kitchen)
   claim before State.deliver(_, _, mail) {

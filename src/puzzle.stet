@@ -26,6 +26,9 @@ pub type Puzzle {
   // What can be read on the card is true.
   claim @card.is_true_of(@original)
 
+  // Each memory is of her loaf, so a loaf that's closer to a memory is "closer to hers".
+  claim every memory in @memories { memory.score == oven.bake(@original).score(memory.quality) }
+
   // There's a winning recipe, and like any Recipe, it has only allowed amounts.
   claim every memory in @memories { memory.is_satisfied_by(oven.bake(@original)) }
 

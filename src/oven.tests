@@ -18,3 +18,23 @@ test "more of an item does what the tips say" (start: Recipe, item: Item, qualit
   gain = bake(more).score(quality) - bake(start).score(quality)
   expect gain.sign() == effect(item, quality).sign()
 }
+
+// How much taller one more step of an item makes the loaf.
+fn lift(start: Recipe, item: Item) -> Int {
+  bake(start.changed(item, start.notch(item) + 1)).score(:height) - bake(start).score(:height)
+}
+
+test "starter and rising make the loaf taller, until together they're too much" (start: Recipe) {
+  item = each(Item.starter, Item.rising)
+  if start.notch(item) == 2 { return }
+
+  is_too_much = start.notch(:starter) + start.notch(:rising) >= 1
+  expect lift(start, item).sign() == if is_too_much { -1 } else { 1 }
+}
+
+test "the wetter the dough, the more its height depends on kneading" (start: Recipe) {
+  if start.notch(:water) == 2 or start.notch(:kneading) == 2 { return }
+
+  wetter = start.changed(:water, start.notch(:water) + 1)
+  expect lift(wetter, :kneading) > lift(start, :kneading) > 0
+}

@@ -14,15 +14,16 @@ test "five amounts are lost, and filling them in wins" (seed: Int, player_count:
   expect puzzle.is_solved_by(attempt)
 }
 
-test "no two changes win" (
-  seed: Int,
-  player_count: PlayerCount,
-  changes: [(Item, recipe.Notch); 2],
-) {
+test "no two changes win" (seed: Int, player_count: PlayerCount) {
   puzzle = deal(seed, player_count)
-  var attempt = puzzle.card.best_guess()
-  for (item, notch) in changes {
-    attempt = attempt.changed(item, notch)
-    expect not puzzle.is_solved_by(attempt)
+  var attempts: List<Recipe> = [puzzle.card.best_guess()]
+  for _ in 0..2 {
+    for start in copy attempts {
+      for item in Item.all {
+        for notch in -2..=2 { attempts.push(start.changed(item, notch)) }
+      }
+    }
   }
+
+  expect not attempts.any(attempt => puzzle.is_solved_by(attempt))
 }

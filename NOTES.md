@@ -8,6 +8,18 @@
   names it, even when the server sends it for a player who is away. So rule 6 is taken to cover how
   much of it I remember, and my tastes, beyond what my comparisons say.
 - **Must a game outlive the server?** The spec doesn't ask for that, so games are kept in memory.
+- **Will strangers be able to reach the server?** It's built for people who trust each other, and
+  nobody's pace is limited. If they will, these need a decision:
+  - One client can start and leave 1,000 games in about two seconds, which throws away every game
+    that a family has left for a moment. A limit for each address would slow that, but would also
+    bind households that share one.
+  - A player who floods `say` gets a slower reader disconnected, and so takes their turns with no
+    wait. Limiting the pace of talk would stop it.
+  - Whoever guesses a kitchen's name can sit down, start the game and never be sent out. They can
+    also pass for Ann by spelling her with a Cyrillic A. An invitation code would keep them out.
+- **Should a family be able to call off a game?** One that's started too early shuts out whoever is
+  missing, even if they only lost their connection a moment before. The family has to play it out,
+  or move to a kitchen with another name.
 
 ## Rules that must always hold
 1. The same recipe always bakes the same loaf, and every change affects several qualities.
@@ -33,6 +45,8 @@
 - The memory of a player who leaves still counts. Their turns pass to the next player, at no cost in
   loaves, and the server compares each loaf with the one before for them. It does the same once for a
   player who is skipped.
+- The two minutes before a `skip` start again at each move, including another player's comparison.
+  A skip covers everyone whom the game is waiting for, even the player who typed it.
 - A seat is kept until its game ends, even after `quit`. Between games, a player who leaves has to
   `join` again. Rejoining ends the seat's older connection.
 - A game that everyone has left is kept for at least an hour, unless 1,000 others are left after it.

@@ -55,16 +55,20 @@ The game's rules:
   refused, and wins. That they can work those amounts out isn't proved. The first loaf never wins.
 - A turn changes exactly one item, only the player whose turn it is can take it, and the diary
   records that player and that item.
-- Every comparison in the diary is true. So is whether a taste says too much, too little or just
-  right, and whether it says "far" or "a little". A player's own added words can be anything.
+- Every comparison in the diary is true of her loaf. A player's own added words can be anything.
+- Given a loaf and a memory, a taste truly says too much, too little or just right, and "far" or "a
+  little". That each taste is of the loaf that it names is only tested.
 
 Seats:
 - A connection acts under its own id, and has at most one seat, in one kitchen. Joining or playing
   there changes no other kitchen.
 - Only the baker's connection can bake, and only a player's own can compare for them, except that the
-  server does so, adding no words, for one who is away or skipped. Nobody else loses a turn, and a
-  skip takes two minutes' wait. A fair change or comparison is always accepted.
-- It takes a seat's key to get it back, and leaving gives up only your own seat.
+  server does so, adding no words, for one who is away or skipped. A fair change or comparison is
+  always accepted.
+- Nobody loses a turn unless they're away, or are the baker whom a skip was waiting for. A skip is
+  refused until two minutes after the game last moved. That it's then accepted is only tested.
+- It takes a seat's key to get it back, and leaving gives up only your own seat. Each key is 16
+  random bytes, and each deal comes from a new random seed.
 
 Secrets (src/proofs/secrets.stet):
 - Until the game ends, nothing that a kitchen tells you, even in a refusal, depends on a smudged
@@ -89,7 +93,9 @@ and where mail is put in an outbox.
   are played with players coming and going, and their cards, diaries, notes and last pages are read
   back against a separate record (src/reading.tests).
 - That the tips are true, that five amounts are smudged, and that no game is won in two changes.
-- That each key and each deal is drawn afresh, and that a refusal goes only to the player who asked.
+- That a refusal goes only to the player who asked.
+- That names differ by more than what can't be seen, and that a player's words fit the screen and
+  never begin a row of it.
 - Reading commands, the name on table talk, whose seat a dropped connection leaves, that a game
   never waits for someone who is away, how long games and connections are kept, and 600 players at
   once.

@@ -52,8 +52,9 @@
 - A game that everyone has left is kept for at least an hour, unless 1,000 others are left after it.
   After that hour, a `join` takes over the kitchen.
 - After a game, `diary` shows its last page until the next one starts or the kitchen empties.
-- Names have up to 12 letters or digits, and begin with one that can be seen. A player's name is taken
-  if another differs only in case, in invisible characters or in a letter's form, such as full-width.
+- Names have up to 12 letters or digits, and begin with one that can be seen. A kitchen's case
+  doesn't matter. A player's name is taken if another differs only in case, in invisible characters
+  or in a letter's form, such as full-width.
 - A line has up to 512 bytes.
 - Lines are wrapped at 79 columns, even inside a word, and what's carried over is indented.
 - `start`, `skip` and `quit` are refused if words follow them, since that's probably talk.

@@ -65,8 +65,8 @@ Seats:
 - Only the baker's connection can bake, and only a player's own can compare for them, except that the
   server does so, adding no words, for one who is away or skipped. A fair change or comparison is
   always accepted.
-- Nobody loses a turn unless they're away, or are the baker whom a skip was waiting for. A skip is
-  refused until two minutes after the game last moved. That it's then accepted is only tested.
+- Nobody loses a turn unless they're away, or are the baker whom a skip was waiting for. A skip costs
+  nobody anything until two minutes after the game last moved. That it then works is only tested.
 - It takes a seat's key to get it back, and leaving gives up only your own seat. Each key is 16
   random bytes, and each deal comes from a new random seed.
 

@@ -43,10 +43,11 @@ test "no invisible character makes a name, or makes one name into another" {
   }
 }
 
-test "no other form of a letter makes one name into another" {
+test "no other form or case of a letter makes one name into another" {
   for c in characters() {
-    plain = unicode.nfkc("{c}")
-    if plain != "{c}" { expect not can_all_sit(["A{plain}", "A{c}"]) }
+    for plain in [unicode.nfkc("{c}"), unicode.name_key("{c}")] {
+      if plain != "{c}" { expect not can_all_sit(["A{plain}", "A{c}"]) }
+    }
   }
 }
 

@@ -1,25 +1,7 @@
 # Notes
 
 ## Open questions
-- **May players talk freely?** The spec has them give "brief comparisons". Here each player gives
-  one comparison per loaf, which the server words truthfully, and there is also table talk. So a
-  player can choose to tell the others their memory. The server never does it for them.
-- **May the others learn which quality I remember?** A comparison such as "crustier than loaf 1"
-  names it, even when the server sends it for a player who is away. So rule 6 is taken to cover how
-  much of it I remember, and my tastes, beyond what my comparisons say.
-- **Must a game outlive the server?** The spec doesn't ask for that, so games are kept in memory.
-- **Will strangers be able to reach the server?** It's built for people who trust each other, and
-  nobody's pace is limited. If they will, these need a decision:
-  - One client can start and leave 1,000 games in about two seconds, which throws away every game
-    that a family has left for a moment. A limit for each address would slow that, but would also
-    bind households that share one.
-  - A player who floods `say` gets a slower reader disconnected, and so takes their turns with no
-    wait. Limiting the pace of talk would stop it.
-  - Whoever guesses a kitchen's name can sit down, start the game and never be sent out. They can
-    also pass for Ann by spelling her with a Cyrillic A. An invitation code would keep them out.
-- **Should a family be able to call off a game?** One that's started too early shuts out whoever is
-  missing, even if they only lost their connection a moment before. The family has to play it out,
-  or move to a kitchen with another name.
+None.
 
 ## Rules that must always hold
 1. The same recipe always bakes the same loaf, and every change affects several qualities.
@@ -27,10 +9,14 @@
 3. What I can read on the card is true.
 4. We can always win: a winning recipe lies within the allowed amounts, and within our Sundays.
 5. A turn changes exactly one ingredient or timing, and nobody bakes out of turn.
-6. Nobody else is shown my memory, and nobody is shown her recipe, until the game is over.
+6. Nobody else is shown my recollection or my tastes, and nobody is shown her recipe, until the game
+   is over. A comparison may name my quality, even one that's sent for me while I'm away.
 7. A comparison never lies.
 8. Nobody else can act from my seat, and nobody else is ever shown its key.
 9. The card, the diary and the last page show our own game's amounts and names.
+10. A game is never called off while a player who is connected hasn't agreed.
+11. Until the game has really ended, asking to stop shows nobody her recipe or another player's
+    memory.
 
 ## Other rules that a player would notice
 - Five of the card's seven amounts are smudged, and one of those may keep a note of "more than" or
@@ -47,6 +33,17 @@
   player who is skipped.
 - The two minutes before a `skip` start again at each move, including another player's comparison.
   A skip covers everyone whom the game is waiting for, even the player who typed it.
+- Any seated player may type `stop` during a game, and at no other time. Everyone is told who asked,
+  and who has yet to agree. Asking twice counts once. It costs no turn, holds nothing up, and doesn't
+  restart the two minutes before a `skip`.
+- A game is called off when a player types `stop` and everyone who is connected has by then asked.
+  Nothing else does it: if the last who hadn't agreed leaves, someone has to type `stop` again, and
+  being skipped isn't agreeing.
+- All requests to stop lapse when the next loaf is baked or the game ends. A player's own lapses when
+  they leave or rejoin.
+- A game that's called off is neither won nor lost. It ends with the usual last page, and leaves the
+  kitchen as any other game does.
+- A `join` that's refused because of a game says that its players can call it off.
 - A seat is kept until its game ends, even after `quit`. Between games, a player who leaves has to
   `join` again. Rejoining ends the seat's older connection.
 - A game that everyone has left is kept for at least an hour, unless 1,000 others are left after it.
@@ -55,7 +52,9 @@
 - Names have up to 12 letters or digits, and begin with one that can be seen. A kitchen's case
   doesn't matter. A player's name is taken if another differs only in case, in invisible characters
   or in a letter's form, such as full-width.
+- Table talk is free, so a player may give their own memory away. The server never does it for them.
+- The server is for people who trust each other, so it has no quotas or invitations.
 - A line has up to 512 bytes.
 - Lines are wrapped at 79 columns, even inside a word, and what's carried over is indented.
-- `start`, `skip` and `quit` are refused if words follow them, since that's probably talk.
+- `start`, `skip`, `stop` and `quit` are refused if words follow them, since that's probably talk.
 - A player is disconnected after two silent hours, or on falling 64 KB behind in reading.

@@ -12,7 +12,8 @@ sourness, the height, the crumb, the color or the moisture.
     tmp/main --listen 127.0.0.1:9000
 
 Each player connects with any line-by-line client, such as `nc 127.0.0.1 9000` or `telnet`. For
-players on other machines, listen on `0.0.0.0:9000`. Nothing is encrypted, and games are kept in
+players on other machines, listen on `0.0.0.0:9000`. Anyone who can reach the port can take a seat or
+spoil a game, so only open it to people you trust. Nothing is encrypted, and games are kept in
 memory, so they end when the server stops.
 
 ## Playing

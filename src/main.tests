@@ -209,6 +209,26 @@ test "the rejoin line works as it's given, even if the kitchen's name grew" with
   })
 }
 
+test "a kitchen's name is refused if its rejoin line wouldn't fit on one row" with scenarios {
+  with_server(() => {
+    _ = receive("Ann")  // the welcome
+    expect send("Ann", "join {"ﬃ".repeat(10)} Ann\n") == "Sorry, that kitchen's name is too long.\n"
+    expect send("Ann", "say hi\n").starts_with("Sorry, you're not in a kitchen yet.")
+  })
+}
+
+test "the longest names for a kitchen give a rejoin line that can be pasted" with scenarios {
+  kitchen = each("ﬃ".repeat(9), "ﬃ".repeat(9) + "x", "家".repeat(12))
+  with_server(() => {
+    rows = write_bytes("Ann", "join {kitchen} Ann\n", 200ms).bytes().utf8_lossy().lines()
+    line = rows.last()?.strip_prefix("(only you) ") else panic("the last row isn't a whole line")
+    gather(kitchen, ["Ben"])
+    _ = send("Ben", "start\n")
+    close("Ann")
+    expect send("Ann", "{line}\n").contains("Ann is back.")
+  })
+}
+
 test "of several connections with one key, only the latest keeps the seat" with scenarios {
   with_server(() => {
     key = start_game()

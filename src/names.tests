@@ -17,7 +17,7 @@ fn can_all_sit(names: [Str]) -> Bool {
 }
 
 // Unicode has assigned nothing outside these, apart from ideographs and private characters.
-fn characters() -> List<Char> {
+pub fn characters() -> List<Char> {
   var all = List<Char>()
   for (first, end) in [(0, 0x2_0000), (0xe_0000, 0xe_1000)] {
     for code in first..end {

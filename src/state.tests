@@ -1,3 +1,7 @@
+import unicode
+import ./command
+import ./names { characters }
+
 test "only the thousand most recently deserted games are kept" {
   var state = State {}, tx = Tx.for_test()
   for number in 0..1002 {
@@ -38,4 +42,46 @@ test "a game that someone has come back to no longer counts as deserted" {
   }
 
   expect state.kitchens.has("k0") and not state.kitchens.has("k1") and state.kitchens.has("k2")
+}
+
+// Whether a player gets a seat in a kitchen of this name. If so, the last row that they're sent has
+// to fit the screen, and get that seat back by itself.
+fn can_meet_in(typed: Str) -> Bool {
+  joining = command.parse("join {typed} Ann") catch _ { return false }
+  some(:join(kitchen_name, name)) = joining else return false
+
+  var server = State {}, tx = Tx.for_test()
+  (laptop, phone) = (server.connect(), server.connect())
+  server.join(edit tx, laptop, kitchen_name, name) catch _ { return false }
+  row = server.take_outbox(laptop).text.lines().last() else panic("nothing was sent")
+  expect row.starts_with("(only you) rejoin ") and unicode.display_width(row) <= 79
+
+  some(:rejoin(pasted, key)) =
+    command.parse(row.trim_prefix("(only you) ")) else panic("no command")
+  server.rejoin(edit tx, phone, pasted, key)
+  expect server.take_outbox(phone).text == "Ann is back.\n"
+  true
+}
+
+test "whatever character fills a kitchen's name, its rejoin line can be pasted" {
+  for c in characters() { _ = can_meet_in("{c}".repeat(12)) }
+}
+
+// The columns are those that it takes on the rejoin line.
+table Piece  | text: Str | columns: Int {
+  plain      | "X"       | 1
+  wide       | "家"      | 2
+  sharp_s    | "ß"       | 2
+  ligature   | "ﬃ"       | 3
+  greek      | "ᾈ"       | 2
+  vowel_sign | "\u{941}" | 0
+}
+
+test "a kitchen's name is accepted exactly when its rejoin line has room for it" (
+  others: [Piece; 4],
+) {
+  pieces = List.filled(each(1..=8), Piece.ligature) + others[..]
+  room = 79 - "(only you) rejoin  ".size - 32
+  expect can_meet_in(pieces.map(piece => piece.text).join(""))
+    == (pieces.sum(piece => piece.columns) <= room)
 }

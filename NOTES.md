@@ -52,6 +52,8 @@ None.
 - Names have up to 12 letters or digits, and begin with one that can be seen. A kitchen's case
   doesn't matter. A player's name is taken if another differs only in case, in invisible characters
   or in a letter's form, such as full-width.
+- A kitchen's name is refused as too long if its `rejoin` line wouldn't fit on one row. That leaves
+  it 28 columns once its case is folded, which spells out ligatures.
 - Table talk is free, so a player may give their own memory away. The server never does it for them.
 - The server is for people who trust each other, so it has no quotas or invitations.
 - A line has up to 512 bytes.

@@ -96,7 +96,7 @@ and where mail is put in an outbox.
 - That the tips are true, that five amounts are smudged, and that no game is won in two changes.
 - That a refusal goes only to the player who asked.
 - That names differ by more than what can't be seen, and that a player's words fit the screen and
-  never begin a row of it.
+  never begin a row of it. That the `rejoin` line comes on one row, whatever the kitchen's name.
 - Reading commands, the name on table talk, whose seat a dropped connection leaves, that a game
   never waits for someone who is away, how long games and connections are kept, and 600 players at
   once.

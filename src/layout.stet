@@ -5,12 +5,14 @@ import unicode/wrapping
 pub const screen_width = 79
 const hanging_indent = "    "
 
+pub fn fits(line: Str, width: Int) -> Bool { unicode.display_width(line) <= width }
+
 // Wraps each line that's wider than `width`, and indents what's carried over. So the end of a
 // player's long remark can't pass for a line from the server.
 pub fn wrap(text: Str, width: Int) -> List<Text> {
   var rows = List<Text>()
   for line in text.split('\n') {
-    if unicode.display_width(line) <= width {
+    if fits(line, width) {
       rows.push(line)
       continue
     }
@@ -29,11 +31,11 @@ pub fn wrap(text: Str, width: Int) -> List<Text> {
 // A word may be wider than a row. If the terminal were left to break it, it wouldn't indent the
 // rest.
 fn cut_to_fit(row: Str, room: Int) -> List<Text> {
-  if unicode.display_width(row) <= room { return [row] }
+  if fits(row, room) { return [row] }
 
   var pieces = List<Text>(), piece = ""
   for c in row.chars {
-    if unicode.display_width("{piece}{c}") > room { pieces.push(replace(edit piece, "")) }
+    if not fits("{piece}{c}", room) { pieces.push(replace(edit piece, "")) }
     piece.push_char(c)
   }
 

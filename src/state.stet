@@ -48,13 +48,14 @@ spec fn State.has_same_kitchens_as(self, other: State, but: Text?) -> Bool {
   }
 }
 
-pub type Refusal = already_seated | not_seated | no_such_kitchen
+pub type Refusal = already_seated | not_seated | no_such_kitchen | long_kitchen_name
 
 pub Refusal is Shown {
   fn text(self) -> Text {
     match self {
       :already_seated => "you're already in a kitchen."
       :no_such_kitchen => "there's no such kitchen. Type: join KITCHEN NAME"
+      :long_kitchen_name => "that kitchen's name is too long."
       :not_seated => "you're not in a kitchen yet. Type: join KITCHEN NAME"
     }
   }
@@ -130,17 +131,21 @@ pub fn State.join(edit self, edit tx: Tx, client: ClientId, kitchen_name: Str, n
 
   if @clients.at(client).kitchen is not none { fail Refusal.already_seated }
 
+  // The line has to be pasted whole, and folding the name's case may have made it much wider.
+  key = codec.hex(Random.bytes(16))
+  rejoin_line = "{pages.private_mark} rejoin {kitchen_name} {key}"
+  if not layout.fits(rejoin_line, layout.screen_width) { fail Refusal.long_kitchen_name }
+
   edit joined = @kitchens.get_or_insert(kitchen_name, Kitchen())
   if joined.is_abandoned(Clock.monotonic()) { joined = Kitchen() }
 
   var mail = Mail()
-  key = codec.hex(Random.bytes(16))
   joined.join(edit mail, client, name, key)
   mail.send(
     client,
     "{pages.private_mark} If you lose your connection during a game, come back with:",
   )
-  mail.send(client, "{pages.private_mark} rejoin {kitchen_name} {key}")
+  mail.send(client, rejoin_line)
   @clients.at_to_edit(client).kitchen = kitchen_name
   @deserted.remove(kitchen_name)
   @deliver(edit tx, mail)

@@ -25,6 +25,7 @@ pub type Game {
   puzzle: Puzzle,
   pub readonly diary: List<Entry>,
   pub readonly baker: Size,  // whose turn it is to change the recipe
+  is_called_off: Bool = false,
 }
   claim 1 <= @diary.size <= max_loaves
   claim @baker < @puzzle.memories.size
@@ -58,7 +59,7 @@ spec fn follows(entry: Entry, before: Recipe) -> Bool {
   }
 }
 
-pub type Outcome = won | out_of_sundays
+pub type Outcome = won | out_of_sundays | called_off
 
 pub type Refusal =
   | over
@@ -96,6 +97,7 @@ pub spec fn Game.dealt(self) -> Puzzle { @puzzle }
 pub spec fn Game.extends(self, earlier: Game) -> Bool {
   last = earlier.diary.size - 1
   @puzzle == earlier.puzzle
+    and @is_called_off == earlier.is_called_off
     and @diary.size == earlier.diary.size
     and @diary[..last] == earlier.diary[..last]
     and @diary[last].recipe == earlier.diary[last].recipe
@@ -121,7 +123,19 @@ pub fn Game.outcome(self) -> Outcome? {
   claim (result == :out_of_sundays) == (result != :won and @diary.size == max_loaves)
 
   if @puzzle.is_solved_by(@latest().recipe) { return :won }
-  if @diary.size == max_loaves { :out_of_sundays } else { none }
+  if @diary.size == max_loaves { return :out_of_sundays }
+  if @is_called_off { :called_off } else { none }
+}
+
+// Ends the game where it stands, neither won nor lost.
+pub fn Game.call_off(edit self) {
+  spec was = old self
+  claim succeeds == (was.outcome() is none)
+  claim if succeeds { @outcome() == :called_off } else { self == was }
+  claim @diary == was.diary
+
+  if @outcome() is not none { fail Refusal.over }
+  @is_called_off = true
 }
 
 // This is the only way to get her recipe from a game.

@@ -72,3 +72,21 @@ test "the oven waits until everyone has compared the loaf once, with an earlier 
   for player in [1, 2] { _ = game.compare(player, 1, "") }
   expect game.change(1, :rye, 2) succeeds
 }
+
+test "a game that's called off is over, even in the middle of a tasting" {
+  dealt = puzzle.deal(1, 3)
+  var game = Game(dealt)
+  game.change(0, :baking, -1)
+  game.call_off()
+  expect game.outcome() == :called_off and game.original() == dealt.original
+  expect game.compare(0, 1, "") fails Refusal.no_comparison_due
+  expect game.change(1, :rye, 2) fails Refusal.over
+}
+
+test "a game that's been won can't be called off" {
+  dealt = puzzle.deal(1, 3)
+  var game = Game(dealt)
+  game.bake_toward(dealt.original)
+  expect game.call_off() fails Refusal.over
+  expect game.outcome() == :won
+}

@@ -120,5 +120,9 @@ pub fn ending(outcome: Outcome, widower: Str) -> Text {
       The Sundays have run out, and the loaf isn't quite hers. {widower} wraps it in her cloth.
       "Still, it got you all round the table."
       """
+    :called_off => """
+      You have called off the game. {widower} hangs her apron back on its hook.
+      "Another time, then."
+      """
   }
 }

@@ -27,8 +27,8 @@ you see the lines marked `(only you)`. Then, for each loaf:
 3. Everyone compares it with an earlier loaf, as in `compare 1` or `compare 1 nearly there`. The
    table hears: `Ann: It's moister than loaf 1, and closer to hers. "nearly there"`
 
-You win as soon as one loaf satisfies every memory, whether or not it's her recipe. Win or lose, the
-game ends with your baking diary beside her original card.
+You win as soon as one loaf satisfies every memory, whether or not it's her recipe. Whether you win,
+lose or call it off, the game ends with your baking diary beside her original card.
 
 | Command | What it does |
 |-|-|
@@ -38,6 +38,7 @@ game ends with your baking diary beside her original card.
 | `tips` | Says what each ingredient and timing does |
 | `say WORDS` | Talks to the table. The game is best if you keep your memory to yourself |
 | `skip` | Goes on without whoever has kept the game waiting for two minutes |
+| `stop` | Asks to call off the game, which ends once everyone who is connected has typed it |
 | `rejoin KITCHEN KEY` | Gets your seat back during a game. You're given this line when you join |
 | `help`, `quit` | List the commands, and leave |
 

@@ -19,6 +19,7 @@ pub type Action =
   | say(Text)
   | start
   | skip
+  | stop
   | show_card
   | show_diary
   | show_memory
@@ -36,6 +37,7 @@ pub const help = """
   memory              what only you remember, and what you made of each loaf
   tips                what each ingredient and timing does
   skip                go on without a player who is keeping everyone waiting
+  stop                call off the game, if everyone who is here types it too
   say WORDS           talk to everyone in your kitchen
   help, quit
   """
@@ -81,6 +83,7 @@ pub fn parse(line: [u8]) -> Command? {
     "start" => alone(:act(:start), words)
     "diary" => :act(:show_diary)
     "skip" => alone(:act(:skip), words)
+    "stop" => alone(:act(:stop), words)
     "card" => :act(:show_card)
     "memory" => :act(:show_memory)
     "join" => {

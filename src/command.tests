@@ -10,6 +10,7 @@ test parse {
   "HELP"                 => :help
   "help me"              => :help
   " Skip "               => :act(:skip)
+  "Stop"                 => :act(:stop)
   " join  Novak  Zoë "   => :join("novak", "Zoë")
   "join 12 abcdefghijkl" => :join("12", "abcdefghijkl")
   "say  more\trye?"      => :act(:say("more rye?"))
@@ -29,7 +30,11 @@ expect parse("compare 1 {"é".repeat(40)}") succeeds
 expect parse("compare 1 {"é".repeat(41)}") fails BadLine.long_remark
 expect parse("compare 1 {"酸".repeat(21)}") fails BadLine.long_remark
 expect parse("rejoin novak") fails BadLine.usage(_)
-expect parse(each("start soon", "skip the rye", "quit it")) fails BadLine.not_alone(_)
+
+expect parse(
+  each("start soon", "skip the rye", "quit it", "stop adding rye")
+) fails BadLine.not_alone(_)
+
 expect parse("say") fails BadLine.usage(_)
 expect parse("join novak abcdefghijklm") fails BadLine.bad_name
 expect parse("join novak Ann:") fails BadLine.bad_name

@@ -29,6 +29,7 @@ pub type Kitchen {
   seats: List<Seat> = [],
   game: Game? = none,
   waiting_since: MonotonicTime = MonotonicTime.distant_past(),  // when the game last moved on
+  stop_requests: Set<ClientId> = Set(),  // who has asked to call off the game
   last_left_at: MonotonicTime = MonotonicTime.distant_past(),
   last_page: Text? = none,  // of the latest game that ended
 }
@@ -150,6 +151,7 @@ fn Kitchen.take_seat(edit self, edit mail: Mail, client: ClientId, key: Str) -> 
   player =
     @seats.find_where(seat => sha256.constant_time_eq(seat.key, key)) else fail Refusal.no_such_seat
   displaced = replace(edit @seats[player].client, client)
+  if displaced is some(older) { @stop_requests.swap_remove(older) }
   @welcome_back(edit mail, client, player)
   displaced
 }
@@ -177,6 +179,7 @@ pub fn Kitchen.leave(edit self, edit mail: Mail, client: ClientId, now: Monotoni
 
   player = @seat_of(client)
   @seats[player].client = none
+  @stop_requests.swap_remove(client)
   @last_left_at = now
   @announce(edit mail, "{@seats[player].name} goes home.")
   if @game is none {
@@ -297,6 +300,7 @@ fn Kitchen.carry_out(
     :change(item, notch) => @change(edit mail, player, item, notch)
     :compare(earlier, words) => @compare(edit mail, player, earlier, words)
     :skip => @skip(edit mail, player, now)
+    :stop => @ask_to_stop(edit mail, client)
     :show_diary => mail.send(client, @diary_page())
     :show_card => mail.send(client, "{@card_page()}\n{@prompt(player)}")
     :show_memory => mail.send(client, @notes(player))
@@ -396,6 +400,7 @@ fn Kitchen.change(edit self, edit mail: Mail, baker: Size, item: Item, notch: No
 
 fn Kitchen.bake(edit self, edit mail: Mail, baker: Size, item: Item, notch: Notch) {
   @playing().change(baker, item, notch)
+  @stop_requests.clear()
   @tell_of_loaf(edit mail, baker, item)
 }
 
@@ -428,6 +433,30 @@ fn Kitchen.skip(edit self, edit mail: Mail, player: Size, now: MonotonicTime) {
 
 fn Kitchen.impatience(self, player: Size) -> Text {
   "{@seats[player].name} won't wait any longer for {listed(@names(), @awaited())}."
+}
+
+// Calls off the game, if nobody who is here has yet to agree.
+fn Kitchen.ask_to_stop(edit self, edit mail: Mail, client: ClientId) {
+  @stop_requests.add(client)
+  @announce(edit mail, wording.asks_to_stop(@seats[@seat_of(client)].name))
+
+  holdouts = @holdouts()
+  if holdouts.is_empty() {
+    @playing().call_off()
+    @finish(edit mail, :called_off)
+  } else {
+    @announce(edit mail, wording.yet_to_agree(listed(@names(), holdouts)))
+  }
+}
+
+// Returns the players who are here, and haven't asked to stop.
+fn Kitchen.holdouts(self) -> List<Size> {
+  var players = List<Size>()
+  for player, seat in @seats {
+    if seat.client is some(client) and not @stop_requests.has(client) { players.push(player) }
+  }
+
+  players
 }
 
 // Returns the players whom the game is waiting for: those yet to compare, or else the baker.
@@ -538,6 +567,7 @@ fn Kitchen.finish(edit self, edit mail: Mail, outcome: Outcome) {
   @announce(edit mail, "\n{ending}\n\n{page}\n\nTo play again, type: start")
   @last_page = page
   @game = none
+  @stop_requests.clear()
   @seats.retain(seat => seat.client is not none)
 }
 

@@ -177,6 +177,61 @@ test "a game stands still while everyone is away, and goes on for the first one 
   expect scene.heard(0).count("Your turn.") == 1
 }
 
+test "a game goes on, with its smudges, until the last player agrees to stop" {
+  var scene = Scene(3)
+  for _ in 0..2 {
+    scene.act(0, :stop)
+    expect scene.heard(2)
+      == "Ann asks to call off the game.\nYet to agree: Ben, Cy. To agree, type: stop"
+  }
+
+  scene.act(1, :stop)
+  expect [0, 1, 2].all(player => scene.heard(player).contains("Yet to agree: Cy."))
+  scene.act(0, :show_card)
+  expect scene.heard(0).count("~~~") == 5 and scene.heard(0).contains("Your turn.")
+
+  scene.act(2, :stop)
+  expect scene.heard(0).starts_with("""
+    Cy asks to call off the game.
+
+    You have called off the game. Ann hangs her apron back on its hook.
+    "Another time, then."
+
+    OUR BAKING DIARY
+    """)
+}
+
+test "requests to stop lapse when a loaf is baked" {
+  var scene = Scene(2)
+  scene.act(1, :stop)
+  scene.act(0, :change(:honey, 2))
+  scene.act(0, :stop)
+  expect scene.kitchen.has_game() and scene.heard(0).contains("Yet to agree: Ben.")
+
+  scene.act(1, :stop)
+  expect not scene.kitchen.has_game()
+  expect ["Loaf 1.", "Loaf 2.", "Loaf 3."].map(loaf => scene.heard(0).count(loaf)) == [1, 1, 0]
+}
+
+test "no request to stop carries into another game" {
+  var scene = Scene(2)
+  for player in [0, 1] { scene.act(player, :stop) }
+  scene.act(0, :start)
+  scene.act(0, :stop)
+  expect scene.kitchen.has_game() and scene.heard(0).contains("Yet to agree: Ben.")
+}
+
+test "being skipped isn't agreeing to stop, and asking doesn't put off a skip" {
+  var scene = Scene(2)
+  scene.now += 110s
+  scene.act(1, :stop)
+  scene.now += 10s
+  scene.act(1, :skip)
+  expect scene.heard(0).ends_with("It's Ben's turn.")
+  scene.act(1, :stop)
+  expect scene.kitchen.has_game() and scene.heard(0).contains("Yet to agree: Ann.")
+}
+
 type Player = Int where 0 <= it < 6
 type Step = bake(Item, Notch) | compare_all | act(Player, Action) | come_or_go(Player) | wait
 

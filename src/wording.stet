@@ -110,6 +110,10 @@ pub fn remark(said: Remark) -> Text {
 
 pub fn is_back(name: Str) -> Text { "{name} is back." }
 
+pub fn asks_to_stop(name: Str) -> Text { "{name} asks to call off the game." }
+
+pub fn yet_to_agree(names: Str) -> Text { "Yet to agree: {names}. To agree, type: stop" }
+
 pub fn ending(outcome: Outcome, widower: Str) -> Text {
   match outcome {
     :won => """

@@ -69,8 +69,10 @@ pub Refusal is Shown {
       :too_few_players => "it takes at least {puzzle.min_players} to bake. Wait for the family."
       :not_started => "the baking hasn't begun. Type: start"
       :already_started => "that kitchen is in the middle of a game."
-      :name_in_use =>
-        "a game is going on in that kitchen. Pick another, or type: rejoin KITCHEN KEY"
+      :name_in_use => """
+        a game is going on in that kitchen. Pick another, or type: rejoin KITCHEN KEY
+        Its players can also call it off, if they each type: stop
+        """
       :no_such_seat => """
         no seat there has that key. Seats are only kept during a game.
         Type: join KITCHEN NAME (and then, if you missed the ending: diary)

@@ -141,7 +141,10 @@ test "a silent baker can be skipped after two minutes, and only once" with scena
 test "a family that started too early can call it off, and start again with Cy" with scenarios {
   with_server(() => {
     _ = start_game()
-    expect send("Cy", "join novak Cy\n").contains("Sorry, a game is going on")
+    refusal = send("Cy", "join novak Cy\n")
+    expect refusal.contains("Sorry, a game is going on")
+    expect refusal.ends_with("Its players can also call it off, if they each type: stop\n")
+
     asked = "Ann asks to call off the game.\nYet to agree: Ben. To agree, type: stop\n"
     expect send("Ann", "stop\n") == asked and receive("Ben") == asked
 

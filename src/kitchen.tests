@@ -299,6 +299,47 @@ fn expect_secrets_kept(scene: Scene) {
   }
 }
 
+type StopStep = stop(Player) | other(Step)
+
+// Who has asked is recorded here, by the rules in NOTES.md, apart from the kitchen's own record.
+test "a game is called off exactly when a `stop` finds that everyone here has asked" (
+  player_count: PlayerCount,
+  steps: List<StopStep>,
+) {
+  var scene = Scene(player_count), asked = Set<Int>()
+  for step in steps {
+    loaf_count = scene.kitchen.playing().diary.size
+    match step {
+      :stop(drawn) | :other(:act(drawn, :stop)) => {
+        player = drawn % player_count
+        here = List.filled_by(player_count, at => at).filter(at => not scene.kitchen.is_away(at))
+        if not here.has(player) { continue }
+
+        scene.act(player, :stop)
+        asked.add(player)
+        missing = here.filter(at => not asked.has(at)).map(at => names[at]).join(", ")
+        expect scene.kitchen.has_game() == (missing != "")
+        for listener in here {
+          heard = scene.heard(listener)
+          expect heard.starts_with("{names[player]} asks to call off the game.\n")
+          expect heard.contains(if missing == "" { "called off" } else { "agree: {missing}. " })
+        }
+
+        if missing == "" { return }
+      }
+      :other(other) => {
+        scene.try_step(other)
+        expect not scene.mail.letters.any(letter => letter.text.contains("called off"))
+        if not scene.kitchen.has_game() { return }
+        if other is :come_or_go(drawn) { asked.swap_remove(drawn % player_count) }
+        if scene.kitchen.playing().diary.size > loaf_count { asked.clear() }
+      }
+    }
+
+    expect_secrets_kept(scene)
+  }
+}
+
 // Returns all that a player has been told, with each comparison blanked out.
 fn Scene.transcript(self, player: Int) -> Text {
   letters = (@filed + @mail.letters).filter(letter => letter.to == ClientId(player))

@@ -186,7 +186,10 @@ type Player = Int where 0 <= it < 6
 
 // Most rounds that `aim` set an item to her amount, so that some games are won.
 data Round { item: Item, notch: Notch, aim: Bool, away: Player?, first: Player, earlier: [u8; 6] }
-data Play { seed: Int, rounds: [Round; 12] }
+
+// The family calls it off when it has baked `give_up_at` loaves, if the game gets that far.
+data Play { seed: Int, rounds: [Round; 12], give_up_at: LoafCount? }
+type LoafCount = Int where 1 <= it <= 12
 
 fn Round.change(self, record: Record) -> (Item, Notch) {
   (hers, ours) = (record.dealt.original, record.latest())
@@ -213,17 +216,23 @@ fn Family.play(edit self, play: Play) {
     present =
       List.filled_by(count, at => (round.first + at) % count).filter(player => away != player)
 
-    (item, notch) = round.change(record)
-    @act(baker, :change(item, notch))
-    news = record.change(baker, item, notch)
-    loaf = record.recipes.size
-    for player in present {
-      expect @words(player)
-        .starts_with("{news} (only you) Loaf {loaf} is {record.taste(player, loaf)}.")
+    is_called_off = play.give_up_at == record.recipes.size
+    if is_called_off {
+      for player in present { @act(player, :stop) }
+    } else {
+      (item, notch) = round.change(record)
+      @act(baker, :change(item, notch))
+      news = record.change(baker, item, notch)
+      baked = record.recipes.size
+      for player in present {
+        expect @words(player)
+          .starts_with("{news} (only you) Loaf {baked} is {record.taste(player, baked)}.")
+      }
     }
 
-    if record.is_won() or loaf == 13 {
-      @expect_ending(record, present[0])
+    loaf = record.recipes.size
+    if is_called_off or record.is_won() or loaf == 13 {
+      @expect_ending(record, present[0], is_called_off)
       if away is some(player) { _ = @names.remove(player) }
       return
     }
@@ -271,10 +280,12 @@ fn Family.expect_pages(edit self, record: Record, baker: Int, reader: Int) {
   expect @words(reader) == record.notes(reader)
 }
 
-fn Family.expect_ending(edit self, record: Record, reader: Int) {
+fn Family.expect_ending(edit self, record: Record, reader: Int, is_called_off: Bool) {
   ending = @heard(reader)
   expect ending.contains("Nobody speaks. {@names[0]} cuts") == record.is_won()
-  expect ending.contains("isn't quite hers. {@names[0]} wraps") == not record.is_won()
+  expect ending.contains("isn't quite hers. {@names[0]} wraps")
+    == not (record.is_won() or is_called_off)
+  expect ending.contains("called off the game. {@names[0]} hangs") == is_called_off
 
   @act(reader, :show_diary)
   page = @heard(reader)

@@ -1,5 +1,6 @@
 // Plays a hundred of the longest games at once on the built server, over real sockets: six players
-// in each, the longest names and remarks, and all thirteen loaves.
+// in each, the longest names and remarks, and all thirteen loaves. Each family then plays again,
+// and calls that game off just before its last loaf.
 // PROGRAM is the server's path, and PORT is a free port.
 import exec
 import net
@@ -51,9 +52,17 @@ fn play_turn(edit family: List<Player>, loaf: Int) {
   }
 }
 
-fn check_ending(edit player: Player) {
+fn call_off(edit family: List<Player>) {
+  _ = family[11 % player_count].read_until("Your turn.")  // By then, everyone has compared.
+  for player in family { player.send("stop") }
+
+  // This passes over the latest comparisons, so that only those in the diary are counted.
+  for edit player in family { _ = player.read_until("asks to call off") }
+}
+
+fn check_ending(edit player: Player, verdict: Str) {
   ending = player.read_until("To play again")
-  if not ending.contains("The Sundays have run out") { panic("the game wasn't lost") }
+  if not ending.contains(verdict) { panic("the ending lacks: {verdict}") }
   if not ending.contains("MARTA'S SUNDAY BREAD") { panic("her card is missing") }
   if ending.count("é".repeat(40)) != 11 * player_count { panic("the diary lacks a remark") }
   if ending.lines().any(line => line.char_count() > 79) { panic("a line is too wide") }
@@ -74,7 +83,17 @@ fn main() {
   }
 
   for edit family in families {
-    for edit player in family { check_ending(edit player) }
+    for edit player in family { check_ending(edit player, "The Sundays have run out") }
+    family[0].send("start")
+  }
+
+  for loaf in 2..=12 {
+    for edit family in families { play_turn(edit family, loaf) }
+  }
+
+  for edit family in families {
+    call_off(edit family)
+    for edit player in family { check_ending(edit player, "You have called off the game") }
   }
 
   // On Windows, :term is a kill.

@@ -72,13 +72,22 @@ Seats:
 - It takes a seat's key to get it back, and leaving gives up only your own seat. Each key is 16
   random bytes, and each deal comes from a new random seed.
 
+Calling a game off:
+- A game is called off exactly when a player types `stop` and everyone else who is connected has a
+  request standing. Any other `stop` during a game leaves the turn, the diary and the wait for a skip
+  as they were. With no game, it's refused.
+- Only a connection's own `stop` makes its request. That stands until the next loaf is baked, the
+  game ends, or the player leaves or rejoins, and no longer. Leaving and rejoining never end a game.
+- A game that's called off is neither won nor lost, and takes no more loaves.
+
 Secrets (src/proofs/secrets.stet):
 - Until the game ends, nothing that a kitchen tells you, even in a refusal, depends on a smudged
   amount or on another player's memory, beyond what's on the card and in the diary. The diary has the
   comparisons, which are meant to give something away. Going on also shows that a loaf hasn't won.
 - Nothing that a kitchen tells you depends on anyone's key, even at the end, except whether a key
   that's tried opens a seat. The line with a new key is addressed only to its owner.
-- The last page only comes out for a winning loaf or the last one.
+- The last page only comes out for a winning loaf, the last loaf, or a `stop` that everyone who is
+  connected has agreed to.
 
 Pages:
 - `card`, `diary` and `memory` are made from your own game, its players' names in order, and your own
@@ -95,6 +104,7 @@ and where mail is put in an outbox.
   are played with players coming and going, and their cards, diaries, notes and last pages are read
   back against a separate record (src/reading.tests).
 - That the tips are true, that five amounts are smudged, and that no game is won in two changes.
+- Whom a `stop` names as yet to agree.
 - That a refusal goes only to the player who asked.
 - That names differ by more than what can't be seen, and that a player's words fit the screen and
   never begin a row of it. That the `rejoin` line comes on one row, whatever the kitchen's name.

@@ -29,7 +29,7 @@ pub type Kitchen {
   seats: List<Seat> = [],
   game: Game? = none,
   waiting_since: MonotonicTime = MonotonicTime.distant_past(),  // when the game last moved on
-  stop_requests: Set<ClientId> = Set(),  // who has asked to call off the game
+  stop_requests: List<ClientId> = [],  // who has asked to call off the game
   last_left_at: MonotonicTime = MonotonicTime.distant_past(),
   last_page: Text? = none,  // of the latest game that ended
 }
@@ -43,12 +43,31 @@ pub type Kitchen {
     }
   }
 
+  // A request to stop outlives neither its game, nor its connection's place at the table.
+  claim every client: ClientId {
+    if @stop_requests.has(client) { @has_game() and @has_client(client) }
+  }
+
 pub spec fn Kitchen.has_client(self, client: ClientId) -> Bool {
   any seat in @seats { seat.client == client }
 }
 
 spec fn Kitchen.is_seated(self, client: ClientId?, player: Int) -> Bool {
   0 <= player < @seats.size and @seats[player].client == client
+}
+
+// Whether everyone who is connected has asked to stop, apart from this client.
+spec fn Kitchen.have_others_agreed(self, client: ClientId) -> Bool {
+  every seat in @seats {
+    if seat.client is some(other) { other == client or @stop_requests.has(other) }
+  }
+}
+
+// Whether the game goes on as before, with the same requests to stop, except for that of `gone`.
+spec fn Kitchen.has_same_requests_as(self, was: Kitchen, gone: ClientId?) -> Bool {
+  @has_game() == was.has_game() and every client: ClientId {
+    @stop_requests.has(client) == (was.stop_requests.has(client) and gone != client)
+  }
 }
 
 pub type Refusal =
@@ -97,6 +116,7 @@ pub fn Kitchen.join(edit self, edit mail: Mail, client: ClientId, name: Str, key
   proved require not @has_client(client)
 
   claim @seats == if succeeds { old @seats + [Seat { name, key, client }] } else { old @seats }
+  claim @has_same_requests_as(old self, gone: none)
 
   if @has_game() { fail Refusal.name_in_use }
   if @seats.any(seat => as_read(seat.name) == as_read(name)) { fail Refusal.name_taken }
@@ -140,6 +160,8 @@ pub fn Kitchen.rejoin(
     }
   }
 
+  claim if succeeds { @has_same_requests_as(was, gone: result) }
+
   was_empty = @is_empty()
   displaced = @take_seat(edit mail, client, key)
   if was_empty { @move_on(edit mail, now) }
@@ -153,7 +175,7 @@ fn Kitchen.take_seat(edit self, edit mail: Mail, client: ClientId, key: Str) -> 
   player =
     @seats.find_where(seat => sha256.constant_time_eq(seat.key, key)) else fail Refusal.no_such_seat
   displaced = replace(edit @seats[player].client, client)
-  if displaced is some(older) { @stop_requests.swap_remove(older) }
+  @stop_requests.retain(asker => displaced != asker)
   @welcome_back(edit mail, client, player)
   displaced
 }
@@ -179,9 +201,12 @@ pub fn Kitchen.leave(edit self, edit mail: Mail, client: ClientId, now: Monotoni
         }
   }
 
+  // Leaving never ends a game, even if everyone else has asked to stop.
+  claim @has_same_requests_as(was, gone: client)
+
   player = @seat_of(client)
   @seats[player].client = none
-  @stop_requests.swap_remove(client)
+  @stop_requests.retain(asker => asker != client)
   @last_left_at = now
   @announce(edit mail, "{@seats[player].name} goes home.")
   if @game is none {
@@ -220,6 +245,28 @@ pub fn Kitchen.act(
     action is :change(_, _) and was.is_seated(client, played.baker)
       or is_fair_skip and was.playing().tasters().is_empty() and played.baker == was.playing().baker
       or was.is_seated(none, played.baker)
+  }
+
+  // A game is never called off while a player who is connected hasn't agreed.
+  spec is_agreed_stop =
+    action is :stop and was.has_client(client) and was.have_others_agreed(client)
+  claim before Game.call_off(_) { is_agreed_stop }
+
+  // During a game, `stop` is always accepted. It ends the game, or else leaves it just as it was.
+  claim if action is :stop {
+    match was.game {
+      none => fails
+      some(played) => if played.outcome() is none {
+        succeeds and @game == if is_agreed_stop { none } else { was.game }
+      }
+    }
+  }
+
+  // Only a player's own `stop` counts as their request, and it stands until the next loaf.
+  claim every asker: ClientId {
+    have_lapsed = succeeds and action is :change(_, _) or not @has_game()
+    @stop_requests.has(asker)
+      == (not have_lapsed and (was.stop_requests.has(asker) or action is :stop and asker == client))
   }
 
   claim before puzzle.deal(dealt_from, _) { dealt_from == seed }
@@ -262,8 +309,8 @@ pub fn Kitchen.act(
   // Nobody outside the kitchen is told anything.
   claim before Mail.send(_, to, _) { was.has_client(to) }
 
-  // The last page only comes out for a loaf that wins, or for the last loaf of all.
-  claim if was.game is some(played) and not @has_game() {
+  // The last page only comes out for a loaf that wins, for the last loaf of all, or by agreement.
+  claim if was.game is some(played) and not @has_game() and not is_agreed_stop {
     action is :change(item, notch)
       and (played.dealt().is_solved_by(played.latest().recipe.changed(item, notch))
         or played.diary.size + 1 == game.max_loaves)
@@ -439,8 +486,25 @@ fn Kitchen.impatience(self, player: Size) -> Text {
 
 // Calls off the game, if nobody who is here has yet to agree.
 fn Kitchen.ask_to_stop(edit self, edit mail: Mail, client: ClientId) {
-  @stop_requests.add(client)
+  proved require @has_game()
+
+  spec was = old self
+  claim if @has_game() { self == Kitchen { ..was, stop_requests: @stop_requests } }
+
+  // Everyone is told who asked, and then who has yet to agree, or else the ending.
+  claim if succeeds {
+    asking = wording.asks_to_stop(was.seats[was.seat_of(client)].name)
+    answer = if @has_game() {
+      wording.yet_to_agree(listed(@names(), @holdouts()))
+    } else {
+      farewell(:called_off, was.seats[0].name, @last_page else "")
+    }
+
+    was.has_announced(old mail, mail, [asking, answer])
+  }
+
   @announce(edit mail, wording.asks_to_stop(@seats[@seat_of(client)].name))
+  @stop_requests.push_unique(client)
 
   holdouts = @holdouts()
   if holdouts.is_empty() {
@@ -453,9 +517,18 @@ fn Kitchen.ask_to_stop(edit self, edit mail: Mail, client: ClientId) {
 
 // Returns the players who are here, and haven't asked to stop.
 fn Kitchen.holdouts(self) -> List<Size> {
+  claim result.is_empty() == every seat in @seats {
+    if seat.client is some(client) { @stop_requests.has(client) }
+  }
+
+  holdouts_at(@seats.map(seat => seat.client), @stop_requests)
+}
+
+// This is given no keys and no game, so whether a `stop` ends one can't depend on a secret.
+fn holdouts_at(clients: [ClientId?], requests: [ClientId]) -> List<Size> {
   var players = List<Size>()
-  for player, seat in @seats {
-    if seat.client is some(client) and not @stop_requests.has(client) { players.push(player) }
+  for player, sitting in clients {
+    if sitting is some(client) and not requests.has(client) { players.push(player) }
   }
 
   players
@@ -499,7 +572,7 @@ fn Kitchen.find_baker(edit self) {
   spec first = was.playing().baker
   proved require @has_game() and not @is_empty()
   claim @has_game() and self == Kitchen { ..was, game: @game }
-  claim @playing().dealt() == was.playing().dealt() and @playing().diary == was.playing().diary
+  claim @playing().extends(was.playing()) and @playing().diary == was.playing().diary
   claim not @is_away(@playing().baker) and @are_away_between(first, @playing().baker)
 
   while @is_away(@playing().baker) {
@@ -565,12 +638,15 @@ fn Kitchen.finish(edit self, edit mail: Mail, outcome: Outcome) {
   claim @last_page == diary.last_page((old self).playing(), (old self).names())
 
   page = diary.last_page(@playing(), @names())
-  ending = wording.ending(outcome, @seats[0].name)
-  @announce(edit mail, "\n{ending}\n\n{page}\n\nTo play again, type: start")
+  @announce(edit mail, farewell(outcome, @seats[0].name, page))
   @last_page = page
   @game = none
   @stop_requests.clear()
   @seats.retain(seat => seat.client is not none)
+}
+
+fn farewell(outcome: Outcome, widower: Str, page: Str) -> Text {
+  "\n{wording.ending(outcome, widower)}\n\n{page}\n\nTo play again, type: start"
 }
 
 fn Kitchen.seat_of(self, client: ClientId) -> Size {

@@ -112,6 +112,7 @@ proof fn reading(
 ) {
   require look_alike(a, b, viewer),
     not moves_the_game(request.action),
+    request.action is not :stop,
     are_halfway(a, b, request, seeds, x, y)
   claim seem_alike(x, y, viewer)
 
@@ -210,6 +211,41 @@ proof fn skipping(
 
     prove look_alike_but_for_diary(x.kitchen, y.kitchen, viewer)
   }
+}
+
+proof fn stopping(
+  a: Kitchen,
+  b: Kitchen,
+  viewer: ClientId,
+  request: Request,
+  seeds: (Int, Int),
+  x: Run,
+  y: Run,
+) {
+  require look_alike(a, b, viewer), request.action is :stop, are_halfway(a, b, request, seeds, x, y)
+  claim x.refusal == y.refusal and ends(a, x) == ends(b, y)
+  claim ends(a, x) or seem_alike(x, y, viewer)
+  claim if a.game == b.game { x.mail.texts_for(viewer) == y.mail.texts_for(viewer) }
+
+  same_table(a, b, viewer)
+  prove a.seats.map(seat => seat.client) == b.seats.map(seat => seat.client)
+  prove a.player_at(request.client) == b.player_at(request.client)
+  prove if a.player_at(request.client) is some(at) { a.seats[at].name == b.seats[at].name }
+  prove if a.has_game() { a.seats[0].name == b.seats[0].name }
+  prove x.refusal == y.refusal
+  prove ends(a, x) == ends(b, y)
+  if x.refusal is none and not ends(a, x) {
+    prove x.kitchen.seats == a.seats and y.kitchen.seats == b.seats
+    prove x.kitchen.stop_requests == y.kitchen.stop_requests
+    prove x.kitchen.names() == y.kitchen.names()
+    prove look_alike(x.kitchen, y.kitchen, viewer)
+    same_table(x.kitchen, y.kitchen, viewer)
+    prove x.kitchen.seats.map(seat => seat.client) == y.kitchen.seats.map(seat => seat.client)
+    prove x.kitchen.holdouts() == y.kitchen.holdouts()
+  }
+
+  prove if not ends(a, x) { x.mail.texts_for(viewer) == y.mail.texts_for(viewer) }
+  prove if ends(a, x) and a.game == b.game { x.kitchen.last_page == y.kitchen.last_page }
 }
 
 proof fn changing(

@@ -20,6 +20,7 @@ spec fn look_alike_but_for_diary(a: Kitchen, b: Kitchen, viewer: ClientId) -> Bo
       a.seats[at].name == b.seats[at].name and a.seats[at].client == b.seats[at].client
     })
     and a.waiting_since == b.waiting_since
+    and a.stop_requests == b.stop_requests
     and a.last_left_at == b.last_left_at
     and a.last_page == b.last_page
     and a.has_game() == b.has_game()
@@ -74,6 +75,9 @@ pub proof fn acting_keeps_secrets(
     seem_alike(x, y, viewer)
   }
 
+  // Whether a `stop` ends the game doesn't depend on anything that's hidden.
+  claim if request.action is :stop { ends(a, x) == ends(b, y) }
+
   // The ending shows her recipe and the memories, but not the keys.
   claim if a.game == b.game and ends(a, x) { x.mail.texts_for(viewer) == y.mail.texts_for(viewer) }
 
@@ -83,6 +87,7 @@ pub proof fn acting_keeps_secrets(
     :change(_, _) => changing(a, b, viewer, request, seeds, x0, y0)
     :compare(_, _) => comparing(a, b, viewer, request, seeds, x0, y0)
     :skip => skipping(a, b, viewer, request, seeds, x0, y0)
+    :stop => stopping(a, b, viewer, request, seeds, x0, y0)
     else => reading(a, b, viewer, request, seeds, x0, y0)
   }
 }

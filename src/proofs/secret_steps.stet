@@ -197,16 +197,10 @@ proof fn skipping(
   prove a.player_at(request.client) == b.player_at(request.client)
   prove x.refusal == y.refusal
   if x.refusal is none {
-    prove if a.player_at(request.client) is some(at) { a.impatience(at) == b.impatience(at) }
     prove x.kitchen.has_client(viewer) == y.kitchen.has_client(viewer)
     spec said = a.playing().latest().remarks.size
     prove if have_same_diary(x.kitchen, y.kitchen) {
       x.kitchen.playing().latest().remarks[said..] == y.kitchen.playing().latest().remarks[said..]
-    }
-
-    prove if have_same_diary(x.kitchen, y.kitchen) {
-      sent_words(a.names(), x.kitchen.playing().latest().remarks[said..])
-        == sent_words(b.names(), y.kitchen.playing().latest().remarks[said..])
     }
 
     prove look_alike_but_for_diary(x.kitchen, y.kitchen, viewer)
@@ -276,8 +270,6 @@ proof fn changing(
     if x0.refusal is none {
       serving(x0, y0, viewer)
       prove x == served(x0) and y == served(y0)
-    } else {
-      prove x == x0 and y == y0
     }
   }
 }

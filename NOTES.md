@@ -34,8 +34,8 @@ None.
 - The two minutes before a `skip` start again at each move, including another player's comparison.
   A skip covers everyone whom the game is waiting for, even the player who typed it.
 - Any seated player may type `stop` during a game, and at no other time. Everyone is told who asked,
-  and who has yet to agree. Asking twice counts once. It costs no turn, holds nothing up, and doesn't
-  restart the two minutes before a `skip`.
+  and who has yet to agree. Asking twice counts once. It costs no turn, holds nothing up, and
+  doesn't restart the two minutes before a `skip`.
 - A game is called off when a player types `stop` and everyone who is connected has by then asked.
   Nothing else does it: if the last who hadn't agreed leaves, someone has to type `stop` again, and
   being skipped isn't agreeing.
@@ -55,7 +55,8 @@ None.
 - A kitchen's name is refused as too long if its `rejoin` line wouldn't fit on one row. That leaves
   it 28 columns once its case is folded, which spells out ligatures.
 - Table talk is free, so a player may give their own memory away. The server never does it for them.
-- The server is for people who trust each other, so it has no quotas or invitations.
+- The server is for people who trust each other, so it has no quotas or invitations. Games need not
+  outlive it.
 - A line has up to 512 bytes.
 - Lines are wrapped at 79 columns, even inside a word, and what's carried over is indented.
 - `start`, `skip`, `stop` and `quit` are refused if words follow them, since that's probably talk.

@@ -5,18 +5,21 @@ None.
 
 ## Rules that must always hold
 1. The same recipe always bakes the same loaf, and every change affects several qualities.
-2. Any loaf that satisfies every memory wins, even if it isn't her recipe, and no other loaf does.
+2. Any loaf that satisfies every player's and every relative's memory wins, even if it isn't her
+   recipe, and no other loaf does.
 3. What I can read on the card is true.
 4. We can always win: a winning recipe lies within the allowed amounts, and within our Sundays.
 5. A turn changes exactly one ingredient or timing, and nobody bakes out of turn.
 6. Nobody else is shown my recollection or my tastes, and nobody is shown her recipe, until the game
    is over. A comparison may name my quality, even one that's sent for me while I'm away.
-7. A comparison never lies.
+7. A comparison never lies, and nor does a relative's letter.
 8. Nobody else can act from my seat, and nobody else is ever shown its key.
 9. The card, the diary and the last page show our own game's amounts and names.
 10. A game is never called off while a player who is connected hasn't agreed.
 11. Until the game has really ended, asking to stop shows nobody her recipe or another player's
     memory.
+12. Until the game ends, the server gives away nothing of a relative's memory but their first letter,
+    one answer for each Sunday, and that no loaf has won yet.
 
 ## Other rules that a player would notice
 - Five of the card's seven amounts are smudged, and one of those may keep a note of "more than" or
@@ -25,7 +28,7 @@ None.
   can be won in fewer than three changes.
 - A memory is satisfied by a loaf within 3 points of hers, where one step of an item is worth 3 to 7.
   A miss of over 10 tastes "far" off. Players never see the points.
-- The next loaf waits for everyone's comparison. Its own words may be 40 characters long.
+- The next loaf waits for every player's comparison. Its own words may be 40 characters long.
 - The first to join plays the widower, and turns go in the order of joining. Nobody can join during
   a game, but until it starts, anyone who knows the kitchen's name can.
 - The memory of a player who leaves still counts. Their turns pass to the next player, at no cost in
@@ -44,19 +47,37 @@ None.
 - A game that's called off is neither won nor lost. It ends with the usual last page, and leaves the
   kitchen as any other game does.
 - A `join` that's refused because of a game says that its players can call it off.
+- Any seated player may `invite` or `uninvite` a relative while there's no game, and everyone is
+  told. A kitchen holds six and a game needs two, counting both kinds. Someone who types `start` alone
+  is told about `invite`.
+- Invitations last from game to game. They end when the last player leaves between games, or an
+  abandoned kitchen is taken over.
+- Relatives are listed after the players, in the order of inviting. Each remembers a quality that
+  nobody else does. They have no roles, keys or turns, and are never waited for.
+- A relative's first letter is their taste of loaf 1. After that they only write when they're asked,
+  once for each Sunday, whoever asks. What counts is the Sunday on which the latest loaf was baked,
+  and an unused answer isn't carried over.
+- Any seated player may `ask`, and everyone is told who did. It costs no turn, holds nothing up, isn't
+  the asker's own comparison, and touches neither the wait for a `skip` nor requests to stop.
+- A refused `ask` uses nothing up. If the relative has answered for this Sunday, it says from which
+  loaf, if any, they can be asked again, whatever loaf it named.
+- The calls to compare and to bake, and `card`, name the relatives who can be asked, if there are any.
+- The diary has each letter under the loaf that it's about, in the order that things were said. The
+  last page has the relatives' memories after the players'.
 - A seat is kept until its game ends, even after `quit`. Between games, a player who leaves has to
   `join` again. Rejoining ends the seat's older connection.
 - A game that everyone has left is kept for at least an hour, unless 1,000 others are left after it.
   After that hour, a `join` takes over the kitchen.
 - After a game, `diary` shows its last page until the next one starts or the kitchen empties.
 - Names have up to 12 letters or digits, and begin with one that can be seen. A kitchen's case
-  doesn't matter. A player's name is taken if another differs only in case, in invisible characters
-  or in a letter's form, such as full-width.
+  doesn't matter. A player's or a relative's name is taken if another, of either kind, differs only
+  in case, in invisible characters or in a letter's form, such as full-width. `ask` and `uninvite`
+  find a relative by any such spelling.
 - A kitchen's name is refused as too long if its `rejoin` line wouldn't fit on one row. That leaves
   it 28 columns once its case is folded, which spells out ligatures.
 - Table talk is free, so a player may give their own memory away. The server never does it for them.
-- The server is for people who trust each other, so it has no quotas or invitations. Games need not
-  outlive it.
+- The server is for people who trust each other, so it has no quotas, and a player needs no
+  invitation. Games need not outlive it.
 - A line has up to 512 bytes.
 - Lines are wrapped at 79 columns, even inside a word, and what's carried over is indented.
 - `start`, `skip`, `stop` and `quit` are refused if words follow them, since that's probably talk.

@@ -26,7 +26,7 @@ pub fn entries(loaves: [Entry], names: [Text]) -> Text {
     }
 
     for remark in entry.remarks {
-      lines.push("  {names[remark.player]}: {wording.remark(remark)}")
+      lines.push("  {names[remark.speaker]}: {wording.remark(remark)}")
     }
   }
 

@@ -16,7 +16,7 @@ pub const max_loaves = 1 + sundays * loaves_per_sunday
 pub data Turn { baker: Size, item: Item }
 
 // What a player said of a loaf: how it compares with an earlier one, and a few words of their own.
-pub data Remark { player: Size, earlier: Int, comparison: Comparison, words: Text }
+pub data Remark { speaker: Size, earlier: Int, comparison: Comparison, words: Text }
 
 // One loaf's page in the diary. The first loaf took nobody's turn.
 pub data Entry { recipe: Recipe, turn: Turn? = none, remarks: List<Remark> = [] }
@@ -39,11 +39,11 @@ pub type Game {
   // Every comparison in the diary is true.
   claim every at, entry in @diary {
     every remark in entry.remarks {
-      remark.player < @puzzle.memories.size
+      remark.speaker < @puzzle.memories.size
         and 1 <= remark.earlier <= at
         and memory.is_truthful(
           remark.comparison,
-          @puzzle.memories[remark.player],
+          @puzzle.memories[remark.speaker],
           oven.bake(entry.recipe),
           oven.bake(@diary[remark.earlier - 1].recipe),
         )
@@ -150,7 +150,7 @@ pub fn Game.owes_comparison(self, player: Size) -> Bool {
   player < @player_count()
     and @diary.size > 1
     and @outcome() is none
-    and not @latest().remarks.any(remark => remark.player == player)
+    and not @latest().remarks.any(remark => remark.speaker == player)
 }
 
 // Returns the players who have yet to compare the latest loaf.
@@ -164,12 +164,12 @@ pub fn Game.tasters(self) -> List<Size> {
 fn Entry.silent_players(self, player_count: Size) -> List<Size> {
   claim every player: Size {
     result.has(player)
-      == (player < player_count and not @remarks.any(remark => remark.player == player))
+      == (player < player_count and not @remarks.any(remark => remark.speaker == player))
   }
 
   var waiting = List<Size>()
   for player in 0..player_count {
-    if not @remarks.any(remark => remark.player == player) { waiting.push(player) }
+    if not @remarks.any(remark => remark.speaker == player) { waiting.push(player) }
   }
 
   waiting
@@ -182,7 +182,7 @@ pub fn Game.compare(edit self, player: Size, earlier: Int, words: Str) -> Remark
   claim succeeds == (was.owes_comparison(player) and 1 <= earlier < was.diary.size)
   claim if fails { self == was }
   claim if succeeds {
-    result.player == player
+    result.speaker == player
       and result.earlier == earlier
       and result.words == words
       and @latest().remarks == was.latest().remarks + [result]
@@ -192,7 +192,7 @@ pub fn Game.compare(edit self, player: Size, earlier: Int, words: Str) -> Remark
   if not (1 <= earlier < @diary.size) { fail Refusal.not_earlier }
 
   comparison = @memory_of(player).compare(@loaf(@diary.size), @loaf(earlier))
-  remark = Remark { player, earlier, comparison, words }
+  remark = Remark { speaker: player, earlier, comparison, words }
   @diary[@diary.size - 1].remarks.push(remark)
   remark
 }

@@ -1,4 +1,4 @@
-import ./puzzle { PlayerCount }
+import ./puzzle { FamilySize }
 
 test sunday_of {
   1  => 0
@@ -23,7 +23,7 @@ fn Game.bake_toward(edit self, goal: Recipe) {
   }
 }
 
-test "every game can be won in its Sundays" (seed: Int, player_count: PlayerCount) {
+test "every game can be won in its Sundays" (seed: Int, player_count: FamilySize) {
   dealt = puzzle.deal(seed, player_count)
   var game = Game(dealt)
   expect game.original() is none

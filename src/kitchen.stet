@@ -8,7 +8,7 @@ import ./diary
 import ./game { Entry, Game, Outcome, Remark }
 import ./mail { ClientId, Mail }
 import ./pages
-import ./puzzle { PlayerCount }
+import ./puzzle { FamilySize }
 import ./recipe { Item, Notch }
 import ./wording
 
@@ -85,7 +85,7 @@ pub Refusal is Shown {
     match self {
       :name_taken => "someone in that kitchen already has that name."
       :full => "all {roles.size} seats in that kitchen are taken."
-      :too_few_players => "it takes at least {puzzle.min_players} to bake. Wait for the family."
+      :too_few_players => "it takes at least {puzzle.min_family_size} to bake. Wait for the family."
       :not_started => "the baking hasn't begun. Type: start"
       :already_started => "that kitchen is in the middle of a game."
       :name_in_use => """
@@ -425,7 +425,7 @@ fn Kitchen.diary_page(self) -> Text {
 
 fn Kitchen.start(edit self, edit mail: Mail, seed: Int) {
   if @game is not none { fail Refusal.already_started }
-  player_count = PlayerCount.of(@seats.size) else fail Refusal.too_few_players
+  player_count = FamilySize.of(@seats.size) else fail Refusal.too_few_players
   @game = Game(puzzle.deal(seed, player_count))
 
   @announce(edit mail, """
@@ -609,7 +609,7 @@ fn Kitchen.compare_for(edit self, edit mail: Mail, tasters: [Size]) {
 }
 
 fn sent_word(names: [Text], said: Remark) -> Text {
-  "{names[said.player]} sends word: It's {wording.remark(said)}"
+  "{names[said.speaker]} sends word: It's {wording.remark(said)}"
 }
 
 // Tells a player what the game is waiting for.

@@ -15,7 +15,7 @@ type Scene {
 
 // Returns a game that has just started. With three players, they remember the moisture, the color
 // and the crust.
-fn Scene.new(player_count: PlayerCount, deal_seed: Int = seed) -> Scene {
+fn Scene.new(player_count: FamilySize, deal_seed: Int = seed) -> Scene {
   var scene = Scene { now: Clock.monotonic(), deal_seed }
   for player in 0..player_count {
     scene.kitchen.join(edit scene.mail, ClientId(player), names[player], scene.key(player))
@@ -266,7 +266,7 @@ fn Scene.try_action(edit self, player: Size, action: Action) {
 }
 
 test "whatever players do, secrets are kept and the game never waits for someone who is away" (
-  player_count: PlayerCount,
+  player_count: FamilySize,
   steps: List<Step>,
 ) {
   var scene = Scene(player_count)
@@ -303,7 +303,7 @@ type StopStep = stop(Player) | other(Step)
 
 // Who has asked is recorded here, by the rules in NOTES.md, apart from the kitchen's own record.
 test "a game is called off exactly when a `stop` finds that everyone here has asked" (
-  player_count: PlayerCount,
+  player_count: FamilySize,
   steps: List<StopStep>,
 ) {
   var scene = Scene(player_count), asked = Set<Int>()

@@ -1,24 +1,24 @@
-// Deals one game's secrets: her recipe, what's left of its card, and a memory for each player.
+// Deals one game's secrets: her recipe, what's left of its card, and the family's memories.
 import random { Rng }
 import ./card { Card }
 import ./memory { Memory }
 import ./oven { Quality }
 import ./recipe { Item, Recipe }
 
-pub const min_players = 2
-pub const max_players = 6  // There's a quality for each.
+pub const min_family_size = 2
+pub const max_family_size = 6  // There's a quality for each.
 const smudge_count = 5
 
-pub type PlayerCount = Int where min_players <= it <= max_players
+pub type FamilySize = Int where min_family_size <= it <= max_family_size
 
 pub type Puzzle {
   pub readonly original: Recipe,
   pub readonly card: Card,
   pub readonly memories: List<Memory>,
 }
-  claim min_players <= @memories.size <= max_players
+  claim min_family_size <= @memories.size <= max_family_size
 
-  // No two players remember the same quality.
+  // No two of the family remember the same quality.
   claim every later in 0..@memories.size {
     every earlier in 0..later { @memories[earlier].quality != @memories[later].quality }
   }
@@ -39,21 +39,21 @@ pub fn Puzzle.is_solved_by(self, attempt: Recipe) -> Bool {
   @memories.all(memory => memory.is_satisfied_by(loaf))
 }
 
-pub fn deal(seed: Int, player_count: PlayerCount) -> Puzzle {
-  claim result.memories.size == player_count
+pub fn deal(seed: Int, family_size: FamilySize) -> Puzzle {
+  claim result.memories.size == family_size
 
   // The game isn't over before it has begun.
   claim not result.is_solved_by(result.card.best_guess())
 
   var rng = random.new(seed)
   loop {
-    puzzle = draw(edit rng, player_count)
+    puzzle = draw(edit rng, family_size)
     if not puzzle.is_too_easy() { return puzzle }
   }
 }
 
-fn draw(edit rng: Rng, player_count: PlayerCount) -> Puzzle {
-  claim result.memories.size == player_count
+fn draw(edit rng: Rng, family_size: FamilySize) -> Puzzle {
+  claim result.memories.size == family_size
 
   var original = recipe.usual
   for item in Item.all { original = original.changed(item, rng.between(-2, 2)) }
@@ -61,7 +61,7 @@ fn draw(edit rng: Rng, player_count: PlayerCount) -> Puzzle {
   Puzzle {
     original,
     card: card.smudge(edit rng, original, smudge_count),
-    memories: rng.sample(Quality.all, player_count)
+    memories: rng.sample(Quality.all, family_size)
       .map(quality => Memory { quality, score: loaf.score(quality) }),
   }
 }

@@ -1,10 +1,10 @@
-test "each player remembers a different quality" (seed: Int, player_count: PlayerCount) {
-  qualities = deal(seed, player_count).memories.map(memory => memory.quality)
-  expect Set.of(qualities).size == player_count
+test "each of the family remembers a different quality" (seed: Int, family_size: FamilySize) {
+  qualities = deal(seed, family_size).memories.map(memory => memory.quality)
+  expect Set.of(qualities).size == family_size
 }
 
-test "five amounts are lost, and filling them in wins" (seed: Int, player_count: PlayerCount) {
-  puzzle = deal(seed, player_count)
+test "five amounts are lost, and filling them in wins" (seed: Int, family_size: FamilySize) {
+  puzzle = deal(seed, family_size)
   lost = Item.all.filter(item => puzzle.card.line(item) is not :legible(_))
   expect lost.size == 5
 
@@ -14,8 +14,8 @@ test "five amounts are lost, and filling them in wins" (seed: Int, player_count:
   expect puzzle.is_solved_by(attempt)
 }
 
-test "no two changes win" (seed: Int, player_count: PlayerCount) {
-  puzzle = deal(seed, player_count)
+test "no two changes win" (seed: Int, family_size: FamilySize) {
+  puzzle = deal(seed, family_size)
   var attempts: List<Recipe> = [puzzle.card.best_guess()]
   for _ in 0..2 {
     for start in copy attempts {

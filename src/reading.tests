@@ -4,7 +4,7 @@ import ./command { Action }
 import ./kitchen { Kitchen }
 import ./mail { ClientId, Mail }
 import ./oven { Quality }
-import ./puzzle { PlayerCount, Puzzle }
+import ./puzzle { FamilySize, Puzzle }
 import ./recipe { Item, Notch, Recipe }
 import ./wording
 
@@ -201,7 +201,7 @@ fn Round.change(self, record: Record) -> (Item, Notch) {
 }
 
 fn Family.play(edit self, play: Play) {
-  count = PlayerCount(@names.size)
+  count = FamilySize(@names.size)
   var record = Record(puzzle.deal(play.seed, count), @names), baker = 0
   @act(count - 1, :start, play.seed)
   for player in 0..count {
@@ -299,7 +299,7 @@ fn Family.expect_ending(edit self, record: Record, reader: Int, is_called_off: B
 const border = ascii_set("+-|")
 
 test "every page and every word that players read is true of their own game" (
-  player_count: PlayerCount,
+  player_count: FamilySize,
   early_leaver: Player,
   plays: [Play; 2],
 ) {

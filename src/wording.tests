@@ -2,7 +2,7 @@ import ./memory { Comparison, Direction, Progress }
 
 fn sourness_remark(direction: Direction, progress: Progress) -> Text {
   comparison = Comparison { quality: :sourness, direction, progress }
-  remark(Remark { player: 0, earlier: 2, comparison, words: "" })
+  remark(Remark { speaker: 0, earlier: 2, comparison, words: "" })
 }
 
 test sourness_remark {
@@ -54,9 +54,9 @@ test "every comparison has its own words" {
   )
 
   comparison = Comparison { quality, direction, progress }
-  expect remark(Remark { player: 1, earlier: 11, comparison, words: "" })
+  expect remark(Remark { speaker: 1, earlier: 11, comparison, words: "" })
     == "{opening} loaf 11, and {closing}."
-  expect remark(Remark { player: 1, earlier: 3, comparison, words: "Oh!" })
+  expect remark(Remark { speaker: 1, earlier: 3, comparison, words: "Oh!" })
     == "{opening} loaf 3, and {closing}. \"Oh!\""
 }
 

@@ -9,7 +9,7 @@ const card_width = 29
 const gutter = 2
 const diary_width = layout.screen_width - gutter - card_width
 
-// The names are the players', in order.
+// The names are the whole family's, in order.
 pub fn entries(loaves: [Entry], names: [Text]) -> Text {
   var lines: List<Text> = ["OUR BAKING DIARY", "", "Before the first Sunday"]
   for at, entry in loaves {
@@ -25,6 +25,7 @@ pub fn entries(loaves: [Entry], names: [Text]) -> Text {
       lines.push("Loaf {number}. {names[0]}'s guess: {amounts.join(", ")}.")
     }
 
+    for letter in entry.first_letters { lines.push("  {wording.first_letter(names, letter)}") }
     for remark in entry.remarks {
       lines.push("  {names[remark.speaker]}: {wording.remark(remark)}")
     }
@@ -35,7 +36,7 @@ pub fn entries(loaves: [Entry], names: [Text]) -> Text {
 
 // The game has to be over, since this gives away her recipe and every memory.
 pub fn last_page(played: Game, names: [Text]) -> Text {
-  proved require played.outcome() is not none and names.size == played.player_count()
+  proved require played.outcome() is not none and names.size == played.family_size()
 
   left = layout.wrap(entries(played.diary, names), diary_width)
   right = original_card(played) + layout.wrap(memories(played, names), card_width)
@@ -81,8 +82,8 @@ fn card_row(label: Str, hers: Str, ours: Str) -> Text {
 
 fn memories(played: Game, names: [Text]) -> Text {
   var text = "\nWHAT WE REMEMBERED"
-  for player, name in names {
-    remembered = played.memory_of(player)
+  for member, name in names {
+    remembered = played.memory_of(member)
     verdict = wording.taste(remembered.quality, remembered.taste(played.loaf(played.diary.size)))
     text.add("\n\n{name}, the {remembered.quality.name}: {wording.recollection(remembered)}.")
     text.add(" Ours was {verdict}.")

@@ -39,3 +39,41 @@ test "the last page sets the diary beside her card" {
                                                           Ours was just like hers.
     """
 }
+
+test "the last page has the relatives' letters, and their memories after the players'" {
+  var played = Game(puzzle.deal(1, 3), relative_count: 2)
+  played.change(0, :baking, -1)
+  _ = played.compare(0, 1, "")
+  played.call_off()
+
+  expect last_page(played, ["Ann", "Vera", "Otto"]) == """
+    OUR BAKING DIARY                                  +---------------------------+
+                                                      | MARTA'S SUNDAY BREAD      |
+    Before the first Sunday                           |                           |
+    Loaf 1. Ann's guess: water 350 g, rye 100 g,      |              hers    ours |
+        starter 150 g, honey 20 g, kneading 5 min,    | water*      400 g   350 g |
+        rising 8 h, baking 40 min.                    | rye*          0 g   100 g |
+      Vera writes: Loaf 1 is far too dark.            | starter     150 g   150 g |
+      Otto writes: Loaf 1 is just like hers.          | honey*        0 g    20 g |
+                                                      | kneading*   0 min   5 min |
+    Sunday 1                                          | rising*       8 h     8 h |
+    Loaf 2. Ann changed the baking from 40 min        | baking     40 min  35 min |
+        to 35 min.                                    |                           |
+      Ann: moister than loaf 1, and just like hers.   | * was smudged             |
+                                                      +---------------------------+
+
+                                                      WHAT WE REMEMBERED
+
+                                                      Ann, the moisture: cool
+                                                          and moist to the touch.
+                                                          Ours was just like hers.
+
+                                                      Vera, the color: as pale
+                                                          as the tablecloth. Ours
+                                                          was far too dark.
+
+                                                      Otto, the crust: thin and
+                                                          tender. Ours was a little
+                                                          too soft.
+    """
+}

@@ -1,9 +1,10 @@
-// The rules of one game. Players are numbered from 0, and loaves from 1.
+// The rules of one game. The family is numbered from 0, with the players first and then the
+// relatives who write by post. Loaves are numbered from 1.
 part proofs/winnable
 
 import ./card { Card }
-import ./memory { Comparison, Memory }
-import ./oven { Loaf }
+import ./memory { Comparison, Memory, Taste }
+import ./oven { Loaf, Quality }
 import ./puzzle { Puzzle }
 import ./recipe { Item, Notch, Recipe }
 
@@ -18,17 +19,26 @@ pub data Turn { baker: Size, item: Item }
 // What a player said of a loaf: how it compares with an earlier one, and a few words of their own.
 pub data Remark { speaker: Size, earlier: Int, comparison: Comparison, words: Text }
 
+// What a relative made of the first loaf.
+pub data FirstLetter { relative: Size, quality: Quality, taste: Taste }
+
 // One loaf's page in the diary. The first loaf took nobody's turn.
-pub data Entry { recipe: Recipe, turn: Turn? = none, remarks: List<Remark> = [] }
+pub data Entry {
+  recipe: Recipe,
+  turn: Turn? = none,
+  first_letters: List<FirstLetter> = [],
+  remarks: List<Remark> = [],
+}
 
 pub type Game {
   puzzle: Puzzle,
+  pub readonly player_count: Size,
   pub readonly diary: List<Entry>,
   pub readonly baker: Size,  // whose turn it is to change the recipe
   is_called_off: Bool = false,
 }
   claim 1 <= @diary.size <= max_loaves
-  claim @baker < @puzzle.memories.size
+  claim @baker < @player_count <= @puzzle.memories.size
 
   // Each loaf differs from the one before in just the item that the diary names.
   claim every at in 1..@diary.size { follows(@diary[at], @diary[at - 1].recipe) }
@@ -50,8 +60,10 @@ pub type Game {
     }
   }
 
-  // Her recipe, the card and the memories stay as they were dealt.
-  claim every method { @puzzle == old @puzzle }
+  // Her recipe, the card and the memories stay as they were dealt, and so does who is playing.
+  claim every method {
+    @puzzle == old @puzzle and @player_count == old @player_count
+  }
 
 spec fn follows(entry: Entry, before: Recipe) -> Bool {
   entry.turn is some(turn) and every item: Item {
@@ -82,12 +94,27 @@ pub Refusal is Shown {
   }
 }
 
-pub fn Game.new(take dealt: Puzzle) -> Game {
-  // The first loaf, which everyone sees, comes from the card alone.
-  claim result.diary == [Entry { recipe: (old dealt).card.best_guess() }]
+// The relatives get the last of the puzzle's memories.
+pub fn Game.new(take dealt: Puzzle, relative_count: Size = 0) -> Game {
+  require relative_count < dealt.memories.size
 
-  first = Entry { recipe: dealt.card.best_guess() }
-  Game { puzzle: dealt, diary: [first], baker: 0 }
+  // The first loaf, which everyone sees, comes from the card alone.
+  claim result.diary == [
+    Entry { recipe: (old dealt).card.best_guess(), first_letters: result.diary[0].first_letters },
+  ]
+
+  guess = dealt.card.best_guess()
+  player_count = dealt.memories.size - relative_count
+  first_letters = List.filled_by(relative_count, at => {
+    remembered = dealt.memories[player_count + at]
+    FirstLetter {
+      relative: player_count + at,
+      quality: remembered.quality,
+      taste: remembered.taste(oven.bake(guess)),
+    }
+  })
+
+  Game { puzzle: dealt, player_count, diary: [Entry { recipe: guess, first_letters }], baker: 0 }
 }
 
 pub spec fn Game.dealt(self) -> Puzzle { @puzzle }
@@ -97,19 +124,21 @@ pub spec fn Game.dealt(self) -> Puzzle { @puzzle }
 pub spec fn Game.extends(self, earlier: Game) -> Bool {
   last = earlier.diary.size - 1
   @puzzle == earlier.puzzle
+    and @player_count == earlier.player_count
     and @is_called_off == earlier.is_called_off
     and @diary.size == earlier.diary.size
     and @diary[..last] == earlier.diary[..last]
     and @diary[last].recipe == earlier.diary[last].recipe
     and @diary[last].turn == earlier.diary[last].turn
+    and @diary[last].first_letters == earlier.diary[last].first_letters
     and earlier.diary[last].remarks.is_prefix_of(@diary[last].remarks)
 }
 
-pub fn Game.player_count(self) -> Size { @puzzle.memories.size }
+pub fn Game.family_size(self) -> Size { @puzzle.memories.size }
 
 pub fn Game.card(self) -> Card { @puzzle.card }
 
-pub fn Game.memory_of(self, player: Size) -> Memory { @puzzle.memories[player] }
+pub fn Game.memory_of(self, member: Size) -> Memory { @puzzle.memories[member] }
 
 pub fn Game.latest(self) -> read Entry { @diary[@diary.size - 1] }
 
@@ -147,7 +176,7 @@ pub fn Game.original(self) -> Recipe? {
 
 // Each player compares each loaf but the first, unless it ends the game.
 pub fn Game.owes_comparison(self, player: Size) -> Bool {
-  player < @player_count()
+  player < @player_count
     and @diary.size > 1
     and @outcome() is none
     and not @latest().remarks.any(remark => remark.speaker == player)
@@ -158,7 +187,7 @@ pub fn Game.tasters(self) -> List<Size> {
   claim every player: Size { result.has(player) == @owes_comparison(player) }
 
   if @diary.size == 1 or @outcome() is not none { return [] }
-  @latest().silent_players(@player_count())
+  @latest().silent_players(@player_count)
 }
 
 fn Entry.silent_players(self, player_count: Size) -> List<Size> {
@@ -211,7 +240,7 @@ pub fn Game.change(edit self, player: Size, item: Item, notch: Notch) {
       and @diary[..was.diary.size] == was.diary
       and @latest().recipe == was.latest().recipe.changed(item, notch)
       and @latest().turn == Turn { baker: player, item }
-      and @baker == (player + 1) % @player_count()
+      and @baker == (player + 1) % @player_count
   }
 
   if @outcome() is not none { fail Refusal.over }
@@ -226,9 +255,9 @@ pub fn Game.change(edit self, player: Size, item: Item, notch: Notch) {
 
 // Gives the turn to the next player. It doesn't use up a loaf.
 pub fn Game.pass_turn(edit self) {
-  claim @diary == old @diary and @baker == (old @baker + 1) % @player_count()
+  claim @diary == old @diary and @baker == (old @baker + 1) % @player_count
 
-  @baker = (@baker + 1) % @player_count()
+  @baker = (@baker + 1) % @player_count
 }
 
 // Returns the Sunday on which a loaf is baked, or 0 for the first loaf.

@@ -23,9 +23,9 @@ fn Game.bake_toward(edit self, goal: Recipe) {
   }
 }
 
-test "every game can be won in its Sundays" (seed: Int, player_count: FamilySize) {
-  dealt = puzzle.deal(seed, player_count)
-  var game = Game(dealt)
+test "every game can be won in its Sundays" (seed: Int, family_size: FamilySize) {
+  dealt = puzzle.deal(seed, family_size)
+  var game = Game(dealt, relative_count: each(0..family_size))
   expect game.original() is none
   game.bake_toward(dealt.original)
   expect game.outcome() == :won
@@ -89,4 +89,23 @@ test "a game that's been won can't be called off" {
   game.bake_toward(dealt.original)
   expect game.call_off() fails Refusal.over
   expect game.outcome() == :won
+}
+
+test "relatives never bake, and the oven doesn't wait for them" {
+  var game = Game(puzzle.deal(1, 4), relative_count: 2)
+  for turn in 0..4 {
+    notch = if turn % 2 == 0 { 2 } else { -2 }
+    expect game.change(each(2, 3), :honey, notch) fails Refusal.not_your_turn
+    game.change(turn % 2, :honey, notch)
+    expect game.tasters() == [0, 1]
+    expect game.compare(2, 1, "") fails Refusal.no_comparison_due
+    for player in [0, 1] { _ = game.compare(player, 1, "") }
+  }
+}
+
+test "a loaf that satisfies every player doesn't win without the relatives" {
+  var game = Game(puzzle.deal(1, 3), relative_count: 2)
+  game.play(0, :baking, -1)
+  expect game.memory_of(0).is_satisfied_by(game.loaf(2))
+  expect game.outcome() is none
 }

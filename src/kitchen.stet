@@ -34,7 +34,9 @@ pub type Kitchen {
   last_page: Text? = none,  // of the latest game that ended
 }
   // There's a memory for each seat.
-  claim if @game is some(played) { played.player_count() == @seats.size }
+  claim if @game is some(played) {
+    played.player_count == @seats.size and played.family_size() == @seats.size
+  }
 
   // No connection has two seats.
   claim every later in 0..@seats.size {

@@ -283,7 +283,7 @@ test "whatever players do, secrets are kept and the game never waits for someone
 
 fn expect_secrets_kept(scene: Scene) {
   played = scene.kitchen.playing()
-  for player in 0..played.player_count() {
+  for player in 0..played.player_count {
     heard = scene.heard(player)
     expect not heard.contains("MARTA'S SUNDAY BREAD")
 
@@ -292,7 +292,7 @@ fn expect_secrets_kept(scene: Scene) {
       if line.starts_with("(only you)") { expect own_notes.lines().has(line) }
     }
 
-    for other in 0..played.player_count() {
+    for other in 0..played.player_count {
       expect other == player or not heard.contains(wording.recollection(played.memory_of(other)))
       expect not heard.contains(scene.key(other))
     }

@@ -1,5 +1,5 @@
 // Puts amounts, memories and tastes into the family's words.
-import ./game { Outcome, Remark }
+import ./game { FirstLetter, Outcome, Remark }
 import ./memory { Memory, Taste }
 import ./oven { Quality }
 import ./recipe { Item, Notch, Recipe }
@@ -106,6 +106,11 @@ pub fn remark(said: Remark) -> Text {
 
   own_words = if said.words.is_empty() { "" } else { " \"{said.words}\"" }
   "{direction} loaf {said.earlier}, and {progress}.{own_words}"
+}
+
+// The names are the whole family's, in order.
+pub fn first_letter(names: [Text], letter: FirstLetter) -> Text {
+  "{names[letter.relative]} writes: Loaf 1 is {taste(letter.quality, letter.taste)}."
 }
 
 pub fn is_back(name: Str) -> Text { "{name} is back." }

@@ -3,12 +3,14 @@
 part of game
 
 // A family that bakes her amounts, one after another, is never refused and always wins.
-pub fn can_be_won(dealt: Puzzle) -> Bool {
+pub fn can_be_won(dealt: Puzzle, relative_count: Size) -> Bool {
+  require relative_count < dealt.memories.size
+
   claim succeeds and result
   claim never panics
   claim terminates
 
-  var played = Game(dealt)
+  var played = Game(dealt, relative_count)
   for at, item in Item.all {
     invariant played.puzzle == dealt and played.diary.size <= 1 + at
     invariant every player: Size { not played.owes_comparison(player) }
@@ -33,7 +35,7 @@ fn compare_all(edit played: Game) {
   claim played.latest().recipe == was.latest().recipe
   claim every player: Size { not played.owes_comparison(player) }
 
-  for player in 0..played.player_count() {
+  for player in 0..played.player_count {
     if played.owes_comparison(player) { _ = played.compare(player, 1, "") }
   }
 }

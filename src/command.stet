@@ -17,6 +17,8 @@ pub type Command =
 // What a player can do once they have a seat in a kitchen.
 pub type Action =
   | say(Text)
+  | invite(name: Text)
+  | uninvite(name: Text)
   | start
   | skip
   | stop
@@ -29,6 +31,8 @@ pub type Action =
 pub const help = """
   join KITCHEN NAME   take a seat; agree on the kitchen's name beforehand
   rejoin KITCHEN KEY  get your seat back, if you drop out during a game
+  invite NAME         add a relative who lives far away, and plays by post
+  uninvite NAME       take back a relative's invitation
   start               begin, once the whole family is there
   change ITEM AMOUNT  on your turn, bake with one change, as in: change rye 50
   compare N [WORDS]   compare the new loaf with loaf N, and add a few words
@@ -95,6 +99,15 @@ pub fn parse(line: [u8]) -> Command? {
 
       // The server spelled this name, and folding its case may have made it longer than a new one.
       :rejoin(unicode.name_key(kitchen), key)
+    }
+    "invite" => {
+      [name] = rest else fail BadLine.usage("invite NAME")
+      :act(:invite(parse_name(name)))
+    }
+    "uninvite" => {
+      // Any spelling of a relative's name will do, even one that's too long for a new name.
+      [name] = rest else fail BadLine.usage("uninvite NAME")
+      :act(:uninvite(name))
     }
     "change" => :act(parse_change(rest))
     "compare" => :act(parse_compare(rest))

@@ -7,6 +7,8 @@ test parse {
   "compare 2"            => :act(:compare(2, ""))
   "compare 2 so close"   => :act(:compare(2, "so close"))
   "rejoin Novak 0a1b"    => :rejoin("novak", "0a1b")
+  "Invite Vera"          => :act(:invite("Vera"))
+  "uninvite vera"        => :act(:uninvite("vera"))
   "HELP"                 => :help
   "help me"              => :help
   " Skip "               => :act(:skip)
@@ -30,6 +32,8 @@ expect parse("compare 1 {"é".repeat(40)}") succeeds
 expect parse("compare 1 {"é".repeat(41)}") fails BadLine.long_remark
 expect parse("compare 1 {"酸".repeat(21)}") fails BadLine.long_remark
 expect parse("rejoin novak") fails BadLine.usage(_)
+expect parse(each("invite", "invite Aunt Vera", "uninvite", "uninvite A B")) fails BadLine.usage(_)
+expect parse(each("invite abcdefghijklm", "invite Vera:", "invite \u{301}")) fails BadLine.bad_name
 
 expect parse(
   each("start soon", "skip the rye", "quit it", "stop adding rye")

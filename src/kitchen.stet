@@ -24,18 +24,19 @@ const hold_time = 1h  // How long a game that everyone has left keeps its kitche
 // the key to get it back, so that nobody else can sit down and read that memory.
 data Seat { name: Text, key: Text, client: ClientId? }
 
-// During a game, a player's number is the position of their seat.
+// During a game, a player's number is the position of their seat, and the relatives' come after.
 pub type Kitchen {
   seats: List<Seat> = [],
+  relatives: List<Text> = [],  // the names of those who are invited to play by post
   game: Game? = none,
   waiting_since: MonotonicTime = MonotonicTime.distant_past(),  // when the game last moved on
   stop_requests: List<ClientId> = [],  // who has asked to call off the game
   last_left_at: MonotonicTime = MonotonicTime.distant_past(),
   last_page: Text? = none,  // of the latest game that ended
 }
-  // There's a memory for each seat.
+  // There's a memory for each seat, and for each relative.
   claim if @game is some(played) {
-    played.player_count == @seats.size and played.family_size() == @seats.size
+    played.player_count == @seats.size and played.family_size() == @seats.size + @relatives.size
   }
 
   // No connection has two seats.
@@ -80,14 +81,15 @@ pub type Refusal =
   | already_started
   | name_in_use
   | no_such_seat
+  | no_such_relative
   | too_soon(Duration)
 
 pub Refusal is Shown {
   fn text(self) -> Text {
     match self {
       :name_taken => "someone in that kitchen already has that name."
-      :full => "all {roles.size} seats in that kitchen are taken."
-      :too_few_players => "it takes at least {puzzle.min_family_size} to bake. Wait for the family."
+      :full => "all {puzzle.max_family_size} seats in that kitchen are taken."
+      :too_few_players => "it takes at least {puzzle.min_family_size} to bake. Wait for the family, or type: invite NAME"
       :not_started => "the baking hasn't begun. Type: start"
       :already_started => "that kitchen is in the middle of a game."
       :name_in_use => """
@@ -98,6 +100,7 @@ pub Refusal is Shown {
         no seat there has that key. Seats are only kept during a game.
         Type: join KITCHEN NAME (and then, if you missed the ending: diary)
         """
+      :no_such_relative => "no relative by that name has been invited."
       :too_soon(left) =>
         "give them another {left.ms().ceil_div(1000).with_noun("second", "seconds")}."
     }
@@ -121,12 +124,21 @@ pub fn Kitchen.join(edit self, edit mail: Mail, client: ClientId, name: Str, key
   claim @has_same_requests_as(old self, gone: none)
 
   if @has_game() { fail Refusal.name_in_use }
-  if @seats.any(seat => as_read(seat.name) == as_read(name)) { fail Refusal.name_taken }
-  if @seats.size >= roles.size { fail Refusal.full }
+  check_room(@names(), name)
 
   @seats.push(Seat { name, key, client })
   @announce(edit mail, "{name} comes in. In the kitchen: {@family()}.")
   mail.send(client, "When everyone is here, any of you can type: start")
+}
+
+// Fails unless a family with these names can take in one more, as a player or as a relative.
+fn check_room(names: [Text], name: Str) {
+  if find_name(names, name) is not none { fail Refusal.name_taken }
+  if names.size >= puzzle.max_family_size { fail Refusal.full }
+}
+
+fn find_name(names: [Text], typed: Str) -> Size? {
+  names.find_where(name => as_read(name) == as_read(typed))
 }
 
 // Names are the same to a reader if they differ only in case, in the form of a letter, or in what
@@ -334,6 +346,10 @@ fn moves_the_game(action: Action) -> Bool {
   action is :start | :change(_, _) | :compare(_, _) | :skip
 }
 
+fn needs_game(action: Action) -> Bool {
+  action is not :say(_) | :invite(_) | :uninvite(_) | :start | :show_diary
+}
+
 fn Kitchen.carry_out(
   edit self,
   edit mail: Mail,
@@ -343,10 +359,12 @@ fn Kitchen.carry_out(
   seed: Int,
 ) {
   player = @seat_of(client)
-  if @game is none and action is not :say(_) | :start | :show_diary { fail Refusal.not_started }
+  if @game is none and needs_game(action) { fail Refusal.not_started }
 
   match action {
     :say(words) => @announce(edit mail, "{@seats[player].name} says: {words}")
+    :invite(name) => @invite(edit mail, player, name)
+    :uninvite(name) => @uninvite(edit mail, player, name)
     :start => @start(edit mail, seed)
     :change(item, notch) => @change(edit mail, player, item, notch)
     :compare(earlier, words) => @compare(edit mail, player, earlier, words)
@@ -425,10 +443,25 @@ fn Kitchen.diary_page(self) -> Text {
   @last_page else fail Refusal.not_started
 }
 
+fn Kitchen.invite(edit self, edit mail: Mail, player: Size, name: Str) {
+  if @has_game() { fail Refusal.already_started }
+  check_room(@names(), name)
+
+  @relatives.push(name)
+  @announce(edit mail, "{@seats[player].name} invites {name}. In the kitchen: {@family()}.")
+}
+
+fn Kitchen.uninvite(edit self, edit mail: Mail, player: Size, typed: Str) {
+  if @has_game() { fail Refusal.already_started }
+
+  name = @relatives.remove(find_name(@relatives, typed) else fail Refusal.no_such_relative)
+  @announce(edit mail, "{@seats[player].name} uninvites {name}. In the kitchen: {@family()}.")
+}
+
 fn Kitchen.start(edit self, edit mail: Mail, seed: Int) {
   if @game is not none { fail Refusal.already_started }
-  player_count = FamilySize.of(@seats.size) else fail Refusal.too_few_players
-  @game = Game(puzzle.deal(seed, player_count))
+  family_size = FamilySize.of(@seats.size + @relatives.size) else fail Refusal.too_few_players
+  @game = Game(puzzle.deal(seed, family_size), @relatives.size)
 
   @announce(edit mail, """
 
@@ -442,6 +475,13 @@ fn Kitchen.start(edit self, edit mail: Mail, seed: Int) {
 
     """)
   @tell_notes(edit mail)
+  if not @relatives.is_empty() {
+    @announce(edit mail, first_letters(@names(), @playing().latest()))
+  }
+}
+
+fn first_letters(names: [Text], first: Entry) -> Text {
+  first.first_letters.map(letter => wording.first_letter(names, letter)).join("\n")
 }
 
 fn Kitchen.change(edit self, edit mail: Mail, baker: Size, item: Item, notch: Notch) {
@@ -657,11 +697,13 @@ fn Kitchen.seat_of(self, client: ClientId) -> Size {
 
 fn Kitchen.is_away(self, player: Size) -> Bool { @seats[player].client is none }
 
+// Returns the whole family's names: the players', and then the relatives'.
 fn Kitchen.names(self) -> List<Text> {
-  claim result.size == @seats.size
+  claim result.size == @seats.size + @relatives.size
   claim every player, seat in @seats { result[player] == seat.name }
+  claim result[@seats.size..] == @relatives
 
-  @seats.map(seat => seat.name)
+  @seats.map(seat => seat.name) + @relatives
 }
 
 fn listed(names: [Text], players: [Size]) -> Text {
@@ -669,7 +711,8 @@ fn listed(names: [Text], players: [Size]) -> Text {
 }
 
 fn Kitchen.family(self) -> Text {
-  List.filled_by(@seats.size, player => "{@seats[player].name} ({roles[player]})").join(", ")
+  players = List.filled_by(@seats.size, player => "{@seats[player].name} ({roles[player]})")
+  (players + @relatives.map(name => "{name} (by post)")).join(", ")
 }
 
 fn Kitchen.announce(self, edit mail: Mail, text: Str) {

@@ -3,6 +3,9 @@ import ./recipe { Recipe }
 
 const seed = 1
 const names: List<Text> = ["Ann", "Ben", "Cy", "Di", "Ed", "Flo"]
+const relatives: List<Text> = ["Vera", "Otto", "Ida", "Max", "Una"]
+
+type PlayerCount = Int where 1 <= it <= 6
 
 // A kitchen under test, in which player n has client n.
 type Scene {
@@ -13,14 +16,15 @@ type Scene {
   deal_seed: Int,
 }
 
-// Returns a game that has just started. With three players, they remember the moisture, the color
+// Returns a game that has just started. In a family of three, they remember the moisture, the color
 // and the crust.
-fn Scene.new(player_count: FamilySize, deal_seed: Int = seed) -> Scene {
+fn Scene.new(player_count: PlayerCount, deal_seed: Int = seed, relative_count: Size = 0) -> Scene {
   var scene = Scene { now: Clock.monotonic(), deal_seed }
   for player in 0..player_count {
     scene.kitchen.join(edit scene.mail, ClientId(player), names[player], scene.key(player))
   }
 
+  for name in relatives[..relative_count] { scene.act(0, :invite(name)) }
   scene.act(0, :start)
   scene
 }
@@ -230,6 +234,29 @@ test "being skipped isn't agreeing to stop, and asking doesn't put off a skip" {
   expect scene.heard(0).ends_with("It's Ben's turn.")
   scene.act(1, :stop)
   expect scene.kitchen.has_game() and scene.heard(0).contains("Yet to agree: Ann.")
+}
+
+test "everyone gets the relatives' first letters, and hears no more from them, even after a skip" {
+  var scene = Scene(1, relative_count: 2)
+  expect scene.heard(0).ends_with("""
+    (only you) Loaf 1 is a little too dry.
+    Vera writes: Loaf 1 is far too dark.
+    Otto writes: Loaf 1 is just like hers.
+
+    Sunday 1 of 4, loaf 2 of 13. Your turn. Type: change ITEM AMOUNT
+    """)
+
+  scene.act(0, :change(:baking, -1))
+  expect not scene.heard(0).contains("writes")
+  scene.now += 2m
+  scene.act(0, :skip)
+  expect scene.heard(0).starts_with("""
+    Ann won't wait any longer for Ann.
+    Ann sends word: It's moister than loaf 1, and just like hers.
+
+    Sunday 1 of 4, loaf 3 of 13. Your turn. Type: change ITEM AMOUNT
+    """)
+  expect not scene.heard(0).contains("writes")
 }
 
 type Player = Int where 0 <= it < 6

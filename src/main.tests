@@ -217,6 +217,84 @@ test "three who stop at once get one ending" with scenarios {
   })
 }
 
+test "one player and one relative can play" with scenarios {
+  with_server(() => {
+    gather("novak", ["Ann"])
+    expect send("Ann", "start\n").ends_with("or type: invite NAME\n")
+    expect send("Ann", "invite Vera\n")
+      == "Ann invites Vera. In the kitchen: Ann (her husband), Vera (by post).\n"
+
+    opening = send("Ann", "start\n")
+    expect opening.count("You remember") == 1 and opening.count("\nVera writes: Loaf 1 is ") == 1
+    expect send("Ann", "invite Zed\nuninvite Vera\n")
+      == "Sorry, that kitchen is in the middle of a game.\n".repeat(2)
+
+    expect send("Ann", "stop\n").contains("Vera, the ")
+    expect send("Ann", "start\n").contains("\nVera writes: Loaf 1 is ")
+  })
+}
+
+test "players and relatives share six places, and no two have the same name" with scenarios {
+  with_server(() => {
+    gather("novak", ["Ann"])
+    _ = receive("Ben")  // the welcome
+    _ = send("Ann", "invite Vera\n")
+    taken = "Sorry, someone in that kitchen already has that name.\n"
+    expect send("Ann", "invite VERA\ninvite ann\n") == taken.repeat(2)
+    expect send("Ben", "join novak vera\n") == taken
+    expect send("Ann", "uninvite Ann\n") == "Sorry, no relative by that name has been invited.\n"
+
+    _ = send("Ann", "invite Otto\ninvite Ida\ninvite Max\ninvite Una\n")
+    full = "Sorry, all 6 seats in that kitchen are taken.\n"
+    expect send("Ann", "invite Zed\n") == full and send("Ben", "join novak Ben\n") == full
+
+    others = "Otto (by post), Ida (by post), Max (by post), Una (by post).\n"
+    expect send("Ann", "uninvite vera\n")
+      == "Ann uninvites Vera. In the kitchen: Ann (her husband), {others}"
+    expect send("Ben", "join novak Ben\n")
+      .starts_with("Ben comes in. In the kitchen: Ann (her husband), Ben (her daughter), {others}")
+
+    // The invitations outlast whoever made them, but not the last player.
+    close("Ann")
+    expect send("Ben", "uninvite Otto\n").contains("Ben (her husband), Ida (by post)")
+    close("Ben")
+    expect send("Cy", "join novak Cy\n").contains("In the kitchen: Cy (her husband).\n")
+  })
+}
+
+test "a relative can be uninvited by any spelling of their name" with scenarios {
+  typed = each("GROSSSTRASSE12", "Gro\u{200b}ßstraße12", "Ｇroßstraße12")
+  with_server(() => {
+    gather("novak", ["Ann", "Ben"])
+    _ = send("Ann", "invite Großstraße12\nuninvite {typed}\n")
+    expect receive("Ben") == """
+      Ann invites Großstraße12. In the kitchen: Ann (her husband), Ben (her daughter), Großstraße12 (by post).
+      Ann uninvites Großstraße12. In the kitchen: Ann (her husband), Ben (her daughter).
+
+      """
+  })
+}
+
+test "whoever takes over an abandoned kitchen gets none of its relatives" with scenarios {
+  with_server(() => {
+    gather("novak", ["Ann"])
+    _ = send("Ann", "invite Vera\nstart\n")
+    close("Ann")
+    wait(61m, jumps: 2)
+    expect send("Cy", "join novak Cy\n").contains("In the kitchen: Cy (her husband).\n")
+  })
+}
+
+test "of a newcomer and an invitation that reach for the last place, one gets it" with scenarios {
+  with_server(() => {
+    gather("novak", ["Ann"])
+    _ = send("Ann", "invite A\ninvite B\ninvite C\ninvite D\n")
+    lines = [("Ann", "invite Zed\n"), ("Ben", "join novak Ben\n")]
+    replies = simulate(only: [], () => tasks.map(lines, ((name, line)) => send(name, line)))
+    expect replies.count(reply => reply.contains("all 6 seats in that kitchen are taken")) == 1
+  })
+}
+
 test "only the key gets a seat back, with its memory" with scenarios {
   with_server(() => {
     key = start_game()

@@ -4,8 +4,27 @@ import ./command
 import ./kitchen { Kitchen }
 import ./mail { ClientId, Mail }
 
-// Whether each of them gets a seat in one kitchen.
+// Whether each of them gets a place in one kitchen. It mustn't matter whether all but the first
+// come as players or as relatives.
 fn can_all_sit(names: [Str]) -> Bool {
+  can_join = can_all_join(names)
+  if names.size > 1 { expect can_invite(names[0], names[1..]) == can_join }
+  can_join
+}
+
+fn can_invite(host: Str, names: [Str]) -> Bool {
+  var family = Kitchen(), sent = Mail()
+  some(:join(_, name)) = (command.parse("join novak {host}") catch _ { none }) else return false
+  family.join(edit sent, ClientId(0), name, "key")
+  for typed in names {
+    some(:act(action)) = (command.parse("invite {typed}") catch _ { none }) else return false
+    family.act(edit sent, ClientId(0), action, Clock.monotonic(), 0) catch _ { return false }
+  }
+
+  true
+}
+
+fn can_all_join(names: [Str]) -> Bool {
   var family = Kitchen(), sent = Mail()
   for at, typed in names {
     joining = command.parse("join novak {typed}") catch _ { return false }

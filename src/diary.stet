@@ -9,8 +9,8 @@ const card_width = 29
 const gutter = 2
 const diary_width = layout.screen_width - gutter - card_width
 
-// The names are the whole family's, in order.
-pub fn entries(loaves: [Entry], names: [Text]) -> Text {
+// The names are the whole family's, in order, beginning with the players'.
+pub fn entries(loaves: [Entry], names: [Text], player_count: Size) -> Text {
   var lines: List<Text> = ["OUR BAKING DIARY", "", "Before the first Sunday"]
   for at, entry in loaves {
     number = at + 1
@@ -27,7 +27,11 @@ pub fn entries(loaves: [Entry], names: [Text]) -> Text {
 
     for letter in entry.first_letters { lines.push("  {wording.first_letter(names, letter)}") }
     for remark in entry.remarks {
-      lines.push("  {names[remark.speaker]}: {wording.remark(remark)}")
+      if remark.speaker < player_count {
+        lines.push("  {names[remark.speaker]}: {wording.remark(remark)}")
+      } else {
+        lines.push("  {wording.answer(names, number, remark)}")
+      }
     }
   }
 
@@ -38,7 +42,7 @@ pub fn entries(loaves: [Entry], names: [Text]) -> Text {
 pub fn last_page(played: Game, names: [Text]) -> Text {
   proved require played.outcome() is not none and names.size == played.family_size()
 
-  left = layout.wrap(entries(played.diary, names), diary_width)
+  left = layout.wrap(entries(played.diary, names, played.player_count), diary_width)
   right = original_card(played) + layout.wrap(memories(played, names), card_width)
   List
     .filled_by(max(left.size, right.size), row => {

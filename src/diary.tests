@@ -43,7 +43,9 @@ test "the last page sets the diary beside her card" {
 test "the last page has the relatives' letters, and their memories after the players'" {
   var played = Game(puzzle.deal(1, 3), relative_count: 2)
   played.change(0, :baking, -1)
+  _ = played.ask(2, 1)
   _ = played.compare(0, 1, "")
+  _ = played.ask(1, 1)
   played.call_off()
 
   expect last_page(played, ["Ann", "Vera", "Otto"]) == """
@@ -59,11 +61,11 @@ test "the last page has the relatives' letters, and their memories after the pla
     Sunday 1                                          | rising*       8 h     8 h |
     Loaf 2. Ann changed the baking from 40 min        | baking     40 min  35 min |
         to 35 min.                                    |                           |
-      Ann: moister than loaf 1, and just like hers.   | * was smudged             |
-                                                      +---------------------------+
-
-                                                      WHAT WE REMEMBERED
-
+      Otto writes: Loaf 2 is softer than loaf 1,      | * was smudged             |
+        and further from hers.                        +---------------------------+
+      Ann: moister than loaf 1, and just like hers.
+      Vera writes: Loaf 2 is paler than loaf 1,       WHAT WE REMEMBERED
+        and closer to hers.
                                                       Ann, the moisture: cool
                                                           and moist to the touch.
                                                           Ours was just like hers.

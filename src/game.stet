@@ -16,7 +16,8 @@ pub const max_loaves = 1 + sundays * loaves_per_sunday
 
 pub data Turn { baker: Size, item: Item }
 
-// What a player said of a loaf: how it compares with an earlier one, and a few words of their own.
+// What someone said of a loaf: how it compares with an earlier one, and a few words of their own. A
+// relative's remark is a letter, which answers an `ask`.
 pub data Remark { speaker: Size, earlier: Int, comparison: Comparison, words: Text }
 
 // What a relative made of the first loaf.
@@ -80,6 +81,8 @@ pub type Refusal =
   | still_tasting
   | no_comparison_due
   | not_earlier
+  | no_such_earlier_loaf
+  | already_answered(until_loaf: Int?)
 
 pub Refusal is Shown {
   fn text(self) -> Text {
@@ -90,6 +93,11 @@ pub Refusal is Shown {
       :still_tasting => "everyone has to compare this loaf before the next is baked."
       :no_comparison_due => "you can compare once, after each new loaf."
       :not_earlier => "you have to compare this loaf with an earlier one."
+      :no_such_earlier_loaf => "a relative can only compare the latest loaf with an earlier one."
+      :already_answered(some(loaf)) =>
+        "they've answered for this Sunday. You can ask again from loaf {loaf}."
+      :already_answered(none) =>
+        "they've answered for this Sunday, and can't be asked again this game."
     }
   }
 }
@@ -219,9 +227,35 @@ pub fn Game.compare(edit self, player: Size, earlier: Int, words: Str) -> Remark
 
   if not @owes_comparison(player) { fail Refusal.no_comparison_due }
   if not (1 <= earlier < @diary.size) { fail Refusal.not_earlier }
+  @add_remark(player, earlier, words)
+}
 
-  comparison = @memory_of(player).compare(@loaf(@diary.size), @loaf(earlier))
-  remark = Remark { speaker: player, earlier, comparison, words }
+// Has a relative compare the latest loaf with an earlier one, which they do once for each Sunday.
+pub fn Game.ask(edit self, relative: Size, earlier: Int) -> Remark {
+  require @player_count <= relative < @family_size()
+
+  if @outcome() is not none { fail Refusal.over }
+  if has_answered(@diary, relative) {
+    fail Refusal.already_answered(next_sundays_loaf(@diary.size))
+  }
+
+  if not (1 <= earlier < @diary.size) { fail Refusal.no_such_earlier_loaf }
+  @add_remark(relative, earlier, "")
+}
+
+// Whether the relative has answered for the Sunday on which the latest of these loaves was baked.
+fn has_answered(loaves: [Entry], relative: Size) -> Bool {
+  for at, entry in loaves {
+    is_same_sunday = sunday_of(at + 1) == sunday_of(loaves.size)
+    if is_same_sunday and entry.remarks.any(remark => remark.speaker == relative) { return true }
+  }
+
+  false
+}
+
+fn Game.add_remark(edit self, speaker: Size, earlier: Int, words: Str) -> Remark {
+  comparison = @memory_of(speaker).compare(@loaf(@diary.size), @loaf(earlier))
+  remark = Remark { speaker, earlier, comparison, words }
   @diary[@diary.size - 1].remarks.push(remark)
   remark
 }
@@ -262,3 +296,9 @@ pub fn Game.pass_turn(edit self) {
 
 // Returns the Sunday on which a loaf is baked, or 0 for the first loaf.
 pub fn sunday_of(loaf_number: Int) -> Int { (loaf_number - 1).ceil_div(loaves_per_sunday) }
+
+// Returns the first loaf of the Sunday after this loaf's, if there is one.
+fn next_sundays_loaf(loaf_number: Int) -> Int? {
+  sunday = sunday_of(loaf_number)
+  if sunday < sundays { 2 + sunday * loaves_per_sunday } else { none }
+}

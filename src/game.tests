@@ -109,3 +109,32 @@ test "a loaf that satisfies every player doesn't win without the relatives" {
   expect game.memory_of(0).is_satisfied_by(game.loaf(2))
   expect game.outcome() is none
 }
+
+test "a relative answers once for each Sunday, and an unused answer isn't carried over" {
+  (asked_at, next) = each((2, some(5)), (4, some(5)), (5, some(8)), (10, some(11)), (11, none))
+  var game = Game(puzzle.deal(1, 3), relative_count: 2)
+  for loaf in 2..=12 {
+    game.play(0, :honey, if loaf % 2 == 0 { 2 } else { -2 })
+    if loaf == asked_at { expect game.ask(1, loaf - 1).speaker == 1 }
+    if loaf == next { expect game.ask(1, 1) succeeds }
+    if asked_at <= loaf < (next else 13) {
+      expect game.ask(1, 1) fails Refusal.already_answered(next)
+    }
+  }
+
+  expect game.ask(2, 1) succeeds
+  expect game.ask(2, 1) fails Refusal.already_answered(none)
+}
+
+test "asking needs an earlier loaf and a game that goes on, and holds nothing up" {
+  var game = Game(puzzle.deal(1, 3), relative_count: 2)
+  expect game.ask(1, each(0, 1)) fails Refusal.no_such_earlier_loaf
+  game.change(0, :baking, -1)
+  expect game.ask(1, each(-1, 0, 2, 3)) fails Refusal.no_such_earlier_loaf
+
+  expect game.ask(1, 1).comparison
+    == Comparison { quality: :color, direction: :less, progress: :closer }
+  expect game.tasters() == [0]
+  game.call_off()
+  expect game.ask(2, 1) fails Refusal.over
+}

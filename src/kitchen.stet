@@ -313,7 +313,7 @@ pub fn Kitchen.act(
     match action {
       :show_card => told
         == earlier + ["{pages.smudged_card(played.card(), played.diary)}\n{was.prompt(player)}"]
-      :show_diary => told == earlier + [diary.entries(played.diary, was.names())]
+      :show_diary => told == earlier + [diary.entries(played.diary, was.names(), was.seats.size)]
       :show_memory =>
         told == earlier + [pages.private_notes(played.dealt().memories[player], played.diary)]
       else => true
@@ -381,7 +381,7 @@ fn Kitchen.playing(self) -> edit Game { @game else panic("no game is being playe
 fn Kitchen.card_page(self) -> Text { pages.smudged_card(@playing().card(), @playing().diary) }
 
 fn Kitchen.recap(self) -> Text {
-  "\n{diary.entries(@playing().diary, @names())}\n\n{@card_page()}\n"
+  "\n{diary.entries(@playing().diary, @names(), @seats.size)}\n\n{@card_page()}\n"
 }
 
 fn Kitchen.welcome_back(self, edit mail: Mail, client: ClientId, player: Size) {
@@ -439,7 +439,7 @@ fn news(baker: Str, item: Item, loaves: [Entry]) -> Text {
 }
 
 fn Kitchen.diary_page(self) -> Text {
-  if @game is some(played) { return diary.entries(played.diary, @names()) }
+  if @game is some(played) { return diary.entries(played.diary, @names(), @seats.size) }
   @last_page else fail Refusal.not_started
 }
 

@@ -113,6 +113,10 @@ pub fn first_letter(names: [Text], letter: FirstLetter) -> Text {
   "{names[letter.relative]} writes: Loaf 1 is {taste(letter.quality, letter.taste)}."
 }
 
+pub fn answer(names: [Text], loaf_number: Int, said: Remark) -> Text {
+  "{names[said.speaker]} writes: Loaf {loaf_number} is {remark(said)}"
+}
+
 pub fn is_back(name: Str) -> Text { "{name} is back." }
 
 pub fn asks_to_stop(name: Str) -> Text { "{name} asks to call off the game." }

@@ -27,6 +27,7 @@ pub type Action =
   | show_memory
   | change(Item, Notch)
   | compare(earlier: Int, words: Text)
+  | ask(name: Text, earlier: Int)
 
 pub const help = """
   join KITCHEN NAME   take a seat; agree on the kitchen's name beforehand
@@ -36,6 +37,7 @@ pub const help = """
   start               begin, once the whole family is there
   change ITEM AMOUNT  on your turn, bake with one change, as in: change rye 50
   compare N [WORDS]   compare the new loaf with loaf N, and add a few words
+  ask NAME N          have a relative compare it with loaf N, once each Sunday
   card                her card, the latest recipe and the allowed amounts
   diary               every change and comparison so far
   memory              what only you remember, and what you made of each loaf
@@ -111,6 +113,7 @@ pub fn parse(line: [u8]) -> Command? {
     }
     "change" => :act(parse_change(rest))
     "compare" => :act(parse_compare(rest))
+    "ask" => :act(parse_ask(rest))
     "say" => {
       if rest.is_empty() { fail BadLine.usage("say WORDS") }
       :act(:say(rest.join(" ")))
@@ -141,6 +144,11 @@ fn parse_compare(words: [Str]) -> Action {
   length = max(remark.char_count(), unicode.display_width(remark))  // It has to fit the diary.
   if length > max_remark_length { fail BadLine.long_remark }
   :compare(earlier, remark)
+}
+
+fn parse_ask(words: [Str]) -> Action {
+  if words is [name, number] and number.to_int() is some(earlier) { return :ask(name, earlier) }
+  fail BadLine.usage("ask NAME N, where N is an earlier loaf")
 }
 
 // A name begins many lines, so it has no punctuation that could make it pass for something else.

@@ -9,6 +9,7 @@ test parse {
   "rejoin Novak 0a1b"    => :rejoin("novak", "0a1b")
   "Invite Vera"          => :act(:invite("Vera"))
   "uninvite vera"        => :act(:uninvite("vera"))
+  "Ask vera 12"          => :act(:ask("vera", 12))
   "HELP"                 => :help
   "help me"              => :help
   " Skip "               => :act(:skip)
@@ -32,6 +33,11 @@ expect parse("compare 1 {"é".repeat(40)}") succeeds
 expect parse("compare 1 {"é".repeat(41)}") fails BadLine.long_remark
 expect parse("compare 1 {"酸".repeat(21)}") fails BadLine.long_remark
 expect parse("rejoin novak") fails BadLine.usage(_)
+
+expect parse(each("ask", "ask 1", "ask Vera", "ask Vera one", "ask Vera 1 2")) fails BadLine.usage(
+  _
+)
+
 expect parse(each("invite", "invite Aunt Vera", "uninvite", "uninvite A B")) fails BadLine.usage(_)
 expect parse(each("invite abcdefghijklm", "invite Vera:", "invite \u{301}")) fails BadLine.bad_name
 
@@ -59,7 +65,7 @@ type Word = Text where not it.is_empty() and it.bytes.all(byte => byte is 'a'..=
 test "a command that changes anything makes use of every word on its line" (extra: Word) {
   verbs = help.lines().map(line => copy line.cut(' ').0.trim_suffix(",")) + ["quit"]
   for verb in verbs {
-    for arguments in ["", "1", "rye 50 g", "novak Ann"] {
+    for arguments in ["", "1", "rye 50 g", "novak Ann", "Vera 1"] {
       plain = parse("{verb} {arguments}") catch _ { none }
       longer = parse("{verb} {arguments} {extra}") catch _ { none }
       if plain is some(typed) and not only_shows(typed) { expect longer != plain }

@@ -368,6 +368,7 @@ fn Kitchen.carry_out(
     :start => @start(edit mail, seed)
     :change(item, notch) => @change(edit mail, player, item, notch)
     :compare(earlier, words) => @compare(edit mail, player, earlier, words)
+    :ask(name, earlier) => @ask(edit mail, player, name, earlier)
     :skip => @skip(edit mail, player, now)
     :stop => @ask_to_stop(edit mail, client)
     :show_diary => mail.send(client, @diary_page())
@@ -504,6 +505,13 @@ fn Kitchen.serve(edit self, edit mail: Mail) {
 fn Kitchen.compare(edit self, edit mail: Mail, player: Size, earlier: Int, words: Str) {
   remark = @playing().compare(player, earlier, words)
   @announce(edit mail, "{@seats[player].name}: It's {wording.remark(remark)}")
+}
+
+fn Kitchen.ask(edit self, edit mail: Mail, player: Size, typed: Str, earlier: Int) {
+  at = find_name(@relatives, typed) else fail Refusal.no_such_relative
+  said = @playing().ask(@seats.size + at, earlier)
+  @announce(edit mail, wording.asks(@seats[player].name, @relatives[at]))
+  @announce(edit mail, wording.answer(@names(), @playing().diary.size, said))
 }
 
 fn Kitchen.skip(edit self, edit mail: Mail, player: Size, now: MonotonicTime) {

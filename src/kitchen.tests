@@ -259,6 +259,108 @@ test "everyone gets the relatives' first letters, and hears no more from them, e
   expect not scene.heard(0).contains("writes")
 }
 
+test "a relative answers at once, and the asker still has to compare" {
+  var scene = Scene(1, deal_seed: 10, relative_count: 1)
+  expect scene.heard(0).contains("\nVera writes: Loaf 1 is far too crusty.\n")
+  expect scene.heard(0).count("You remember") == 1 and not scene.heard(0).contains("the crust:")
+  expect scene.act(0, :ask("Vera", 1)) fails game.Refusal.no_such_earlier_loaf
+
+  scene.act(0, :change(:baking, -1))
+  expect scene.heard(0).contains("the baking from 40 min to 35 min")
+  scene.act(0, :ask("vera", 1))
+  expect scene.heard(0) == """
+    Ann asks Vera about this loaf.
+    Vera writes: Loaf 2 is softer than loaf 1, and closer to hers.
+    """
+  expect scene.act(0, :change(:baking, -2)) fails game.Refusal.still_tasting
+
+  scene.act(0, :compare(1, ""))
+  expect scene.heard(0).contains("Your turn.") and not scene.heard(0).contains("Vera")
+  scene.act(0, :show_diary)
+  expect scene.heard(0).contains("""
+      Vera writes: Loaf 1 is far too crusty.
+
+    Sunday 1
+    Loaf 2. Ann changed the baking from 40 min to 35 min.
+      Vera writes: Loaf 2 is softer than loaf 1, and closer to hers.
+      Ann:
+    """)
+}
+
+// Bakes up to this loaf, changing only the honey, which never wins.
+fn Scene.bake_until(edit self, loaf: Int) {
+  for number in @kitchen.playing().diary.size + 1..=loaf {
+    @bake(:honey, if number % 2 == 0 { 2 } else { -2 })
+  }
+}
+
+fn Scene.refusal_to_ask(edit self, player: Int, name: Str) -> Text {
+  @act(player, :ask(name, 1)) catch refusal { return "{refusal}" }
+  ""
+}
+
+test "each relative answers once for each Sunday, whoever asks" {
+  var scene = Scene(2, relative_count: 2)
+  answered = "they've answered for this Sunday"
+  scene.bake_until(2)
+  scene.act(1, :ask("Vera", 1))
+  expect scene.heard(0).starts_with("Ben asks Vera about this loaf.\nVera writes: Loaf 2 is ")
+  for loaf in 2..=4 {
+    scene.bake_until(loaf)
+    expect scene.refusal_to_ask(0, "Vera") == "{answered}. You can ask again from loaf 5."
+  }
+
+  scene.bake_until(5)
+  for name in ["Vera", "Otto"] {
+    expect scene.refusal_to_ask(0, name) == ""
+    expect scene.refusal_to_ask(1, name) == "{answered}. You can ask again from loaf 8."
+  }
+
+  scene.bake_until(11)
+  scene.act(0, :ask("Vera", 10))
+  for loaf in 11..=12 {
+    scene.bake_until(loaf)
+    expect scene.refusal_to_ask(0, "Vera") == "{answered}, and can't be asked again this game."
+  }
+}
+
+test "a family only wins with a loaf that satisfies its relative too, who stays for the next game" {
+  var scene = Scene(2, relative_count: 1)
+  dealt = puzzle.deal(seed, 3)  // Of these qualities, kneading only affects Vera's.
+  scene.bake_toward(dealt.original.changed(:kneading, -1))
+  expect scene.heard(0).contains("loaf 5 of 13.")
+  for player in [0, 1] {
+    scene.act(player, :show_memory)
+    expect scene.heard(player).ends_with("Loaf 4 is just like hers.")
+  }
+
+  scene.act(0, :ask("Vera", 1))
+  scene.bake_toward(dealt.original)
+  ending = scene.heard(0)
+  expect ending.contains("You have won.") and ending.count("Vera writes: ") == 2
+  expect ["Ann, the moisture", "Ben, the color", "Vera, the crust"].all(own => ending.contains(own))
+  expect scene.act(0, :ask("Vera", 1)) fails Refusal.not_started
+
+  scene.act(1, :start)
+  expect scene.heard(0).contains("Vera writes: Loaf 1 is ")
+  scene.bake_until(2)
+  expect scene.act(1, :ask("Vera", 1)) succeeds
+}
+
+test "asking a relative doesn't put off a skip or touch a request to stop" {
+  var scene = Scene(2, relative_count: 1)
+  scene.bake_until(2)
+  scene.act(0, :stop)
+  expect scene.heard(0).contains("Yet to agree: Ben. ")
+  scene.now += 110s
+  scene.act(0, :ask("Vera", 1))
+  scene.now += 10s
+  scene.act(0, :skip)
+  expect scene.heard(0).starts_with("Ann won't wait any longer for Ben.")
+  scene.act(1, :stop)
+  expect scene.heard(0).contains("You have called off the game.")
+}
+
 type Player = Int where 0 <= it < 6
 type Step = bake(Item, Notch) | compare_all | act(Player, Action) | come_or_go(Player) | wait
 

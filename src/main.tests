@@ -1,5 +1,6 @@
 // These tests run the real main on a simulated network and clock.
 import tasks
+import unicode
 import server/scenarios { checkpoint, close, send_sigterm, wait, write_bytes }
 
 fn with_server(scenario: fn()) {
@@ -59,6 +60,9 @@ test "a family meets in its kitchen, and no other kitchen hears them" with scena
 test "anyone may read the help and the tips" with scenarios {
   with_server(() => {
     expect send("Ann", "help\n").contains("\nchange ITEM AMOUNT  on your turn")
+    expect ["invite NAME", "uninvite NAME", "ask NAME N"].all(
+      form => send("Ann", "help\n").contains("\n{form}  ")
+    )
     expect send("Ann", "tips\n").contains("\n  rising    sourer, airier, taller\n")
   })
 }
@@ -292,6 +296,65 @@ test "of a newcomer and an invitation that reach for the last place, one gets it
     lines = [("Ann", "invite Zed\n"), ("Ben", "join novak Ben\n")]
     replies = simulate(only: [], () => tasks.map(lines, ((name, line)) => send(name, line)))
     expect replies.count(reply => reply.contains("all 6 seats in that kitchen are taken")) == 1
+  })
+}
+
+// Ann and Ben start a game with Vera and Otto, and bake loaf 2.
+fn bake_with_relatives() {
+  gather("novak", ["Ann", "Ben"])
+  _ = send("Ann", "invite Vera\ninvite Otto\nstart\nchange honey 10\nchange honey 30\n")
+  _ = receive("Ben")
+}
+
+test "a refused `ask` uses nothing up, and nobody else hears of it" with scenarios {
+  with_server(() => {
+    bake_with_relatives()
+    for wrong in ["Vera 2", "Vera 0", "Vera", "Vera 1 please", "Ben 1", "Zed 1"] {
+      expect send("Ann", "ask {wrong}\n").starts_with("Sorry, ")
+    }
+
+    expect send("Ann", "invite Zed\nuninvite Otto\n").count("Sorry, ") == 2
+    expect receive("Ben") == ""
+    answer = send("Ann", "ask Vera 1\n")
+    expect answer.contains("\nVera writes: Loaf 2 is ") and receive("Ben") == answer
+  })
+}
+
+test "two who ask a relative at once get one letter" with scenarios {
+  with_server(() => {
+    bake_with_relatives()
+    replies =
+      simulate(only: [], () => tasks.map(["Ann", "Ben"], name => send(name, "ask Vera 1\n")))
+    expect replies.all(reply => reply.count("Vera writes: ") == 1)
+    expect replies.count(reply => reply.contains("You can ask again from loaf 5.")) == 1
+  })
+}
+
+// Sends as `send` does, and checks that each row of the reply fits the screen.
+fn send_and_measure(connection: Str, text: Str) -> Text {
+  rows = write_bytes(connection, text, 200ms).bytes().utf8_lossy()
+  expect rows.lines().all(row => unicode.display_width(row) <= 79)
+  rows.replace("\n    ", " ")
+}
+
+test "someone who plays alone and rejoins sees every letter, in rows that fit" with scenarios {
+  stem = each("Maximiliane", "家".repeat(11))
+  names = ["A", "B", "C", "D", "E"].map(last => "{stem}{last}")
+  with_server(() => {
+    key = key_in(send("Ann", "join novak Ann\n"))
+    for name in names { _ = send_and_measure("Ann", "invite {name}\n") }
+    _ = send_and_measure("Ann", "start\nchange honey 10\nchange honey 30\nask {names[0]} 1\n")
+    close("Ann")
+
+    back = send_and_measure("Ann", "rejoin novak {key}\n")
+    expect names.all(name => back.count("{name} writes: Loaf 1 is ") == 1)
+    expect back.count(" writes: ") == 6 and back.contains("{names[0]} writes: Loaf 2 is ")
+    expect back.count("You remember") == 1 and not back.contains(", the ")
+    for at, name in names {
+      expect send_and_measure("Ann", "ask {name} 1\n").starts_with("Sorry, ") == (at == 0)
+    }
+
+    expect send_and_measure("Ann", "stop\n").count(" writes: ") == 10
   })
 }
 

@@ -113,6 +113,8 @@ pub fn first_letter(names: [Text], letter: FirstLetter) -> Text {
   "{names[letter.relative]} writes: Loaf 1 is {taste(letter.quality, letter.taste)}."
 }
 
+pub fn asks(player: Str, relative: Str) -> Text { "{player} asks {relative} about this loaf." }
+
 pub fn answer(names: [Text], loaf_number: Int, said: Remark) -> Text {
   "{names[said.speaker]} writes: Loaf {loaf_number} is {remark(said)}"
 }

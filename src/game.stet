@@ -243,6 +243,21 @@ pub fn Game.ask(edit self, relative: Size, earlier: Int) -> Remark {
   @add_remark(relative, earlier, "")
 }
 
+// Returns the relatives who can be asked about the latest loaf.
+pub fn Game.correspondents(self) -> List<Size> {
+  if @diary.size == 1 or @outcome() is not none { return [] }
+  yet_to_answer(@diary, @player_count, @family_size())
+}
+
+fn yet_to_answer(loaves: [Entry], player_count: Size, family_size: Size) -> List<Size> {
+  var relatives = List<Size>()
+  for relative in player_count..family_size {
+    if not has_answered(loaves, relative) { relatives.push(relative) }
+  }
+
+  relatives
+}
+
 // Whether the relative has answered for the Sunday on which the latest of these loaves was baked.
 fn has_answered(loaves: [Entry], relative: Size) -> Bool {
   for at, entry in loaves {

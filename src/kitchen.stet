@@ -499,7 +499,7 @@ fn Kitchen.bake(edit self, edit mail: Mail, baker: Size, item: Item, notch: Notc
 // Calls for comparisons of the new loaf, unless it has ended the game.
 fn Kitchen.serve(edit self, edit mail: Mail) {
   if @playing().outcome() is some(outcome) { return @finish(edit mail, outcome) }
-  @announce(edit mail, wording.call_to_compare(@playing().diary.size))
+  @announce(edit mail, @with_whom_to_ask(wording.call_to_compare(@playing().diary.size)))
 }
 
 fn Kitchen.compare(edit self, edit mail: Mail, player: Size, earlier: Int, words: Str) {
@@ -662,8 +662,17 @@ fn sent_word(names: [Text], said: Remark) -> Text {
   "{names[said.speaker]} sends word: It's {wording.remark(said)}"
 }
 
+fn Kitchen.prompt(self, player: Size) -> Text { @with_whom_to_ask(@call_to(player)) }
+
+// Adds a line that names the relatives who can be asked, if there are any.
+fn Kitchen.with_whom_to_ask(self, call: Str) -> Text {
+  relatives = @playing().correspondents()
+  if relatives.is_empty() { return call }
+  "{call}\n{wording.call_to_ask(listed(@names(), relatives), @playing().diary.size)}"
+}
+
 // Tells a player what the game is waiting for.
-fn Kitchen.prompt(self, player: Size) -> Text {
+fn Kitchen.call_to(self, player: Size) -> Text {
   played = @playing()
   if played.owes_comparison(player) { return wording.call_to_compare(played.diary.size) }
 
@@ -714,8 +723,8 @@ fn Kitchen.names(self) -> List<Text> {
   @seats.map(seat => seat.name) + @relatives
 }
 
-fn listed(names: [Text], players: [Size]) -> Text {
-  players.map(player => names[player]).join(", ")
+fn listed(names: [Text], members: [Size]) -> Text {
+  members.map(member => names[member]).join(", ")
 }
 
 fn Kitchen.family(self) -> Text {

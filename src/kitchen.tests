@@ -324,6 +324,33 @@ test "each relative answers once for each Sunday, whoever asks" {
   }
 }
 
+test "the calls to compare and to bake, and the card, name just the relatives who can be asked" {
+  var scene = Scene(2, relative_count: 2)
+  expect not scene.heard(0).contains("You can ask")
+
+  both = "\nYou can ask Vera, Otto about loaf 2. Type: ask NAME 1"
+  scene.act(0, :change(:honey, 2))
+  expect scene.heard(1).ends_with("Type: compare 1{both}")
+  scene.act(0, :compare(1, ""))
+  scene.act(0, :show_card)
+  expect scene.heard(0).ends_with("Waiting for a comparison from Ben.{both}")
+  scene.act(1, :compare(1, ""))
+  expect scene.heard(0).ends_with("It's Ben's turn.{both}")
+  expect scene.heard(1).ends_with("Type: change ITEM AMOUNT{both}")
+
+  scene.act(1, :ask("Vera", 1))
+  for (loaf, whom) in [(3, "Otto"), (4, "Otto"), (5, "Vera, Otto")] {
+    scene.bake_until(loaf)
+    scene.act(0, :show_card)
+    expect scene.heard(0)
+      .ends_with("\nYou can ask {whom} about loaf {loaf}. Type: ask NAME N (from 1 to {loaf - 1})")
+  }
+
+  for name in ["Vera", "Otto"] { scene.act(0, :ask(name, 1)) }
+  scene.act(0, :show_card)
+  expect scene.heard(0).ends_with("Your turn. Type: change ITEM AMOUNT")
+}
+
 test "a family only wins with a loaf that satisfies its relative too, who stays for the next game" {
   var scene = Scene(2, relative_count: 1)
   dealt = puzzle.deal(seed, 3)  // Of these qualities, kneading only affects Vera's.

@@ -350,6 +350,7 @@ test "someone who plays alone and rejoins sees every letter, in rows that fit" w
     expect names.all(name => back.count("{name} writes: Loaf 1 is ") == 1)
     expect back.count(" writes: ") == 6 and back.contains("{names[0]} writes: Loaf 2 is ")
     expect back.count("You remember") == 1 and not back.contains(", the ")
+    expect back.contains("You can ask {names[1..].join(", ")} about loaf 2.")
     for at, name in names {
       expect send_and_measure("Ann", "ask {name} 1\n").starts_with("Sorry, ") == (at == 0)
     }

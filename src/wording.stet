@@ -88,6 +88,14 @@ pub fn call_to_compare(loaf_number: Int) -> Text {
   "Compare it with an earlier loaf. Type: compare N (from 1 to {loaf_number - 1})"
 }
 
+pub fn call_to_ask(relatives: Str, loaf_number: Int) -> Text {
+  if loaf_number == 2 {
+    return "You can ask {relatives} about loaf 2. Type: ask NAME 1"
+  }
+
+  "You can ask {relatives} about loaf {loaf_number}. Type: ask NAME N (from 1 to {loaf_number - 1})"
+}
+
 // As in: sourer than loaf 2, and closer to hers. "Nearly!"
 pub fn remark(said: Remark) -> Text {
   quality = said.comparison.quality

@@ -389,7 +389,14 @@ test "asking a relative doesn't put off a skip or touch a request to stop" {
 }
 
 type Player = Int where 0 <= it < 6
-type Step = bake(Item, Notch) | compare_all | act(Player, Action) | come_or_go(Player) | wait
+
+type Step =
+  | bake(Item, Notch)
+  | compare_all
+  | act(Player, Action)
+  | ask(Player, relative: Player)
+  | come_or_go(Player)
+  | wait
 
 // Some steps will be refused, and a refusal is only shown to the player who asked.
 fn Scene.try_step(edit self, step: Step) {
@@ -400,6 +407,8 @@ fn Scene.try_step(edit self, step: Step) {
       @try_action(player, :compare(1, ""))
     }
     :act(player, action) => @try_action(player % seat_count, discreet(action))
+    :ask(player, relative) =>
+      @try_action(player % seat_count, :ask(relatives[relative % relatives.size], 1))
     :come_or_go(player) if @kitchen.is_away(player % seat_count) => @rejoin(player % seat_count)
     :come_or_go(player) => @leave(player % seat_count)
     :wait => @now += patience
@@ -422,10 +431,11 @@ fn Scene.try_action(edit self, player: Size, action: Action) {
 }
 
 test "whatever players do, secrets are kept and the game never waits for someone who is away" (
-  player_count: FamilySize,
+  family_size: FamilySize,
   steps: List<Step>,
 ) {
-  var scene = Scene(player_count)
+  relative_count = each(0..family_size)
+  var scene = Scene(family_size - relative_count, seed, relative_count)
   expect_secrets_kept(scene)
   for step in steps {
     scene.try_step(step)
@@ -448,7 +458,7 @@ fn expect_secrets_kept(scene: Scene) {
       if line.starts_with("(only you)") { expect own_notes.lines().has(line) }
     }
 
-    for other in 0..played.player_count {
+    for other in 0..played.family_size() {
       expect other == player or not heard.contains(wording.recollection(played.memory_of(other)))
       expect not heard.contains(scene.key(other))
     }
@@ -459,10 +469,12 @@ type StopStep = stop(Player) | other(Step)
 
 // Who has asked is recorded here, by the rules in NOTES.md, apart from the kitchen's own record.
 test "a game is called off exactly when a `stop` finds that everyone here has asked" (
-  player_count: FamilySize,
+  family_size: FamilySize,
   steps: List<StopStep>,
 ) {
-  var scene = Scene(player_count), asked = Set<Int>()
+  relative_count = each(0..family_size)
+  player_count = family_size - relative_count
+  var scene = Scene(player_count, seed, relative_count), asked = Set<Int>()
   for step in steps {
     loaf_count = scene.kitchen.playing().diary.size
     match step {
@@ -496,11 +508,15 @@ test "a game is called off exactly when a `stop` finds that everyone here has as
   }
 }
 
-// Returns all that a player has been told, with each comparison blanked out.
+// Returns all that a player has been told, with each comparison and letter blanked out.
 fn Scene.transcript(self, player: Int) -> Text {
   letters = (@filed + @mail.letters).filter(letter => letter.to == ClientId(player))
   var text = letters.map(letter => letter.text).join("\n")
   for entry in @kitchen.playing().diary {
+    for letter in entry.first_letters {
+      text = text.replace(wording.first_letter(@kitchen.names(), letter), "(a first letter)")
+    }
+
     for remark in entry.remarks {
       text = text.replace(wording.remark(Remark { ..remark, words: "" }), "(a comparison)")
     }
@@ -532,7 +548,9 @@ test "a player can't tell apart two games that differ only in what's hidden from
     (first.memories[player] == second.memories[player]) == (player == viewer)
   }
 
-  var one = Scene(3, seeds.0), other = Scene(3, seeds.1)
+  // Those who come after the viewer may be players or relatives.
+  posted = each(0..3 - viewer)
+  var one = Scene(3 - posted, seeds.0, posted), other = Scene(3 - posted, seeds.1, posted)
   expect one.pried(viewer) == other.pried(viewer)
   for step in steps {
     one.try_step(step)

@@ -230,6 +230,9 @@ test "one player and one relative can play" with scenarios {
 
     opening = send("Ann", "start\n")
     expect opening.count("You remember") == 1 and opening.count("\nVera writes: Loaf 1 is ") == 1
+    expect send("Ann", "ask Vera 1\n").starts_with("Sorry, a relative can only compare")
+    turn = send("Ann", "change honey 10\nchange honey 30\ncompare 1\n")
+    expect turn.contains("loaf 3 of 13. Your turn.") and not turn.contains("Vera writes")
     expect send("Ann", "invite Zed\nuninvite Vera\n")
       == "Sorry, that kitchen is in the middle of a game.\n".repeat(2)
 
@@ -542,13 +545,30 @@ fn keys_in(text: Str) -> List<Text> {
 
 type Guest = Int where 0 <= it < 5
 type Move = join(is_novak: Bool) | rejoin(Guest) | hang_up | say | play(Line)
-type Line = start | card | diary | memory | skip | stop | bake | compare | nonsense
+
+type Line =
+  | start
+  | card
+  | diary
+  | memory
+  | skip
+  | stop
+  | bake
+  | compare
+  | nonsense
+  | invite
+  | uninvite
+  | ask
+
 type Moves = List<(Guest, Move)> where it.size <= 24
 
 table typed(line: Line) -> Str {
   :bake     => "change honey 10"
   :compare  => "compare 1"
   :nonsense => "change salt 5"
+  :invite   => "invite Vera"
+  :uninvite => "uninvite Vera"
+  :ask      => "ask Vera 1"
   :start    => "start"
   :card     => "card"
   :diary    => "diary"

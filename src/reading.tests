@@ -29,14 +29,32 @@ table adjectives(quality: Quality) -> (Str, Str, Str, Str) {
   :moisture => ("dry", "drier", "moist", "moister")
 }
 
-// What has happened in one game.
-type Record { dealt: Puzzle, names: List<Text>, recipes: List<Recipe>, diary: Text }
+// What has happened in one game. The names are the players', and then the relatives'.
+type Record {
+  dealt: Puzzle,
+  names: List<Text>,
+  player_count: Int,
+  recipes: List<Recipe>,
+  diary: Text,
+  answered: Set<Int> = Set(),  // the relatives who have answered this Sunday
+}
 
-fn Record.new(dealt: Puzzle, names: [Text]) -> Record {
+fn Record.new(dealt: Puzzle, players: [Text], relatives: [Text]) -> Record {
+  names = players + relatives
   guess = dealt.card.best_guess()
   listed = Item.all.map(item => "{item.name} {amount(item, guess.notch(item))}").join(", ")
   diary = "OUR BAKING DIARY Before the first Sunday Loaf 1. {names[0]}'s guess: {listed}."
-  Record { dealt, names: copy names, recipes: [guess], diary }
+  var record = Record { dealt, names, player_count: players.size, recipes: [guess], diary }
+  if not relatives.is_empty() { record.diary.add(" {record.first_letters()}") }
+  record
+}
+
+fn Record.relatives(self) -> List<Int> {
+  List.filled_by(@names.size - @player_count, at => @player_count + at)
+}
+
+fn Record.first_letters(self) -> Text {
+  @relatives().map(at => "{@names[at]} writes: Loaf 1 is {@taste(at, 1)}.").join(" ")
 }
 
 fn Record.latest(self) -> Recipe { @recipes[@recipes.size - 1] }
@@ -61,14 +79,17 @@ fn Record.is_won(self) -> Bool {
 // Returns what everyone should be told.
 fn Record.change(edit self, baker: Int, item: Item, notch: Notch) -> Text {
   what = "the {item.name} from {amount(item, @latest().notch(item))} to {amount(item, notch)}"
-  if @recipes.size % 3 == 1 { @diary.add(" Sunday {@recipes.size / 3 + 1}") }
+  if @recipes.size % 3 == 1 {
+    @diary.add(" Sunday {@recipes.size / 3 + 1}")
+    @answered.clear()
+  }
+
   @recipes.push(@latest().changed(item, notch))
   @diary.add(" Loaf {@recipes.size}. {@names[baker]} changed {what}.")
   "{@names[baker]} changes {what}, and bakes loaf {@recipes.size}."
 }
 
-// Returns what everyone should be told, after the player's name.
-fn Record.compare(edit self, player: Int, earlier: Int, own_words: Str) -> Text {
+fn Record.comparison(self, player: Int, earlier: Int) -> Text {
   (_, less, high, more) = adjectives(@dealt.memories[player].quality)
   (now, before) = (@excess(player, @recipes.size), @excess(player, earlier))
   direction = if now == before {
@@ -84,10 +105,32 @@ fn Record.compare(edit self, player: Int, earlier: Int, own_words: Str) -> Text 
     else => "further from"
   }
 
-  var said = "{direction} loaf {earlier}, and {progress} hers."
+  "{direction} loaf {earlier}, and {progress} hers."
+}
+
+// Returns what everyone should be told, after the player's name.
+fn Record.compare(edit self, player: Int, earlier: Int, own_words: Str) -> Text {
+  var said = @comparison(player, earlier)
   if own_words != "" { said.add(" \"{own_words}\"") }
   @diary.add(" {@names[player]}: {said}")
   "It's {said}"
+}
+
+// Returns the letter, or none if the relative shouldn't write one.
+fn Record.ask(edit self, relative: Int, earlier: Int) -> Text? {
+  if not (1 <= earlier < @recipes.size) or not @answered.add(relative) { return none }
+  letter = "{@names[relative]} writes: Loaf {@recipes.size} is {@comparison(relative, earlier)}"
+  @diary.add(" {letter}")
+  letter
+}
+
+// Returns what should follow each call to compare or to bake.
+fn Record.whom_to_ask(self) -> Text {
+  names = @relatives().filter(at => not @answered.has(at)).map(at => @names[at]).join(", ")
+  loaf = @recipes.size
+  if names == "" or loaf == 1 { return "" }
+  earlier: Text = if loaf == 2 { "1" } else { "N (from 1 to {loaf - 1})" }
+  " You can ask {names} about loaf {loaf}. Type: ask NAME {earlier}"
 }
 
 fn Record.card(self) -> Text {
@@ -141,6 +184,7 @@ type Family {
   kitchen: Kitchen = Kitchen(),
   mail: Mail = Mail(),
   names: List<Text> = [],
+  relatives: List<Text> = [],
   clients: Map<Text, ClientId> = Map(),
   connection_count: Int = 0,
 }
@@ -172,6 +216,11 @@ fn Family.act(edit self, player: Int, action: Action, seed: Int = 0) {
   @kitchen.act(edit @mail, @clients[@names[player]], action, Clock.monotonic(), seed)
 }
 
+fn Family.invite(edit self, name: Str) {
+  @act(0, :invite(name))
+  @relatives.push(name)
+}
+
 fn Family.heard(self, player: Int) -> Text {
   letters = @mail.letters.filter(letter => letter.to == @clients[@names[player]])
   letters.map(letter => letter.text).join("\n")
@@ -185,7 +234,17 @@ fn squeezed(text: Str) -> Text { text.words().list().join(" ") }
 type Player = Int where 0 <= it < 6
 
 // Most rounds that `aim` set an item to her amount, so that some games are won.
-data Round { item: Item, notch: Notch, aim: Bool, away: Player?, first: Player, earlier: [u8; 6] }
+data Round {
+  item: Item,
+  notch: Notch,
+  aim: Bool,
+  away: Player?,
+  first: Player,
+  earlier: [u8; 6],
+  questions: [Question?; 3],  // for the relatives, at different points in the tasting
+}
+
+data Question { asker: Player, relative: u8, earlier: u8 }
 
 // The family calls it off when it has baked `give_up_at` loaves, if the game gets that far.
 data Play { seed: Int, rounds: [Round; 12], give_up_at: LoafCount? }
@@ -201,16 +260,20 @@ fn Round.change(self, record: Record) -> (Item, Notch) {
 }
 
 fn Family.play(edit self, play: Play) {
-  count = FamilySize(@names.size)
-  var record = Record(puzzle.deal(play.seed, count), @names), baker = 0
+  count = @names.size
+  dealt = puzzle.deal(play.seed, count + @relatives.size)
+  var record = Record(dealt, @names, @relatives), baker = 0
   @act(count - 1, :start, play.seed)
   for player in 0..count {
     expect @words(player).contains("{@names[0]} baked loaf 1 alone")
     expect @words(player).contains(record.card()) and @words(player).contains(record.notes(player))
+    expect @words(player).contains(record.first_letters())
+    expect @words(player).count(" writes: ") == @relatives.size
   }
 
   for round in play.rounds {
-    away = round.away.map(player => player % count)
+    // The game stands still while a lone player is away.
+    away = if count == 1 { none } else { round.away.map(player => player % count) }
     if away is some(player) { @leave(player) }
     if away == baker { baker = (baker + 1) % count }
     present =
@@ -237,18 +300,25 @@ fn Family.play(edit self, play: Play) {
       return
     }
 
+    call = "{wording.call_to_compare(loaf)}{record.whom_to_ask()}"
+    expect present.all(player => @words(player).contains(call))
     if away is some(absent) {
       word = "{@names[absent]} sends word: {record.compare(absent, loaf - 1, "")}"
       expect present.all(player => @words(player).ends_with(word))
     }
 
+    @try_asking(edit record, present, round.questions[0])
     for taster in present {
       earlier = 1 + round.earlier[taster] % (loaf - 1)
       own_words = if round.aim { "" } else { "says {taster}" }
       @act(taster, :compare(earlier, own_words))
       said = "{@names[taster]}: {record.compare(taster, earlier, own_words)}"
       expect present.all(player => @heard(player).lines()[0] == said)
+      expect not @heard(taster).contains("writes")
+      if taster == present[0] { @try_asking(edit record, present, round.questions[1]) }
     }
+
+    @try_asking(edit record, present, round.questions[2])
 
     baker = (baker + if away == (baker + 1) % count { 2 } else { 1 }) % count
     if away is some(player) {
@@ -261,6 +331,24 @@ fn Family.play(edit self, play: Play) {
   }
 }
 
+// Some questions name no earlier loaf, and some are for a relative who has answered.
+fn Family.try_asking(edit self, edit record: Record, present: [Int], drawn: Question?) {
+  question = drawn else return
+  if @relatives.is_empty() { return }
+
+  (asker, at) = (present[question.asker % present.size], question.relative % @relatives.size)
+  earlier = 1 + question.earlier % record.recipes.size
+  action = Action.ask(@relatives[at].upper_ascii(), earlier)
+  if record.ask(@names.size + at, earlier) is some(letter) {
+    @act(asker, action)
+    told = "{@names[asker]} asks {@relatives[at]} about this loaf.\n{letter}"
+    expect present.all(player => @heard(player) == told)
+  } else {
+    expect @act(asker, action) fails _
+    expect @mail.letters.is_empty()
+  }
+}
+
 fn Family.prompt(self, record: Record, baker: Int, player: Int) -> Text {
   call: Text = if player == baker {
     "Your turn. Type: change ITEM AMOUNT"
@@ -268,7 +356,8 @@ fn Family.prompt(self, record: Record, baker: Int, player: Int) -> Text {
     "It's {@names[baker]}'s turn."
   }
 
-  "Sunday {(record.recipes.size + 2) / 3} of 4, loaf {record.recipes.size + 1} of 13. {call}"
+  loaf = record.recipes.size + 1
+  "Sunday {(loaf + 1) / 3} of 4, loaf {loaf} of 13. {call}{record.whom_to_ask()}"
 }
 
 fn Family.expect_pages(edit self, record: Record, baker: Int, reader: Int) {
@@ -312,5 +401,23 @@ test "every page and every word that players read is true of their own game" (
   family.join("Gus")
   family.play(plays[0])
   if family.names.size < 6 { family.join("Maximiliane") }
+  family.play(plays[1])
+}
+
+test "every letter and every page is true of a game with relatives" (
+  family_size: FamilySize,
+  drawn: Player,
+  plays: [Play; 2],
+) {
+  relative_count = 1 + drawn % (family_size - 1)
+  var family = Family {}
+  family.join("Ann")
+  for name in ["Vera", "Otto", "Ida", "Max", "Una"][..relative_count] { family.invite(name) }
+  for name in ["Ben", "Cy", "Di", "Ed"][..family_size - relative_count - 1] { family.join(name) }
+  family.play(plays[0])
+
+  // The relatives move up when one is uninvited.
+  family.act(0, :uninvite(family.relatives.remove(0)))
+  family.invite("Maximiliane")
   family.play(plays[1])
 }

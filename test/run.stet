@@ -1,6 +1,7 @@
 // Plays a hundred of the longest games at once on the built server, over real sockets: six players
 // in each, the longest names and remarks, and all thirteen loaves. Each family then plays again,
-// and calls that game off just before its last loaf.
+// and calls that game off just before its last loaf. A hundred more families, with one to five
+// relatives among their six, play all thirteen loaves and get every letter that they can.
 // PROGRAM is the server's path, and PORT is a free port.
 import exec
 import net
@@ -8,7 +9,7 @@ import settings
 import unix
 
 const kitchen_count = 100
-const player_count = 6
+const family_size = 6
 
 type Player { socket: net.Conn, unread: List<u8> = [] }
 
@@ -27,22 +28,23 @@ fn Player.read_until(edit self, marker: Str) -> Text {
   }
 }
 
-fn gather(port: net.Port, kitchen: Int) -> List<Player> {
+fn gather(port: net.Port, kitchen: Int, relative_count: Int = 0) -> List<Player> {
   var family = List<Player>()
-  for number in 0..player_count {
+  for number in 0..family_size - relative_count {
     var player = Player { socket: net.connect("127.0.0.1", port) }
     player.send("join kitchen{kitchen} Maximiliane{number}")
     _ = player.read_until("rejoin kitchen{kitchen}")
     family.push(player)
   }
 
+  for number in family.size..family_size { family[0].send("invite Maximiliane{number}") }
   family[0].send("start")
   family
 }
 
 // Only the honey ever changes, and no puzzle can be won with one item.
 fn play_turn(edit family: List<Player>, loaf: Int) {
-  edit baker = family[(loaf - 2) % player_count]
+  edit baker = family[(loaf - 2) % family.size]
   _ = baker.read_until("Your turn.")
   baker.send("change honey 10\nchange honey 30")  // Whichever is a change goes through.
 
@@ -52,20 +54,47 @@ fn play_turn(edit family: List<Player>, loaf: Int) {
   }
 }
 
+fn ask_relatives(family: [Player], loaf: Int) {
+  // The next baker asks, so that the questions come before the next loaf.
+  for number in family.size..family_size {
+    family[(loaf - 1) % family.size].send("ask Maximiliane{number} 1")
+  }
+}
+
 fn call_off(edit family: List<Player>) {
-  _ = family[11 % player_count].read_until("Your turn.")  // By then, everyone has compared.
+  _ = family[11 % family.size].read_until("Your turn.")  // By then, everyone has compared.
   for player in family { player.send("stop") }
 
   // This passes over the latest comparisons, so that only those in the diary are counted.
   for edit player in family { _ = player.read_until("asks to call off") }
 }
 
-fn check_ending(edit player: Player, verdict: Str) {
+fn check_ending(edit player: Player, verdict: Str, relative_count: Int = 0) {
+  player_count = family_size - relative_count
   ending = player.read_until("To play again")
   if not ending.contains(verdict) { panic("the ending lacks: {verdict}") }
   if not ending.contains("MARTA'S SUNDAY BREAD") { panic("her card is missing") }
   if ending.count("é".repeat(40)) != 11 * player_count { panic("the diary lacks a remark") }
+  if ending.count(" writes: ") != 5 * relative_count { panic("the diary lacks a letter") }
   if ending.lines().any(line => line.char_count() > 79) { panic("a line is too wide") }
+}
+
+fn play_with_relatives(port: net.Port) {
+  var families = List<List<Player>>()
+  for at in 0..kitchen_count { families.push(gather(port, kitchen_count + at, 1 + at % 5)) }
+  for loaf in 2..=13 {
+    for edit family in families {
+      play_turn(edit family, loaf)
+      if loaf % 3 == 2 { ask_relatives(family, loaf) }
+    }
+  }
+
+  for edit family in families {
+    relative_count = family_size - family.size
+    for edit player in family {
+      check_ending(edit player, "The Sundays have run out", relative_count)
+    }
+  }
 }
 
 fn main() {
@@ -95,6 +124,8 @@ fn main() {
     call_off(edit family)
     for edit player in family { check_ending(edit player, "You have called off the game") }
   }
+
+  play_with_relatives(port)
 
   // On Windows, :term is a kill.
   stopped = exec.stop(server, :term, 10s)

@@ -47,7 +47,7 @@ pub type Game {
   // Play never goes on past a winning loaf.
   claim every at in 0..@diary.size - 1 { not @puzzle.is_solved_by(@diary[at].recipe) }
 
-  // Every comparison in the diary is true.
+  // Every comparison in the diary is true, whether it's a player's or a relative's.
   claim every at, entry in @diary {
     every remark in entry.remarks {
       remark.speaker < @puzzle.memories.size
@@ -61,6 +61,20 @@ pub type Game {
     }
   }
 
+  // Each relative's first letter is their own taste of the first loaf, and no other loaf gets one.
+  claim @diary[0].first_letters.size == @puzzle.memories.size - @player_count
+  claim every at, letter in @diary[0].first_letters {
+    remembered = @puzzle.memories[@player_count + at]
+    letter.relative == @player_count + at
+      and letter.quality == remembered.quality
+      and letter.taste == remembered.taste(oven.bake(@diary[0].recipe))
+  }
+
+  claim every at in 1..@diary.size { @diary[at].first_letters.is_empty() }
+
+  // No relative answers twice for one Sunday.
+  claim has_one_answer_a_sunday(@diary, @player_count)
+
   // Her recipe, the card and the memories stay as they were dealt, and so does who is playing.
   claim every method {
     @puzzle == old @puzzle and @player_count == old @player_count
@@ -70,6 +84,26 @@ spec fn follows(entry: Entry, before: Recipe) -> Bool {
   entry.turn is some(turn) and every item: Item {
     (entry.recipe.notch(item) != before.notch(item)) == (item == turn.item)
   }
+}
+
+// Whether two positions in the diary are of one Sunday's loaves. It doesn't use the code's helpers.
+spec fn share_a_sunday(at: Int, other_at: Int) -> Bool { (at + 2) / 3 == (other_at + 2) / 3 }
+
+spec fn has_one_answer_a_sunday(loaves: [Entry], player_count: Int) -> Bool {
+  every at, entry in loaves {
+    every place, answer in entry.remarks {
+      if answer.speaker >= player_count {
+        not entry.remarks[..place].any(remark => remark.speaker == answer.speaker)
+          and every before in 0..at {
+            if share_a_sunday(before, at) { not loaves[before].has_remark_by(answer.speaker) }
+          }
+      }
+    }
+  }
+}
+
+spec fn Entry.has_remark_by(self, speaker: Int) -> Bool {
+  any remark in @remarks { remark.speaker == speaker }
 }
 
 pub type Outcome = won | out_of_sundays | called_off
@@ -227,12 +261,29 @@ pub fn Game.compare(edit self, player: Size, earlier: Int, words: Str) -> Remark
 
   if not @owes_comparison(player) { fail Refusal.no_comparison_due }
   if not (1 <= earlier < @diary.size) { fail Refusal.not_earlier }
-  @add_remark(player, earlier, words)
+
+  remark = @remark_by(player, earlier, words)
+  @diary[@diary.size - 1].remarks.push(remark)
+  remark
 }
 
 // Has a relative compare the latest loaf with an earlier one, which they do once for each Sunday.
 pub fn Game.ask(edit self, relative: Size, earlier: Int) -> Remark {
   require @player_count <= relative < @family_size()
+
+  spec was = old self
+  claim succeeds == (was.correspondents().has(relative) and 1 <= earlier < was.diary.size)
+  claim if fails { self == was }
+  claim if succeeds {
+    result.speaker == relative
+      and result.earlier == earlier
+      and result.words == ""
+      and @latest().remarks == was.latest().remarks + [result]
+  }
+
+  // Asking costs no turn, and is nobody's own comparison.
+  claim @extends(was) and @baker == was.baker
+  claim every player: Size { @owes_comparison(player) == was.owes_comparison(player) }
 
   if @outcome() is not none { fail Refusal.over }
   if has_answered(@diary, relative) {
@@ -240,16 +291,32 @@ pub fn Game.ask(edit self, relative: Size, earlier: Int) -> Remark {
   }
 
   if not (1 <= earlier < @diary.size) { fail Refusal.no_such_earlier_loaf }
-  @add_remark(relative, earlier, "")
+
+  answer = @remark_by(relative, earlier, "")
+  @diary[@diary.size - 1].remarks.push(answer)
+  answer
 }
 
 // Returns the relatives who can be asked about the latest loaf.
 pub fn Game.correspondents(self) -> List<Size> {
+  claim every member: Size {
+    result.has(member)
+      == (@player_count <= member < @family_size()
+        and @diary.size > 1
+        and @outcome() is none
+        and not has_answered(@diary, member))
+  }
+
   if @diary.size == 1 or @outcome() is not none { return [] }
   yet_to_answer(@diary, @player_count, @family_size())
 }
 
 fn yet_to_answer(loaves: [Entry], player_count: Size, family_size: Size) -> List<Size> {
+  claim every member: Size {
+    result.has(member)
+      == (player_count <= member < family_size and not has_answered(loaves, member))
+  }
+
   var relatives = List<Size>()
   for relative in player_count..family_size {
     if not has_answered(loaves, relative) { relatives.push(relative) }
@@ -260,6 +327,10 @@ fn yet_to_answer(loaves: [Entry], player_count: Size, family_size: Size) -> List
 
 // Whether the relative has answered for the Sunday on which the latest of these loaves was baked.
 fn has_answered(loaves: [Entry], relative: Size) -> Bool {
+  claim result == any at, entry in loaves {
+    share_a_sunday(at, loaves.size - 1) and entry.has_remark_by(relative)
+  }
+
   for at, entry in loaves {
     is_same_sunday = sunday_of(at + 1) == sunday_of(loaves.size)
     if is_same_sunday and entry.remarks.any(remark => remark.speaker == relative) { return true }
@@ -268,11 +339,9 @@ fn has_answered(loaves: [Entry], relative: Size) -> Bool {
   false
 }
 
-fn Game.add_remark(edit self, speaker: Size, earlier: Int, words: Str) -> Remark {
+fn Game.remark_by(self, speaker: Size, earlier: Int, words: Str) -> Remark {
   comparison = @memory_of(speaker).compare(@loaf(@diary.size), @loaf(earlier))
-  remark = Remark { speaker, earlier, comparison, words }
-  @diary[@diary.size - 1].remarks.push(remark)
-  remark
+  Remark { speaker, earlier, comparison, words }
 }
 
 // Takes the player's turn, which bakes the latest recipe with one item changed.

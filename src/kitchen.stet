@@ -39,6 +39,8 @@ pub type Kitchen {
     played.player_count == @seats.size and played.family_size() == @seats.size + @relatives.size
   }
 
+  claim @seats.size + @relatives.size <= 6
+
   // No connection has two seats.
   claim every later in 0..@seats.size {
     every earlier in 0..later {
@@ -122,6 +124,7 @@ pub fn Kitchen.join(edit self, edit mail: Mail, client: ClientId, name: Str, key
 
   claim @seats == if succeeds { old @seats + [Seat { name, key, client }] } else { old @seats }
   claim @has_same_requests_as(old self, gone: none)
+  claim @relatives == old @relatives
 
   if @has_game() { fail Refusal.name_in_use }
   check_room(@names(), name)
@@ -175,6 +178,7 @@ pub fn Kitchen.rejoin(
   }
 
   claim if succeeds { @has_same_requests_as(was, gone: result) }
+  claim @relatives == was.relatives
 
   was_empty = @is_empty()
   displaced = @take_seat(edit mail, client, key)
@@ -217,6 +221,7 @@ pub fn Kitchen.leave(edit self, edit mail: Mail, client: ClientId, now: Monotoni
 
   // Leaving never ends a game, even if everyone else has asked to stop.
   claim @has_same_requests_as(was, gone: client)
+  claim @relatives == was.relatives
 
   player = @seat_of(client)
   @seats[player].client = none
@@ -253,6 +258,25 @@ pub fn Kitchen.act(
     is_own = was.is_seated(client, taster) and action == :compare(earlier, words)
     is_own or words == "" and (was.is_seated(none, taster) or is_fair_skip)
   }
+
+  // A relative only answers a player who asks them, and about the loaf that was asked for.
+  claim before Game.ask(_, relative, earlier) {
+    was.has_client(client)
+      and action is :ask(name, asked)
+      and asked == earlier
+      and was.relative_called(name) == relative
+  }
+
+  // Asking a relative ends no game, costs no turn, and is nobody's own comparison.
+  claim if action is :ask(_, _) and was.game is some(played) {
+    @game is some(after) and after.baker == played.baker and every player: Size {
+      after.owes_comparison(player) == played.owes_comparison(player)
+    }
+  }
+
+  // Only an invitation, or taking one back, changes the relatives, and never during a game.
+  claim @relatives == was.relatives
+    or succeeds and not was.has_game() and action is :invite(_) | :uninvite(_)
 
   // Nobody loses their turn unless they're away, or are the baker whom a skip was waiting for.
   claim before Game.pass_turn(played) {
@@ -291,7 +315,7 @@ pub fn Kitchen.act(
     @waiting_since == if is_move { now } else { was.waiting_since }
   }
 
-  // A player's fair change or comparison is always accepted.
+  // A player's fair change, comparison or question is always accepted.
   claim if was.game is some(played) {
     match action {
       :change(item, notch) => succeeds
@@ -302,6 +326,10 @@ pub fn Kitchen.act(
       :compare(earlier, _) => succeeds
         == (1 <= earlier < played.diary.size
           and any taster in played.tasters() { was.is_seated(client, taster) })
+      :ask(name, earlier) => succeeds
+        == (1 <= earlier < played.diary.size
+          and was.relative_called(name) is some(relative)
+          and played.correspondents().has(relative))
       else => true
     }
   }
@@ -460,11 +488,38 @@ fn Kitchen.uninvite(edit self, edit mail: Mail, player: Size, typed: Str) {
 }
 
 fn Kitchen.start(edit self, edit mail: Mail, seed: Int) {
+  // Each player gets the opening, their own notes, and the first letters as they are in the diary.
+  claim if succeeds {
+    letters: [Text] = if @relatives.is_empty() {
+      []
+    } else {
+      [first_letters(@names(), @playing().latest())]
+    }
+
+    every client: ClientId {
+      mail.texts_for(client)
+        == (old mail).texts_for(client)
+          + if @player_at(client) is some(player) {
+            [@opening(), @notes(player)] + letters
+          } else {
+            []
+          }
+    }
+  }
+
   if @game is not none { fail Refusal.already_started }
   family_size = FamilySize.of(@seats.size + @relatives.size) else fail Refusal.too_few_players
   @game = Game(puzzle.deal(seed, family_size), @relatives.size)
 
-  @announce(edit mail, """
+  @announce(edit mail, @opening())
+  @tell_notes(edit mail)
+  if not @relatives.is_empty() {
+    @announce(edit mail, first_letters(@names(), @playing().latest()))
+  }
+}
+
+fn Kitchen.opening(self) -> Text {
+  """
 
     {@seats[0].name} baked loaf 1 alone, guessing at the smudges (~~~). It wasn't hers.
     Now you have {game.sundays} Sundays together, with {game.loaves_per_sunday} loaves on each, to bake one that
@@ -474,11 +529,7 @@ fn Kitchen.start(edit self, edit mail: Mail, seed: Int) {
 
     {pages.tips()}
 
-    """)
-  @tell_notes(edit mail)
-  if not @relatives.is_empty() {
-    @announce(edit mail, first_letters(@names(), @playing().latest()))
-  }
+    """
 }
 
 fn first_letters(names: [Text], first: Entry) -> Text {
@@ -508,10 +559,25 @@ fn Kitchen.compare(edit self, edit mail: Mail, player: Size, earlier: Int, words
 }
 
 fn Kitchen.ask(edit self, edit mail: Mail, player: Size, typed: Str, earlier: Int) {
-  at = find_name(@relatives, typed) else fail Refusal.no_such_relative
-  said = @playing().ask(@seats.size + at, earlier)
-  @announce(edit mail, wording.asks(@seats[player].name, @relatives[at]))
+  // Everyone is told who asked, and gets the letter that has just gone in the diary.
+  spec was = old self
+  claim if fails { self == was and mail == old mail }
+  claim if succeeds {
+    @playing().latest().remarks.last() is some(written) and @has_announced(old mail, mail, [
+      wording.asks(@seats[player].name, @names()[written.speaker]),
+      wording.answer(@names(), @playing().diary.size, written),
+    ])
+  }
+
+  relative = @relative_called(typed) else fail Refusal.no_such_relative
+  said = @playing().ask(relative, earlier)
+  @announce(edit mail, wording.asks(@seats[player].name, @names()[relative]))
   @announce(edit mail, wording.answer(@names(), @playing().diary.size, said))
+}
+
+// Returns the relative's number in the family.
+fn Kitchen.relative_called(self, typed: Str) -> Size? {
+  @seats.size + try find_name(@relatives, typed)
 }
 
 fn Kitchen.skip(edit self, edit mail: Mail, player: Size, now: MonotonicTime) {

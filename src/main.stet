@@ -11,6 +11,7 @@ import ./talk
 
 // A game only moves through these functions, whose claims say who may move it.
 claim never uses Game.change except [Kitchen.act]
+claim never uses Game.ask except [Kitchen.act]
 claim never uses Game.call_off except [Kitchen.act]
 claim never uses Game.compare except [Kitchen.act, Kitchen.move_on]
 claim never uses Game.pass_turn except [Kitchen.act, Kitchen.move_on]

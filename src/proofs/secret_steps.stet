@@ -9,6 +9,7 @@ proof fn same_table(a: Kitchen, b: Kitchen, viewer: ClientId) {
   claim a.is_empty() == b.is_empty()
   claim every client: ClientId { a.has_client(client) == b.has_client(client) }
   claim if a.has_game() { a.playing().tasters() == b.playing().tasters() }
+  claim if a.has_game() { a.playing().correspondents() == b.playing().correspondents() }
   claim if a.has_game() { a.awaited() == b.awaited() }
   claim if a.has_game() {
     every player in 0..a.seats.size { a.prompt(player) == b.prompt(player) }
@@ -112,13 +113,37 @@ proof fn reading(
 ) {
   require look_alike(a, b, viewer),
     not moves_the_game(request.action),
-    request.action is not :stop,
+    request.action is not :stop | :ask(_, _) | :invite(_) | :uninvite(_),
     are_halfway(a, b, request, seeds, x, y)
   claim seem_alike(x, y, viewer)
 
   same_table(a, b, viewer)
   prove a.player_at(request.client) == b.player_at(request.client)
   prove x.refusal == y.refusal
+}
+
+proof fn inviting(
+  a: Kitchen,
+  b: Kitchen,
+  viewer: ClientId,
+  request: Request,
+  seeds: (Int, Int),
+  x: Run,
+  y: Run,
+) {
+  require look_alike(a, b, viewer),
+    request.action is :invite(_) | :uninvite(_),
+    are_halfway(a, b, request, seeds, x, y)
+  claim seem_alike(x, y, viewer)
+
+  same_table(a, b, viewer)
+  prove a.player_at(request.client) == b.player_at(request.client)
+  prove x.refusal == y.refusal
+  prove x.kitchen.seats == a.seats and y.kitchen.seats == b.seats
+  prove x.kitchen.relatives == y.kitchen.relatives
+  prove look_alike(x.kitchen, y.kitchen, viewer)
+  prove if a.player_at(request.client) is some(at) { a.seats[at].name == b.seats[at].name }
+  prove if x.refusal is none { x.kitchen.family() == y.kitchen.family() }
 }
 
 proof fn starting(
@@ -143,11 +168,23 @@ proof fn starting(
   prove x.refusal == y.refusal
   if x.refusal is none and dealt_alike(x.kitchen, y.kitchen, viewer) {
     prove x.kitchen.seats == a.seats and y.kitchen.seats == b.seats
-    prove x.kitchen.playing().diary == y.kitchen.playing().diary
+    prove x.kitchen.names() == y.kitchen.names()
+    prove x.kitchen.playing().latest().remarks == y.kitchen.playing().latest().remarks
     prove x.kitchen.playing().outcome() is none and y.kitchen.playing().outcome() is none
     prove x.kitchen.has_client(viewer) == y.kitchen.has_client(viewer)
     prove x.kitchen.player_at(viewer) == y.kitchen.player_at(viewer)
     prove look_alike_but_for_diary(x.kitchen, y.kitchen, viewer)
+    if have_same_diary(x.kitchen, y.kitchen) {
+      prove x.kitchen.playing().latest() == y.kitchen.playing().latest()
+      prove x.kitchen.seats[0].name == y.kitchen.seats[0].name
+      prove x.kitchen.card_page() == y.kitchen.card_page()
+      prove x.kitchen.opening() == y.kitchen.opening()
+      prove if x.kitchen.player_at(viewer) is some(at) {
+        x.kitchen.notes(at) == y.kitchen.notes(at)
+      }
+
+      prove x.mail.texts_for(viewer) == y.mail.texts_for(viewer)
+    }
   }
 }
 
@@ -177,6 +214,35 @@ proof fn comparing(
 
     prove if a.player_at(request.client) is some(at) { a.seats[at].name == b.seats[at].name }
 
+    prove look_alike_but_for_diary(x.kitchen, y.kitchen, viewer)
+  }
+}
+
+proof fn asking(
+  a: Kitchen,
+  b: Kitchen,
+  viewer: ClientId,
+  request: Request,
+  seeds: (Int, Int),
+  x: Run,
+  y: Run,
+) {
+  require look_alike(a, b, viewer),
+    request.action is :ask(_, _),
+    are_halfway(a, b, request, seeds, x, y)
+  claim seem_alike_halfway(x, y, viewer)
+
+  same_table(a, b, viewer)
+  prove a.player_at(request.client) == b.player_at(request.client)
+  prove x.refusal == y.refusal
+  if x.refusal is none {
+    prove x.kitchen.has_client(viewer) == y.kitchen.has_client(viewer)
+    prove x.kitchen.names() == y.kitchen.names()
+    prove if have_same_diary(x.kitchen, y.kitchen) {
+      x.kitchen.playing().latest().remarks.last() == y.kitchen.playing().latest().remarks.last()
+    }
+
+    prove if a.player_at(request.client) is some(at) { a.seats[at].name == b.seats[at].name }
     prove look_alike_but_for_diary(x.kitchen, y.kitchen, viewer)
   }
 }

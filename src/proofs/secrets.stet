@@ -1,10 +1,10 @@
 // Proves that a kitchen keeps its secrets, in whatever words they might be given away. Take two
 // kitchens that look alike to one connection, the viewer. They may differ in her smudged amounts,
-// in everyone else's memories and in every key. Whatever anyone then does in both, the viewer is
-// told the same, and the kitchens still look alike.
+// in everyone else's memories, including the relatives', and in every key. Whatever anyone then
+// does in both, the viewer is told the same, and the kitchens still look alike.
 //
-// Comparisons are meant to say something of a memory. So that holds as long as the two diaries come
-// out the same, and the claims of `Game` and `Kitchen.act` say what can go in a diary.
+// Comparisons and letters are meant to say something of a memory. So that holds as long as the two
+// diaries come out the same, and the claims of `Game` and `Kitchen.act` say what can go in a diary.
 //
 // The server never runs this code. secret_steps.stet has the lemmas.
 part of kitchen
@@ -19,6 +19,7 @@ spec fn look_alike_but_for_diary(a: Kitchen, b: Kitchen, viewer: ClientId) -> Bo
     and (every at in 0..a.seats.size {
       a.seats[at].name == b.seats[at].name and a.seats[at].client == b.seats[at].client
     })
+    and a.relatives == b.relatives
     and a.waiting_since == b.waiting_since
     and a.stop_requests == b.stop_requests
     and a.last_left_at == b.last_left_at
@@ -86,6 +87,8 @@ pub proof fn acting_keeps_secrets(
     :start => starting(a, b, viewer, request, seeds, x0, y0)
     :change(_, _) => changing(a, b, viewer, request, seeds, x0, y0)
     :compare(_, _) => comparing(a, b, viewer, request, seeds, x0, y0)
+    :ask(_, _) => asking(a, b, viewer, request, seeds, x0, y0)
+    :invite(_) | :uninvite(_) => inviting(a, b, viewer, request, seeds, x0, y0)
     :skip => skipping(a, b, viewer, request, seeds, x0, y0)
     :stop => stopping(a, b, viewer, request, seeds, x0, y0)
     else => reading(a, b, viewer, request, seeds, x0, y0)
@@ -134,6 +137,8 @@ pub proof fn leaving_keeps_secrets(
   claim if have_same_diary(x.kitchen, y.kitchen) { seem_alike(x, y, viewer) }
   same_table(a, b, viewer)
   prove a.player_at(client) == b.player_at(client)
+  prove if a.player_at(client) is some(at) { a.seats[at].name == b.seats[at].name }
+  prove x.kitchen.relatives == y.kitchen.relatives
   prove if have_same_diary(x.kitchen, y.kitchen) { look_alike(x.kitchen, y.kitchen, viewer) }
 }
 

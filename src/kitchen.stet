@@ -691,11 +691,7 @@ fn Kitchen.find_baker(edit self) {
   claim @playing().extends(was.playing()) and @playing().diary == was.playing().diary
   claim not @is_away(@playing().baker) and @are_away_between(first, @playing().baker)
 
-  while @is_away(@playing().baker) {
-    invariant @has_game() and @are_away_between(first, @playing().baker)
-
-    @playing().pass_turn()
-  }
+  while @is_away(@playing().baker) { @playing().pass_turn() }
 }
 
 // Without a missing player's comparisons, the others would have no way to satisfy their memory.

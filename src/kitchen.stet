@@ -224,15 +224,20 @@ pub fn Kitchen.leave(edit self, edit mail: Mail, client: ClientId, now: Monotoni
   claim @relatives == was.relatives
 
   player = @seat_of(client)
-  @seats[player].client = none
-  @stop_requests.retain(asker => asker != client)
-  @last_left_at = now
-  @announce(edit mail, "{@seats[player].name} goes home.")
+  @give_up_seat(edit mail, client, now)
   if @game is none {
     _ = @seats.remove(player)
   } else if @awaited().has(player) {
     @move_on(edit mail, now)
   }
+}
+
+fn Kitchen.give_up_seat(edit self, edit mail: Mail, client: ClientId, now: MonotonicTime) {
+  player = @seat_of(client)
+  @seats[player].client = none
+  @stop_requests.retain(asker => asker != client)
+  @last_left_at = now
+  @announce(edit mail, "{@seats[player].name} goes home.")
 }
 
 // The seed deals the puzzle, if the action starts a game.

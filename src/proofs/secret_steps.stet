@@ -404,6 +404,26 @@ proof fn serving(x: Run, y: Run, viewer: ClientId) {
     and y.kitchen.seats[0].name == y.kitchen.names()[0]
 }
 
+// Leaving, up to where the game moves on.
+fn unseated(take kitchen: Kitchen, client: ClientId, now: MonotonicTime) -> Run {
+  var mail = Mail()
+  kitchen.give_up_seat(edit mail, client, now)
+  Run { kitchen, mail }
+}
+
+proof fn unseating(a: Kitchen, b: Kitchen, viewer: ClientId, client: ClientId, now: MonotonicTime) {
+  require look_alike(a, b, viewer)
+  require unseated(a, client, now) returns _, unseated(b, client, now) returns _
+
+  spec (x, y) = (unseated(a, client, now), unseated(b, client, now))
+  claim seem_alike(x, y, viewer)
+
+  prove a.player_at(client) == b.player_at(client)
+  prove if a.player_at(client) is some(at) { a.seats[at].name == b.seats[at].name }
+  prove look_alike(x.kitchen, y.kitchen, viewer)
+  same_table(x.kitchen, y.kitchen, viewer)
+}
+
 // These are the stages of a rejoin.
 fn seated(take kitchen: Kitchen, client: ClientId, key: Str) -> Run {
   proved require not kitchen.has_client(client)

@@ -137,9 +137,10 @@ pub proof fn leaving_keeps_secrets(
   claim if have_same_diary(x.kitchen, y.kitchen) { seem_alike(x, y, viewer) }
   same_table(a, b, viewer)
   prove a.player_at(client) == b.player_at(client)
-  prove if a.player_at(client) is some(at) { a.seats[at].name == b.seats[at].name }
-  prove x.kitchen.relatives == y.kitchen.relatives
-  prove if have_same_diary(x.kitchen, y.kitchen) { look_alike(x.kitchen, y.kitchen, viewer) }
+  if have_same_diary(x.kitchen, y.kitchen) {
+    unseating(a, b, viewer, client, now)
+    prove look_alike(x.kitchen, y.kitchen, viewer)
+  }
 }
 
 pub proof fn rejoining_keeps_secrets(
@@ -217,6 +218,17 @@ fn joined(take kitchen: Kitchen, client: ClientId, name: Str, key: Str) -> Run {
 }
 
 fn left(take kitchen: Kitchen, client: ClientId, now: MonotonicTime) -> Run {
+  spec was = old kitchen
+  claim unseated(was, client, now) returns _
+  claim if unseated(was, client, now) returns first and was.player_at(client) is some(player) {
+    if was.has_game() and was.awaited().has(player) {
+      result.kitchen.has_moved_on(first.kitchen, first.mail, result.mail, now)
+    } else {
+      result.mail == first.mail
+    }
+  }
+
+  _ = unseated(kitchen, client, now)  // This names the halfway point, for the claims above.
   var mail = Mail()
   kitchen.leave(edit mail, client, now)
   Run { kitchen, mail }

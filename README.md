@@ -1,6 +1,6 @@
 # The Way She Made It
 
-A cooperative deduction game for two to six players, played over TCP.
+A cooperative deduction game for one to six players, played over TCP.
 
 Marta's recipe card is smudged. Her widower and their family have four Sundays, with three loaves
 on each, to bake her bread again. Each of them remembers just one quality of it: the crust, the
@@ -34,13 +34,32 @@ lose or call it off, the game ends with your baking diary beside her original ca
 |-|-|
 | `card` | Shows her card, the latest recipe, the allowed amounts and whose turn it is |
 | `memory` | Shows what you remember, and what you made of each loaf |
-| `diary` | Shows every change and comparison so far |
+| `diary` | Shows every change, comparison and letter so far |
 | `tips` | Says what each ingredient and timing does |
+| `invite NAME`, `uninvite NAME` | Adds or removes a relative who plays by post, between games |
+| `ask NAME N` | Has a relative compare the latest loaf with loaf N, once for each Sunday |
 | `say WORDS` | Talks to the table. The game is best if you keep your memory to yourself |
 | `skip` | Goes on without whoever has kept the game waiting for two minutes |
 | `stop` | Asks to call off the game, which ends once everyone who is connected has typed it |
 | `rejoin KITCHEN KEY` | Gets your seat back during a game. You're given this line when you join |
 | `help`, `quit` | List the commands, and leave |
+
+### Playing alone, or with relatives far away
+
+A kitchen holds six and a game needs two, but some may be relatives, whom the server plays. Each
+remembers a quality of their own, and the loaf has to satisfy them too. They never bake and seldom
+write, so the more you invite, the harder the game. To play alone:
+
+    join novak Ann
+    invite Vera
+    start
+
+Each relative's first letter comes at the start: `Vera writes: Loaf 1 is far too crusty.` After that
+they only write when someone asks. If you `change baking 35` and `ask Vera 1`, you might get:
+`Vera writes: Loaf 2 is softer than loaf 1, and closer to hers.`
+
+Anyone may ask, on their turn or not, but each relative answers only once for each Sunday: loaves 2
+to 4, 5 to 7, 8 to 10, and 11 onward. An answer that you don't use is lost.
 
 ## How far it's checked
 
@@ -49,12 +68,13 @@ lose or call it off, the game ends with your baking diary beside her original ca
 The game's rules:
 - Changing any one amount changes at least two qualities of the loaf. The same recipe always bakes
   the same loaf, because the compiler checks that baking uses nothing but the recipe.
-- A game is won exactly when its latest loaf satisfies every memory, and lost exactly when its last
-  allowed loaf doesn't. No loaf is baked after either.
+- A game is won exactly when its latest loaf satisfies every player's and every relative's memory,
+  and lost exactly when its last allowed loaf doesn't. No loaf is baked after either.
 - Whatever can be read on a dealt card, including a note in the margin, is true of her recipe.
 - Her recipe satisfies every memory, and like every recipe, it holds only allowed amounts.
-- Every dealt game can be won within its Sundays: a family that bakes her amounts one by one is never
-  refused, and wins. That they can work those amounts out isn't proved. The first loaf never wins.
+- Every dealt game can be won within its Sundays, with any number of relatives: a family that bakes
+  her amounts one by one is never refused, and wins. That they can work those amounts out isn't
+  proved. The first loaf never wins.
 - A turn changes exactly one item, only the player whose turn it is can take it, and the diary
   records that player and that item.
 - Every comparison in the diary is true of her loaf. A player's own added words can be anything.
@@ -80,17 +100,29 @@ Calling a game off:
   game ends, or the player leaves or rejoins, and no longer. Leaving and rejoining never end a game.
 - A game that's called off is neither won nor lost, and takes no more loaves.
 
+Relatives:
+- A kitchen never holds more than six of both kinds, and its game has a memory for each, all of
+  different qualities. Only a player is ever the baker, or owes a comparison.
+- Every letter in the diary is true of its writer's memory. Each relative has one first letter, and
+  at most one answer for each Sunday. `start` and `ask` send everyone the letters that they add.
+- A relative answers exactly when a player asks them during a game, names an earlier loaf, and finds
+  that they haven't answered for this Sunday. Finding a relative by name is only tested.
+- Asking leaves the turn, the comparisons that are owed, the wait for a skip and the requests to stop
+  as they were.
+- While a kitchen lasts, only `invite` and `uninvite` change its relatives, and never during a game.
+
 Secrets (src/proofs/secrets.stet):
 - Until the game ends, nothing that a kitchen tells you, even in a refusal, depends on a smudged
-  amount or on another player's memory, beyond what's on the card and in the diary. The diary has the
-  comparisons, which are meant to give something away. Going on also shows that a loaf hasn't won.
+  amount, or on another player's or a relative's memory, beyond what's on the card and in the diary.
+  The diary has the comparisons and letters, which are meant to give something away. Going on also
+  shows that a loaf hasn't won.
 - Nothing that a kitchen tells you depends on anyone's key, even at the end, except whether a key
   that's tried opens a seat. The line with a new key is addressed only to its owner.
 - The last page only comes out for a winning loaf, the last loaf, or a `stop` that everyone who is
   connected has agreed to.
 
 Pages:
-- `card`, `diary` and `memory` are made from your own game, its players' names in order, and your own
+- `card`, `diary` and `memory` are made from your own game, its family's names in order, and your own
   memory, and the last page from the game that just ended. Each item's amounts on the card and the
   last page are taken from that game.
 
@@ -101,10 +133,12 @@ and where mail is put in an outbox.
 ### Only tested
 
 - The words. Every taste, comparison, recollection and tip is spelled out in a test. Generated games
-  are played with players coming and going, and their cards, diaries, notes and last pages are read
-  back against a separate record (src/reading.tests).
+  are played with players coming and going, with and without relatives, and their cards, diaries,
+  letters, notes and last pages are read back against a separate record (src/reading.tests).
 - That the tips are true, that five amounts are smudged, and that no game is won in two changes.
 - Whom a `stop` names as yet to agree.
+- Whom an `invite` or an `uninvite` adds or removes, and when invitations end. Whom a call names as
+  one to ask, and from which loaf a refusal says that they can be asked again.
 - That a refusal goes only to the player who asked.
 - That names differ by more than what can't be seen, and that a player's words fit the screen and
   never begin a row of it. That the `rejoin` line comes on one row, whatever the kitchen's name.

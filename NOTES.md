@@ -1,7 +1,12 @@
 # Notes
 
 ## Open questions
-None.
+- Should scores be allowed to give relatives' memories away? "Keep score in the diary" scores a loaf
+  once every player has compared it. With relatives, that score less the players' "just like hers"
+  would say how many relatives each loaf satisfies, without asking them, and rule 12 forbids that.
+  So rule 12 is kept, and during a game such a score is held back (see the rules on scores below).
+  With several relatives, few loaves get one before the last page. To score them all, rule 12 would
+  have to allow it. Or a score during the game could count just the players.
 
 ## Rules that must always hold
 1. The same recipe always bakes the same loaf, and every change affects several qualities.
@@ -20,6 +25,8 @@ None.
     memory.
 12. Until the game ends, the server gives away nothing of a relative's memory but their first letter,
     one answer for each Sunday, and that no loaf has won yet.
+13. A score is always true of the loaf that it's under.
+14. The loaf that's named as best is never beaten by another score in that diary.
 
 ## Other rules that a player would notice
 - Five of the card's seven amounts are smudged, and one of those may keep a note of "more than" or
@@ -64,6 +71,15 @@ None.
 - The calls to compare and to bake, and `card`, name the relatives who can be asked, if there are any.
 - The diary has each letter under the loaf that it's about, in the order that things were said. The
   last page has the relatives' memories after the players'.
+- A loaf's score is how many memories it satisfies, out of all the players' and relatives'. It comes
+  after all that was said of the loaf, in the diary alone, and a player's own words don't count.
+- During a game, a loaf is scored once every player has compared it, in person or through the server,
+  so loaf 1 never is. Every relative must have written about that loaf too, unless all but one of
+  the family have found it just like hers: it hasn't won, so that one can't have. Nothing is worked
+  out from what was said of other loaves, even of the same recipe.
+- The last page scores every loaf, however the game ended.
+- The diary ends by naming the loaf with the highest score that it shows, and the latest of equals,
+  unless no score is above 0. That row begins `Best so far:`, or on the last page `Our best:`.
 - A seat is kept until its game ends, even after `quit`. Between games, a player who leaves has to
   `join` again. Rejoining ends the seat's older connection.
 - A game that everyone has left is kept for at least an hour, unless 1,000 others are left after it.

@@ -3,6 +3,7 @@ import unicode
 import ./game { Entry, Game }
 import ./layout
 import ./recipe { Item }
+import ./scoring
 import ./wording
 
 const card_width = 29
@@ -11,6 +12,17 @@ const diary_width = layout.screen_width - gutter - card_width
 
 // The names are the whole family's, in order, beginning with the players'.
 pub fn entries(loaves: [Entry], names: [Text], player_count: Size) -> Text {
+  scored_entries(loaves, names, player_count, List.filled(loaves.size, none), "Best so far")
+}
+
+// There's a place in `scores` for each loaf, and `best_label` begins the closing row.
+fn scored_entries(
+  loaves: [Entry],
+  names: [Text],
+  player_count: Size,
+  scores: [Int?],
+  best_label: Str,
+) -> Text {
   var lines: List<Text> = ["OUR BAKING DIARY", "", "Before the first Sunday"]
   for at, entry in loaves {
     number = at + 1
@@ -33,6 +45,15 @@ pub fn entries(loaves: [Entry], names: [Text], player_count: Size) -> Text {
         lines.push("  {wording.answer(names, number, remark)}")
       }
     }
+
+    if scores[at] is some(score) { lines.push("  {wording.score(score, names.size)}") }
+  }
+
+  if scoring.best(scores) is some(best) {
+    lines.append([
+      "",
+      "{best_label}: {wording.best_loaf(best.loaf_number, best.score, names.size)}",
+    ])
   }
 
   lines.join("\n")
@@ -42,7 +63,9 @@ pub fn entries(loaves: [Entry], names: [Text], player_count: Size) -> Text {
 pub fn last_page(played: Game, names: [Text]) -> Text {
   proved require played.outcome() is not none and names.size == played.family_size()
 
-  left = layout.wrap(entries(played.diary, names, played.player_count), diary_width)
+  scores = scoring.at_the_end(played)
+  written = scored_entries(played.diary, names, played.player_count, scores, "Our best")
+  left = layout.wrap(written, diary_width)
   right = original_card(played) + layout.wrap(memories(played, names), card_width)
   List
     .filled_by(max(left.size, right.size), row => {

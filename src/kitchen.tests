@@ -388,6 +388,68 @@ test "asking a relative doesn't put off a skip or touch a request to stop" {
   expect scene.heard(0).contains("You have called off the game.")
 }
 
+// Returns the rows of the diary that the player is shown, without the last page's other column.
+fn Scene.diary_rows(edit self, player: Int = 0) -> List<Text> {
+  @act(player, :show_diary)
+  width = if @kitchen.has_game() { 200 } else { 50 }
+  rows = @heard(player).lines().map(row => copy row.first_bytes(width).trim_end())
+  rows.join("\n").trim_end().lines().map(row => copy row)
+}
+
+// Returns each score in the diary, after the loaf that it's under, and then any closing row.
+fn Scene.scores(edit self) -> List<Text> {
+  var found = List<Text>(), loaf = ""
+  for row in @diary_rows() {
+    if row.starts_with("Loaf ") { loaf = copy row.cut('.').0 }
+    if row.strip_prefix("  Just like hers for ") is some(score) { found.push("{loaf}: {score}") }
+    if row.starts_with("Best") or row.starts_with("Our best") { found.push(row) }
+  }
+
+  found
+}
+
+fn Scene.call_off(edit self) {
+  for player in 0..@kitchen.seats.size { @act(player, :stop) }
+}
+
+test "the last page of a game that's called off scores even the loaves that nobody compared" {
+  var scene = Scene(2, deal_seed: 23)  // Loaf 1 satisfies only Ann.
+  scene.bake(:rye, -2)
+  scene.act(1, :change(:water, -1))  // This satisfies only Ben.
+  scene.call_off()
+  closing = "Our best: loaf 3, just like hers for 1 of 2."
+  expect scene.scores() == ["Loaf 1: 1 of 2.", "Loaf 2: 0 of 2.", "Loaf 3: 1 of 2.", closing]
+  expect scene.diary_rows().last_items(2) == ["", closing]
+
+  scene.act(0, :start)
+  scene.call_off()
+  expect scene.scores() == ["Loaf 1: 1 of 2.", "Our best: loaf 1, just like hers for 1 of 2."]
+}
+
+test "a last page with no score above 0 names no best loaf" {
+  var scene = Scene(2)
+  scene.call_off()
+  expect scene.diary_rows().last() == "  Just like hers for 0 of 2."
+}
+
+test "the last page counts a relative who was never asked, and names the winning loaf" {
+  var scene = Scene(2, deal_seed: 3, relative_count: 1)
+  for notch in [-1, -2] { scene.bake(:water, notch) }
+  scene.bake(:rye, -2)
+  scene.bake(:starter, -2)
+  scene.bake(:kneading, 0)
+  expect scene.heard(0).contains("You have won.")
+  expect scene.scores() == [
+    "Loaf 1: 0 of 3.",
+    "Loaf 2: 1 of 3.",
+    "Loaf 3: 0 of 3.",
+    "Loaf 4: 1 of 3.",
+    "Loaf 5: 2 of 3.",
+    "Loaf 6: 3 of 3.",
+    "Our best: loaf 6, just like hers for 3 of 3.",
+  ]
+}
+
 type Player = Int where 0 <= it < 6
 
 type Step =

@@ -362,6 +362,34 @@ test "someone who plays alone and rejoins sees every letter, in rows that fit" w
   })
 }
 
+test "six who lose get thirteen scores in rows that fit, and none in their next game"
+    with scenarios {
+  stem = each("Maximiliane", "家".repeat(11))
+  names = ["A", "B", "C", "D", "E", "F"].map(last => "{stem}{last}")
+  with_server(() => {
+    gather("novak", names.map(name => name[..]))
+    _ = send(names[0], "start\n")
+    for turn in 0..12 {
+      if turn > 0 {
+        for name in names { _ = send_and_measure(name, "compare 1\n") }
+      }
+
+      // No puzzle can be won with honey alone, and whichever of these is a change goes through.
+      _ = send_and_measure(names[turn % 6], "change honey 10\nchange honey 30\n")
+    }
+
+    ending = send_and_measure(names[0], "")
+    page = send_and_measure(names[0], "diary\n")
+    expect ending.contains("The Sundays have run out") and ending.contains(page)
+    scores = page.lines().filter_map(row => row.strip_prefix("  Just like hers for "))
+    expect scores.size == 13 and scores.all(score => score[1..].starts_with(" of 6."))
+
+    _ = send(names[0], "start\n")
+    fresh = send(names[0], "diary\n")
+    expect fresh.starts_with("OUR BAKING DIARY\n") and not fresh.contains("like hers")
+  })
+}
+
 test "only the key gets a seat back, with its memory" with scenarios {
   with_server(() => {
     key = start_game()

@@ -35,7 +35,7 @@ type Record {
   names: List<Text>,
   player_count: Int,
   recipes: List<Recipe>,
-  diary: Text,
+  entries: List<Text>,         // all that the diary says of each loaf, apart from its score
   answered: Set<Int> = Set(),  // the relatives who have answered this Sunday
 }
 
@@ -43,11 +43,13 @@ fn Record.new(dealt: Puzzle, players: [Text], relatives: [Text]) -> Record {
   names = players + relatives
   guess = dealt.card.best_guess()
   listed = Item.all.map(item => "{item.name} {amount(item, guess.notch(item))}").join(", ")
-  diary = "OUR BAKING DIARY Before the first Sunday Loaf 1. {names[0]}'s guess: {listed}."
-  var record = Record { dealt, names, player_count: players.size, recipes: [guess], diary }
-  if not relatives.is_empty() { record.diary.add(" {record.first_letters()}") }
+  entries: List<Text> = ["Before the first Sunday Loaf 1. {names[0]}'s guess: {listed}."]
+  var record = Record { dealt, names, player_count: players.size, recipes: [guess], entries }
+  if not relatives.is_empty() { record.write(record.first_letters()) }
   record
 }
+
+fn Record.write(edit self, text: Str) { @entries[@entries.size - 1].add(" {text}") }
 
 fn Record.relatives(self) -> List<Int> {
   List.filled_by(@names.size - @player_count, at => @player_count + at)
@@ -79,13 +81,14 @@ fn Record.is_won(self) -> Bool {
 // Returns what everyone should be told.
 fn Record.change(edit self, baker: Int, item: Item, notch: Notch) -> Text {
   what = "the {item.name} from {amount(item, @latest().notch(item))} to {amount(item, notch)}"
+  @entries.push("")
   if @recipes.size % 3 == 1 {
-    @diary.add(" Sunday {@recipes.size / 3 + 1}")
+    @write("Sunday {@recipes.size / 3 + 1}")
     @answered.clear()
   }
 
   @recipes.push(@latest().changed(item, notch))
-  @diary.add(" Loaf {@recipes.size}. {@names[baker]} changed {what}.")
+  @write("Loaf {@recipes.size}. {@names[baker]} changed {what}.")
   "{@names[baker]} changes {what}, and bakes loaf {@recipes.size}."
 }
 
@@ -112,7 +115,7 @@ fn Record.comparison(self, player: Int, earlier: Int) -> Text {
 fn Record.compare(edit self, player: Int, earlier: Int, own_words: Str) -> Text {
   var said = @comparison(player, earlier)
   if own_words != "" { said.add(" \"{own_words}\"") }
-  @diary.add(" {@names[player]}: {said}")
+  @write("{@names[player]}: {said}")
   "It's {said}"
 }
 
@@ -120,7 +123,7 @@ fn Record.compare(edit self, player: Int, earlier: Int, own_words: Str) -> Text 
 fn Record.ask(edit self, relative: Int, earlier: Int) -> Text? {
   if not (1 <= earlier < @recipes.size) or not @answered.add(relative) { return none }
   letter = "{@names[relative]} writes: Loaf {@recipes.size} is {@comparison(relative, earlier)}"
-  @diary.add(" {letter}")
+  @write(letter)
   letter
 }
 
@@ -131,6 +134,27 @@ fn Record.whom_to_ask(self) -> Text {
   if names == "" or loaf == 1 { return "" }
   earlier: Text = if loaf == 2 { "1" } else { "N (from 1 to {loaf - 1})" }
   " You can ask {names} about loaf {loaf}. Type: ask NAME {earlier}"
+}
+
+fn Record.score(self, loaf: Int) -> Int {
+  List.filled_by(@names.size, member => @excess(member, loaf)).count(excess => excess.abs() <= 3)
+}
+
+fn Record.diary(self, is_over: Bool = false) -> Text {
+  var text = "OUR BAKING DIARY", scored = List<(Int, Int)>()
+  for at, entry in @entries {
+    text.add(" {entry}")
+    if is_over {
+      text.add(" Just like hers for {@score(at + 1)} of {@names.size}.")
+      scored.push((@score(at + 1), at + 1))
+    }
+  }
+
+  if scored.sorted().last() is some((score, loaf)) and score > 0 {
+    text.add(" Our best: loaf {loaf}, just like hers for {score} of {@names.size}.")
+  }
+
+  squeezed(text)
 }
 
 fn Record.card(self) -> Text {
@@ -323,7 +347,7 @@ fn Family.play(edit self, play: Play) {
     baker = (baker + if away == (baker + 1) % count { 2 } else { 1 }) % count
     if away is some(player) {
       @rejoin(player)
-      pages = "{record.diary} {record.card()} {record.notes(player)}"
+      pages = "{record.diary()} {record.card()} {record.notes(player)}"
       expect @words(player) == "{@names[player]} is back. {pages} {@prompt(record, baker, player)}"
     }
 
@@ -364,7 +388,7 @@ fn Family.expect_pages(edit self, record: Record, baker: Int, reader: Int) {
   @act(reader, :show_card)
   expect @words(reader) == "{record.card()} {@prompt(record, baker, reader)}"
   @act(reader, :show_diary)
-  expect @words(reader) == record.diary
+  expect @words(reader) == record.diary()
   @act(reader, :show_memory)
   expect @words(reader) == record.notes(reader)
 }
@@ -381,7 +405,7 @@ fn Family.expect_ending(edit self, record: Record, reader: Int, is_called_off: B
   expect ending.ends_with("\n\n{page}\n\nTo play again, type: start")
   left = page.lines().map(line => line.first_bytes(50))
   right = page.lines().map(line => line[min(50, line.size)..].trim_chars(border))
-  expect squeezed(left.join(" ")) == record.diary
+  expect squeezed(left.join(" ")) == record.diary(is_over: true)
   expect squeezed(right.join(" ")) == record.revelation()
 }
 

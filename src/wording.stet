@@ -127,6 +127,14 @@ pub fn answer(names: [Text], loaf_number: Int, said: Remark) -> Text {
   "{names[said.speaker]} writes: Loaf {loaf_number} is {remark(said)}"
 }
 
+pub fn score(satisfied: Int, family_size: Int) -> Text {
+  "Just like hers for {satisfied} of {family_size}."
+}
+
+pub fn best_loaf(loaf_number: Int, satisfied: Int, family_size: Int) -> Text {
+  "loaf {loaf_number}, just like hers for {satisfied} of {family_size}."
+}
+
 pub fn is_back(name: Str) -> Text { "{name} is back." }
 
 pub fn asks_to_stop(name: Str) -> Text { "{name} asks to call off the game." }

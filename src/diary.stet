@@ -12,7 +12,8 @@ const diary_width = layout.screen_width - gutter - card_width
 
 // The names are the whole family's, in order, beginning with the players'.
 pub fn entries(loaves: [Entry], names: [Text], player_count: Size) -> Text {
-  scored_entries(loaves, names, player_count, List.filled(loaves.size, none), "Best so far")
+  scores = scoring.so_far(loaves, player_count, names.size)
+  scored_entries(loaves, names, player_count, scores, "Best so far")
 }
 
 // There's a place in `scores` for each loaf, and `best_label` begins the closing row.

@@ -412,6 +412,93 @@ fn Scene.call_off(edit self) {
   for player in 0..@kitchen.seats.size { @act(player, :stop) }
 }
 
+test "a loaf gets its score when the last player compares it, and the table hears nothing new" {
+  var scene = Scene(3, deal_seed: 6)
+  expect scene.scores() == []
+  scene.act(0, :change(:baking, -2))
+  for player in [0, 1] {
+    scene.act(player, :compare(1, ""))
+    expect scene.heard(2).ends_with("and just like hers.")
+    expect scene.scores() == []
+  }
+
+  scene.act(2, :compare(1, ""))
+  expect scene.heard(0) == """
+    Cy: It's moister than loaf 1, and closer to hers.
+
+    Sunday 1 of 4, loaf 3 of 13. It's Ben's turn.
+    """
+  expect scene.diary_rows().last_items(4) == [
+    "  Cy: moister than loaf 1, and closer to hers.",
+    "  Just like hers for 2 of 3.",
+    "",
+    "Best so far: loaf 2, just like hers for 2 of 3.",
+  ]
+}
+
+test "the best so far is the latest of equals, and a new loaf has no score" {
+  var scene = Scene(3)
+  for notch in [-2, 1, 2] { scene.bake(:rye, notch) }
+  scene.bake(:water, -2)
+  scores: List<Text> = [
+    "Loaf 2: 1 of 3.",
+    "Loaf 3: 2 of 3.",
+    "Loaf 4: 2 of 3.",
+    "Loaf 5: 0 of 3.",
+    "Best so far: loaf 4, just like hers for 2 of 3.",
+  ]
+  expect scene.scores() == scores
+
+  scene.act(1, :change(:water, 0))
+  expect scene.scores() == scores
+}
+
+test "a player's own words don't score, and a diary with no score above 0 names no best loaf" {
+  var scene = Scene(2)
+  scene.act(0, :change(:honey, 2))
+  scene.act(0, :compare(1, "just like hers"))
+  scene.act(1, :compare(1, ""))
+  expect scene.diary_rows().last() == "  Just like hers for 0 of 2."
+}
+
+test "a comparison that the server sends counts, and whoever rejoins sees the scores" {
+  var scene = Scene(2)
+  scene.act(0, :change(:rye, 2))  // This satisfies only Ben.
+  scene.act(0, :compare(1, ""))
+  scene.now += 2m
+  if each(true, false) { scene.act(0, :skip) }
+  scene.leave(1)
+  scene.rejoin(1)
+  recap = scene.heard(1)
+
+  expect scene.scores() == ["Loaf 2: 1 of 2.", "Best so far: loaf 2, just like hers for 1 of 2."]
+  expect recap.contains("\n{scene.diary_rows(0).join("\n")}\n\n")
+}
+
+test "no score tells of a relative who hasn't written about that loaf" {
+  var scene = Scene(2, relative_count: 1)
+  scene.bake(:rye, -2)  // This satisfies only Vera.
+  scene.bake(:water, 2)
+  expect scene.scores() == []
+
+  scene.bake(:water, 0)  // This is loaf 2's recipe again.
+  expect scene.scores() == []
+  scene.act(0, :ask("Vera", 1))
+  expect scene.scores() == ["Loaf 4: 1 of 3.", "Best so far: loaf 4, just like hers for 1 of 3."]
+  expect scene.diary_rows().last_items(4)[0].starts_with("  Vera writes: Loaf 4 is ")
+}
+
+test "a loaf that satisfies all but one silent relative is scored, since it hasn't won" {
+  var scene = Scene(1, deal_seed: 6, relative_count: 2)
+  scene.bake(:baking, -2)  // This satisfies Ann and Vera.
+  expect scene.scores() == []
+  scene.act(0, :ask("Vera", 1))
+  scores: List<Text> = ["Loaf 2: 2 of 3.", "Best so far: loaf 2, just like hers for 2 of 3."]
+  expect scene.scores() == scores
+  scene.act(0, :ask("Otto", 1))
+  expect scene.scores() == scores
+}
+
 test "the last page of a game that's called off scores even the loaves that nobody compared" {
   var scene = Scene(2, deal_seed: 23)  // Loaf 1 satisfies only Ann.
   scene.bake(:rye, -2)
@@ -573,7 +660,7 @@ test "a game is called off exactly when a `stop` finds that everyone here has as
 // Returns all that a player has been told, with each comparison and letter blanked out.
 fn Scene.transcript(self, player: Int) -> Text {
   letters = (@filed + @mail.letters).filter(letter => letter.to == ClientId(player))
-  var text = letters.map(letter => letter.text).join("\n")
+  var text = @without_sums(letters.map(letter => letter.text).join("\n"))
   for entry in @kitchen.playing().diary {
     for letter in entry.first_letters {
       text = text.replace(wording.first_letter(@kitchen.names(), letter), "(a first letter)")
@@ -581,6 +668,21 @@ fn Scene.transcript(self, player: Int) -> Text {
 
     for remark in entry.remarks {
       text = text.replace(wording.remark(Remark { ..remark, words: "" }), "(a comparison)")
+    }
+  }
+
+  text
+}
+
+// Leaves out each score that just adds up the loaf's comparisons. One that says more is left in.
+fn Scene.without_sums(self, take text: Text) -> Text {
+  played = @kitchen.playing()
+  for at, entry in played.diary {
+    pleased = entry.remarks.count(remark => remark.comparison.progress is :right)
+    sum = "like hers for {pleased} of {played.family_size()}."
+    text = text.replace("\n\nBest so far: loaf {at + 1}, just {sum}", "")
+    for said in entry.remarks.map(remark => wording.remark(remark)) {
+      text = text.replace("{said}\n  Just {sum}", said)
     }
   }
 

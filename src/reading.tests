@@ -35,8 +35,9 @@ type Record {
   names: List<Text>,
   player_count: Int,
   recipes: List<Recipe>,
-  entries: List<Text>,         // all that the diary says of each loaf, apart from its score
-  answered: Set<Int> = Set(),  // the relatives who have answered this Sunday
+  entries: List<Text>,                // all that the diary says of each loaf, apart from its score
+  compared: Set<(Int, Int)> = Set(),  // each loaf, with each of the family who has compared it
+  answered: Set<Int> = Set(),         // the relatives who have answered this Sunday
 }
 
 fn Record.new(dealt: Puzzle, players: [Text], relatives: [Text]) -> Record {
@@ -116,6 +117,7 @@ fn Record.compare(edit self, player: Int, earlier: Int, own_words: Str) -> Text 
   var said = @comparison(player, earlier)
   if own_words != "" { said.add(" \"{own_words}\"") }
   @write("{@names[player]}: {said}")
+  @compared.add((@recipes.size, player))
   "It's {said}"
 }
 
@@ -124,6 +126,7 @@ fn Record.ask(edit self, relative: Int, earlier: Int) -> Text? {
   if not (1 <= earlier < @recipes.size) or not @answered.add(relative) { return none }
   letter = "{@names[relative]} writes: Loaf {@recipes.size} is {@comparison(relative, earlier)}"
   @write(letter)
+  @compared.add((@recipes.size, relative))
   letter
 }
 
@@ -140,18 +143,30 @@ fn Record.score(self, loaf: Int) -> Int {
   List.filled_by(@names.size, member => @excess(member, loaf)).count(excess => excess.abs() <= 3)
 }
 
+// Whether a loaf's score is due during the game, by the rules in NOTES.md.
+fn Record.is_scored(self, loaf: Int) -> Bool {
+  family = List.filled_by(@names.size, member => member)
+  match family.filter(member => not @compared.has((loaf, member)))[..] {
+    [] => true
+    [silent] => silent >= @player_count
+      and family.all(member => member == silent or @taste(member, loaf) == "just like hers")
+    else => false
+  }
+}
+
 fn Record.diary(self, is_over: Bool = false) -> Text {
   var text = "OUR BAKING DIARY", scored = List<(Int, Int)>()
   for at, entry in @entries {
     text.add(" {entry}")
-    if is_over {
+    if is_over or @is_scored(at + 1) {
       text.add(" Just like hers for {@score(at + 1)} of {@names.size}.")
       scored.push((@score(at + 1), at + 1))
     }
   }
 
   if scored.sorted().last() is some((score, loaf)) and score > 0 {
-    text.add(" Our best: loaf {loaf}, just like hers for {score} of {@names.size}.")
+    label = if is_over { "Our best" } else { "Best so far" }
+    text.add(" {label}: loaf {loaf}, just like hers for {score} of {@names.size}.")
   }
 
   squeezed(text)
@@ -339,6 +354,8 @@ fn Family.play(edit self, play: Play) {
       said = "{@names[taster]}: {record.compare(taster, earlier, own_words)}"
       expect present.all(player => @heard(player).lines()[0] == said)
       expect not @heard(taster).contains("writes")
+      @act(taster, :show_diary)
+      expect @words(taster) == record.diary()
       if taster == present[0] { @try_asking(edit record, present, round.questions[1]) }
     }
 

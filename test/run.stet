@@ -61,21 +61,31 @@ fn ask_relatives(family: [Player], loaf: Int) {
   }
 }
 
+// This is the longest diary that there can be during a game. Only loaf 1 has no score.
+fn check_diary(edit player: Player) {
+  player.send("diary\nsay done")
+  page = player.read_until("says: done")
+  if page.count("\n  Just like hers for ") != 11 { panic("the diary lacks a score") }
+  if page.lines().any(line => line.char_count() > 79) { panic("a line is too wide") }
+}
+
 fn call_off(edit family: List<Player>) {
   _ = family[11 % family.size].read_until("Your turn.")  // By then, everyone has compared.
+  check_diary(edit family[0])
   for player in family { player.send("stop") }
 
   // This passes over the latest comparisons, so that only those in the diary are counted.
   for edit player in family { _ = player.read_until("asks to call off") }
 }
 
-fn check_ending(edit player: Player, verdict: Str, relative_count: Int = 0) {
+fn check_ending(edit player: Player, verdict: Str, loaf_count: Int, relative_count: Int = 0) {
   player_count = family_size - relative_count
   ending = player.read_until("To play again")
   if not ending.contains(verdict) { panic("the ending lacks: {verdict}") }
   if not ending.contains("MARTA'S SUNDAY BREAD") { panic("her card is missing") }
   if ending.count("é".repeat(40)) != 11 * player_count { panic("the diary lacks a remark") }
   if ending.count(" writes: ") != 5 * relative_count { panic("the diary lacks a letter") }
+  if ending.count("\n  Just like hers for ") != loaf_count { panic("the diary lacks a score") }
   if ending.lines().any(line => line.char_count() > 79) { panic("a line is too wide") }
 }
 
@@ -92,7 +102,7 @@ fn play_with_relatives(port: net.Port) {
   for edit family in families {
     relative_count = family_size - family.size
     for edit player in family {
-      check_ending(edit player, "The Sundays have run out", relative_count)
+      check_ending(edit player, "The Sundays have run out", 13, relative_count)
     }
   }
 }
@@ -112,7 +122,7 @@ fn main() {
   }
 
   for edit family in families {
-    for edit player in family { check_ending(edit player, "The Sundays have run out") }
+    for edit player in family { check_ending(edit player, "The Sundays have run out", 13) }
     family[0].send("start")
   }
 
@@ -122,7 +132,9 @@ fn main() {
 
   for edit family in families {
     call_off(edit family)
-    for edit player in family { check_ending(edit player, "You have called off the game") }
+    for edit player in family {
+      check_ending(edit player, "You have called off the game", 12)
+    }
   }
 
   play_with_relatives(port)

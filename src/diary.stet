@@ -12,6 +12,10 @@ const diary_width = layout.screen_width - gutter - card_width
 
 // The names are the whole family's, in order, beginning with the players'.
 pub fn entries(loaves: [Entry], names: [Text], player_count: Size) -> Text {
+  claim before scored_entries(shown, _, _, given, _) {
+    shown == loaves and given == scoring.so_far(loaves, player_count, names.size)
+  }
+
   scores = scoring.so_far(loaves, player_count, names.size)
   scored_entries(loaves, names, player_count, scores, "Best so far")
 }
@@ -24,6 +28,11 @@ fn scored_entries(
   scores: [Int?],
   best_label: Str,
 ) -> Text {
+  // The loaf that's named as best isn't beaten by any score in this diary.
+  claim before wording.best_loaf(loaf_number, score, out_of) {
+    scoring.is_best(scoring.Best { loaf_number, score }, scores) and out_of == names.size
+  }
+
   var lines: List<Text> = ["OUR BAKING DIARY", "", "Before the first Sunday"]
   for at, entry in loaves {
     number = at + 1
@@ -63,6 +72,13 @@ fn scored_entries(
 // The game has to be over, since this gives away her recipe and every memory.
 pub fn last_page(played: Game, names: [Text]) -> Text {
   proved require played.outcome() is not none and names.size == played.family_size()
+
+  // Every loaf is given its true score.
+  claim before scored_entries(shown, _, _, given, _) {
+    shown == played.diary
+      and given.size == shown.size
+      and every at, score in given { score == scoring.true_score(played, at) }
+  }
 
   scores = scoring.at_the_end(played)
   written = scored_entries(played.diary, names, played.player_count, scores, "Our best")

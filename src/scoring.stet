@@ -62,7 +62,6 @@ pub fn at_the_end(played: Game) -> List<Int?> {
   claim every at, score in result { score == true_score(played, at) }
 
   memories = List.filled_by(played.family_size(), member => played.memory_of(member))
-  prove memories == played.dealt().memories
   List.filled_by(played.diary.size, at => some(satisfied_count(memories, played.loaf(at + 1))))
 }
 

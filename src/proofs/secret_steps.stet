@@ -163,14 +163,7 @@ proof fn starting(
     seem_alike_halfway(x, y, viewer)
   }
 
-  same_table(a, b, viewer)
-  prove a.player_at(request.client) == b.player_at(request.client)
-  prove x.refusal == y.refusal
   if x.refusal is none and dealt_alike(x.kitchen, y.kitchen, viewer) {
-    prove x.kitchen.seats == a.seats and y.kitchen.seats == b.seats
-    prove x.kitchen.names() == y.kitchen.names()
-    prove x.kitchen.playing().latest().remarks == y.kitchen.playing().latest().remarks
-    prove x.kitchen.playing().outcome() is none and y.kitchen.playing().outcome() is none
     prove x.kitchen.has_client(viewer) == y.kitchen.has_client(viewer)
     prove x.kitchen.player_at(viewer) == y.kitchen.player_at(viewer)
     prove look_alike_but_for_diary(x.kitchen, y.kitchen, viewer)

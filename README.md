@@ -30,11 +30,15 @@ you see the lines marked `(only you)`. Then, for each loaf:
 You win as soon as one loaf satisfies every memory, whether or not it's her recipe. Whether you win,
 lose or call it off, the game ends with your baking diary beside her original card.
 
+The diary keeps score. Once every player has compared a loaf, it says how many memories that loaf
+satisfies, as in `Just like hers for 2 of 3.`, and it ends by naming the best loaf so far. On the
+last page, every loaf has its score.
+
 | Command | What it does |
 |-|-|
 | `card` | Shows her card, the latest recipe, the allowed amounts and whose turn it is |
 | `memory` | Shows what you remember, and what you made of each loaf |
-| `diary` | Shows every change, comparison and letter so far |
+| `diary` | Shows every change, comparison and letter so far, and keeps score |
 | `tips` | Says what each ingredient and timing does |
 | `invite NAME`, `uninvite NAME` | Adds or removes a relative who plays by post, between games |
 | `ask NAME N` | Has a relative compare the latest loaf with loaf N, once for each Sunday |
@@ -60,6 +64,10 @@ they only write when someone asks. If you `change baking 35` and `ask Vera 1`, y
 
 Anyone may ask, on their turn or not, but each relative answers only once for each Sunday: loaves 2
 to 4, 5 to 7, 8 to 10, and 11 onward. An answer that you don't use is lost.
+
+A score counts the relatives too, but never gives away what they haven't written. So during a game,
+a loaf is only scored once each of them has written about it, or all but one of the family have
+found it just like hers. The best so far is the best of those, and the rest wait for the last page.
 
 ## How far it's checked
 
@@ -111,11 +119,19 @@ Relatives:
   as they were.
 - While a kitchen lasts, only `invite` and `uninvite` change its relatives, and never during a game.
 
+Scores:
+- Each score that's worked out for a loaf, during a game or for the last page, is the number of
+  memories that it satisfies. That it's printed under that loaf, and out of how many, is only tested.
+- During a game, a loaf has no score until every player has compared it, and has one once the whole
+  family has. For the last page, every loaf has one.
+- The loaf that's named as best has the score that's given for it. No other score in that diary beats
+  it, and no later one equals it. A best loaf is found exactly when some score is above 0.
+
 Secrets (src/proofs/secrets.stet):
 - Until the game ends, nothing that a kitchen tells you, even in a refusal, depends on a smudged
-  amount, or on another player's or a relative's memory, beyond what's on the card and in the diary.
-  The diary has the comparisons and letters, which are meant to give something away. Going on also
-  shows that a loaf hasn't won.
+  amount, or on another player's or a relative's memory, beyond the card and the diary's
+  comparisons and letters, which are meant to give something away. Scores add nothing to those.
+  Going on also shows that a loaf hasn't won.
 - Nothing that a kitchen tells you depends on anyone's key, even at the end, except whether a key
   that's tried opens a seat. The line with a new key is addressed only to its owner.
 - The last page only comes out for a winning loaf, the last loaf, or a `stop` that everyone who is
@@ -136,6 +152,7 @@ and where mail is put in an outbox.
   are played with players coming and going, with and without relatives, and their cards, diaries,
   letters, notes and last pages are read back against a separate record (src/reading.tests).
 - That the tips are true, that five amounts are smudged, and that no game is won in two changes.
+- Which loaves are scored during a game, of those that a relative hasn't written about.
 - Whom a `stop` names as yet to agree.
 - Whom an `invite` or an `uninvite` adds or removes, and when invitations end. Whom a call names as
   one to ask, and from which loaf a refusal says that they can be asked again.

@@ -39,7 +39,7 @@ pub const help = """
   compare N [WORDS]   compare the new loaf with loaf N, and add a few words
   ask NAME N          have a relative compare it with loaf N, once each Sunday
   card                her card, the latest recipe and the allowed amounts
-  diary               every change, comparison and letter so far
+  diary               every change, comparison and letter; it also keeps score
   memory              what only you remember, and what you made of each loaf
   tips                what each ingredient and timing does
   skip                go on without a player who is keeping everyone waiting

@@ -63,6 +63,7 @@ test "anyone may read the help and the tips" with scenarios {
     expect ["invite NAME", "uninvite NAME", "ask NAME N"].all(
       form => send("Ann", "help\n").contains("\n{form}  ")
     )
+    expect send("Ann", "help\n").contains("it also keeps score\n")
     expect send("Ann", "tips\n").contains("\n  rising    sourer, airier, taller\n")
   })
 }

@@ -85,27 +85,29 @@ The game's rules:
   proved. The first loaf never wins.
 - A turn changes exactly one item, only the player whose turn it is can take it, and the diary
   records that player and that item.
-- Every comparison in the diary is true of her loaf. A player's own added words can be anything.
+- Every comparison in the diary is true. A player's own added words can be anything. That the table
+  hears the same comparison as goes in the diary is only tested.
 - Given a loaf and a memory, a taste truly says too much, too little or just right, and "far" or "a
   little". That each taste is of the loaf that it names is only tested.
 
 Seats:
-- A connection acts under its own id, and has at most one seat, in one kitchen. Joining or playing
+- A connection acts only as itself, and has at most one seat, in one kitchen. Joining or playing
   there changes no other kitchen.
-- Only the baker's connection can bake, and only a player's own can compare for them, except that the
-  server does so, adding no words, for one who is away or skipped. A fair change or comparison is
-  always accepted.
-- Nobody loses a turn unless they're away, or are the baker whom a skip was waiting for. A skip costs
-  nobody anything until two minutes after the game last moved. That it then works is only tested.
+- Nobody else can bake or compare for you, except that the server compares for you, adding no words,
+  if you're away or skipped. A change or a comparison that follows the rules is always accepted.
+- You only lose your turn if you're away, or are skipped while the game waits for you to bake. Nobody
+  can be skipped until two minutes after the last move. That `skip` works then is only tested.
 - It takes a seat's key to get it back, and leaving gives up only your own seat. Each key is 16
   random bytes, and each deal comes from a new random seed.
 
 Calling a game off:
-- A game is called off exactly when a player types `stop` and everyone else who is connected has a
-  request standing. Any other `stop` during a game leaves the turn, the diary and the wait for a skip
-  as they were. With no game, it's refused.
-- Only a connection's own `stop` makes its request. That stands until the next loaf is baked, the
-  game ends, or the player leaves or rejoins, and no longer. Leaving and rejoining never end a game.
+- A game is called off exactly when a player types `stop` and everyone else who is connected has
+  agreed. Any other `stop` during a game leaves the turn, the diary and the wait for a skip as they
+  were. With no game, it's refused.
+- You only agree by typing `stop` yourself. That counts until the next loaf is baked, the game ends,
+  or you leave or rejoin.
+- Leaving and rejoining never call a game off. That a game is kept after everyone has left is only
+  tested.
 - A game that's called off is neither won nor lost, and takes no more loaves.
 
 Relatives:
@@ -120,31 +122,32 @@ Relatives:
 - While a kitchen lasts, only `invite` and `uninvite` change its relatives, and never during a game.
 
 Scores:
-- Each score that's worked out for a loaf, during a game or for the last page, is the number of
-  memories that it satisfies. That it's printed under that loaf, and out of how many, is only tested.
+- A loaf's score is the number of memories that it satisfies, during a game and on the last page.
 - During a game, a loaf has no score until every player has compared it, and has one once the whole
   family has. For the last page, every loaf has one.
-- The loaf that's named as best has the score that's given for it. No other score in that diary beats
-  it, and no later one equals it. A best loaf is found exactly when some score is above 0.
+- The best loaf has the highest score in that diary, and is the latest of equals. There is one exactly
+  when some score is above 0. During a game, a loaf that has no score yet may be better.
+- All of that is about working the scores out. That they're printed, each under its own loaf and out
+  of the right number, is only tested.
 
 Secrets (src/proofs/secrets.stet):
-- Until the game ends, nothing that a kitchen tells you, even in a refusal, depends on a smudged
-  amount, or on another player's or a relative's memory, beyond the card and the diary's
-  comparisons and letters, which are meant to give something away. Scores add nothing to those.
-  Going on also shows that a loaf hasn't won.
-- Nothing that a kitchen tells you depends on anyone's key, even at the end, except whether a key
-  that's tried opens a seat. The line with a new key is addressed only to its owner.
+- Until the game ends, your only clues to the smudged amounts and to anyone else's memory are the
+  card, your own memory and tastes, the diary's comparisons and letters, and that no loaf has won
+  yet. The server adds nothing to those, even in a score or a refusal, though other players may.
+- The line with your key is only for you. Nothing else that the server says gives a key away, even at
+  the end, except whether a key that's tried opens a seat.
 - The last page only comes out for a winning loaf, the last loaf, or a `stop` that everyone who is
   connected has agreed to.
 
 Pages:
-- `card`, `diary` and `memory` are made from your own game, its family's names in order, and your own
-  memory, and the last page from the game that just ended. Each item's amounts on the card and the
-  last page are taken from that game.
+- During a game, `card`, `diary` and `memory` are made from your own game's amounts and names, and
+  your own memory. The last page is made from the game that just ended.
+- That you get the same diary on rejoining, and the last page from `diary` after a game, is only
+  tested.
 
-These proofs say nothing of how long a reply takes, or of a command that panics, which changes
-nothing and ends its connection. They stop where a page's contents are put into words and columns,
-and where mail is put in an outbox.
+Putting any of this into words and columns, and sending it over a connection, is only tested. The
+proofs also say nothing of how long a reply takes, or of a command that hits an internal error, which
+changes nothing and ends its connection.
 
 ### Only tested
 

@@ -44,3 +44,55 @@ These follow README.md and NOTES.md, or a fair reading of them, but could hurt a
 
 The one-hour hold, the two-hour silence, the 1,000 deserted games and a player who stops reading
 weren't tried.
+
+## 2027-01-08, at d32a645
+
+One small bug found. This review looked where the one above didn't, again on the built server.
+
+### Bug
+
+1. **A remark of 21 to 40 Japanese characters is refused as being over 40.**
+   - Input: `join novak Ann`, `invite Vera`, `start`, any allowed `change`, and then
+     `compare 1 おばあちゃんのパンにだいぶ近づいてきたと思う`, whose remark has 22 characters.
+   - Right answer: the comparison is accepted, since NOTES.md says that "its own words may be 40
+     characters long".
+   - What it did: `Sorry, keep it brief: 40 characters at most.` The first 20 characters are accepted.
+     21 emoji are refused too. A test in src/command.tests expects such a refusal, so the lower limit
+     may be meant. If so, the refusal and NOTES.md both give the player the wrong limit.
+
+### For the owner to decide
+
+The five above still stand. These are new, worst first.
+
+1. **After an hour's break, a player's own `join` wipes the family's game without warning.** Ann and
+   Ben both left a game. An hour later, Ann typed `join` with her kitchen and name, which is what the
+   welcome says to type, and got an empty kitchen. Ben's key then opened nothing. A minute earlier a
+   `join` was refused with a pointer to `rejoin`, and in another kitchen `rejoin` still worked after
+   the hour. It follows NOTES.md, but nobody is told that a game was there.
+2. **A player who is away at the end may never see the last page.** Ben dropped out, and Ann finished
+   the game and quit. Ben's `rejoin` found no such kitchen, and after a `join`, `diary` said that the
+   baking hadn't begun. He can't learn how it ended, or what her recipe was.
+3. **On some terminals, a player's words can begin a row,** which README.md says they never do. Ann
+   typed `say `, 15 of 👍🏽, and ` xxxxxxxxxBen goes home.` In an 80-column tmux 3.3a, which gives a
+   skin tone two columns of its own, `Ben goes home.` stood alone on a row, like the server's notice.
+4. **Some real names are refused as not "up to 12 letters or digits".** लक्ष्मीनारायण and வெங்கடேஸ்வரன்
+   have eight letters each, but their marks count too. Digits other than 0 to 9, as in `राम२`, are
+   refused, and so is the non-joiner in the Persian spelling of Alireza.
+
+### What was tried
+
+- 600 random games of every size, with a separate model of what each player is told after each
+  command: whose turn it is, who is awaited, whom to ask, who has yet to agree, and who the server
+  compares for. That took in 6,893 rejoins, each with its card checked, 3,857 drops, 1,149 skips
+  after two real minutes, and 3,327 skips that came too soon. Nothing differed.
+- Whether the clues are enough to win, which README.md says isn't proved. A solver that knows the
+  oven's numbers, and reads only the card, comparisons and letters, won all of 700 games in seven
+  mixes, including one player with five relatives. People have only the tips, so it's harder for them.
+- The one-hour hold in real time: a `join` just before and after it, a `rejoin` after it, and a visit
+  halfway through, which starts it again.
+- 1,002 deserted games, one of them rejoined. Only the oldest was dropped, and no sooner than it should be.
+- A player who stops reading, and then reads again, rejoins from elsewhere or stays stuck. Nobody else
+  was held up. Six players pasting 500 long lines each at once all got all 3,000.
+- A full server, which kept its seated players. 20,000 games on one connection, in a steady 3 MB.
+- Telnet's negotiation bytes, a backspace, a byte order mark, odd amounts and units, and mail that
+  arrives during an unfinished line that's too long.

@@ -90,7 +90,10 @@ The five above still stand. These are new, worst first.
   mixes, including one player with five relatives. People have only the tips, so it's harder for them.
 - The one-hour hold in real time: a `join` just before and after it, a `rejoin` after it, and a visit
   halfway through, which starts it again.
-- 1,002 deserted games, one of them rejoined. Only the oldest was dropped, and no sooner than it should be.
+- The two-hour silence in real time: before joining, during a game, with half a line typed, and while
+  others talk. Each was told goodbye on time, and a seat that was tried afterward could be rejoined.
+  Blank lines kept a connection open.
+- 1,002 deserted games, one of them rejoined. The oldest was dropped once 1,000 others were waiting.
 - A player who stops reading, and then reads again, rejoins from elsewhere or stays stuck. Nobody else
   was held up. Six players pasting 500 long lines each at once all got all 3,000.
 - A full server, which kept its seated players. 20,000 games on one connection, in a steady 3 MB.

@@ -499,6 +499,43 @@ test "a loaf that satisfies all but one silent relative is scored, since it hasn
   expect scene.scores() == scores
 }
 
+test "a loaf whose score is held back shows how many have found it just like hers" {
+  // Loaf 3 satisfies both players, and in the second game Vera too, who isn't asked about it.
+  (third, fifth, final_scores) = each(
+    ((Item.baking, -1), (Item.honey, 1), [0, 1, 2, 0, 2]),
+    ((Item.honey, 0), (Item.water, 0), [0, 1, 3, 1, 2]),
+  )
+
+  var scene = Scene(2, deal_seed: 49, relative_count: 2)
+  scene.bake(:water, 1)  // This satisfies only Ben.
+  for name in ["Vera", "Otto"] { scene.act(0, :ask(name, 1)) }
+  scene.act(1, :change(third.0, third.1))
+  scene.act(0, :compare(1, ""))
+  expect scene.scores() == ["Loaf 2: 1 of 4.", "Best so far: loaf 2, just like hers for 1 of 4."]
+
+  scene.act(1, :compare(1, ""))
+  rows: List<Text> = ["Loaf 2: 1 of 4.", "Loaf 3: at least 2 of 4."]
+  best = "Best so far: loaf 3, just like hers for at least 2 of 4."
+  expect scene.scores() == rows + [best]
+
+  scene.bake(:water, -2)  // This satisfies neither player.
+  expect scene.scores() == rows + [best]
+
+  scene.bake(fifth.0, fifth.1)  // This satisfies Ann and Vera.
+  expect scene.scores() == rows + ["Loaf 5: at least 1 of 4.", best]
+  scene.act(0, :ask("Vera", 1))
+  expect scene.scores()
+    == rows
+      + ["Loaf 5: at least 2 of 4.", "Best so far: loaf 5, just like hers for at least 2 of 4."]
+  scene.act(0, :ask("Otto", 1))
+  expect scene.scores()
+    == rows + ["Loaf 5: 2 of 4.", "Best so far: loaf 5, just like hers for 2 of 4."]
+
+  scene.call_off()
+  expect scene.scores()[..5] == List.filled_by(5, at => "Loaf {at + 1}: {final_scores[at]} of 4.")
+  expect not scene.heard(0).contains("at least")
+}
+
 test "the last page of a game that's called off scores even the loaves that nobody compared" {
   var scene = Scene(2, deal_seed: 23)  // Loaf 1 satisfies only Ann.
   scene.bake(:rye, -2)

@@ -143,7 +143,7 @@ fn Record.score(self, loaf: Int) -> Int {
   List.filled_by(@names.size, member => @excess(member, loaf)).count(excess => excess.abs() <= 3)
 }
 
-// Whether a loaf's score is due during the game, by the rules in NOTES.md.
+// Whether a loaf's exact score is due during the game, by the rules in NOTES.md.
 fn Record.is_scored(self, loaf: Int) -> Bool {
   family = List.filled_by(@names.size, member => member)
   match family.filter(member => not @compared.has((loaf, member)))[..] {
@@ -154,19 +154,33 @@ fn Record.is_scored(self, loaf: Int) -> Bool {
   }
 }
 
+// Returns the number under a loaf and the words for it, if the diary should have one.
+fn Record.shown_score(self, loaf: Int, is_over: Bool) -> (Int, Text)? {
+  if is_over or @is_scored(loaf) { return (@score(loaf), "{@score(loaf)}") }
+
+  speakers =
+    List.filled_by(@names.size, member => member).filter(member => @compared.has((loaf, member)))
+  pleased = speakers.count(member => @taste(member, loaf) == "just like hers")
+  if speakers.count(member => member < @player_count) < @player_count or pleased == 0 {
+    return none
+  }
+
+  (pleased, "at least {pleased}")
+}
+
 fn Record.diary(self, is_over: Bool = false) -> Text {
-  var text = "OUR BAKING DIARY", scored = List<(Int, Int)>()
+  var text = "OUR BAKING DIARY", scored = List<(Int, Int, Text)>()
   for at, entry in @entries {
     text.add(" {entry}")
-    if is_over or @is_scored(at + 1) {
-      text.add(" Just like hers for {@score(at + 1)} of {@names.size}.")
-      scored.push((@score(at + 1), at + 1))
+    if @shown_score(at + 1, is_over) is some((score, words)) {
+      text.add(" Just like hers for {words} of {@names.size}.")
+      scored.push((score, at + 1, words))
     }
   }
 
-  if scored.sorted().last() is some((score, loaf)) and score > 0 {
+  if scored.sorted().last() is some((score, loaf, words)) and score > 0 {
     label = if is_over { "Our best" } else { "Best so far" }
-    text.add(" {label}: loaf {loaf}, just like hers for {score} of {@names.size}.")
+    text.add(" {label}: loaf {loaf}, just like hers for {words} of {@names.size}.")
   }
 
   squeezed(text)

@@ -16,6 +16,21 @@ pub proof fn scores_so_far_are_true(played: Game, at: Size) {
   counting(verdicts_on(entry, played.family_size()), memories, loaf)
 }
 
+// How many of the family have said, in person or by letter, that the loaf is just like hers.
+spec fn pleased_count(entry: Entry, family_size: Int) -> Int {
+  range_list(0, family_size).count(member => any remark in entry.remarks {
+    remark.speaker == member and remark.comparison.progress is :right
+  })
+}
+
+// Once every player has compared a loaf, the diary never shows it to be better than the best.
+pub proof fn no_loaf_is_shown_to_beat_the_best(played: Game, at: Size) {
+  require at < played.diary.size, have_compared(played.diary[at], played.player_count)
+
+  spec named = best(so_far(played.diary, played.player_count, played.family_size()))
+  claim pleased_count(played.diary[at], played.family_size()) <= (named?.score else 0)
+}
+
 // True verdicts count no more memories than a loaf satisfies, and count them all if none is
 // missing.
 proof fn counting(verdicts: [Bool?], memories: [Memory], loaf: Loaf) {

@@ -1,12 +1,7 @@
 # Notes
 
 ## Open questions
-- Should scores be allowed to give relatives' memories away? "Keep score in the diary" scores a loaf
-  once every player has compared it. With relatives, that score less the players' "just like hers"
-  would say how many relatives each loaf satisfies, without asking them, and rule 12 forbids that.
-  So rule 12 is kept, and during a game such a score is held back (see the rules on scores below).
-  With several relatives, few loaves get one before the last page. To score them all, rule 12 would
-  have to allow it. Or a score during the game could count just the players.
+None.
 
 ## Rules that must always hold
 1. The same recipe always bakes the same loaf, and every change affects several qualities.
@@ -25,8 +20,10 @@
     memory.
 12. Until the game ends, the server gives away nothing of a relative's memory but their first letter,
     one answer for each Sunday, and that no loaf has won yet.
-13. A score is always true of the loaf that it's under.
-14. The loaf that's named as best is never beaten by another score in that diary.
+13. Every number in the diary is true of its loaf, and tells us nothing that a relative hasn't
+    written.
+14. The loaf that's named as best is never beaten by another score in that diary, or by what was
+    said of a loaf that every player has compared.
 
 ## Other rules that a player would notice
 - Five of the card's seven amounts are smudged, and one of those may keep a note of "more than" or
@@ -74,12 +71,14 @@
 - A loaf's score is how many memories it satisfies, out of all the players' and relatives'. It comes
   after all that was said of the loaf, in the diary alone, and a player's own words don't count.
 - During a game, a loaf is scored once every player has compared it, in person or through the server,
-  so loaf 1 never is. Every relative must have written about that loaf too, unless all but one of
-  the family have found it just like hers: it hasn't won, so that one can't have. Nothing is worked
-  out from what was said of other loaves, even of the same recipe.
-- The last page scores every loaf, however the game ended.
-- The diary ends by naming the loaf with the highest score that it shows, and the latest of equals,
-  unless no score is above 0. That row begins `Best so far:`, or on the last page `Our best:`.
+  so loaf 1 never is. The score is exact if every relative has written about that loaf too, or if all
+  but one of the family have found it just like hers: it hasn't won, so that one can't have.
+  Otherwise it's `at least` those who have found it just like hers, and if nobody has, there's no
+  row. Nothing is worked out from what was said of other loaves, even of the same recipe.
+- The last page scores every loaf exactly, however the game ended.
+- The diary ends by naming the loaf with the highest number that it shows, of either kind, and the
+  latest of equals, unless none is above 0. That row begins `Best so far:`, or on the last page
+  `Our best:`, and says `at least` when that loaf's row does.
 - A seat is kept until its game ends, even after `quit`. Between games, a player who leaves has to
   `join` again. Rejoining ends the seat's older connection.
 - A game that everyone has left is kept for at least an hour, unless 1,000 others are left after it.

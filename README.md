@@ -66,8 +66,9 @@ Anyone may ask, on their turn or not, but each relative answers only once for ea
 to 4, 5 to 7, 8 to 10, and 11 onward. An answer that you don't use is lost.
 
 A score counts the relatives too, but never gives away what they haven't written. So during a game,
-a loaf is only scored once each of them has written about it, or all but one of the family have
-found it just like hers. The best so far is the best of those, and the rest wait for the last page.
+a loaf's score is only exact once each of them has written about it, or all but one of the family
+have found it just like hers. Until then, the diary counts those who have, if there are any:
+`Just like hers for at least 2 of 4.` The best so far goes by the numbers shown, of either kind.
 
 ## How far it's checked
 
@@ -122,11 +123,12 @@ Relatives:
 - While a kitchen lasts, only `invite` and `uninvite` change its relatives, and never during a game.
 
 Scores:
-- A loaf's score is the number of memories that it satisfies, during a game and on the last page.
-- During a game, a loaf has no score until every player has compared it, and has one once the whole
-  family has. For the last page, every loaf has one.
-- The best loaf has the highest score in that diary, and is the latest of equals. There is one exactly
-  when some score is above 0. During a game, a loaf that has no score yet may be better.
+- An exact score is the number of memories that its loaf satisfies, and an "at least" is never more.
+- During a game, a loaf has no score until every player has compared it, and has an exact one once
+  the whole family has. For the last page, every loaf has an exact one.
+- The best loaf has the highest number in that diary, and is the latest of equals. There is one
+  exactly when some number is above 0. No loaf that every player has compared has been found just
+  like hers by more of the family. During a game, a loaf without an exact score may still be better.
 - All of that is about working the scores out. That they're printed, each under its own loaf and out
   of the right number, is only tested.
 
@@ -155,7 +157,8 @@ changes nothing and ends its connection.
   are played with players coming and going, with and without relatives, and their cards, diaries,
   letters, notes and last pages are read back against a separate record (src/reading.tests).
 - That the tips are true, that five amounts are smudged, and that no game is won in two changes.
-- Which loaves are scored during a game, of those that a relative hasn't written about.
+- Which scores are exact during a game, of loaves that a relative hasn't written about, and that
+  there's no row for "at least 0".
 - Whom a `stop` names as yet to agree.
 - Whom an `invite` or an `uninvite` adds or removes, and when invitations end. Whom a call names as
   one to ask, and from which loaf a refusal says that they can be asked again.

@@ -3,7 +3,7 @@ import unicode
 import ./game { Entry, Game }
 import ./layout
 import ./recipe { Item }
-import ./scoring
+import ./scoring { Score }
 import ./wording
 
 const card_width = 29
@@ -25,7 +25,7 @@ fn scored_entries(
   loaves: [Entry],
   names: [Text],
   player_count: Size,
-  scores: [Int?],
+  scores: [Score?],
   best_label: Str,
 ) -> Text {
   // The loaf that's named as best isn't beaten by any score in this diary.
@@ -75,9 +75,7 @@ pub fn last_page(played: Game, names: [Text]) -> Text {
 
   // Every loaf is given its true score.
   claim before scored_entries(shown, _, _, given, _) {
-    shown == played.diary
-      and given.size == shown.size
-      and every at, score in given { score == scoring.true_score(played, at) }
+    shown == played.diary and scoring.are_exact(given, played)
   }
 
   scores = scoring.at_the_end(played)

@@ -478,20 +478,24 @@ test "a comparison that the server sends counts, and whoever rejoins sees the sc
 test "no score tells of a relative who hasn't written about that loaf" {
   var scene = Scene(2, relative_count: 1)
   scene.bake(:rye, -2)  // This satisfies only Vera.
-  scene.bake(:water, 2)
   expect scene.scores() == []
+  scene.bake(:water, 2)  // This satisfies one of the players.
+  third = "Loaf 3: at least 1 of 3."
+  expect scene.scores() == [third, "Best so far: loaf 3, just like hers for at least 1 of 3."]
 
   scene.bake(:water, 0)  // This is loaf 2's recipe again.
-  expect scene.scores() == []
+  expect scene.scores() == [third, "Best so far: loaf 3, just like hers for at least 1 of 3."]
   scene.act(0, :ask("Vera", 1))
-  expect scene.scores() == ["Loaf 4: 1 of 3.", "Best so far: loaf 4, just like hers for 1 of 3."]
+  expect scene.scores()
+    == [third, "Loaf 4: 1 of 3.", "Best so far: loaf 4, just like hers for 1 of 3."]
   expect scene.diary_rows().last_items(4)[0].starts_with("  Vera writes: Loaf 4 is ")
 }
 
 test "a loaf that satisfies all but one silent relative is scored, since it hasn't won" {
   var scene = Scene(1, deal_seed: 6, relative_count: 2)
   scene.bake(:baking, -2)  // This satisfies Ann and Vera.
-  expect scene.scores() == []
+  expect scene.scores()
+    == ["Loaf 2: at least 1 of 3.", "Best so far: loaf 2, just like hers for at least 1 of 3."]
   scene.act(0, :ask("Vera", 1))
   scores: List<Text> = ["Loaf 2: 2 of 3.", "Best so far: loaf 2, just like hers for 2 of 3."]
   expect scene.scores() == scores
@@ -716,10 +720,12 @@ fn Scene.without_sums(self, take text: Text) -> Text {
   played = @kitchen.playing()
   for at, entry in played.diary {
     pleased = entry.remarks.count(remark => remark.comparison.progress is :right)
-    sum = "like hers for {pleased} of {played.family_size()}."
-    text = text.replace("\n\nBest so far: loaf {at + 1}, just {sum}", "")
-    for said in entry.remarks.map(remark => wording.remark(remark)) {
-      text = text.replace("{said}\n  Just {sum}", said)
+    for hedge in ["", "at least "] {
+      sum = "like hers for {hedge}{pleased} of {played.family_size()}."
+      text = text.replace("\n\nBest so far: loaf {at + 1}, just {sum}", "")
+      for said in entry.remarks.map(remark => wording.remark(remark)) {
+        text = text.replace("{said}\n  Just {sum}", said)
+      }
     }
   }
 

@@ -3,6 +3,7 @@ import ./game { FirstLetter, Outcome, Remark }
 import ./memory { Memory, Taste }
 import ./oven { Quality }
 import ./recipe { Item, Notch, Recipe }
+import ./scoring { Score }
 
 pub fn amount(item: Item, notch: Notch) -> Text { "{item.amount(notch)} {item.unit}" }
 
@@ -127,12 +128,16 @@ pub fn answer(names: [Text], loaf_number: Int, said: Remark) -> Text {
   "{names[said.speaker]} writes: Loaf {loaf_number} is {remark(said)}"
 }
 
-pub fn score(satisfied: Int, family_size: Int) -> Text {
-  "Just like hers for {satisfied} of {family_size}."
+pub fn score(shown: Score, family_size: Int) -> Text {
+  "Just like hers for {how_many(shown, family_size)}."
 }
 
-pub fn best_loaf(loaf_number: Int, satisfied: Int, family_size: Int) -> Text {
-  "loaf {loaf_number}, just like hers for {satisfied} of {family_size}."
+pub fn best_loaf(loaf_number: Int, shown: Score, family_size: Int) -> Text {
+  "loaf {loaf_number}, just like hers for {how_many(shown, family_size)}."
+}
+
+fn how_many(shown: Score, family_size: Int) -> Text {
+  "{if shown.is_exact { "" } else { "at least " }}{shown.count} of {family_size}"
 }
 
 pub fn is_back(name: Str) -> Text { "{name} is back." }

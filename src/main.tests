@@ -512,6 +512,66 @@ test "a game that everyone has left keeps its kitchen for an hour" with scenario
   })
 }
 
+const game_going_on = "Sorry, a game is going on in that kitchen."
+
+const warning = """
+  Sorry, an unfinished game was left in that kitchen.
+  To go on with it, type: rejoin KITCHEN KEY
+  Joining again throws it away.
+
+  """
+
+// Starts a game of Ann and Ben, who both leave it, and returns their keys.
+fn leave_game() -> (Text, Text) {
+  keys = (key_in(send("Ann", "join novak Ann\n")), key_in(send("Ben", "join novak Ben\n")))
+  _ = send("Ann", "start\n")
+  for name in ["Ben", "Ann"] { close(name) }
+  keys
+}
+
+// Opens these connections, and reads the welcome on each.
+fn connect(connections: [Str]) {
+  for name in connections { _ = receive(name) }
+}
+
+test "a `join` after an hour's break is warned, and the family can go on with its game"
+    with scenarios {
+  with_server(() => {
+    (anns, bens) =
+      (key_in(send("Ann", "join novak Ann\n")), key_in(send("Ben", "join novak Ben\n")))
+    _ = send("Ann", "start\nchange honey 10\nchange honey 30\ncompare 1\n")
+    _ = send("Ben", "compare 1 nearly\n")
+    diary = send("Ben", "diary\n")
+    for name in ["Ben", "Ann"] { close(name) }
+    connect(["Ann", "Ben"])
+
+    wait(59m, jumps: 2)
+    expect send("Ann", "join novak Ann\n".repeat(3)).count(game_going_on) == 3
+    wait(2m, jumps: 2)
+    expect send("Ann", "join novak Ann\n") == warning
+    expect send("Ben", "rejoin novak {bens}\n").starts_with("Ben is back.\n\n{diary}\n")
+    expect send("Ann", "join novak Ann\n").starts_with(game_going_on)
+    expect send("Ann", "rejoin novak {anns}\n").starts_with("Ann is back.\n")
+  })
+}
+
+test "a connection that was warned takes over the kitchen with its next `join`" with scenarios {
+  with_server(() => {
+    (anns, bens) = leave_game()
+    wait(61m, jumps: 2)
+    connect(["Eve", "Cy", "Ann"])
+    expect send("Eve", "join novak Eve\n") == warning and send("Cy", "join novak Cy\n") == warning
+    _ = send("Eve", "help\n")
+    expect send("Eve", "join NOVAK Eve\n")
+      .starts_with("Eve comes in. In the kitchen: Eve (her husband).\n")
+    for key in [anns, bens] {
+      expect send("Ann", "rejoin novak {key}\n").starts_with("Sorry, no seat there has that key.")
+    }
+
+    expect receive("Eve") == ""
+  })
+}
+
 test "of two who reach for the last seat, one gets it" with scenarios {
   with_server(() => {
     gather("novak", ["A", "B", "C", "D", "E"])

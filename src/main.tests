@@ -572,6 +572,78 @@ test "a connection that was warned takes over the kitchen with its next `join`" 
   })
 }
 
+// Lines that are always refused, or that only show something.
+table Detour     | line: Str               | is_join: Bool {
+  busy_kitchen   | "join silva Eve"        | true
+  long_kitchen   | "join ﬃﬃﬃﬃﬃﬃﬃﬃﬃﬃ Eve"   | true
+  bad_name       | "JOIN silva Anne-Marie" | true
+  no_name        | "join novak"            | true
+  help           | "help"                  | false
+  wrong_key      | "rejoin novak 0"        | false
+  bad_invitation | "invite Anne-Marie"     | false
+}
+
+type Caller = eve | cy
+type Errand = join(Caller) | detour(Caller, Detour) | hang_up(Caller) | visit | wait(is_long: Bool)
+type Errands = List<Errand> where it.size <= 16
+
+// A plain record of the game that was left in novak.
+type LeftGame { key: Text, minutes: Int = 0, warned: Set<Text> = Set() }
+
+fn LeftGame.run(edit self, errand: Errand) {
+  match errand {
+    :join(caller) => {
+      reply = send(caller.name, "join novak Eve\n")
+      if @minutes < 60 {
+        expect reply.starts_with(game_going_on)
+      } else if @warned.add(caller.name) {
+        expect reply == warning
+      } else {
+        expect reply.starts_with("Eve comes in. In the kitchen: Eve (her husband).\n")
+
+        // The newcomer leaves a game too, and nobody has been warned about that one.
+        _ = send(caller.name, "invite Vera\nstart\n")
+        self = LeftGame { key: key_in(reply) }
+        @run(:hang_up(caller))
+      }
+    }
+    :detour(caller, detour) => {
+      expect send(caller.name, "{detour.line}\n").starts_with("Sorry, ") == (detour is not :help)
+      if detour.is_join { @warned.swap_remove(caller.name) }
+    }
+    :hang_up(caller) => {
+      close(caller.name)
+      connect([caller.name])
+      @warned.swap_remove(caller.name)
+    }
+    :visit => {
+      expect send("owner", "rejoin novak {@key}\n").contains("OUR BAKING DIARY")
+      close("owner")
+      self = LeftGame { key: @key }
+    }
+    :wait(is_long) => {
+      minutes = if is_long { 61 } else { 31 }
+      wait(1m * minutes, jumps: 2)
+      @minutes += minutes
+      for name in ["eve", "cy", "Di"] { _ = send(name, "\n") }  // This keeps them connected.
+    }
+  }
+}
+
+test "a `join` throws a game away exactly when that connection has just been warned about it" (
+  errands: Errands,
+) with scenarios {
+  with_server(() => {
+    var left = LeftGame { key: leave_game().0 }
+    _ = send("Di", "join silva Di\ninvite Vera\nstart\n")
+    connect(["eve", "cy"])
+
+    // Eve is warned before these errands, and tries her luck after them.
+    for errand in [Errand.wait(true), :join(:eve)] { left.run(errand) }
+    for errand in errands + [:join(:eve), :visit] { left.run(errand) }
+  })
+}
+
 test "of two who reach for the last seat, one gets it" with scenarios {
   with_server(() => {
     gather("novak", ["A", "B", "C", "D", "E"])

@@ -24,6 +24,7 @@ None.
     written.
 14. The loaf that's named as best is never beaten by another score in that diary, or by what was
     said of a loaf that every player has compared.
+15. A `join` never throws a game away unless that connection has just been warned.
 
 ## Other rules that a player would notice
 - Five of the card's seven amounts are smudged, and one of those may keep a note of "more than" or
@@ -82,7 +83,10 @@ None.
 - A seat is kept until its game ends, even after `quit`. Between games, a player who leaves has to
   `join` again. Rejoining ends the seat's older connection.
 - A game that everyone has left is kept for at least an hour, unless 1,000 others are left after it.
-  After that hour, a `join` takes over the kitchen.
+  After that hour, a `join` is refused with a warning, which doesn't restart the hour. If that
+  connection's next `join` is for the same kitchen, it takes the kitchen over.
+- Any `join` uses a warning up, even one that's refused or mistyped. A warning also lapses if anyone
+  has been in the kitchen since, even if it has been abandoned again.
 - After a game, `diary` shows its last page until the next one starts or the kitchen empties.
 - Names have up to 12 letters or digits, and begin with one that can be seen. A kitchen's case
   doesn't matter. A player's or a relative's name is taken if another, of either kind, differs only

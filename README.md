@@ -48,6 +48,11 @@ last page, every loaf has its score.
 | `rejoin KITCHEN KEY` | Gets your seat back during a game. You're given this line when you join |
 | `help`, `quit` | List the commands, and leave |
 
+### Coming back
+
+A game that everyone has left waits for you to `rejoin`. After an hour, someone else may have its
+kitchen: a `join` is warned that an unfinished game is there, and joining again throws it away.
+
 ### Playing alone, or with relatives far away
 
 A kitchen holds six and a game needs two, but some may be relatives, whom the server plays. Each
@@ -100,6 +105,9 @@ Seats:
   can be skipped until two minutes after the last move. That `skip` works then is only tested.
 - It takes a seat's key to get it back, and leaving gives up only your own seat. Each key is 16
   random bytes, and each deal comes from a new random seed.
+- A `join` only throws a game away if it comes with the server's warning about that kitchen, from a
+  time when the game was already abandoned. That a warning only serves its own connection's next
+  `join` is only tested.
 
 Calling a game off:
 - A game is called off exactly when a player types `stop` and everyone else who is connected has

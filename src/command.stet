@@ -122,6 +122,11 @@ pub fn parse(line: [u8]) -> Command? {
   }
 }
 
+// Whether the line is meant as a `join`, whatever else is wrong with it.
+pub fn is_join(line: [u8]) -> Bool {
+  unicode.words(line.utf8_lossy()).first()?.lower_ascii() == "join"
+}
+
 // A line such as "start when Cy gets here" is talk that lacks its `say`, and mustn't be obeyed.
 fn alone(take command: Command, words: [Str]) -> Command {
   if words.size > 1 { fail BadLine.not_alone(words[0].lower_ascii()) }

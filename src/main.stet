@@ -20,7 +20,7 @@ claim never uses Game.pass_turn except [Kitchen.act, Kitchen.move_on]
 claim never uses Outbox.add except [State.deliver, state.Client.dismiss]
 
 // Each connection acts, and reads its mail, under the id that it was given when it connected.
-claim before State.join(_, _, client, _, _) inside talk.handle_connection {
+claim before State.join(_, _, client, _, _, _) inside talk.handle_connection {
   State.connect returned client
 }
 

@@ -289,6 +289,7 @@ test "whoever takes over an abandoned kitchen gets none of its relatives" with s
     _ = send("Ann", "invite Vera\nstart\n")
     close("Ann")
     wait(61m, jumps: 2)
+    expect send("Cy", "join novak Cy\n").ends_with(warning)
     expect send("Cy", "join novak Cy\n").contains("In the kitchen: Cy (her husband).\n")
   })
 }
@@ -506,6 +507,7 @@ test "a game that everyone has left keeps its kitchen for an hour" with scenario
 
     close("Ann")
     wait(61m, jumps: 2)
+    expect send("Cy", "join novak Cy\n") == warning
     expect send("Cy", "join novak Cy\n")
       .starts_with("Cy comes in. In the kitchen: Cy (her husband).")
     expect send("Ann", "rejoin novak {key}\n").contains("no seat there has that key")
@@ -549,7 +551,8 @@ test "a `join` after an hour's break is warned, and the family can go on with it
     expect send("Ann", "join novak Ann\n".repeat(3)).count(game_going_on) == 3
     wait(2m, jumps: 2)
     expect send("Ann", "join novak Ann\n") == warning
-    expect send("Ben", "rejoin novak {bens}\n").starts_with("Ben is back.\n\n{diary}\n")
+    back = send("Ben", "rejoin novak {bens}\n")
+    expect back.cut_text("her card").0.trim_end() == "Ben is back.\n\n{diary.trim_end()}"
     expect send("Ann", "join novak Ann\n").starts_with(game_going_on)
     expect send("Ann", "rejoin novak {anns}\n").starts_with("Ann is back.\n")
   })
@@ -569,6 +572,28 @@ test "a connection that was warned takes over the kitchen with its next `join`" 
     }
 
     expect receive("Eve") == ""
+  })
+}
+
+test "a warning about one abandoned kitchen doesn't do for another" with scenarios {
+  with_server(() => {
+    _ = leave_game()
+    _ = send("Di", "join silva Di\ninvite Vera\nstart\n")
+    close("Di")
+    wait(61m, jumps: 2)
+    connect(["Eve"])
+    expect send("Eve", "join novak Eve\njoin silva Eve\njoin novak Eve\n") == warning.repeat(3)
+  })
+}
+
+test "two who were warned, and join again at once, meet in one new kitchen" with scenarios {
+  with_server(() => {
+    _ = leave_game()
+    wait(61m, jumps: 2)
+    names = ["Eve", "Cy"]
+    gather("novak", names)
+    replies = simulate(only: [], () => tasks.map(names, name => send(name, "join novak {name}\n")))
+    expect replies.all(reply => reply.count("(her daughter).") == 1 and not reply.contains("Sorry"))
   })
 }
 

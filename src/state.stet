@@ -61,6 +61,25 @@ pub Refusal is Shown {
   }
 }
 
+// Refuses a `join` that would throw a game away. A refusal changes nothing here, so the connection
+// keeps this, and hands it back with its next `join`.
+pub type Warning { kitchen: Text, given_at: MonotonicTime }
+
+pub Warning is Shown {
+  fn text(self) -> Text {
+    """
+      an unfinished game was left in that kitchen.
+      To go on with it, type: rejoin KITCHEN KEY
+      Joining again throws it away.
+      """
+  }
+}
+
+// A warning no longer counts if anyone has been in the kitchen since it was given.
+fn Warning.covers(self, name: Str, left: Kitchen) -> Bool {
+  @kitchen == name and left.is_abandoned(@given_at)
+}
+
 fn State.visit_tables(edit self, edit visitor: Visitor) {
   @kitchens.visit(edit visitor)
   @deserted.visit(edit visitor)
@@ -111,9 +130,25 @@ fn State.close(edit self, name: Str) {
   @kitchens.remove(name)
 }
 
-pub fn State.join(edit self, edit tx: Tx, client: ClientId, kitchen_name: Str, name: Str) {
+pub fn State.join(
+  edit self,
+  edit tx: Tx,
+  client: ClientId,
+  kitchen_name: Str,
+  name: Str,
+  warned: Warning? = none,
+) {
   claim before Kitchen.join(_, _, joiner, named, _) { joiner == client and named == name }
   claim (old self).has_same_kitchens_as(self, but: kitchen_name)
+
+  // A game is only thrown away after a warning about this kitchen, when it was already abandoned.
+  claim if (old self).kitchens.get(kitchen_name) is some(left) and left.has_game() {
+    if succeeds {
+      warned is some(given) and given.kitchen == kitchen_name and left.is_abandoned(given.given_at)
+    } else {
+      identical(@kitchens.get(kitchen_name), some(left))
+    }
+  }
 
   // The key is random, and too long to guess.
   claim before Kitchen.join(_, _, _, _, key) {
@@ -137,7 +172,14 @@ pub fn State.join(edit self, edit tx: Tx, client: ClientId, kitchen_name: Str, n
   if not layout.fits(rejoin_line, layout.screen_width) { fail Refusal.long_kitchen_name }
 
   edit joined = @kitchens.get_or_insert(kitchen_name, Kitchen())
-  if joined.is_abandoned(Clock.monotonic()) { joined = Kitchen() }
+  now = Clock.monotonic()
+  if joined.has_game() and joined.is_abandoned(now) {
+    if warned?.covers(kitchen_name, joined) != true {
+      fail Warning { kitchen: kitchen_name, given_at: now }
+    }
+
+    joined = Kitchen()
+  }
 
   var mail = Mail()
   joined.join(edit mail, client, name, key)

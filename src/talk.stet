@@ -6,7 +6,7 @@ import ./command { Command }
 import ./layout
 import ./mail { ClientId }
 import ./pages
-import ./state { Shared }
+import ./state { Shared, Warning }
 
 const max_line_size = 512
 
@@ -36,6 +36,7 @@ fn disconnect(client: ClientId) {
 
 pub fn handle_connection(edit connection: listener.Connection) {
   visit = Visit { client: shared_state.change(Shared, (shared, _) => shared.connect()) }
+  var warning: Warning? = none
   connection.send(layout.for_screen(welcome))
   loop {
     outbox = shared_state.change(Shared, (shared, _) => shared.take_outbox(visit.client))
@@ -43,7 +44,7 @@ pub fn handle_connection(edit connection: listener.Connection) {
     if outbox.is_last { return }
 
     line = read_line_or_mail(edit connection, visit.client) else continue
-    match answer(visit.client, line) {
+    match answer(visit.client, line, edit warning) {
       :by_mail => {}
       :reply(text) => connection.send(layout.for_screen(text))
       :farewell(text) => return connection.send(layout.for_screen(text))
@@ -67,17 +68,27 @@ fn read_line_or_mail(edit connection: listener.Connection, client: ClientId) -> 
 
 type Answer = by_mail | reply(Text) | farewell(Text)
 
-fn answer(client: ClientId, line: [u8]) -> Answer {
-  { run(client, command.parse(line) else return :by_mail) } catch e { :reply("Sorry, {e}") }
+// A warning is kept for the connection's next `join`, which uses it up even if it's mistyped.
+fn answer(client: ClientId, line: [u8], edit warning: Warning?) -> Answer {
+  warned = if warning is not none and command.is_join(line) { warning.take() } else { none }
+  {
+    run(client, command.parse(line) else return :by_mail, warned)
+  } catch e {
+    if e is Warning(given) { warning = given }
+    :reply("Sorry, {e}")
+  }
 }
 
-fn run(client: ClientId, typed: Command) -> Answer {
+fn run(client: ClientId, typed: Command, warned: Warning?) -> Answer {
   match typed {
     :help => return :reply(command.help)
     :tips => return :reply(pages.tips())
     :quit => return :farewell("Goodbye.")
     :join(kitchen, name) => {
-      shared_state.change(Shared, (shared, tx) => shared.join(edit tx, client, kitchen, name))
+      shared_state.change(
+        Shared,
+        (shared, tx) => shared.join(edit tx, client, kitchen, name, warned),
+      )
     }
     :rejoin(kitchen, key) => {
       shared_state.change(Shared, (shared, tx) => shared.rejoin(edit tx, client, kitchen, key))

@@ -420,14 +420,66 @@ test "a player who drops out before the game is told how to come back" with scen
   })
 }
 
-// Loses the game of Ann and Ben, in which Ann is away. No puzzle can be won with honey alone.
-fn lose_without_ann() {
+// Loses a game in which everyone else is away. No puzzle can be won with honey alone.
+fn lose_alone(player: Str) {
   for _ in 0..6 {
-    _ = send("Ben", "change honey 10\ncompare 1\nchange honey 30\ncompare 1\n")
+    _ = send(player, "change honey 10\ncompare 1\nchange honey 30\ncompare 1\n")
   }
 
-  _ = send("Ben", "change honey 10\n")  // The first was no change, if the card had that amount.
-  expect send("Ben", "diary\n").contains("MARTA'S SUNDAY BREAD")
+  _ = send(player, "change honey 10\n")  // The first was no change, if the card had that amount.
+  expect send(player, "diary\n").contains("MARTA'S SUNDAY BREAD")
+}
+
+// Starts a game of Ann and Ben, which Ben drops out of, and returns their keys.
+fn start_game_and_drop_ben() -> (Text, Text) {
+  keys = (key_in(send("Ann", "join novak Ann\n")), key_in(send("Ben", "join novak Ben\n")))
+  _ = send("Ann", "start\n")
+  close("Ben")
+  _ = receive("Ann")
+  keys
+}
+
+// What a player who missed the ending is told.
+fn game_over(last_page: Str) -> Text {
+  "That game is over.\n\n{last_page}\nNeed a seat for another game? Type: join KITCHEN NAME\n"
+}
+
+test "a player who missed the ending is shown it, whoever has the kitchen now" with scenarios {
+  with_server(() => {
+    (anns, bens) = start_game_and_drop_ben()
+    lose_alone("Ann")
+    told = game_over(send("Ann", "diary\n"))
+    close("Ann")
+
+    connect(["Ann", "Ben"])
+    expect send("Ben", "rejoin novak {bens}\n") == told
+    expect send("Ben", "diary\n").starts_with("Sorry, you're not in a kitchen yet.")
+    expect send("Ann", "rejoin novak {anns}\n").starts_with("Sorry, there's no such kitchen.")
+
+    gather("novak", ["Cy", "Dora"])
+    for name in ["Cy", "Dora"] { _ = send(name, "start\n") }
+    expect send("Ben", "rejoin NOVAK {bens}\n") == told
+    expect receive("Cy") == "" and receive("Dora") == ""
+  })
+}
+
+test "only the whole key shows a missed ending, and its owner can join again" with scenarios {
+  with_server(() => {
+    (_, key) = start_game_and_drop_ben()
+    _ = send("Ann", "stop\n")
+    told = game_over(send("Ann", "diary\n"))
+
+    connect(["Ben"])
+    expect send("Ben", "rejoin novak {key}\n") == told
+    altered = "{key[..31]}{if key.ends_with("0") { 1 } else { 0 }}"
+    expect send("Ben", "rejoin novak {altered}\n").starts_with("Sorry, no seat there has that key.")
+    expect send("Ben", "rejoin silva {key}\n").starts_with("Sorry, there's no such kitchen.")
+    expect receive("Ann") == ""
+
+    joined = send("Ben", "join novak Ben\n")
+    expect joined.starts_with("Ben comes in.") and key_in(joined) != key
+    expect send("Ben", "rejoin novak {key}\n") == told
+  })
 }
 
 type Stage = gathering | playing | over
@@ -439,7 +491,7 @@ test "whenever a player drops out, doing as they're told gets them back in" with
     gather("novak", ["Ben"])
     if stage is not :gathering { _ = send("Ann", "start\n") }
     close("Ann")
-    if stage is :over { lose_without_ann() }
+    if stage is :over { lose_alone("Ben") }
     if not is_ben_there { close("Ben") }
 
     _ = receive("Ann")  // the welcome

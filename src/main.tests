@@ -482,6 +482,77 @@ test "only the whole key shows a missed ending, and its owner can join again" wi
   })
 }
 
+// What one of Ann's family does in a game. Ann herself always sees it through.
+type Attendance = stays | drops_out | comes_back | leaves_afterward
+
+data Sitting { family: [Attendance; 3], is_lost: Bool, does_ann_leave: Bool }
+
+// A plain record of every key that was given out in novak.
+type Keyring {
+  seated: Map<Text, Text> = Map(),  // each player's key, while they have a seat
+  spent: Map<Text, Text?> = Map(),  // each other key, with the last page if its owner missed that
+}
+
+fn Keyring.try_spent_keys(self) {
+  for key, missed in @spent {
+    reply = send("finder", "rejoin novak {key}\n")
+    if missed is some(page) {
+      expect reply == game_over(page)
+    } else {
+      expect reply.starts_with("Sorry, ") and not reply.contains("DIARY")
+    }
+  }
+
+  expect send("finder", "say hi\n").starts_with("Sorry, you're not in a kitchen yet.")
+}
+
+fn Keyring.play(edit self, sitting: Sitting) {
+  ann = if sitting.does_ann_leave { Attendance.leaves_afterward } else { :stays }
+  plans = [("Ann", ann)] + List.filled_by(3, at => (["Ben", "Cy", "Di"][at], sitting.family[at]))
+  for (name, _) in plans {
+    if not @seated.has(name) { @seated[name] = key_in(send(name, "join novak {name}\n")) }
+  }
+
+  _ = send("Ann", "start\n")
+  for (name, plan) in plans {
+    if plan is :drops_out | :comes_back { close(name) }
+    if plan is :comes_back { _ = send(name, "rejoin novak {@seated[name]}\n") }
+  }
+
+  @try_spent_keys()
+  present = plans.filter(((_, plan)) => plan is not :drops_out).map(((name, _)) => name)
+  page = finish_game(present, sitting.is_lost)
+  for (name, plan) in plans {
+    if plan is :leaves_afterward { close(name) }
+    if plan is :drops_out | :leaves_afterward {
+      @spent[@seated[name]] = if plan is :drops_out { page } else { none }
+      _ = @seated.swap_remove(name)
+    }
+  }
+
+  @try_spent_keys()
+}
+
+// Has these players lose their game or call it off, and returns its last page.
+fn finish_game(present: [Str], is_lost: Bool) -> Text {
+  lines = if is_lost { "compare 1\nchange honey 10\nchange honey 30\n" } else { "stop\n" }
+  loop {
+    for name in present {
+      if send(name, lines).contains("To play again") { return send(name, "diary\n") }
+    }
+  }
+}
+
+test "an old key shows the ending that its owner missed, and no other key shows any" (
+  sittings: [Sitting; 3],
+) with scenarios {
+  with_server(() => {
+    connect(["finder"])
+    var keys = Keyring {}
+    for sitting in sittings { keys.play(sitting) }
+  })
+}
+
 type Stage = gathering | playing | over
 
 test "whenever a player drops out, doing as they're told gets them back in" with scenarios {

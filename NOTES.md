@@ -25,6 +25,7 @@ None.
 14. The loaf that's named as best is never beaten by another score in that diary, or by what was
     said of a loaf that every player has compared.
 15. A `join` never throws a game away unless that connection has just been warned.
+16. An old key shows only the last page of its own ended game, and never opens a seat.
 
 ## Other rules that a player would notice
 - Five of the card's seven amounts are smudged, and one of those may keep a note of "more than" or
@@ -88,6 +89,10 @@ None.
 - Any `join` uses a warning up, even one that's refused or mistyped. A warning also lapses if anyone
   has been in the kitchen since, even if it has been abandoned again.
 - After a game, `diary` shows its last page until the next one starts or the kitchen empties.
+- A player who was away when their game ended gets its last page from their `rejoin` line, as often
+  as they like, even once they have a new seat. The latest 1,000 such pages are kept, one for each
+  game however many missed it, and apart from the games that everyone has left. A player is only away
+  once the server has seen their connection end.
 - Names have up to 12 letters or digits, and begin with one that can be seen. A kitchen's case
   doesn't matter. A player's or a relative's name is taken if another, of either kind, differs only
   in case, in invisible characters or in a letter's form, such as full-width. `ask` and `uninvite`

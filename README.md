@@ -45,13 +45,16 @@ last page, every loaf has its score.
 | `say WORDS` | Talks to the table. The game is best if you keep your memory to yourself |
 | `skip` | Goes on without whoever has kept the game waiting for two minutes |
 | `stop` | Asks to call off the game, which ends once everyone who is connected has typed it |
-| `rejoin KITCHEN KEY` | Gets your seat back during a game. You're given this line when you join |
+| `rejoin KITCHEN KEY` | Gets your seat back during a game, or shows an ending that you missed. You're given this line when you join |
 | `help`, `quit` | List the commands, and leave |
 
 ### Coming back
 
 A game that everyone has left waits for you to `rejoin`. After an hour, someone else may have its
 kitchen: a `join` is warned that an unfinished game is there, and joining again throws it away.
+
+If a game ends while you're away, your `rejoin` line shows you its last page, whoever has the kitchen
+by then. The server keeps the latest 1,000 such pages.
 
 ### Playing alone, or with relatives far away
 

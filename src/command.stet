@@ -31,7 +31,7 @@ pub type Action =
 
 pub const help = """
   join KITCHEN NAME   take a seat; agree on the kitchen's name beforehand
-  rejoin KITCHEN KEY  get your seat back, if you drop out during a game
+  rejoin KITCHEN KEY  get your seat back, or see the ending that you missed
   invite NAME         add a relative who lives far away, and plays by post
   uninvite NAME       take back a relative's invitation
   start               begin, once the whole family is there

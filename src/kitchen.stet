@@ -75,6 +75,15 @@ spec fn Kitchen.has_same_requests_as(self, was: Kitchen, gone: ClientId?) -> Boo
   }
 }
 
+// The last page of a game, and the keys of the players who were away when it ended.
+pub type MissedEnding { keys: List<Text>, page: Text }
+
+pub fn MissedEnding.page_for(self, key: Str) -> Text? {
+  claim result == if @keys.has(key) { some(@page) } else { none }
+
+  if @keys.any(kept => sha256.constant_time_eq(kept, key)) { @page } else { none }
+}
+
 pub type Refusal =
   | name_taken
   | full
@@ -240,7 +249,8 @@ fn Kitchen.give_up_seat(edit self, edit mail: Mail, client: ClientId, now: Monot
   @announce(edit mail, "{@seats[player].name} goes home.")
 }
 
-// The seed deals the puzzle, if the action starts a game.
+// The seed deals the puzzle, if the action starts a game. If it ends one while players are away,
+// this returns what they missed.
 pub fn Kitchen.act(
   edit self,
   edit mail: Mail,
@@ -248,7 +258,7 @@ pub fn Kitchen.act(
   action: Action,
   now: MonotonicTime,
   seed: Int,
-) {
+) -> MissedEnding? {
   spec was = old self
 
   // A turn is only taken from the baker's own connection, and with the change that they asked for.
@@ -371,8 +381,13 @@ pub fn Kitchen.act(
       was.seats
     }
 
+  keys = @seats.filter(seat => seat.client is none).map(seat => seat.key)
+  had_game = @has_game()
   @carry_out(edit mail, client, action, now, seed)
   if moves_the_game(action) { @move_on(edit mail, now) }
+
+  if keys.is_empty() or not had_game or @has_game() { return none }
+  MissedEnding { keys, page: @last_page else panic("the game left no last page") }
 }
 
 fn moves_the_game(action: Action) -> Bool {

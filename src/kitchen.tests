@@ -38,7 +38,7 @@ fn Scene.file_mail(edit self) {
 
 fn Scene.act(edit self, player: Int, action: Action) {
   @file_mail()
-  @kitchen.act(edit @mail, ClientId(player), action, @now, @deal_seed)
+  _ = @kitchen.act(edit @mail, ClientId(player), action, @now, @deal_seed)
 }
 
 fn Scene.leave(edit self, player: Int) {
@@ -117,6 +117,20 @@ test "a family that wins can play again" {
   expect scene.heard(0).contains("Your turn.")
   scene.act(1, :show_diary)
   expect scene.heard(1).starts_with("OUR BAKING DIARY\n") and not scene.heard(1).contains("MARTA")
+}
+
+test "a win leaves its last page for the player who was away, and for nobody else" {
+  var scene = Scene(3)
+  goal = puzzle.deal(seed, 3).original
+  scene.leave(2)
+  scene.bake_toward(goal.changed(:kneading, -1))
+
+  winning = Action.change(:kneading, goal.notch(:kneading))
+  baker = ClientId(scene.kitchen.playing().baker)
+  missed = scene.kitchen.act(edit scene.mail, baker, winning, scene.now, seed) else panic("no page")
+  expect scene.heard(0).contains("You have won.")
+  scene.act(0, :show_diary)
+  expect [0, 1, 2].map(player => missed.page_for(scene.key(player))) == [none, none, scene.heard(0)]
 }
 
 test "the twelfth change is the last" {

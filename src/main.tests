@@ -180,7 +180,7 @@ test "when the last who hadn't agreed drops out, it takes another `stop`" with s
     ending = send("Ann", "stop\n")
     expect ending.contains("You have called off the game.")
     expect ["Ann", "Ben", "Cy"].all(name => ending.contains("{name}, the "))
-    expect send("Cy", "rejoin novak {key}\n").contains("no seat there has that key")
+    expect send("Cy", "rejoin novak {key}\n").ends_with(game_over(send("Ann", "diary\n")))
   })
 }
 
@@ -535,6 +535,7 @@ fn Keyring.play(edit self, sitting: Sitting) {
 
 // Has these players lose their game or call it off, and returns its last page.
 fn finish_game(present: [Str], is_lost: Bool) -> Text {
+  for name in present { _ = receive(name) }  // They may not have read the last game's ending.
   lines = if is_lost { "compare 1\nchange honey 10\nchange honey 30\n" } else { "stop\n" }
   loop {
     for name in present {
@@ -568,6 +569,7 @@ test "whenever a player drops out, doing as they're told gets them back in" with
     _ = receive("Ann")  // the welcome
     reply = send("Ann", "rejoin novak {key}\n")
     expect reply.contains("Ann is back.") == (stage is :playing)
+    expect reply.contains("MARTA'S SUNDAY") == (stage is :over)
     if stage is not :playing {
       expect reply.contains("Type: join KITCHEN NAME")
       expect send("Ann", "join novak Ann\n").starts_with("Ann comes in.")
@@ -893,6 +895,17 @@ type Guests {
   sitting: [Place?; 5] = [none; 5],
   joined: [Place?; 5] = [none; 5],
   keys: Set<Text> = Set(),
+  playing: List<Place> = [],  // the seats in games that are going on
+  missed: List<Place> = [],   // the seats that were empty when their games ended
+}
+
+fn Guests.note_start_or_end(edit self, kitchen: Text?, reply: Str) {
+  if reply.contains("baked loaf 1 alone") {
+    @playing.append(@sitting.filter_map(place => place).filter(place => place.kitchen == kitchen))
+  } else if reply.contains("To play again") {
+    @missed.append(@playing.filter(place => place.kitchen == kitchen and not @sitting.has(place)))
+    @playing.retain(place => place.kitchen != kitchen)
+  }
 }
 
 fn Guests.make(edit self, guest: Guest, move: Move) {
@@ -912,7 +925,8 @@ fn Guests.make(edit self, guest: Guest, move: Move) {
       place = @joined[owner] else return
       reply = send("{guest}", "rejoin {place.kitchen} {place.key}\n")
       if before[guest] is none and before.has(place) { expect not reply.contains("Sorry") }
-      if not reply.contains("Sorry") {
+      expect reply.contains("That game is over.") == @missed.has(place)
+      if not reply.contains("Sorry") and not @missed.has(place) {
         expect before[guest] is none and reply.contains("{place.name} is back.\n")
         displaced = before.find(place)
         @sitting[guest] = place
@@ -929,6 +943,7 @@ fn Guests.make(edit self, guest: Guest, move: Move) {
 
   if move is not :join(_) { expect keys_in(reply).is_empty() }
   kitchen = (@sitting[guest] else before[guest])?.kitchen
+  @note_start_or_end(kitchen, reply)
   for other in 0..5 {
     if other == guest or before[other] is none { continue }
     heard = receive("{other}")
@@ -938,6 +953,7 @@ fn Guests.make(edit self, guest: Guest, move: Move) {
       @sitting[other] = none
     } else if before[other]?.kitchen != kitchen
         or reply.contains("Sorry")
+        or reply.contains("That game is over.")
         or move is :play(:card | :diary | :memory) {
       expect heard == ""
     } else {

@@ -1,10 +1,10 @@
 // The state that all connections share: the kitchens, and an outbox for each client. A change runs
 // on a draft, so if it fails or panics, the state stays as it was and the other players carry on.
 import codec
-import shared_state { KeyQueue, SharedState, Table, Tx, Visitor }
+import shared_state { KeyQueue, Queue, SharedState, Table, Tx, Visitor }
 import tasks
 import ./command { Action }
-import ./kitchen { Kitchen }
+import ./kitchen { Kitchen, MissedEnding }
 import ./layout
 import ./mail { ClientId, Letter, Mail }
 import ./pages
@@ -13,6 +13,8 @@ pub const max_outbox_size = 64 << 10  // A client that falls further behind is d
 
 // Every other kitchen has a connection, so the listener's limit on those limits them too.
 const max_deserted_kitchens = 1000
+
+const max_missed_endings = 1000
 
 const mail_arrived = tasks.Notify.new()
 
@@ -26,6 +28,7 @@ data Client { outbox: Outbox = Outbox {}, kitchen: Text? = none }
 pub type State {
   kitchens: Table<Text, Kitchen> = Table(),
   deserted: KeyQueue<Text> = KeyQueue(),  // kitchens with a game but no players, oldest first
+  missed: Queue<(Text, MissedEnding)> = Queue(),  // each with its kitchen's name, oldest first
   clients: Table<ClientId, Client> = Table(),
   connection_count: Int = 0,
 }
@@ -83,6 +86,7 @@ fn Warning.covers(self, name: Str, left: Kitchen) -> Bool {
 fn State.visit_tables(edit self, edit visitor: Visitor) {
   @kitchens.visit(edit visitor)
   @deserted.visit(edit visitor)
+  @missed.visit(edit visitor)
   @clients.visit(edit visitor)
 }
 
@@ -193,13 +197,21 @@ pub fn State.join(
   @deliver(edit tx, mail)
 }
 
-pub fn State.rejoin(edit self, edit tx: Tx, client: ClientId, kitchen_name: Str, key: Str) {
+// If the key's owner missed the end of their game, this only returns its last page.
+pub fn State.rejoin(
+  edit self,
+  edit tx: Tx,
+  client: ClientId,
+  kitchen_name: Str,
+  key: Str,
+) -> Text? {
   claim before Kitchen.rejoin(_, _, joiner, tried, _) { joiner == client and tried == key }
   claim (old self).has_same_kitchens_as(self, but: kitchen_name)
   claim before State.deliver(_, _, mail) {
     any Kitchen.rejoin(_, written, _, _, _) returned _ { mail == written }
   }
 
+  if @missed_page(kitchen_name, key) is some(page) { return page }
   if @clients.at(client).kitchen is not none { fail Refusal.already_seated }
   edit joined = @kitchens.get_to_edit(kitchen_name) else fail Refusal.no_such_kitchen
 
@@ -212,6 +224,19 @@ pub fn State.rejoin(edit self, edit tx: Tx, client: ClientId, kitchen_name: Str,
   @clients.at_to_edit(client).kitchen = kitchen_name
   @deserted.remove(kitchen_name)
   @deliver(edit tx, mail)
+  none
+}
+
+fn State.missed_page(self, kitchen_name: Str, key: Str) -> Text? {
+  for at in 0..@missed.size() {
+    if @missed.get(at) is some((name, ending))
+        and name == kitchen_name
+        and ending.page_for(key) is some(page) {
+      return page
+    }
+  }
+
+  none
 }
 
 // Ends the connection of a client whose seat has gone to a newer one.
@@ -241,8 +266,14 @@ pub fn State.act(edit self, edit tx: Tx, client: ClientId, action: Action) {
 
   var mail = Mail()
   seed = Random.below(Int.max_value())
-  @kitchens.at_to_edit(name).act(edit mail, client, action, Clock.monotonic(), seed)
+  missed = @kitchens.at_to_edit(name).act(edit mail, client, action, Clock.monotonic(), seed)
+  if missed is some(ending) { @keep(name, ending) }
   @deliver(edit tx, mail)
+}
+
+fn State.keep(edit self, kitchen_name: Str, take ending: MissedEnding) {
+  @missed.push_back((kitchen_name, ending))
+  if @missed.size() > max_missed_endings { @missed.pop_front() }
 }
 
 fn State.deliver(edit self, edit tx: Tx, mail: Mail) {

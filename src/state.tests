@@ -37,11 +37,60 @@ test "a game that someone has come back to no longer counts as deserted" {
     for client in clients { state.disconnect(edit tx, client) }
     if number == 0 {
       returning = state.connect()
-      state.rejoin(edit tx, returning, "k0", joined.words().last() else panic("no key"))
+      _ = state.rejoin(edit tx, returning, "k0", joined.words().last() else panic("no key"))
     }
   }
 
   expect state.kitchens.has("k0") and not state.kitchens.has("k1") and state.kitchens.has("k2")
+}
+
+// Starts a game of three, in which all but the first drop out if they're to be away. Returns the
+// first player's client, and the others' keys.
+fn State.start_game(
+  edit self,
+  edit tx: Tx,
+  kitchen_name: Str,
+  are_away: Bool,
+) -> (ClientId, List<Text>) {
+  clients = [@connect(), @connect(), @connect()]
+  var keys = List<Text>()
+  for at, client in clients {
+    @join(edit tx, client, kitchen_name, "p{at}")
+    if at > 0 {
+      keys.push(@take_outbox(client).text.words().last() else panic("no key"))
+    }
+  }
+
+  @act(edit tx, clients[0], :start)
+  for client in clients[1..] {
+    if are_away { @disconnect(edit tx, client) } else { @act(edit tx, client, :stop) }
+  }
+
+  (clients[0], keys)
+}
+
+test "the latest thousand missed endings are kept, beside a thousand deserted games" {
+  var state = State {}, tx = Tx.for_test(), keys = List<List<Text>>()
+  for number in 0..1001 {
+    (host, away) = state.start_game(edit tx, "missed{number}", are_away: true)
+    keys.push(away)
+
+    // Neither a game that everyone saw the end of, nor a deserted one, takes a page's place.
+    (witness, _) = state.start_game(edit tx, "seen{number}", are_away: false)
+    (deserter, _) = state.start_game(edit tx, "left{number}", are_away: true)
+    for client in [host, witness] { state.act(edit tx, client, :stop) }
+    for client in [host, deserter] { state.disconnect(edit tx, client) }
+  }
+
+  finder = state.connect()
+  for number, away in keys {
+    for key in away {
+      page = state.rejoin(edit tx, finder, "missed{number}", key) catch :no_such_kitchen { none }
+      expect (page is none) == (number == 0)
+    }
+
+    expect state.kitchens.has("left{number}") == (number > 0)
+  }
 }
 
 // Whether a player gets a seat in a kitchen of this name. If so, the last row that they're sent has
@@ -58,7 +107,7 @@ fn can_meet_in(typed: Str) -> Bool {
 
   some(:rejoin(pasted, key)) =
     command.parse(row.trim_prefix("(only you) ")) else panic("no command")
-  server.rejoin(edit tx, phone, pasted, key)
+  expect server.rejoin(edit tx, phone, pasted, key) is none
   expect server.take_outbox(phone).text == "Ann is back.\n"
   true
 }

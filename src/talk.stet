@@ -7,6 +7,7 @@ import ./layout
 import ./mail { ClientId }
 import ./pages
 import ./state { Shared, Warning }
+import ./wording
 
 const max_line_size = 512
 
@@ -91,7 +92,9 @@ fn run(client: ClientId, typed: Command, warned: Warning?) -> Answer {
       )
     }
     :rejoin(kitchen, key) => {
-      shared_state.change(Shared, (shared, tx) => shared.rejoin(edit tx, client, kitchen, key))
+      missed =
+        shared_state.change(Shared, (shared, tx) => shared.rejoin(edit tx, client, kitchen, key))
+      if missed is some(page) { return :reply(wording.game_over(page)) }
     }
     :act(action) => shared_state.change(Shared, (shared, tx) => shared.act(edit tx, client, action))
   }

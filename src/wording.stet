@@ -142,6 +142,10 @@ fn how_many(shown: Score, family_size: Int) -> Text {
 
 pub fn is_back(name: Str) -> Text { "{name} is back." }
 
+pub fn game_over(last_page: Str) -> Text {
+  "That game is over.\n\n{last_page}\n\nNeed a seat for another game? Type: join KITCHEN NAME"
+}
+
 pub fn asks_to_stop(name: Str) -> Text { "{name} asks to call off the game." }
 
 pub fn yet_to_agree(names: Str) -> Text { "Yet to agree: {names}. To agree, type: stop" }

@@ -392,6 +392,32 @@ test "six who lose get thirteen scores in rows that fit, and none in their next 
   })
 }
 
+test "a remark of up to 40 characters is accepted and kept whole, however wide" with scenarios {
+  remark = each(
+    "おばあちゃんのパンにだいぶ近づいてきたと思う",
+    "🍞".repeat(21),
+    "あ".repeat(40),
+    "🍞".repeat(40),
+  )
+  with_server(() => {
+    _ = start_game()
+    _ = send("Ann", "change honey 10\nchange honey 30\n")
+    for letter in ["あ", "🍞", "x"] {
+      expect send("Ann", "compare 1 {letter.repeat(41)}\n")
+        == "Sorry, keep it brief: 40 characters at most.\n"
+    }
+
+    for line in ["compare 1 {remark}\n", "diary\n"] {
+      expect send_and_measure("Ann", line).replace(" ", "").contains("\"{remark}\"")
+    }
+
+    for name in ["Ben", "Ann"] { _ = send_and_measure(name, "stop\n") }
+    rows = write_bytes("Ann", "diary\n", 200ms).bytes().utf8_lossy().lines()
+    left = rows.map(row => unicode.truncate(row, 50, "")).join("")
+    expect left.replace(" ", "").contains("\"{remark}\"")
+  })
+}
+
 test "only the key gets a seat back, with its memory" with scenarios {
   with_server(() => {
     key = start_game()

@@ -1,3 +1,5 @@
+import ./names { characters }
+
 test parse {
   ""                     => none
   " \t "                 => none
@@ -50,6 +52,15 @@ expect parse("join novak abcdefghijklm") fails BadLine.bad_name
 expect parse("join novak Ann:") fails BadLine.bad_name
 expect parse("say \u{1b}[2J") fails BadLine.not_text
 expect parse([0xff]) fails BadLine.not_text
+
+test "whatever character fills a remark, there's room for just 40" {
+  for c in characters() {
+    if c.is_space() or c.is_unsafe_to_print() { continue }
+    remark = "{c}".repeat(40)
+    expect parse("compare 1 {remark}") == :act(:compare(1, remark))
+    expect parse("compare 1 {remark}{c}") fails BadLine.long_remark
+  }
+}
 
 test "no line makes the parser panic" (line: List<u8>) {
   _ = parse(line) catch _ { none }

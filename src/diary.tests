@@ -1,3 +1,4 @@
+import ./command
 import ./puzzle
 
 test "the last page sets the diary beside her card" {
@@ -84,4 +85,49 @@ test "the last page has the relatives' letters, and their memories after the pla
                                                           tender. Ours was a little
                                                           too soft.
     """
+}
+
+// Most of these aren't one column wide, and some join up with their neighbors.
+table Piece   | text: Str {
+  letter      | "x"
+  space       | " "
+  wide        | "あ"
+  bread       | "🍞"
+  accent      | "\u{301}"
+  vowel_sign  | "\u{93e}"
+  number_sign | "\u{600}"
+  heart       | "\u{2764}\u{fe0f}"
+  selector    | "\u{fe0f}"
+  keycap      | "1\u{fe0f}\u{20e3}"
+  thumb       | "\u{1f44d}\u{1f3fd}"
+  skin_tone   | "\u{1f3fd}"
+  flag_letter | "\u{1f1e8}"
+  joined      | "\u{1f469}\u{200d}"
+}
+
+type RunLength = Int where 1 <= it <= 40
+
+test "any 40 characters are whole on the last page, and leave her card in line" (
+  runs: [(Piece, RunLength); 4],
+) {
+  typed = runs.map(((piece, length)) => piece.text.repeat(length)).join("").char_list()
+  line = "compare 1 {typed.first_items(40).map(c => "{c}").join("")}"
+  some(:act(:compare(_, words))) = command.parse(line) else panic("no comparison")
+  names: List<Text> = ["Ann", each("Ben", "家ि".repeat(12))]
+  var played = Game(puzzle.deal(1, 2))
+  played.change(0, :rye, 2)
+  for player in [0, 1] { _ = played.compare(player, 1, words) }
+  played.call_off()
+
+  right = original_card(played) + layout.wrap(memories(played, names), card_width)
+  var written = ""
+  for at, row in layout.for_screen(last_page(played, names)).lines() {
+    beside = right.get(at) else ""
+    left = row.strip_suffix(beside) else panic("the row lacks its right half")
+    width = unicode.display_width(left)
+    expect unicode.display_width(row) <= 79 and if beside == "" { width <= 50 } else { width == 50 }
+    written.add(left.replace(" ", ""))
+  }
+
+  expect words == "" or written.count("hers.\"{words.replace(" ", "")}\"") == 2
 }

@@ -34,7 +34,8 @@ None.
   can be won in fewer than three changes.
 - A memory is satisfied by a loaf within 3 points of hers, where one step of an item is worth 3 to 7.
   A miss of over 10 tastes "far" off. Players never see the points.
-- The next loaf waits for every player's comparison. Its own words may be 40 characters long.
+- The next loaf waits for every player's comparison. Its own words may be 40 characters long,
+  however wide. Each Unicode code point is one character.
 - The first to join plays the widower, and turns go in the order of joining. Nobody can join during
   a game, but until it starts, anyone who knows the kitchen's name can.
 - The memory of a player who leaves still counts. Their turns pass to the next player, at no cost in

@@ -146,8 +146,7 @@ fn parse_compare(words: [Str]) -> Action {
   earlier =
     words.first()?.to_int() else fail BadLine.usage("compare N [WORDS], where N is a loaf's number")
   remark = words[1..].join(" ")
-  length = max(remark.char_count(), unicode.display_width(remark))  // It has to fit the diary.
-  if length > max_remark_length { fail BadLine.long_remark }
+  if remark.char_count() > max_remark_length { fail BadLine.long_remark }
   :compare(earlier, remark)
 }
 

@@ -33,7 +33,7 @@ expect parse("change rye 99999999999999999999") fails BadLine.bad_amount(:rye)
 expect parse(each("compare", "compare sourer")) fails BadLine.usage(_)
 expect parse("compare 1 {"é".repeat(40)}") succeeds
 expect parse("compare 1 {"é".repeat(41)}") fails BadLine.long_remark
-expect parse("compare 1 {"酸".repeat(21)}") fails BadLine.long_remark
+expect parse("compare 1 {"酸".repeat(41)}") fails BadLine.long_remark
 expect parse("rejoin novak") fails BadLine.usage(_)
 
 expect parse(each("ask", "ask 1", "ask Vera", "ask Vera one", "ask Vera 1 2")) fails BadLine.usage(

@@ -733,11 +733,14 @@ fn Scene.transcript(self, player: Int) -> Text {
 fn Scene.without_sums(self, take text: Text) -> Text {
   played = @kitchen.playing()
   for at, entry in played.diary {
-    pleased = entry.remarks.count(remark => remark.comparison.progress is :right)
-    for hedge in ["", "at least "] {
-      sum = "like hers for {hedge}{pleased} of {played.family_size()}."
-      text = text.replace("\n\nBest so far: loaf {at + 1}, just {sum}", "")
-      for said in entry.remarks.map(remark => wording.remark(remark)) {
+    // An earlier diary may have shown the sum before a letter added to it.
+    var pleased = 0
+    for remark in entry.remarks {
+      if remark.comparison.progress is :right { pleased += 1 }
+      said = wording.remark(remark)
+      for hedge in ["", "at least "] {
+        sum = "like hers for {hedge}{pleased} of {played.family_size()}."
+        text = text.replace("\n\nBest so far: loaf {at + 1}, just {sum}", "")
         text = text.replace("{said}\n  Just {sum}", said)
       }
     }
@@ -779,4 +782,17 @@ test "a player can't tell apart two games that differ only in what's hidden from
     if not one.kitchen.has_game() or not other.kitchen.has_game() { return }
     expect one.pried(viewer) == other.pried(viewer)
   }
+}
+
+test "nor can they when a letter raises an `at least` that they've already seen" {
+  seen = [4336, 4986].map(deal_seed => {
+    var scene = Scene(2, deal_seed, relative_count: 1)
+    scene.bake(:rye, 1)
+    scene.bake(:honey, -2)
+    scene.act(0, :show_diary)
+    scene.act(0, :ask("Vera", 1))
+    scene.pried(0)
+  })
+
+  expect seen[0] == seen[1]
 }

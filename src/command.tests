@@ -50,6 +50,11 @@ expect parse(
 expect parse("say") fails BadLine.usage(_)
 expect parse("join novak abcdefghijklm") fails BadLine.bad_name
 expect parse("join novak Ann:") fails BadLine.bad_name
+
+expect parse(
+  "join novak {each("क".repeat(13), "क" + "ि".repeat(13), "\u{200c}Ann", "Anne-Marie")}"
+) fails BadLine.bad_name
+
 expect parse("say \u{1b}[2J") fails BadLine.not_text
 expect parse([0xff]) fails BadLine.not_text
 

@@ -89,6 +89,31 @@ test "nobody can sit down as a second Ann, or with no name to be seen" with scen
   })
 }
 
+test "a name with many marks, a non-joiner or its own digits suits a player, relative or kitchen"
+    with scenarios {
+  name = each("लक्ष्मीनारायण", "வெங்கடேஸ்வரன்", "राम२", "علی\u{200c}رضا", "कि".repeat(12))
+  with_server(() => {
+    connect(["laptop", "phone"])
+    joined = write_bytes("laptop", "join {name} {name}\n", 200ms).bytes().utf8_lossy()
+    expect joined.starts_with("{name} comes in.")
+    line = joined.lines().last()?.strip_prefix("(only you) ") else panic("no whole rejoin line")
+    expect send("phone", "{line}\n") == "{name} is back.\n"
+
+    gather("novak", ["Ann"])
+    expect send("Ann", "invite {name}\nstart\n").contains("\n{name} writes: Loaf 1 is ")
+  })
+}
+
+test "a non-joiner or a full-width digit doesn't make a taken name new" with scenarios {
+  (seated, typed) = each(("علی\u{200c}رضا", "علیرضا"), ("Ann2", "Ann２"))
+  with_server(() => {
+    gather("novak", [seated])
+    connect(["Eve"])
+    expect send("Eve", "join novak {typed}\n")
+      == "Sorry, someone in that kitchen already has that name.\n"
+  })
+}
+
 test "talk that lacks its `say` doesn't start the game without the rest" with scenarios {
   with_server(() => {
     gather("novak", ["Ann", "Ben"])

@@ -74,3 +74,36 @@ test "names that people really have can share a kitchen" {
   expect can_all_sit(["Zoe", "Zoë", "Ann", "Anna", "Ann2", "2"])
   expect can_all_sit(["कमल", "कमला", "น้ำ", "민준", "مريم", "葛\u{e0100}城"])
 }
+
+// Whether this can be a new name, which has to be the same for a player, a relative and a kitchen.
+fn is_name(typed: Str) -> Bool {
+  answers = ["join novak {typed}", "invite {typed}", "join {typed} Ann"].map(line => {
+    (command.parse(line) catch _ { none }) is not none
+  })
+
+  expect answers.all(answer => answer == answers[0])
+  answers[0]
+}
+
+test "a name has room for just 12 of any letter or digit, and 12 of any mark or joiner besides" {
+  for c in characters() {
+    // A name is counted with its accents composed, which changes how many there are of these.
+    if c.is_space() or unicode.nfc("{c}{c}") != "{c}{c}" { continue }
+
+    kind = unicode.category(c).label
+    is_letter = kind.starts_with("L") or kind == "Nd"
+    is_mark = kind.starts_with("M") or c is '\u{200c}' | '\u{200d}'
+    (twelve, thirteen) = ("{c}".repeat(12), "{c}".repeat(13))
+    expect is_name("家{c}") == (is_letter or is_mark)
+    if is_letter {
+      expect is_name("家{"{c}".repeat(11)}{"\u{93f}".repeat(12)}") and not is_name("家{twelve}")
+      expect is_name(twelve) == (unicode.char_width(c) > 0 and not unicode.is_default_ignorable(c))
+    } else if is_mark {
+      expect is_name("家{c}".repeat(12)) and not is_name("家{thirteen}")
+    }
+  }
+}
+
+test "a name may be typed with its accents apart" {
+  expect is_name(unicode.nfd(each("ệ", "민").repeat(12)))
+}

@@ -116,6 +116,15 @@ test "whatever character fills a kitchen's name, its rejoin line can be pasted" 
   for c in characters() { _ = can_meet_in("{c}".repeat(12)) }
 }
 
+test "whatever mark follows each letter of a kitchen's name, its rejoin line can be pasted" {
+  for c in characters() {
+    if unicode.category(c).label.starts_with("M") or c is '\u{200c}' | '\u{200d}' {
+      expect can_meet_in("X{c}".repeat(12)) == (unicode.char_width(c) < 2)
+      for letter in ["ᾈ", "İ", "家"] { _ = can_meet_in("{letter}{c}".repeat(12)) }
+    }
+  }
+}
+
 // The columns are those that it takes on the rejoin line.
 table Piece  | text: Str | columns: Int {
   plain      | "X"       | 1

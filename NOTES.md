@@ -94,12 +94,11 @@ None.
   as they like, even once they have a new seat. The latest 1,000 such pages are kept, one for each
   game however many missed it, and apart from the games that everyone has left. A player is only away
   once the server has seen their connection end.
-- Names have up to 12 letters or digits, and begin with one that can be seen. A kitchen's case
-  doesn't matter. A player's or a relative's name is taken if another, of either kind, differs only
-  in case, in invisible characters or in a letter's form, such as full-width. `ask` and `uninvite`
-  find a relative by any such spelling.
-- A kitchen's name is refused as too long if its `rejoin` line wouldn't fit on one row. That leaves
-  it 28 columns once its case is folded, which spells out ligatures.
+- A name is within the limits if it is so either as typed, or in Unicode's composed form (NFC).
+- A kitchen's case doesn't matter. A player's or a relative's name is taken if another, of either
+  kind, differs only in case, in invisible characters or in the form of a letter or a digit, such as
+  full-width. `ask` and `uninvite` find a relative by any such spelling.
+- A kitchen's name is measured once its case is folded, which spells out ligatures.
 - Table talk is free, so a player may give their own memory away. The server never does it for them.
 - The server is for people who trust each other, so it has no quotas, and a player needs no
   invitation. Games need not outlive it.

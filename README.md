@@ -48,6 +48,12 @@ last page, every loaf has its score.
 | `rejoin KITCHEN KEY` | Gets your seat back during a game, or shows an ending that you missed. You're given this line when you join |
 | `help`, `quit` | List the commands, and leave |
 
+### Names
+
+A player's, a relative's or a kitchen's name is one word. It has up to 12 letters or digits, of any
+script, and up to 12 marks, joiners or non-joiners besides, and it begins with something that can be
+seen. A kitchen's `rejoin` line also has to fit on one row, which leaves its name 28 columns.
+
 ### Coming back
 
 A game that everyone has left waits for you to `rejoin`. After an hour, someone else may have its

@@ -3,7 +3,8 @@ import unicode
 import ./recipe { Item, Notch }
 import ./wording
 
-const max_name_length = 12
+const max_name_length = 12  // in letters and digits
+const max_name_marks = 12
 const max_remark_length = 40
 
 pub type Command =
@@ -155,18 +156,29 @@ fn parse_ask(words: [Str]) -> Action {
   fail BadLine.usage("ask NAME N, where N is an earlier loaf")
 }
 
-// A name begins many lines, so it has no punctuation that could make it pass for something else.
+// Composing a name usually joins an accent to its letter, but it also splits a few marks in two.
 fn parse_name(word: Str) -> Text {
   name = unicode.nfc(word)
-  is_plain = name.char_list().all(c => unicode.is_letter(c) or c.is_digit() or is_mark(c))
-  if not is_plain or name.char_count() > max_name_length { fail BadLine.bad_name }
-  if not is_visible(name.char_list()[0]) { fail BadLine.bad_name }
+  if not is_name(word.char_list()) and not is_name(name.char_list()) { fail BadLine.bad_name }
   name
+}
+
+// A name begins many lines, so it has no punctuation that could make it pass for something else.
+fn is_name(chars: [Char]) -> Bool {
+  length = chars.count(c => unicode.is_letter(c) or unicode.is_digit(c))
+  marks = chars.count(c => is_mark_or_joiner(c))
+  length + marks == chars.size
+    and length <= max_name_length
+    and marks <= max_name_marks
+    and is_visible(chars[0])
 }
 
 fn is_visible(c: Char) -> Bool {
   unicode.char_width(c) > 0 and not unicode.is_default_ignorable(c)
 }
 
-// Many scripts write their vowels as marks.
-fn is_mark(c: Char) -> Bool { unicode.category(c) is :nonspacing_mark | :spacing_mark }
+// Many scripts write their vowels as marks, and some spell with a zero-width non-joiner or joiner.
+fn is_mark_or_joiner(c: Char) -> Bool {
+  unicode.category(c) is :nonspacing_mark | :spacing_mark | :enclosing_mark
+    or c is '\u{200c}' | '\u{200d}'
+}

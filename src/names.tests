@@ -87,8 +87,9 @@ fn is_name(typed: Str) -> Bool {
 
 test "a name has room for just 12 of any letter or digit, and 12 of any mark or joiner besides" {
   for c in characters() {
-    // A name is counted with its accents composed, which changes how many there are of these.
-    if c.is_space() or unicode.nfc("{c}{c}") != "{c}{c}" { continue }
+    // A space ends the name, and a few characters compose with themselves, so that two count as
+    // one.
+    if c.is_space() or unicode.nfc("{c}{c}").char_count() < 2 { continue }
 
     kind = unicode.category(c).label
     is_letter = kind.starts_with("L") or kind == "Nd"
@@ -106,4 +107,8 @@ test "a name has room for just 12 of any letter or digit, and 12 of any mark or 
 
 test "a name may be typed with its accents apart" {
   expect is_name(unicode.nfd(each("ệ", "민").repeat(12)))
+}
+
+test "a name within the limits isn't refused because composing it adds marks" {
+  expect is_name(each("\u{f40}\u{f73}", "\u{958}\u{93f}").repeat(12))
 }

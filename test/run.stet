@@ -1,17 +1,19 @@
 // Plays a hundred of the longest games at once on the built server, over real sockets: six players
-// in each, the longest names and remarks, and all thirteen loaves. Each family then plays again,
+// in each, long names and remarks, and all thirteen loaves. Each family then plays again,
 // and calls that game off just before its last loaf. A hundred more families, with one to five
-// relatives among their six, play all thirteen loaves and get every letter that they can.
+// relatives among their six, play all thirteen loaves and get every letter that they can. The last
+// hundred have the widest names and remarks, and one of each family misses the ending.
 // PROGRAM is the server's path, and PORT is a free port.
 import exec
 import net
 import settings
+import unicode
 import unix
 
 const kitchen_count = 100
 const family_size = 6
 
-type Player { socket: net.Conn, unread: List<u8> = [] }
+type Player { socket: net.Conn, unread: List<u8> = [], rejoin_line: Text = "" }
 
 fn Player.send(self, line: Str) { @socket.add("{line}\n".bytes) }
 
@@ -28,12 +30,24 @@ fn Player.read_until(edit self, marker: Str) -> Text {
   }
 }
 
-fn gather(port: net.Port, kitchen: Int, relative_count: Int = 0) -> List<Player> {
+// Each character of the wide one takes two columns, and all but its digit take four bytes.
+fn name_of(number: Int, is_wide: Bool) -> Text {
+  if not is_wide { return "Maximiliane{number}" }
+  "{"𠮷\u{16ff0}".repeat(11)}{"０１２３４５".char_list()[number]}\u{16ff0}"
+}
+
+fn gather(
+  port: net.Port,
+  kitchen: Int,
+  relative_count: Int = 0,
+  is_wide: Bool = false,
+) -> List<Player> {
   var family = List<Player>()
   for number in 0..family_size - relative_count {
     var player = Player { socket: net.connect("127.0.0.1", port) }
-    player.send("join kitchen{kitchen} Maximiliane{number}")
+    player.send("join kitchen{kitchen} {name_of(number, is_wide)}")
     _ = player.read_until("rejoin kitchen{kitchen}")
+    player.rejoin_line = "rejoin kitchen{kitchen}{player.read_until("\n")}"
     family.push(player)
   }
 
@@ -43,14 +57,14 @@ fn gather(port: net.Port, kitchen: Int, relative_count: Int = 0) -> List<Player>
 }
 
 // Only the honey ever changes, and no puzzle can be won with one item.
-fn play_turn(edit family: List<Player>, loaf: Int) {
+fn play_turn(edit family: List<Player>, loaf: Int, letter: Str = "é") {
   edit baker = family[(loaf - 2) % family.size]
   _ = baker.read_until("Your turn.")
   baker.send("change honey 10\nchange honey 30")  // Whichever is a change goes through.
 
   for edit player in family {
     _ = player.read_until("(only you) Loaf {loaf} is")
-    if loaf < 13 { player.send("compare {loaf - 1} {"é".repeat(40)}") }
+    if loaf < 13 { player.send("compare {loaf - 1} {letter.repeat(40)}") }
   }
 }
 
@@ -107,6 +121,43 @@ fn play_with_relatives(port: net.Port) {
   }
 }
 
+fn check_wide_page(page: Str) {
+  if page.count("🍞") != 11 * family_size * 40 { panic("the diary lacks part of a remark") }
+  if page.lines().any(line => unicode.display_width(line) > 79) { panic("a line is too wide") }
+  card_rows = page.lines().filter(line => line.ends_with(" |") or line.ends_with("-+"))
+  if card_rows.count(line => unicode.display_width(line) == 79) != 14 {
+    panic("her card is out of line")
+  }
+}
+
+fn play_widest(port: net.Port) {
+  var families = List<List<Player>>()
+  for at in 0..kitchen_count {
+    families.push(gather(port, 2 * kitchen_count + at, is_wide: true))
+  }
+
+  for loaf in 2..=12 {
+    for edit family in families { play_turn(edit family, loaf, "🍞") }
+  }
+
+  for edit family in families {
+    // The first player leaves once everyone has compared, and the last one bakes the last loaf.
+    _ = family[0].read_until("loaf 13 of 13.")
+    family[0].send("quit")
+    _ = family[5].read_until("home.")
+    family[5].send("change honey 10\nchange honey 30")
+    for edit player in family[1..] {
+      _ = player.read_until("The Sundays have run out")
+      check_wide_page(player.read_until("To play again"))
+    }
+
+    var returning = Player { socket: net.connect("127.0.0.1", port) }
+    returning.send(family[0].rejoin_line)
+    _ = returning.read_until("That game is over.")
+    check_wide_page(returning.read_until("Type: join"))
+  }
+}
+
 fn main() {
   program = Env.get("PROGRAM") else panic("PROGRAM isn't set")
   port = settings.port("PORT") else panic("PORT isn't set")
@@ -138,6 +189,7 @@ fn main() {
   }
 
   play_with_relatives(port)
+  play_widest(port)
 
   // On Windows, :term is a kill.
   stopped = exec.stop(server, :term, 10s)

@@ -117,6 +117,9 @@ Seats:
 - A `join` only throws a game away if it comes with the server's warning about that kitchen, from a
   time when the game was already abandoned. That a warning only serves its own connection's next
   `join` is only tested.
+- A game that ends leaves its last page for the keys of just those who are away. While that page is
+  kept, a `rejoin` with its kitchen and one of those keys gets it, and changes nothing. No other
+  `rejoin` gets such a page. That each is kept until 1,000 more follow it is only tested.
 
 Calling a game off:
 - A game is called off exactly when a player types `stop` and everyone else who is connected has
@@ -154,7 +157,7 @@ Secrets (src/proofs/secrets.stet):
   card, your own memory and tastes, the diary's comparisons and letters, and that no loaf has won
   yet. The server adds nothing to those, even in a score or a refusal, though other players may.
 - The line with your key is only for you. Nothing else that the server says gives a key away, even at
-  the end, except whether a key that's tried opens a seat.
+  the end, except whether a key that's tried opens a seat or a missed last page.
 - The last page only comes out for a winning loaf, the last loaf, or a `stop` that everyone who is
   connected has agreed to.
 
@@ -182,6 +185,7 @@ changes nothing and ends its connection.
 - That a refusal goes only to the player who asked.
 - That names differ by more than what can't be seen, and that a player's words fit the screen and
   never begin a row of it. That the `rejoin` line comes on one row, whatever the kitchen's name.
+- The limits on names and remarks, which are tried with each character in turn.
 - Reading commands, the name on table talk, whose seat a dropped connection leaves, that a game
   never waits for someone who is away, how long games and connections are kept, and 600 players at
   once.

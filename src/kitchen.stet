@@ -381,6 +381,16 @@ pub fn Kitchen.act(
       was.seats
     }
 
+  // The last page is left for the keys of those who are away at the end, and for no others.
+  claim if succeeds {
+    every key: Text {
+      has_missed = was.has_game()
+        and not @has_game()
+        and any seat in was.seats { seat.client is none and seat.key == key }
+      result?.page_for(key) == if has_missed { @last_page } else { none }
+    }
+  }
+
   keys = @seats.filter(seat => seat.client is none).map(seat => seat.key)
   had_game = @has_game()
   @carry_out(edit mail, client, action, now, seed)

@@ -51,6 +51,23 @@ spec fn State.has_same_kitchens_as(self, other: State, but: Text?) -> Bool {
   }
 }
 
+// Whether a game in this kitchen left this page for this key.
+spec fn State.has_kept(self, kitchen_name: Str, key: Str, page: Text) -> Bool {
+  any at in 0..@missed.size() {
+    @missed.get(at) is some((name, ending))
+      and name == kitchen_name
+      and ending.page_for(key) == page
+  }
+}
+
+spec fn State.has_missed(self, kitchen_name: Str, key: Str) -> Bool {
+  any at in 0..@missed.size() {
+    @missed.get(at) is some((name, ending))
+      and name == kitchen_name
+      and ending.page_for(key) is not none
+  }
+}
+
 pub type Refusal = already_seated | not_seated | no_such_kitchen | long_kitchen_name
 
 pub Refusal is Shown {
@@ -211,6 +228,17 @@ pub fn State.rejoin(
     any Kitchen.rejoin(_, written, _, _, _) returned _ { mail == written }
   }
 
+  // A kept page is always shown to its keys, and only to them, and it changes nothing.
+  spec was = old self
+  claim if was.has_missed(kitchen_name, key) {
+    succeeds
+      and result is some(page)
+      and was.has_kept(kitchen_name, key, page)
+      and identical(self, was)
+  } else {
+    fails or result is none
+  }
+
   if @missed_page(kitchen_name, key) is some(page) { return page }
   if @clients.at(client).kitchen is not none { fail Refusal.already_seated }
   edit joined = @kitchens.get_to_edit(kitchen_name) else fail Refusal.no_such_kitchen
@@ -260,6 +288,11 @@ pub fn State.act(edit self, edit tx: Tx, client: ClientId, action: Action) {
   claim (old self).has_same_kitchens_as(self, but: (old self).clients.get(client)?.kitchen)
   claim before State.deliver(_, _, mail) {
     any Kitchen.act(_, written, _, _, _, _) returned _ { mail == written }
+  }
+
+  // Only what the kitchen left is kept, and under that kitchen's name.
+  claim before State.keep(_, kept_as, ending) {
+    Kitchen.act returned some(ending) and (old self).clients.get(client)?.kitchen == kept_as
   }
 
   name = @clients.at(client).kitchen else fail Refusal.not_seated

@@ -391,12 +391,30 @@ pub fn Kitchen.act(
     }
   }
 
-  keys = @seats.filter(seat => seat.client is none).map(seat => seat.key)
-  had_game = @has_game()
+  absent = @absent_keys()
   @carry_out(edit mail, client, action, now, seed)
   if moves_the_game(action) { @move_on(edit mail, now) }
+  @ending_for(absent)
+}
 
-  if keys.is_empty() or not had_game or @has_game() { return none }
+// Returns the keys of the players who are away from a game.
+fn Kitchen.absent_keys(self) -> List<Text> {
+  claim every key: Text {
+    result.has(key)
+      == (@has_game() and any seat in @seats { seat.client is none and seat.key == key })
+  }
+
+  if not @has_game() { return [] }
+  @seats.filter(seat => seat.client is none).map(seat => seat.key)
+}
+
+// Returns what the players with these keys have missed, if their game has just ended.
+fn Kitchen.ending_for(self, keys: [Text]) -> MissedEnding? {
+  claim every key: Text {
+    result?.page_for(key) == if keys.has(key) and not @has_game() { @last_page } else { none }
+  }
+
+  if keys.is_empty() or @has_game() { return none }
   MissedEnding { keys, page: @last_page else panic("the game left no last page") }
 }
 

@@ -32,7 +32,8 @@ pub type Kitchen {
   waiting_since: MonotonicTime = MonotonicTime.distant_past(),  // when the game last moved on
   stop_requests: List<ClientId> = [],  // who has asked to call off the game
   last_left_at: MonotonicTime = MonotonicTime.distant_past(),
-  last_page: Text? = none,  // of the latest game that ended
+  last_page: Text? = none,       // of the latest game that ended
+  absent_keys: List<Text> = [],  // of the players who were away when it did
 }
   // There's a memory for each seat, and for each relative.
   claim if @game is some(played) {
@@ -126,6 +127,12 @@ pub fn Kitchen.has_game(self) -> Bool { @game is not none }
 
 pub fn Kitchen.is_abandoned(self, now: MonotonicTime) -> Bool {
   @is_empty() and now - @last_left_at >= hold_time
+}
+
+// Returns none unless someone was away when the latest game ended.
+pub fn Kitchen.missed_ending(self) -> MissedEnding? {
+  if @absent_keys.is_empty() { return none }
+  MissedEnding { keys: @absent_keys, page: try @last_page }
 }
 
 pub fn Kitchen.join(edit self, edit mail: Mail, client: ClientId, name: Str, key: Str) {
@@ -228,6 +235,10 @@ pub fn Kitchen.leave(edit self, edit mail: Mail, client: ClientId, now: Monotoni
         }
   }
 
+  claim every other: ClientId {
+    @has_client(other) == (was.has_client(other) and other != client)
+  }
+
   // Leaving never ends a game, even if everyone else has asked to stop.
   claim @has_same_requests_as(was, gone: client)
   claim @relatives == was.relatives
@@ -249,8 +260,7 @@ fn Kitchen.give_up_seat(edit self, edit mail: Mail, client: ClientId, now: Monot
   @announce(edit mail, "{@seats[player].name} goes home.")
 }
 
-// The seed deals the puzzle, if the action starts a game. If it ends one while players are away,
-// this returns what they missed.
+// The seed deals the puzzle, if the action starts a game.
 pub fn Kitchen.act(
   edit self,
   edit mail: Mail,
@@ -258,7 +268,7 @@ pub fn Kitchen.act(
   action: Action,
   now: MonotonicTime,
   seed: Int,
-) -> MissedEnding? {
+) {
   spec was = old self
 
   // A turn is only taken from the baker's own connection, and with the change that they asked for.
@@ -381,41 +391,8 @@ pub fn Kitchen.act(
       was.seats
     }
 
-  // The last page is left for the keys of those who are away at the end, and for no others.
-  claim if succeeds {
-    every key: Text {
-      has_missed = was.has_game()
-        and not @has_game()
-        and any seat in was.seats { seat.client is none and seat.key == key }
-      result?.page_for(key) == if has_missed { @last_page } else { none }
-    }
-  }
-
-  absent = @absent_keys()
   @carry_out(edit mail, client, action, now, seed)
   if moves_the_game(action) { @move_on(edit mail, now) }
-  @ending_for(absent)
-}
-
-// Returns the keys of the players who are away from a game.
-fn Kitchen.absent_keys(self) -> List<Text> {
-  claim every key: Text {
-    result.has(key)
-      == (@has_game() and any seat in @seats { seat.client is none and seat.key == key })
-  }
-
-  if not @has_game() { return [] }
-  @seats.filter(seat => seat.client is none).map(seat => seat.key)
-}
-
-// Returns what the players with these keys have missed, if their game has just ended.
-fn Kitchen.ending_for(self, keys: [Text]) -> MissedEnding? {
-  claim every key: Text {
-    result?.page_for(key) == if keys.has(key) and not @has_game() { @last_page } else { none }
-  }
-
-  if keys.is_empty() or @has_game() { return none }
-  MissedEnding { keys, page: @last_page else panic("the game left no last page") }
 }
 
 fn moves_the_game(action: Action) -> Bool {
@@ -806,9 +783,16 @@ fn Kitchen.finish(edit self, edit mail: Mail, outcome: Outcome) {
   // The last page is of this kitchen's game.
   claim @last_page == diary.last_page((old self).playing(), (old self).names())
 
+  // It's left for the keys of those who are away, and for no others.
+  claim every key: Text {
+    was_away = any seat in old @seats { seat.client is none and seat.key == key }
+    @missed_ending()?.page_for(key) == if was_away { @last_page } else { none }
+  }
+
   page = diary.last_page(@playing(), @names())
   @announce(edit mail, farewell(outcome, @seats[0].name, page))
   @last_page = page
+  @absent_keys = @seats.filter(seat => seat.client is none).map(seat => seat.key)
   @game = none
   @stop_requests.clear()
   @seats.retain(seat => seat.client is not none)

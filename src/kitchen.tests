@@ -38,7 +38,7 @@ fn Scene.file_mail(edit self) {
 
 fn Scene.act(edit self, player: Int, action: Action) {
   @file_mail()
-  _ = @kitchen.act(edit @mail, ClientId(player), action, @now, @deal_seed)
+  @kitchen.act(edit @mail, ClientId(player), action, @now, @deal_seed)
 }
 
 fn Scene.leave(edit self, player: Int) {
@@ -121,14 +121,11 @@ test "a family that wins can play again" {
 
 test "a win leaves its last page for the player who was away, and for nobody else" {
   var scene = Scene(3)
-  goal = puzzle.deal(seed, 3).original
   scene.leave(2)
-  scene.bake_toward(goal.changed(:kneading, -1))
-
-  winning = Action.change(:kneading, goal.notch(:kneading))
-  baker = ClientId(scene.kitchen.playing().baker)
-  missed = scene.kitchen.act(edit scene.mail, baker, winning, scene.now, seed) else panic("no page")
+  scene.bake_toward(puzzle.deal(seed, 3).original)
   expect scene.heard(0).contains("You have won.")
+
+  missed = scene.kitchen.missed_ending() else panic("no page was left")
   scene.act(0, :show_diary)
   expect [0, 1, 2].map(player => missed.page_for(scene.key(player))) == [none, none, scene.heard(0)]
 }

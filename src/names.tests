@@ -18,7 +18,7 @@ fn can_invite(host: Str, names: [Str]) -> Bool {
   family.join(edit sent, ClientId(0), name, "key")
   for typed in names {
     some(:act(action)) = (command.parse("invite {typed}") catch _ { none }) else return false
-    _ = family.act(edit sent, ClientId(0), action, Clock.monotonic(), 0) catch _ { return false }
+    family.act(edit sent, ClientId(0), action, Clock.monotonic(), 0) catch _ { return false }
   }
 
   true

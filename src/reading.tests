@@ -266,7 +266,7 @@ fn Family.leave(edit self, player: Int) {
 
 fn Family.act(edit self, player: Int, action: Action, seed: Int = 0) {
   @mail = Mail()
-  _ = @kitchen.act(edit @mail, @clients[@names[player]], action, Clock.monotonic(), seed)
+  @kitchen.act(edit @mail, @clients[@names[player]], action, Clock.monotonic(), seed)
 }
 
 fn Family.invite(edit self, name: Str) {

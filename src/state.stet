@@ -132,6 +132,10 @@ pub fn State.disconnect(edit self, edit tx: Tx, client: ClientId) {
 
   var mail = Mail()
   @kitchens.at_to_edit(name).leave(edit mail, client, Clock.monotonic())
+  prove every other: ClientId {
+    @kitchens.at(name).has_client(other) == (@clients.get(other)?.kitchen == name)
+  }
+
   if @kitchens.at(name).is_empty() { @desert(name) }
   @deliver(edit tx, mail)
 }
@@ -290,17 +294,25 @@ pub fn State.act(edit self, edit tx: Tx, client: ClientId, action: Action) {
     any Kitchen.act(_, written, _, _, _, _) returned _ { mail == written }
   }
 
-  // Only what the kitchen left is kept, and under that kitchen's name.
-  claim before State.keep(_, kept_as, ending) {
-    Kitchen.act returned some(ending) and (old self).clients.get(client)?.kitchen == kept_as
+  // An ending is only kept as its game ends, and under its own kitchen's name.
+  claim before State.keep(state, kept_as, ending) {
+    (old self).kitchens.get(kept_as)?.has_game() == true
+      and state.kitchens.get(kept_as) is some(after)
+      and not after.has_game()
+      and after.missed_ending() == ending
   }
 
   name = @clients.at(client).kitchen else fail Refusal.not_seated
 
   var mail = Mail()
   seed = Random.below(Int.max_value())
-  missed = @kitchens.at_to_edit(name).act(edit mail, client, action, Clock.monotonic(), seed)
-  if missed is some(ending) { @keep(name, ending) }
+  edit joined = @kitchens.at_to_edit(name)
+  had_game = joined.has_game()
+  joined.act(edit mail, client, action, Clock.monotonic(), seed)
+  if had_game and not joined.has_game() and joined.missed_ending() is some(ending) {
+    @keep(name, ending)
+  }
+
   @deliver(edit tx, mail)
 }
 

@@ -199,7 +199,7 @@ fn acted(take kitchen: Kitchen, request: Request, seed: Int) -> Run {
 
   _ = carried_out(kitchen, request, seed)  // This names the halfway point, for the claims above.
   var mail = Mail()
-  _ = kitchen.act(edit mail, request.client, request.action, request.now, seed) catch refusal {
+  kitchen.act(edit mail, request.client, request.action, request.now, seed) catch refusal {
     return Run { kitchen, mail, refusal: "{refusal}" }
   }
 

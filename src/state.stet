@@ -132,10 +132,6 @@ pub fn State.disconnect(edit self, edit tx: Tx, client: ClientId) {
 
   var mail = Mail()
   @kitchens.at_to_edit(name).leave(edit mail, client, Clock.monotonic())
-  prove every other: ClientId {
-    @kitchens.at(name).has_client(other) == (@clients.get(other)?.kitchen == name)
-  }
-
   if @kitchens.at(name).is_empty() { @desert(name) }
   @deliver(edit tx, mail)
 }

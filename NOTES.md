@@ -1,7 +1,10 @@
 # Notes
 
 ## Open questions
-None.
+- Should a kitchen be found by any spelling that passes for its name? Only its case is ignored, as
+  before. So a family that types علی‌رضا with and without its non-joiner ends up in two kitchens.
+- Should the Arabic ١ and the Persian ۱, which look alike, make the same name? They don't, just as a
+  Latin and a Cyrillic A don't.
 
 ## Rules that must always hold
 1. The same recipe always bakes the same loaf, and every change affects several qualities.

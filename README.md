@@ -32,7 +32,7 @@ lose or call it off, the game ends with your baking diary beside her original ca
 
 The diary keeps score. Once every player has compared a loaf, it says how many memories that loaf
 satisfies, as in `Just like hers for 2 of 3.`, and it ends by naming the best loaf so far. On the
-last page, every loaf has its score.
+last page, every loaf has its exact score.
 
 | Command | What it does |
 |-|-|
@@ -119,7 +119,7 @@ Seats:
   `join` is only tested.
 - A game that ends leaves its last page for the keys of just those who are away. While that page is
   kept, a `rejoin` with its kitchen and one of those keys gets it, and changes nothing. No other
-  `rejoin` gets such a page. That each is kept until 1,000 more follow it is only tested.
+  `rejoin` gets such a page. That the server keeps each, until 1,000 more follow, is only tested.
 
 Calling a game off:
 - A game is called off exactly when a player types `stop` and everyone else who is connected has
@@ -147,10 +147,11 @@ Scores:
 - During a game, a loaf has no score until every player has compared it, and has an exact one once
   the whole family has. For the last page, every loaf has an exact one.
 - The best loaf has the highest number in that diary, and is the latest of equals. There is one
-  exactly when some number is above 0. No loaf that every player has compared has been found just
-  like hers by more of the family. During a game, a loaf without an exact score may still be better.
-- All of that is about working the scores out. That they're printed, each under its own loaf and out
-  of the right number, is only tested.
+  exactly when some number is above 0. If every player has compared a loaf, those who have found it
+  just like hers never outnumber the best loaf's score. During a game, a loaf without an exact score
+  may still be better.
+- All of that is about working the scores out. That they're printed, each under its own loaf, out
+  of the right number and with any "at least", is only tested.
 
 Secrets (src/proofs/secrets.stet):
 - Until the game ends, your only clues to the smudged amounts and to anyone else's memory are the

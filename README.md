@@ -20,7 +20,8 @@ memory, so they end when the server stops.
 
 Agree on a name for your kitchen. One player types `join novak Ann`, another `join novak Ben`, and
 when everyone is there, anyone types `start`. You all see the card and some baking tips, and only
-you see the lines marked `(only you)`. Then, for each loaf:
+you see the lines marked `(only you)`. Loaf 1 is the widower's best guess at the card. Then, for each
+new loaf:
 
 1. The baker changes one ingredient or timing, as in `change rye 50`. That affects several qualities.
 2. Everyone tastes the loaf in private: `(only you) Loaf 2 is a little too dry.`
@@ -83,6 +84,16 @@ A score counts the relatives too, but never gives away what they haven't written
 a loaf's score is only exact once each of them has written about it, or all but one of the family
 have found it just like hers. Until then, the diary counts those who have, if there are any:
 `Just like hers for at least 2 of 4.` The best so far goes by the numbers shown, of either kind.
+
+## Limits
+
+- A kitchen is found by its spelling, ignoring only case. Typed with and without a non-joiner, it's
+  two kitchens.
+- Look-alikes from different scripts, such as the Arabic and Persian digits, make different names.
+- Case follows Unicode's default pairs, so Işık and ışık differ.
+- A terminal that draws emoji wider than Unicode says may wrap a row itself, so a player's words can
+  then begin one.
+- No last page is kept for a player whose connection died unnoticed before the end.
 
 ## How far it's checked
 

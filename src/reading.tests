@@ -143,7 +143,7 @@ fn Record.score(self, loaf: Int) -> Int {
   List.filled_by(@names.size, member => @excess(member, loaf)).count(excess => excess.abs() <= 3)
 }
 
-// Whether a loaf's exact score is due during the game, by the rules in NOTES.md.
+// Whether a loaf's exact score is due during the game, by the rules in README.md.
 fn Record.is_scored(self, loaf: Int) -> Bool {
   family = List.filled_by(@names.size, member => member)
   match family.filter(member => not @compared.has((loaf, member)))[..] {

@@ -1039,3 +1039,98 @@ test "each game is dealt afresh, so one game's ending doesn't give away the next
     expect cards.size == 4
   })
 }
+
+test "whoever joins again goes to the end of the table, ahead of the relatives" with scenarios {
+  with_server(() => {
+    gather("novak", ["Ann", "Ben", "Cy"])
+    _ = send("Ann", "invite Vera\nquit\n")
+    close("Ann")
+    connect(["Ann"])
+    family = "Ben (her husband), Cy (her daughter), Ann (her son), Vera (by post)"
+    expect send("Ann", "join novak Ann\n").starts_with("Ann comes in. In the kitchen: {family}.\n")
+
+    opening = send("Ann", "start\n")
+    expect opening.contains("\nBen baked loaf 1 alone") and opening.ends_with("It's Ben's turn.\n")
+  })
+}
+
+test "a kitchen is found by its spelling, ignoring only Unicode's pairs of cases" with scenarios {
+  (anns, bens) = each(("Işık", "ışık"), ("علی\u{200c}رضا", "علیرضا"), ("novak", "ｎｏｖａｋ"))
+  with_server(() => {
+    gather(anns, ["Ann"])
+    expect send("Ben", "join {bens} Ben\n").contains("In the kitchen: Ben (her husband).\n")
+    expect receive("Ann") == ""
+  })
+}
+
+test "look-alike digits from different scripts make different names" with scenarios {
+  with_server(() => {
+    gather("novak", ["Ali\u{661}"])
+    expect send("other", "join novak Ali\u{6f1}\n")
+      .contains("In the kitchen: Ali\u{661} (her husband), Ali\u{6f1} (her daughter).\n")
+  })
+}
+
+test "a player who saw the ending gets their seat back from their `rejoin` line" with scenarios {
+  with_server(() => {
+    key = start_game()
+    for name in ["Ann", "Ben"] { _ = send(name, "stop\n") }
+    _ = receive("Ann")
+    page = send("Ben", "diary\n")
+
+    connect(["phone"])
+    expect send("phone", "rejoin novak {key}\n") == "Ann is back.\n"
+    expect receive("Ben") == "Ann is back.\n"
+    expect receive("Ann") == "You've rejoined from somewhere else. Goodbye.\n"
+    expect send("phone", "diary\n") == page and page.contains("MARTA'S SUNDAY BREAD")
+    for line in ["card\n", "memory\n"] {
+      expect send("phone", line) == "Sorry, the baking hasn't begun. Type: start\n"
+    }
+  })
+}
+
+test "each of a player's old keys shows its own game's ending, even during another" with scenarios {
+  with_server(() => {
+    (_, first_key) = start_game_and_drop_ben()
+    _ = send("Ann", "stop\n")
+    first_page = send("Ann", "diary\n")
+    expect first_page.contains("Loaf 1.") and not first_page.contains("Loaf 2.")
+
+    second_key = key_in(send("Ben", "join novak Ben\n"))
+    _ = send("Ann", "start\n")
+    _ = receive("Ben")
+    card = send("Ben", "card\n")
+    expect send("Ben", "rejoin novak {first_key}\n") == game_over(first_page)
+    expect receive("Ann") == "" and send("Ben", "card\n") == card
+
+    close("Ben")
+    _ = send("Ann", "change honey 10\nchange honey 30\nstop\n")
+    second_page = send("Ann", "diary\n")
+    expect second_page.contains("Loaf 2.") and not second_page.contains("Loaf 3.")
+    connect(["Ben"])
+    expect send("Ben", "rejoin novak {first_key}\n") == game_over(first_page)
+    expect send("Ben", "rejoin novak {second_key}\n") == game_over(second_page)
+  })
+}
+
+test "the last page keeps its own game's relatives, whoever is invited afterward" with scenarios {
+  with_server(() => {
+    gather("novak", ["Ann"])
+    _ = send("Ann", "invite Vera\nstart\nstop\n")
+    page = send("Ann", "diary\n")
+    expect send("Ann", "uninvite Vera\ninvite Otto\n").ends_with("(her husband), Otto (by post).\n")
+    expect send("Ann", "diary\n") == page
+    expect page.contains("Vera, the ") and not page.contains("Otto")
+  })
+}
+
+test "a line has up to 512 bytes, and its spacing and its verb's case don't matter" with scenarios {
+  with_server(() => {
+    gather("novak", ["Ann"])
+    longest = "x".repeat(508)
+    expect send("Ann", "say {longest}\n").replace(" ", "") == "Annsays:{longest}\n"
+    expect send("Ann", "say {longest}x\n") == "Sorry, that line is too long.\n"
+    expect send("Ann", "  \t \n") == ""
+    expect send("Ann", "SAY  hello \t there\r\n") == "Ann says: hello there\n"
+  })
+}

@@ -12,11 +12,6 @@ import ./puzzle { FamilySize }
 import ./recipe { Item, Notch }
 import ./wording
 
-// The seats are given out in this order.
-const roles: List<Text> = [
-  "her husband", "her daughter", "her son", "her granddaughter", "her brother", "her sister",
-]
-
 const patience = 2m   // How long the family waits for a player before anyone may skip them.
 const hold_time = 1h  // How long a game that everyone has left keeps its kitchen's name.
 
@@ -146,8 +141,8 @@ pub fn Kitchen.join(edit self, edit mail: Mail, client: ClientId, name: Str, key
   check_room(@names(), name)
 
   @seats.push(Seat { name, key, client })
-  @announce(edit mail, "{name} comes in. In the kitchen: {@family()}.")
-  mail.send(client, "When everyone is here, any of you can type: start")
+  @announce(edit mail, wording.comes_in(name, @family()))
+  mail.send(client, wording.call_to_start)
 }
 
 // Fails unless a family with these names can take in one more, as a player or as a relative.
@@ -257,7 +252,7 @@ fn Kitchen.give_up_seat(edit self, edit mail: Mail, client: ClientId, now: Monot
   @seats[player].client = none
   @stop_requests.retain(asker => asker != client)
   @last_left_at = now
-  @announce(edit mail, "{@seats[player].name} goes home.")
+  @announce(edit mail, wording.goes_home(@seats[player].name))
 }
 
 // The seed deals the puzzle, if the action starts a game.
@@ -415,7 +410,7 @@ fn Kitchen.carry_out(
   if @game is none and needs_game(action) { fail Refusal.not_started }
 
   match action {
-    :say(words) => @announce(edit mail, "{@seats[player].name} says: {words}")
+    :say(words) => @announce(edit mail, wording.says(@seats[player].name, words))
     :invite(name) => @invite(edit mail, player, name)
     :uninvite(name) => @uninvite(edit mail, player, name)
     :start => @start(edit mail, seed)
@@ -434,9 +429,9 @@ fn Kitchen.playing(self) -> edit Game { @game else panic("no game is being playe
 
 fn Kitchen.card_page(self) -> Text { pages.smudged_card(@playing().card(), @playing().diary) }
 
-fn Kitchen.recap(self) -> Text {
-  "\n{diary.entries(@playing().diary, @names(), @seats.size)}\n\n{@card_page()}\n"
-}
+fn Kitchen.diary_so_far(self) -> Text { diary.entries(@playing().diary, @names(), @seats.size) }
+
+fn Kitchen.recap(self) -> Text { "\n{@diary_so_far()}\n\n{@card_page()}\n" }
 
 fn Kitchen.welcome_back(self, edit mail: Mail, client: ClientId, player: Size) {
   claim every reader: ClientId {
@@ -477,23 +472,18 @@ fn Kitchen.tell_of_loaf(self, edit mail: Mail, baker: Size, item: Item) {
     mail.texts_for(client)
       == (old mail).texts_for(client)
         + if @player_at(client) is some(player) {
-          [news(@seats[baker].name, item, @playing().diary), @taste(player)]
+          [wording.bakes(@seats[baker].name, item, @playing().diary), @taste(player)]
         } else {
           []
         }
   }
 
-  @announce(edit mail, news(@seats[baker].name, item, @playing().diary))
+  @announce(edit mail, wording.bakes(@seats[baker].name, item, @playing().diary))
   @tell_each(edit mail, List.filled_by(@seats.size, player => @taste(player)))
 }
 
-fn news(baker: Str, item: Item, loaves: [Entry]) -> Text {
-  change = wording.change(item, loaves[loaves.size - 2].recipe, loaves[loaves.size - 1].recipe)
-  "\n{baker} changes {change}, and bakes loaf {loaves.size}."
-}
-
 fn Kitchen.diary_page(self) -> Text {
-  if @game is some(played) { return diary.entries(played.diary, @names(), @seats.size) }
+  if @has_game() { return @diary_so_far() }
   @last_page else fail Refusal.not_started
 }
 
@@ -502,14 +492,14 @@ fn Kitchen.invite(edit self, edit mail: Mail, player: Size, name: Str) {
   check_room(@names(), name)
 
   @relatives.push(name)
-  @announce(edit mail, "{@seats[player].name} invites {name}. In the kitchen: {@family()}.")
+  @announce(edit mail, wording.invites(@seats[player].name, name, @family()))
 }
 
 fn Kitchen.uninvite(edit self, edit mail: Mail, player: Size, typed: Str) {
   if @has_game() { fail Refusal.already_started }
 
   name = @relatives.remove(find_name(@relatives, typed) else fail Refusal.no_such_relative)
-  @announce(edit mail, "{@seats[player].name} uninvites {name}. In the kitchen: {@family()}.")
+  @announce(edit mail, wording.uninvites(@seats[player].name, name, @family()))
 }
 
 fn Kitchen.start(edit self, edit mail: Mail, seed: Int) {
@@ -518,14 +508,14 @@ fn Kitchen.start(edit self, edit mail: Mail, seed: Int) {
     letters: [Text] = if @relatives.is_empty() {
       []
     } else {
-      [first_letters(@names(), @playing().latest())]
+      [wording.first_letters(@names(), @playing().latest())]
     }
 
     every client: ClientId {
       mail.texts_for(client)
         == (old mail).texts_for(client)
           + if @player_at(client) is some(player) {
-            [@opening(), @notes(player)] + letters
+            [wording.opening(@seats[0].name, @card_page(), pages.tips()), @notes(player)] + letters
           } else {
             []
           }
@@ -536,29 +526,11 @@ fn Kitchen.start(edit self, edit mail: Mail, seed: Int) {
   family_size = FamilySize.of(@seats.size + @relatives.size) else fail Refusal.too_few_players
   @game = Game(puzzle.deal(seed, family_size), @relatives.size)
 
-  @announce(edit mail, @opening())
+  @announce(edit mail, wording.opening(@seats[0].name, @card_page(), pages.tips()))
   @tell_notes(edit mail)
   if not @relatives.is_empty() {
-    @announce(edit mail, first_letters(@names(), @playing().latest()))
+    @announce(edit mail, wording.first_letters(@names(), @playing().latest()))
   }
-}
-
-fn Kitchen.opening(self) -> Text {
-  """
-
-    {@seats[0].name} baked loaf 1 alone, guessing at the smudges (~~~). It wasn't hers.
-    Now you have {game.sundays} Sundays together, with {game.loaves_per_sunday} loaves on each, to bake one that
-    satisfies every memory. Whatever you can read on the card is true.
-
-    {@card_page()}
-
-    {pages.tips()}
-
-    """
-}
-
-fn first_letters(names: [Text], first: Entry) -> Text {
-  first.first_letters.map(letter => wording.first_letter(names, letter)).join("\n")
 }
 
 fn Kitchen.change(edit self, edit mail: Mail, baker: Size, item: Item, notch: Notch) {
@@ -580,7 +552,7 @@ fn Kitchen.serve(edit self, edit mail: Mail) {
 
 fn Kitchen.compare(edit self, edit mail: Mail, player: Size, earlier: Int, words: Str) {
   remark = @playing().compare(player, earlier, words)
-  @announce(edit mail, "{@seats[player].name}: It's {wording.remark(remark)}")
+  @announce(edit mail, wording.compares(@seats[player].name, remark))
 }
 
 fn Kitchen.ask(edit self, edit mail: Mail, player: Size, typed: Str, earlier: Int) {
@@ -610,19 +582,16 @@ fn Kitchen.skip(edit self, edit mail: Mail, player: Size, now: MonotonicTime) {
   claim if succeeds {
     words =
       sent_words(was.names(), @playing().latest().remarks[was.playing().latest().remarks.size..])
-    @has_announced(old mail, mail, [was.impatience(player)] + words)
+    notice = wording.skips(was.seats[player].name, was.names(), was.awaited())
+    @has_announced(old mail, mail, [notice] + words)
   }
 
   waited = now - @waiting_since
   if waited < patience { fail Refusal.too_soon(patience - waited) }
 
-  @announce(edit mail, @impatience(player))
+  @announce(edit mail, wording.skips(@seats[player].name, @names(), @awaited()))
   tasters = @playing().tasters()
   if tasters.is_empty() { @playing().pass_turn() } else { @compare_for(edit mail, tasters) }
-}
-
-fn Kitchen.impatience(self, player: Size) -> Text {
-  "{@seats[player].name} won't wait any longer for {listed(@names(), @awaited())}."
 }
 
 // Calls off the game, if nobody who is here has yet to agree.
@@ -636,9 +605,9 @@ fn Kitchen.ask_to_stop(edit self, edit mail: Mail, client: ClientId) {
   claim if succeeds {
     asking = wording.asks_to_stop(was.seats[was.seat_of(client)].name)
     answer = if @has_game() {
-      wording.yet_to_agree(listed(@names(), @holdouts()))
+      wording.yet_to_agree(@names(), @holdouts())
     } else {
-      farewell(:called_off, was.seats[0].name, @last_page else "")
+      wording.ending(:called_off, was.seats[0].name, @last_page else "")
     }
 
     was.has_announced(old mail, mail, [asking, answer])
@@ -652,7 +621,7 @@ fn Kitchen.ask_to_stop(edit self, edit mail: Mail, client: ClientId) {
     @playing().call_off()
     @finish(edit mail, :called_off)
   } else {
-    @announce(edit mail, wording.yet_to_agree(listed(@names(), holdouts)))
+    @announce(edit mail, wording.yet_to_agree(@names(), holdouts))
   }
 }
 
@@ -741,12 +710,8 @@ fn Kitchen.compare_for(edit self, edit mail: Mail, tasters: [Size]) {
     )
 
     remark = @playing().compare(taster, previous, "") catch _ { panic("no comparison was due") }
-    @announce(edit mail, sent_word(@names(), remark))
+    @announce(edit mail, wording.sends_word(@names(), remark))
   }
-}
-
-fn sent_word(names: [Text], said: Remark) -> Text {
-  "{names[said.speaker]} sends word: It's {wording.remark(said)}"
 }
 
 fn Kitchen.prompt(self, player: Size) -> Text { @with_whom_to_ask(@call_to(player)) }
@@ -755,7 +720,7 @@ fn Kitchen.prompt(self, player: Size) -> Text { @with_whom_to_ask(@call_to(playe
 fn Kitchen.with_whom_to_ask(self, call: Str) -> Text {
   relatives = @playing().correspondents()
   if relatives.is_empty() { return call }
-  "{call}\n{wording.call_to_ask(listed(@names(), relatives), @playing().diary.size)}"
+  "{call}\n{wording.call_to_ask(@names(), relatives, @playing().diary.size)}"
 }
 
 // Tells a player what the game is waiting for.
@@ -763,17 +728,10 @@ fn Kitchen.call_to(self, player: Size) -> Text {
   played = @playing()
   if played.owes_comparison(player) { return wording.call_to_compare(played.diary.size) }
 
-  awaited = listed(@names(), @awaited())
-  if not played.tasters().is_empty() { return "Waiting for a comparison from {awaited}." }
-
-  number = played.diary.size + 1
-  call = if player == played.baker {
-    "Your turn. Type: change ITEM AMOUNT"
-  } else {
-    "It's {awaited}'s turn."
-  }
-
-  "Sunday {game.sunday_of(number)} of {game.sundays}, loaf {number} of {game.max_loaves}. {call}"
+  tasters = played.tasters()
+  if not tasters.is_empty() { return wording.waiting_for(@names(), tasters) }
+  if player == played.baker { return wording.call_to_bake(played.diary.size + 1) }
+  wording.whose_turn(@seats[played.baker].name, played.diary.size + 1)
 }
 
 // Ends the game, and leaves the kitchen ready for another.
@@ -790,16 +748,12 @@ fn Kitchen.finish(edit self, edit mail: Mail, outcome: Outcome) {
   }
 
   page = diary.last_page(@playing(), @names())
-  @announce(edit mail, farewell(outcome, @seats[0].name, page))
+  @announce(edit mail, wording.ending(outcome, @seats[0].name, page))
   @last_page = page
   @absent_keys = @seats.filter(seat => seat.client is none).map(seat => seat.key)
   @game = none
   @stop_requests.clear()
   @seats.retain(seat => seat.client is not none)
-}
-
-fn farewell(outcome: Outcome, widower: Str, page: Str) -> Text {
-  "\n{wording.ending(outcome, widower)}\n\n{page}\n\nTo play again, type: start"
 }
 
 fn Kitchen.seat_of(self, client: ClientId) -> Size {
@@ -817,14 +771,7 @@ fn Kitchen.names(self) -> List<Text> {
   @seats.map(seat => seat.name) + @relatives
 }
 
-fn listed(names: [Text], members: [Size]) -> Text {
-  members.map(member => names[member]).join(", ")
-}
-
-fn Kitchen.family(self) -> Text {
-  players = List.filled_by(@seats.size, player => "{@seats[player].name} ({roles[player]})")
-  (players + @relatives.map(name => "{name} (by post)")).join(", ")
-}
+fn Kitchen.family(self) -> Text { wording.family(@names(), @seats.size) }
 
 fn Kitchen.announce(self, edit mail: Mail, text: Str) {
   claim @has_announced(old mail, mail, [text])

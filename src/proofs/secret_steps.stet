@@ -171,7 +171,6 @@ proof fn starting(
       prove x.kitchen.playing().latest() == y.kitchen.playing().latest()
       prove x.kitchen.seats[0].name == y.kitchen.seats[0].name
       prove x.kitchen.card_page() == y.kitchen.card_page()
-      prove x.kitchen.opening() == y.kitchen.opening()
       prove if x.kitchen.player_at(viewer) is some(at) {
         x.kitchen.notes(at) == y.kitchen.notes(at)
       }

@@ -19,7 +19,7 @@ spec fn Kitchen.share_of(self, texts: [Text], client: ClientId) -> [Text] {
 }
 
 spec fn sent_words(names: [Text], remarks: [Remark]) -> [Text] {
-  remarks.map(said => sent_word(names, said))
+  remarks.map(said => wording.sends_word(names, said))
 }
 
 // Whether everyone is away from `first` up to, but not including, `end`, going round the table.

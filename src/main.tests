@@ -2,33 +2,13 @@
 import tasks
 import unicode
 import server/scenarios { checkpoint, close, send_sigterm, wait, write_bytes }
+import ./testing/clients {
+  bake_a_loaf, call_off, catch_up, game_over, gather, hang_up, key_in, lose_game, receive, send,
+  send_raw, start_game,
+}
 
 fn with_server(scenario: fn()) {
   scenarios.run(main, settings: ["--listen", "127.0.0.1:8090"], scenario)
-}
-
-// Sends text on the named connection, and returns what arrives, with wrapped lines joined again.
-fn send(connection: Str, text: Str) -> Text {
-  write_bytes(connection, text, 200ms).bytes().utf8_lossy().replace("\n    ", " ")
-}
-
-fn receive(connection: Str) -> Text { send(connection, "") }
-
-fn key_in(reply_to_join: Str) -> Text { copy reply_to_join.words().last() else panic("no reply") }
-
-// Starts a game of Ann and Ben, and returns Ann's key.
-fn start_game() -> Text {
-  key = key_in(send("Ann", "join novak Ann\n"))
-  gather("novak", ["Ben"])
-  _ = send("Ann", "start\n")
-  _ = receive("Ben")
-  key
-}
-
-// Connects each player under their own name, and reads all that they've been sent.
-fn gather(kitchen: Str, names: [Str]) {
-  for name in names { _ = send(name, "join {kitchen} {name}\n") }
-  for name in names { _ = receive(name) }
 }
 
 test "a family meets in its kitchen, and no other kitchen hears them" with scenarios {
@@ -93,8 +73,8 @@ test "a name with many marks, a non-joiner or its own digits suits a player, rel
     with scenarios {
   name = each("लक्ष्मीनारायण", "வெங்கடேஸ்வரன்", "राम२", "علی\u{200c}رضا", "कि".repeat(12))
   with_server(() => {
-    connect(["laptop", "phone"])
-    joined = write_bytes("laptop", "join {name} {name}\n", 200ms).bytes().utf8_lossy()
+    catch_up(["laptop", "phone"])
+    joined = send_raw("laptop", "join {name} {name}\n")
     expect joined.starts_with("{name} comes in.")
     line = joined.lines().last()?.strip_prefix("(only you) ") else panic("no whole rejoin line")
     expect send("phone", "{line}\n") == "{name} is back.\n"
@@ -108,7 +88,7 @@ test "a non-joiner or a full-width digit doesn't make a taken name new" with sce
   (seated, typed) = each(("علی\u{200c}رضا", "علیرضا"), ("Ann2", "Ann２"))
   with_server(() => {
     gather("novak", [seated])
-    connect(["Eve"])
+    catch_up(["Eve"])
     expect send("Eve", "join novak {typed}\n")
       == "Sorry, someone in that kitchen already has that name.\n"
   })
@@ -144,20 +124,17 @@ test "two who start at once get one game, and a memory each" with scenarios {
 
 test "two who bake at once use up one turn" with scenarios {
   with_server(() => {
-    _ = start_game()
-
-    // The card may already have one of these amounts, but not both.
-    changes = "change honey 10\nchange honey 30\n"
-    replies = simulate(only: [], () => tasks.map(["Ann", "Ben"], name => send(name, changes)))
+    start_game()
+    replies = simulate(only: [], () => tasks.map(["Ann", "Ben"], name => send(name, bake_a_loaf)))
     expect replies.all(reply => reply.count("Ann changes the honey") == 1)
     expect not send("Ann", "diary\n").contains("Loaf 3")
-    expect send("Ben", changes).contains("Sorry, everyone has to compare this loaf")
+    expect send("Ben", bake_a_loaf).contains("Sorry, everyone has to compare this loaf")
   })
 }
 
 test "a silent baker can be skipped after two minutes, and only once" with scenarios {
   with_server(() => {
-    _ = start_game()
+    start_game()
     wait(110s, jumps: 2)
     expect send("Ben", "skip\n").starts_with("Sorry, give them another ")
     wait(10s, jumps: 2)
@@ -170,7 +147,7 @@ test "a silent baker can be skipped after two minutes, and only once" with scena
 
 test "a family that started too early can call it off, and start again with Cy" with scenarios {
   with_server(() => {
-    _ = start_game()
+    start_game()
     refusal = send("Cy", "join novak Cy\n")
     expect refusal.contains("Sorry, a game is going on")
     expect refusal.ends_with("Its players can also call it off, if they each type: stop\n")
@@ -257,7 +234,7 @@ test "one player and one relative can play" with scenarios {
     opening = send("Ann", "start\n")
     expect opening.count("You remember") == 1 and opening.count("\nVera writes: Loaf 1 is ") == 1
     expect send("Ann", "ask Vera 1\n").starts_with("Sorry, a relative can only compare")
-    turn = send("Ann", "change honey 10\nchange honey 30\ncompare 1\n")
+    turn = send("Ann", "{bake_a_loaf}compare 1\n")
     expect turn.contains("loaf 3 of 13. Your turn.") and not turn.contains("Vera writes")
     expect send("Ann", "invite Zed\nuninvite Vera\n")
       == "Sorry, that kitchen is in the middle of a game.\n".repeat(2)
@@ -270,7 +247,7 @@ test "one player and one relative can play" with scenarios {
 test "players and relatives share six places, and no two have the same name" with scenarios {
   with_server(() => {
     gather("novak", ["Ann"])
-    _ = receive("Ben")  // the welcome
+    catch_up(["Ben"])
     _ = send("Ann", "invite Vera\n")
     taken = "Sorry, someone in that kitchen already has that name.\n"
     expect send("Ann", "invite VERA\ninvite ann\n") == taken.repeat(2)
@@ -332,8 +309,8 @@ test "of a newcomer and an invitation that reach for the last place, one gets it
 // Ann and Ben start a game with Vera and Otto, and bake loaf 2.
 fn bake_with_relatives() {
   gather("novak", ["Ann", "Ben"])
-  _ = send("Ann", "invite Vera\ninvite Otto\nstart\nchange honey 10\nchange honey 30\n")
-  _ = receive("Ben")
+  _ = send("Ann", "invite Vera\ninvite Otto\nstart\n{bake_a_loaf}")
+  catch_up(["Ben"])
 }
 
 test "a refused `ask` uses nothing up, and nobody else hears of it" with scenarios {
@@ -360,32 +337,25 @@ test "two who ask a relative at once get one letter" with scenarios {
   })
 }
 
-// Sends as `send` does, and checks that each row of the reply fits the screen.
-fn send_and_measure(connection: Str, text: Str) -> Text {
-  rows = write_bytes(connection, text, 200ms).bytes().utf8_lossy()
-  expect rows.lines().all(row => unicode.display_width(row) <= 79)
-  rows.replace("\n    ", " ")
-}
-
 test "someone who plays alone and rejoins sees every letter, in rows that fit" with scenarios {
   stem = each("Maximiliane", "家".repeat(11))
   names = ["A", "B", "C", "D", "E"].map(last => "{stem}{last}")
   with_server(() => {
     key = key_in(send("Ann", "join novak Ann\n"))
-    for name in names { _ = send_and_measure("Ann", "invite {name}\n") }
-    _ = send_and_measure("Ann", "start\nchange honey 10\nchange honey 30\nask {names[0]} 1\n")
+    for name in names { _ = send("Ann", "invite {name}\n") }
+    _ = send("Ann", "start\n{bake_a_loaf}ask {names[0]} 1\n")
     close("Ann")
 
-    back = send_and_measure("Ann", "rejoin novak {key}\n")
+    back = send("Ann", "rejoin novak {key}\n")
     expect names.all(name => back.count("{name} writes: Loaf 1 is ") == 1)
     expect back.count(" writes: ") == 6 and back.contains("{names[0]} writes: Loaf 2 is ")
     expect back.count("You remember") == 1 and not back.contains(", the ")
     expect back.contains("You can ask {names[1..].join(", ")} about loaf 2.")
     for at, name in names {
-      expect send_and_measure("Ann", "ask {name} 1\n").starts_with("Sorry, ") == (at == 0)
+      expect send("Ann", "ask {name} 1\n").starts_with("Sorry, ") == (at == 0)
     }
 
-    expect send_and_measure("Ann", "stop\n").count(" writes: ") == 10
+    expect send("Ann", "stop\n").count(" writes: ") == 10
   })
 }
 
@@ -398,15 +368,14 @@ test "six who lose get thirteen scores in rows that fit, and none in their next 
     _ = send(names[0], "start\n")
     for turn in 0..12 {
       if turn > 0 {
-        for name in names { _ = send_and_measure(name, "compare 1\n") }
+        for name in names { _ = send(name, "compare 1\n") }
       }
 
-      // No puzzle can be won with honey alone, and whichever of these is a change goes through.
-      _ = send_and_measure(names[turn % 6], "change honey 10\nchange honey 30\n")
+      _ = send(names[turn % 6], bake_a_loaf)
     }
 
-    ending = send_and_measure(names[0], "")
-    page = send_and_measure(names[0], "diary\n")
+    ending = receive(names[0])
+    page = send(names[0], "diary\n")
     expect ending.contains("The Sundays have run out") and ending.contains(page)
     scores = page.lines().filter_map(row => row.strip_prefix("  Just like hers for "))
     expect scores.size == 13 and scores.all(score => score[1..].starts_with(" of 6."))
@@ -425,19 +394,19 @@ test "a remark of up to 40 characters is accepted and kept whole, however wide" 
     "🍞".repeat(40),
   )
   with_server(() => {
-    _ = start_game()
-    _ = send("Ann", "change honey 10\nchange honey 30\n")
+    start_game()
+    _ = send("Ann", bake_a_loaf)
     for letter in ["あ", "🍞", "x"] {
       expect send("Ann", "compare 1 {letter.repeat(41)}\n")
         == "Sorry, keep it brief: 40 characters at most.\n"
     }
 
     for line in ["compare 1 {remark}\n", "diary\n"] {
-      expect send_and_measure("Ann", line).replace(" ", "").contains("\"{remark}\"")
+      expect send("Ann", line).replace(" ", "").contains("\"{remark}\"")
     }
 
-    for name in ["Ben", "Ann"] { _ = send_and_measure(name, "stop\n") }
-    rows = write_bytes("Ann", "diary\n", 200ms).bytes().utf8_lossy().lines()
+    for name in ["Ben", "Ann"] { _ = send(name, "stop\n") }
+    rows = send_raw("Ann", "diary\n").lines()
     left = rows.map(row => unicode.truncate(row, 50, "")).join("")
     expect left.replace(" ", "").contains("\"{remark}\"")
   })
@@ -445,7 +414,7 @@ test "a remark of up to 40 characters is accepted and kept whole, however wide" 
 
 test "only the key gets a seat back, with its memory" with scenarios {
   with_server(() => {
-    key = start_game()
+    (key, _) = start_game()
     remembered = send("Ann", "memory\n")
     close("Ann")
     expect receive("Ben").starts_with("Ann goes home.\n")
@@ -464,45 +433,21 @@ test "a player who drops out before the game is told how to come back" with scen
     joined = send("Ann", "join novak Ann\n")
     gather("novak", ["Ben"])
     close("Ann")
-    _ = receive("Ann")  // the welcome
+    catch_up(["Ann"])
     expect send("Ann", "rejoin novak {key_in(joined)}\n").contains("Type: join KITCHEN NAME")
     expect send("Ann", "join novak Ann\n").starts_with("Ann comes in.")
     expect joined.contains("If you lose your connection during a game, come back with:")
   })
 }
 
-// Loses a game in which everyone else is away. No puzzle can be won with honey alone.
-fn lose_alone(player: Str) {
-  for _ in 0..6 {
-    _ = send(player, "change honey 10\ncompare 1\nchange honey 30\ncompare 1\n")
-  }
-
-  _ = send(player, "change honey 10\n")  // The first was no change, if the card had that amount.
-  expect send(player, "diary\n").contains("MARTA'S SUNDAY BREAD")
-}
-
-// Starts a game of Ann and Ben, which Ben drops out of, and returns their keys.
-fn start_game_and_drop_ben() -> (Text, Text) {
-  keys = (key_in(send("Ann", "join novak Ann\n")), key_in(send("Ben", "join novak Ben\n")))
-  _ = send("Ann", "start\n")
-  close("Ben")
-  _ = receive("Ann")
-  keys
-}
-
-// What a player who missed the ending is told.
-fn game_over(last_page: Str) -> Text {
-  "That game is over.\n\n{last_page}\nNeed a seat for another game? Type: join KITCHEN NAME\n"
-}
-
 test "a player who missed the ending is shown it, whoever has the kitchen now" with scenarios {
   with_server(() => {
-    (anns, bens) = start_game_and_drop_ben()
-    lose_alone("Ann")
-    told = game_over(send("Ann", "diary\n"))
+    (anns, bens) = start_game()
+    close("Ben")
+    told = game_over(lose_game(["Ann"]))
     close("Ann")
 
-    connect(["Ann", "Ben"])
+    catch_up(["Ann", "Ben"])
     expect send("Ben", "rejoin novak {bens}\n") == told
     expect send("Ben", "diary\n").starts_with("Sorry, you're not in a kitchen yet.")
     expect send("Ann", "rejoin novak {anns}\n").starts_with("Sorry, there's no such kitchen.")
@@ -516,11 +461,11 @@ test "a player who missed the ending is shown it, whoever has the kitchen now" w
 
 test "only the whole key shows a missed ending, and its owner can join again" with scenarios {
   with_server(() => {
-    (_, key) = start_game_and_drop_ben()
-    _ = send("Ann", "stop\n")
-    told = game_over(send("Ann", "diary\n"))
+    (_, key) = start_game()
+    close("Ben")
+    told = game_over(call_off(["Ann"]))
 
-    connect(["Ben"])
+    catch_up(["Ben"])
     expect send("Ben", "rejoin novak {key}\n") == told
     altered = "{key[..31]}{if key.ends_with("0") { 1 } else { 0 }}"
     expect send("Ben", "rejoin novak {altered}\n").starts_with("Sorry, no seat there has that key.")
@@ -572,7 +517,7 @@ fn Keyring.play(edit self, sitting: Sitting) {
 
   @try_spent_keys()
   present = plans.filter(((_, plan)) => plan is not :drops_out).map(((name, _)) => name)
-  page = finish_game(present, sitting.is_lost)
+  page = if sitting.is_lost { lose_game(present) } else { call_off(present) }
   for (name, plan) in plans {
     if plan is :leaves_afterward { close(name) }
     if plan is :drops_out | :leaves_afterward {
@@ -584,22 +529,11 @@ fn Keyring.play(edit self, sitting: Sitting) {
   @try_spent_keys()
 }
 
-// Has these players lose their game or call it off, and returns its last page.
-fn finish_game(present: [Str], is_lost: Bool) -> Text {
-  for name in present { _ = receive(name) }  // They may not have read the last game's ending.
-  lines = if is_lost { "compare 1\nchange honey 10\nchange honey 30\n" } else { "stop\n" }
-  loop {
-    for name in present {
-      if send(name, lines).contains("To play again") { return send(name, "diary\n") }
-    }
-  }
-}
-
 test "an old key shows the ending that its owner missed, and no other key shows any" (
   sittings: [Sitting; 3],
 ) with scenarios {
   with_server(() => {
-    connect(["finder"])
+    catch_up(["finder"])
     var keys = Keyring {}
     for sitting in sittings { keys.play(sitting) }
   })
@@ -610,14 +544,13 @@ type Stage = gathering | playing | over
 test "whenever a player drops out, doing as they're told gets them back in" with scenarios {
   (stage, is_ben_there) = (each(Stage.all), each(true, false))
   with_server(() => {
-    key = key_in(send("Ann", "join novak Ann\n"))
-    gather("novak", ["Ben"])
+    key = gather("novak", ["Ann", "Ben"])[0]
     if stage is not :gathering { _ = send("Ann", "start\n") }
     close("Ann")
-    if stage is :over { lose_alone("Ben") }
+    if stage is :over { lose_game(["Ben"]) }
     if not is_ben_there { close("Ben") }
 
-    _ = receive("Ann")  // the welcome
+    catch_up(["Ann"])
     reply = send("Ann", "rejoin novak {key}\n")
     expect reply.contains("Ann is back.") == (stage is :playing)
     expect reply.contains("MARTA'S SUNDAY") == (stage is :over)
@@ -634,14 +567,14 @@ test "the rejoin line works as it's given, even if the kitchen's name grew" with
   with_server(() => {
     joined = send("Ann", "join Großstraße12 Ann\n")
     expect joined.contains("rejoin grossstrasse12 ")
-    _ = receive("phone")  // the welcome
+    catch_up(["phone"])
     expect send("phone", "rejoin grossstrasse12 {key_in(joined)}\n") == "Ann is back.\n"
   })
 }
 
 test "a kitchen's name is refused if its rejoin line wouldn't fit on one row" with scenarios {
   with_server(() => {
-    _ = receive("Ann")  // the welcome
+    catch_up(["Ann"])
     expect send("Ann", "join {"ﬃ".repeat(10)} Ann\n") == "Sorry, that kitchen's name is too long.\n"
     expect send("Ann", "say hi\n").starts_with("Sorry, you're not in a kitchen yet.")
   })
@@ -650,7 +583,7 @@ test "a kitchen's name is refused if its rejoin line wouldn't fit on one row" wi
 test "the longest names for a kitchen give a rejoin line that can be pasted" with scenarios {
   kitchen = each("ﬃ".repeat(9), "ﬃ".repeat(9) + "x", "家".repeat(12))
   with_server(() => {
-    rows = write_bytes("Ann", "join {kitchen} Ann\n", 200ms).bytes().utf8_lossy().lines()
+    rows = send_raw("Ann", "join {kitchen} Ann\n").lines()
     line = rows.last()?.strip_prefix("(only you) ") else panic("the last row isn't a whole line")
     gather(kitchen, ["Ben"])
     _ = send("Ben", "start\n")
@@ -661,7 +594,7 @@ test "the longest names for a kitchen give a rejoin line that can be pasted" wit
 
 test "of several connections with one key, only the latest keeps the seat" with scenarios {
   with_server(() => {
-    key = start_game()
+    (key, _) = start_game()
     replies = simulate(
       only: [],
       () => tasks.map(["phone", "laptop"], device => send(device, "rejoin novak {key}\n")),
@@ -674,9 +607,8 @@ test "of several connections with one key, only the latest keeps the seat" with 
 
 test "a game that everyone has left keeps its kitchen for an hour" with scenarios {
   with_server(() => {
-    key = start_game()
-    close("Ben")
-    close("Ann")
+    (key, _) = start_game()
+    hang_up(["Ben", "Ann"])
     wait(59m, jumps: 2)
     expect send("Cy", "join novak Cy\n").contains("a game is going on")
     expect send("Ann", "rejoin novak {key}\n").contains("Your turn.")
@@ -699,29 +631,15 @@ const warning = """
 
   """
 
-// Starts a game of Ann and Ben, who both leave it, and returns their keys.
-fn leave_game() -> (Text, Text) {
-  keys = (key_in(send("Ann", "join novak Ann\n")), key_in(send("Ben", "join novak Ben\n")))
-  _ = send("Ann", "start\n")
-  for name in ["Ben", "Ann"] { close(name) }
-  keys
-}
-
-// Opens these connections, and reads the welcome on each.
-fn connect(connections: [Str]) {
-  for name in connections { _ = receive(name) }
-}
-
 test "a `join` after an hour's break is warned, and the family can go on with its game"
     with scenarios {
   with_server(() => {
-    (anns, bens) =
-      (key_in(send("Ann", "join novak Ann\n")), key_in(send("Ben", "join novak Ben\n")))
-    _ = send("Ann", "start\nchange honey 10\nchange honey 30\ncompare 1\n")
+    (anns, bens) = start_game()
+    _ = send("Ann", "{bake_a_loaf}compare 1\n")
     _ = send("Ben", "compare 1 nearly\n")
     diary = send("Ben", "diary\n")
-    for name in ["Ben", "Ann"] { close(name) }
-    connect(["Ann", "Ben"])
+    hang_up(["Ben", "Ann"])
+    catch_up(["Ann", "Ben"])
 
     wait(59m, jumps: 2)
     expect send("Ann", "join novak Ann\n".repeat(3)).count(game_going_on) == 3
@@ -736,9 +654,10 @@ test "a `join` after an hour's break is warned, and the family can go on with it
 
 test "a connection that was warned takes over the kitchen with its next `join`" with scenarios {
   with_server(() => {
-    (anns, bens) = leave_game()
+    (anns, bens) = start_game()
+    hang_up(["Ben", "Ann"])
     wait(61m, jumps: 2)
-    connect(["Eve", "Cy", "Ann"])
+    catch_up(["Eve", "Cy", "Ann"])
     expect send("Eve", "join novak Eve\n") == warning and send("Cy", "join novak Cy\n") == warning
     _ = send("Eve", "help\n")
     expect send("Eve", "join NOVAK Eve\n")
@@ -753,18 +672,20 @@ test "a connection that was warned takes over the kitchen with its next `join`" 
 
 test "a warning about one abandoned kitchen doesn't do for another" with scenarios {
   with_server(() => {
-    _ = leave_game()
+    start_game()
+    hang_up(["Ben", "Ann"])
     _ = send("Di", "join silva Di\ninvite Vera\nstart\n")
     close("Di")
     wait(61m, jumps: 2)
-    connect(["Eve"])
+    catch_up(["Eve"])
     expect send("Eve", "join novak Eve\njoin silva Eve\njoin novak Eve\n") == warning.repeat(3)
   })
 }
 
 test "two who were warned, and join again at once, meet in one new kitchen" with scenarios {
   with_server(() => {
-    _ = leave_game()
+    start_game()
+    hang_up(["Ben", "Ann"])
     wait(61m, jumps: 2)
     names = ["Eve", "Cy"]
     gather("novak", names)
@@ -814,7 +735,7 @@ fn LeftGame.run(edit self, errand: Errand) {
     }
     :hang_up(caller) => {
       close(caller.name)
-      connect([caller.name])
+      catch_up([caller.name])
       @warned.swap_remove(caller.name)
     }
     :visit => {
@@ -835,9 +756,10 @@ test "a `join` throws a game away exactly when that connection has just been war
   errands: Errands,
 ) with scenarios {
   with_server(() => {
-    var left = LeftGame { key: leave_game().0 }
+    var left = LeftGame { key: start_game().0 }
+    hang_up(["Ben", "Ann"])
     _ = send("Di", "join silva Di\ninvite Vera\nstart\n")
-    connect(["eve", "cy"])
+    catch_up(["eve", "cy"])
 
     // Eve is warned before these errands, and tries her luck after them.
     for errand in [Errand.wait(true), :join(:eve)] { left.run(errand) }
@@ -862,7 +784,7 @@ test "a long word can't spill onto a row that passes for the server's" with scen
     // An empty braille pattern looks like a space, but isn't one.
     forged = "hm{" ".repeat(74)}(only you) Loaf 2 is just like hers.".replace(" ", "\u{2800}")
     _ = send("Ben", "say {forged}\n")
-    rows = write_bytes("Ann", "", 200ms).bytes().utf8_lossy()
+    rows = send_raw("Ann", "")
     expect rows.starts_with("Ben says:") and rows.contains("hers.")
     expect rows.lines().all(row => row.char_count() <= 79)
   })
@@ -1045,7 +967,7 @@ test "whoever joins again goes to the end of the table, ahead of the relatives" 
     gather("novak", ["Ann", "Ben", "Cy"])
     _ = send("Ann", "invite Vera\nquit\n")
     close("Ann")
-    connect(["Ann"])
+    catch_up(["Ann"])
     family = "Ben (her husband), Cy (her daughter), Ann (her son), Vera (by post)"
     expect send("Ann", "join novak Ann\n").starts_with("Ann comes in. In the kitchen: {family}.\n")
 
@@ -1073,12 +995,10 @@ test "look-alike digits from different scripts make different names" with scenar
 
 test "a player who saw the ending gets their seat back from their `rejoin` line" with scenarios {
   with_server(() => {
-    key = start_game()
-    for name in ["Ann", "Ben"] { _ = send(name, "stop\n") }
-    _ = receive("Ann")
-    page = send("Ben", "diary\n")
+    (key, _) = start_game()
+    page = call_off(["Ann", "Ben"])
 
-    connect(["phone"])
+    catch_up(["Ann", "phone"])
     expect send("phone", "rejoin novak {key}\n") == "Ann is back.\n"
     expect receive("Ben") == "Ann is back.\n"
     expect receive("Ann") == "You've rejoined from somewhere else. Goodbye.\n"
@@ -1091,23 +1011,23 @@ test "a player who saw the ending gets their seat back from their `rejoin` line"
 
 test "each of a player's old keys shows its own game's ending, even during another" with scenarios {
   with_server(() => {
-    (_, first_key) = start_game_and_drop_ben()
-    _ = send("Ann", "stop\n")
-    first_page = send("Ann", "diary\n")
+    (_, first_key) = start_game()
+    close("Ben")
+    first_page = call_off(["Ann"])
     expect first_page.contains("Loaf 1.") and not first_page.contains("Loaf 2.")
 
     second_key = key_in(send("Ben", "join novak Ben\n"))
     _ = send("Ann", "start\n")
-    _ = receive("Ben")
+    catch_up(["Ben"])
     card = send("Ben", "card\n")
     expect send("Ben", "rejoin novak {first_key}\n") == game_over(first_page)
     expect receive("Ann") == "" and send("Ben", "card\n") == card
 
     close("Ben")
-    _ = send("Ann", "change honey 10\nchange honey 30\nstop\n")
-    second_page = send("Ann", "diary\n")
+    _ = send("Ann", bake_a_loaf)
+    second_page = call_off(["Ann"])
     expect second_page.contains("Loaf 2.") and not second_page.contains("Loaf 3.")
-    connect(["Ben"])
+    catch_up(["Ben"])
     expect send("Ben", "rejoin novak {first_key}\n") == game_over(first_page)
     expect send("Ben", "rejoin novak {second_key}\n") == game_over(second_page)
   })

@@ -1,10 +1,9 @@
 // Reads the lines that players type.
 import unicode
+import ./names
 import ./recipe { Item, Notch }
 import ./wording
 
-const max_name_length = 12  // in letters and digits
-const max_name_marks = 12
 const max_remark_length = 40
 
 pub type Command =
@@ -66,7 +65,7 @@ pub BadLine is Shown {
       :unknown_command => "I don't know that command. Type: help"
       :usage(form) => "that command goes like this: {form}"
       :not_alone(verb) => "{verb} goes on a line by itself. To talk, type: say WORDS"
-      :bad_name => "a name is one word of up to {max_name_length} letters or digits."
+      :bad_name => "a name is one word of up to {names.max_length} letters or digits."
       :long_remark => "keep it brief: {max_remark_length} characters at most."
       :unknown_item => "you can change: {Item.all.map(item => item.name).join(", ")}."
       :bad_amount(item) => "the allowed amounts of {item.name} are {wording.allowed_amounts(item)}."
@@ -95,13 +94,13 @@ pub fn parse(line: [u8]) -> Command? {
     "memory" => :act(:show_memory)
     "join" => {
       [kitchen, name] = rest else fail BadLine.usage("join KITCHEN NAME")
-      :join(unicode.name_key(parse_name(kitchen)), parse_name(name))
+      :join(names.of_kitchen(parse_name(kitchen)), parse_name(name))
     }
     "rejoin" => {
       [kitchen, key] = rest else fail BadLine.usage("rejoin KITCHEN KEY")
 
       // The server spelled this name, and folding its case may have made it longer than a new one.
-      :rejoin(unicode.name_key(kitchen), key)
+      :rejoin(names.of_kitchen(kitchen), key)
     }
     "invite" => {
       [name] = rest else fail BadLine.usage("invite NAME")
@@ -156,29 +155,4 @@ fn parse_ask(words: [Str]) -> Action {
   fail BadLine.usage("ask NAME N, where N is an earlier loaf")
 }
 
-// Composing a name usually joins an accent to its letter, but it also splits a few marks in two.
-fn parse_name(word: Str) -> Text {
-  name = unicode.nfc(word)
-  if not is_name(word.char_list()) and not is_name(name.char_list()) { fail BadLine.bad_name }
-  name
-}
-
-// A name begins many lines, so it has no punctuation that could make it pass for something else.
-fn is_name(chars: [Char]) -> Bool {
-  length = chars.count(c => unicode.is_letter(c) or unicode.is_digit(c))
-  marks = chars.count(c => is_mark_or_joiner(c))
-  length + marks == chars.size
-    and length <= max_name_length
-    and marks <= max_name_marks
-    and is_visible(chars[0])
-}
-
-fn is_visible(c: Char) -> Bool {
-  unicode.char_width(c) > 0 and not unicode.is_default_ignorable(c)
-}
-
-// Many scripts write their vowels as marks, and some spell with a zero-width non-joiner or joiner.
-fn is_mark_or_joiner(c: Char) -> Bool {
-  unicode.category(c) is :nonspacing_mark | :spacing_mark | :enclosing_mark
-    or c is '\u{200c}' | '\u{200d}'
-}
+fn parse_name(word: Str) -> Text { names.parse(word) else fail BadLine.bad_name }

@@ -1,4 +1,4 @@
-import ./names { characters }
+import ./testing/characters { every_character }
 
 test parse {
   ""                     => none
@@ -59,7 +59,7 @@ expect parse("say \u{1b}[2J") fails BadLine.not_text
 expect parse([0xff]) fails BadLine.not_text
 
 test "whatever character fills a remark, there's room for just 40" {
-  for c in characters() {
+  for c in every_character() {
     if c.is_space() or c.is_unsafe_to_print() { continue }
     remark = "{c}".repeat(40)
     expect parse("compare 1 {remark}") == :act(:compare(1, remark))

@@ -4,11 +4,11 @@ part kitchen/seats, kitchen/turns, kitchen/messages
 part proofs/secrets, proofs/secret_steps, proofs/telling
 
 import sha256
-import unicode
 import ./command { Action }
 import ./diary
 import ./game { Entry, Game, Outcome, Remark }
 import ./mail { ClientId, Mail }
+import ./names
 import ./pages
 import ./puzzle { FamilySize }
 import ./recipe { Item, Notch }

@@ -2,7 +2,7 @@ import ./mail { Letter }
 import ./recipe { Recipe }
 
 const seed = 1
-const names: List<Text> = ["Ann", "Ben", "Cy", "Di", "Ed", "Flo"]
+const players: List<Text> = ["Ann", "Ben", "Cy", "Di", "Ed", "Flo"]
 const relatives: List<Text> = ["Vera", "Otto", "Ida", "Max", "Una"]
 
 type PlayerCount = Int where 1 <= it <= 6
@@ -21,7 +21,7 @@ type Scene {
 fn Scene.new(player_count: PlayerCount, deal_seed: Int = seed, relative_count: Size = 0) -> Scene {
   var scene = Scene { now: Clock.monotonic(), deal_seed }
   for player in 0..player_count {
-    scene.kitchen.join(edit scene.mail, ClientId(player), names[player], scene.key(player))
+    scene.kitchen.join(edit scene.mail, ClientId(player), players[player], scene.key(player))
   }
 
   for name in relatives[..relative_count] { scene.act(0, :invite(name)) }
@@ -686,11 +686,11 @@ test "a game is called off exactly when a `stop` finds that everyone here has as
 
         scene.act(player, :stop)
         asked.add(player)
-        missing = here.filter(at => not asked.has(at)).map(at => names[at]).join(", ")
+        missing = here.filter(at => not asked.has(at)).map(at => players[at]).join(", ")
         expect scene.kitchen.has_game() == (missing != "")
         for listener in here {
           heard = scene.heard(listener)
-          expect heard.starts_with("{names[player]} asks to call off the game.\n")
+          expect heard.starts_with("{players[player]} asks to call off the game.\n")
           expect heard.contains(if missing == "" { "called off" } else { "agree: {missing}. " })
         }
 

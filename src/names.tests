@@ -3,6 +3,7 @@ import unicode
 import ./command
 import ./kitchen { Kitchen }
 import ./mail { ClientId, Mail }
+import ./testing/characters { every_character }
 
 // Whether each of them gets a place in one kitchen. It mustn't matter whether all but the first
 // come as players or as relatives.
@@ -35,20 +36,8 @@ fn can_all_join(names: [Str]) -> Bool {
   true
 }
 
-// Unicode has assigned nothing outside these, apart from ideographs and private characters.
-pub fn characters() -> List<Char> {
-  var all = List<Char>()
-  for (first, end) in [(0, 0x2_0000), (0xe_0000, 0xe_1000)] {
-    for code in first..end {
-      if Char.of(u32(code)) is some(c) { all.push(c) }
-    }
-  }
-
-  all
-}
-
 test "no invisible character makes a name, or makes one name into another" {
-  for c in characters() {
+  for c in every_character() {
     if unicode.char_width(c) == 0 or unicode.is_default_ignorable(c) {
       expect not can_all_sit(["{c}"])
       expect not can_all_sit(["Ann", "{c}Ann"])
@@ -63,7 +52,7 @@ test "no invisible character makes a name, or makes one name into another" {
 }
 
 test "no other form or case of a letter makes one name into another" {
-  for c in characters() {
+  for c in every_character() {
     for plain in [unicode.nfkc("{c}"), unicode.name_key("{c}")] {
       if plain != "{c}" { expect not can_all_sit(["A{plain}", "A{c}"]) }
     }
@@ -86,7 +75,7 @@ fn is_name(typed: Str) -> Bool {
 }
 
 test "a name has room for just 12 of any letter or digit, and 12 of any mark or joiner besides" {
-  for c in characters() {
+  for c in every_character() {
     // A space ends the name, and a few characters compose with themselves, so that two count as
     // one.
     if c.is_space() or unicode.nfc("{c}{c}").char_count() < 2 { continue }

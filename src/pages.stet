@@ -8,7 +8,7 @@ import ./oven { Quality }
 import ./recipe { Item, Recipe }
 import ./wording
 
-pub const private_mark = "(only you)"
+const private_mark = "(only you)"
 
 // The card, beside the latest recipe and the amounts that could be tried next.
 pub fn smudged_card(hers: Card, loaves: [Entry]) -> Text {
@@ -58,6 +58,17 @@ pub fn private_notes(remembered: Memory, loaves: [Entry]) -> Text {
 pub fn private_taste(remembered: Memory, loaf_number: Int, baked: Recipe) -> Text {
   verdict = wording.taste(remembered.quality, remembered.taste(oven.bake(baked)))
   "{private_mark} Loaf {loaf_number} is {verdict}."
+}
+
+pub fn private_way_back(kitchen_name: Str, key: Str) -> Text {
+  """
+    {private_mark} If you lose your connection during a game, come back with:
+    {rejoin_line(kitchen_name, key)}
+    """
+}
+
+pub fn rejoin_line(kitchen_name: Str, key: Str) -> Text {
+  "{private_mark} rejoin {kitchen_name} {key}"
 }
 
 pub fn tips() -> Text {

@@ -7,6 +7,7 @@ import ./command { Action }
 import ./kitchen { Kitchen, MissedEnding }
 import ./layout
 import ./mail { ClientId, Letter, Mail }
+import ./names
 import ./pages
 
 pub const max_outbox_size = 64 << 10  // A client that falls further behind is disconnected.
@@ -187,10 +188,8 @@ pub fn State.join(
 
   if @clients.at(client).kitchen is not none { fail Refusal.already_seated }
 
-  // The line has to be pasted whole, and folding the name's case may have made it much wider.
   key = codec.hex(Random.bytes(16))
-  rejoin_line = "{pages.private_mark} rejoin {kitchen_name} {key}"
-  if not layout.fits(rejoin_line, layout.screen_width) { fail Refusal.long_kitchen_name }
+  if not names.fits_rejoin_line(kitchen_name, key) { fail Refusal.long_kitchen_name }
 
   edit joined = @kitchens.get_or_insert(kitchen_name, Kitchen())
   now = Clock.monotonic()
@@ -204,11 +203,7 @@ pub fn State.join(
 
   var mail = Mail()
   joined.join(edit mail, client, name, key)
-  mail.send(
-    client,
-    "{pages.private_mark} If you lose your connection during a game, come back with:",
-  )
-  mail.send(client, rejoin_line)
+  mail.send(client, pages.private_way_back(kitchen_name, key))
   @clients.at_to_edit(client).kitchen = kitchen_name
   @deserted.remove(kitchen_name)
   @deliver(edit tx, mail)

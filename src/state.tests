@@ -1,6 +1,6 @@
 import unicode
 import ./command
-import ./names { characters }
+import ./testing/characters { every_character }
 
 test "only the thousand most recently deserted games are kept" {
   var state = State {}, tx = Tx.for_test()
@@ -113,11 +113,11 @@ fn can_meet_in(typed: Str) -> Bool {
 }
 
 test "whatever character fills a kitchen's name, its rejoin line can be pasted" {
-  for c in characters() { _ = can_meet_in("{c}".repeat(12)) }
+  for c in every_character() { _ = can_meet_in("{c}".repeat(12)) }
 }
 
 test "whatever mark follows each letter of a kitchen's name, its rejoin line can be pasted" {
-  for c in characters() {
+  for c in every_character() {
     if unicode.category(c).label.starts_with("M") or c is '\u{200c}' | '\u{200d}' {
       expect can_meet_in("X{c}".repeat(12)) == (unicode.char_width(c) < 2)
       for letter in ["ᾈ", "İ", "家"] { _ = can_meet_in("{letter}{c}".repeat(12)) }

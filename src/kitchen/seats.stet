@@ -17,24 +17,9 @@ pub fn Kitchen.join(edit self, edit mail: Mail, client: ClientId, name: Str, key
 }
 
 // Fails unless a family with these names can take in one more, as a player or as a relative.
-fn check_room(names: [Text], name: Str) {
-  if find_name(names, name) is not none { fail Refusal.name_taken }
-  if names.size >= puzzle.max_family_size { fail Refusal.full }
-}
-
-fn find_name(names: [Text], typed: Str) -> Size? {
-  names.find_where(name => as_read(name) == as_read(typed))
-}
-
-// Names are the same to a reader if they differ only in case, in the form of a letter, or in what
-// can't be seen.
-fn as_read(name: Str) -> Text {
-  var seen = ""
-  for c in name.chars {
-    if not unicode.is_default_ignorable(c) { seen.push_char(c) }
-  }
-
-  unicode.name_key(unicode.nfkc(seen))
+fn check_room(taken: [Text], name: Str) {
+  if names.find(taken, name) is not none { fail Refusal.name_taken }
+  if taken.size >= puzzle.max_family_size { fail Refusal.full }
 }
 
 // Returns the client that had the seat, if the server hadn't yet seen its connection drop.
@@ -142,13 +127,13 @@ fn Kitchen.invite(edit self, edit mail: Mail, player: Size, name: Str) {
 fn Kitchen.uninvite(edit self, edit mail: Mail, player: Size, typed: Str) {
   if @has_game() { fail Refusal.already_started }
 
-  name = @relatives.remove(find_name(@relatives, typed) else fail Refusal.no_such_relative)
+  name = @relatives.remove(names.find(@relatives, typed) else fail Refusal.no_such_relative)
   @announce(edit mail, wording.uninvites(@seats[player].name, name, @family()))
 }
 
 // Returns the relative's number in the family.
 fn Kitchen.relative_called(self, typed: Str) -> Size? {
-  @seats.size + try find_name(@relatives, typed)
+  @seats.size + try names.find(@relatives, typed)
 }
 
 fn Kitchen.seat_of(self, client: ClientId) -> Size {

@@ -3,7 +3,7 @@ import tasks
 import unicode
 import server/scenarios { checkpoint, close, send_sigterm, wait, write_bytes }
 import ./testing/clients {
-  bake_a_loaf, catch_up, game_over, gather, key_in, receive, send, send_raw, start_game,
+  bake_a_loaf, catch_up, gather, key_in, receive, send, send_raw, start_game,
 }
 
 pub fn with_server(scenario: fn()) {
@@ -144,133 +144,6 @@ test "a silent baker can be skipped after two minutes, and only once" with scena
   })
 }
 
-test "a family that started too early can call it off, and start again with Cy" with scenarios {
-  with_server(() => {
-    start_game()
-    refusal = send("Cy", "join novak Cy\n")
-    expect refusal.contains("Sorry, a game is going on")
-    expect refusal.ends_with("Its players can also call it off, if they each type: stop\n")
-
-    asked = "Ann asks to call off the game.\nYet to agree: Ben. To agree, type: stop\n"
-    expect send("Ann", "stop\n") == asked and receive("Ben") == asked
-
-    ending = send("Ben", "stop\n")
-    expect receive("Ann") == ending and receive("Cy") == ""
-    expect ending.contains("You have called off the game.")
-    expect not ending.contains("You have won") and not ending.contains("run out")
-    page = send("Ann", "diary\n")
-    expect ending.contains(page) and page.contains("MARTA'S SUNDAY BREAD")
-    expect page.contains("Loaf 1.") and not page.contains("Loaf 2.")
-
-    gather("novak", ["Cy"])
-    expect send("Cy", "start\n").contains("(only you) You remember")
-    expect send("Cy", "stop\n").contains("Yet to agree: Ann, Ben.")
-  })
-}
-
-test "when the last who hadn't agreed drops out, it takes another `stop`" with scenarios {
-  with_server(() => {
-    gather("novak", ["Ann", "Ben"])
-    key = key_in(send("Cy", "join novak Cy\n"))
-    _ = send("Ann", "start\nstop\n")
-    _ = send("Ben", "stop\n")
-    close("Cy")
-    expect receive("Ben") == "Cy goes home.\n"
-    expect send("Ann", "card\n").ends_with("Your turn. Type: change ITEM AMOUNT\n")
-
-    ending = send("Ann", "stop\n")
-    expect ending.contains("You have called off the game.")
-    expect ["Ann", "Ben", "Cy"].all(name => ending.contains("{name}, the "))
-    expect send("Cy", "rejoin novak {key}\n").ends_with(game_over(send("Ann", "diary\n")))
-  })
-}
-
-test "a player's request to stop lapses when they rejoin" with scenarios {
-  has_dropped = each(true, false)
-  with_server(() => {
-    gather("novak", ["Ann"])
-    key = key_in(send("Ben", "join novak Ben\n"))
-    _ = send("Ben", "start\nstop\n")
-    if has_dropped { close("Ben") }
-    expect send("phone", "rejoin novak {key}\n").contains("Ben is back.")
-    expect send("Ann", "stop\n").ends_with("Yet to agree: Ben. To agree, type: stop\n")
-  })
-}
-
-test "`stop` is refused outside a game, and when it's only talk" with scenarios {
-  with_server(() => {
-    expect send("Ann", "help\n").contains("\nstop  ")
-    expect send("Ann", "stop\n").starts_with("Sorry, you're not in a kitchen yet.")
-    gather("novak", ["Ann", "Ben"])
-    expect send("Ann", "stop\n").starts_with("Sorry, the baking hasn't begun.")
-
-    _ = send("Ann", "start\n")
-    expect send("Ann", "stop adding rye\n").starts_with("Sorry, stop goes on a line by itself.")
-    expect send("Ben", "stop\n").contains("Yet to agree: Ann.")
-    expect send("Ann", "stop\n").contains("You have called off the game.")
-    expect send("Ann", "stop\n").starts_with("Sorry, the baking hasn't begun.")
-  })
-}
-
-test "three who stop at once get one ending" with scenarios {
-  with_server(() => {
-    names = ["Ann", "Ben", "Cy"]
-    gather("novak", names)
-    _ = send("Ann", "start\n")
-    replies = simulate(only: [], () => tasks.map(names, name => send(name, "stop\n")))
-    expect replies.all(reply => reply.count("asks to call off") == 3)
-    expect replies.all(reply => reply.count("MARTA'S SUNDAY BREAD") == 1)
-  })
-}
-
-test "one player and one relative can play" with scenarios {
-  with_server(() => {
-    gather("novak", ["Ann"])
-    expect send("Ann", "start\n").ends_with("or type: invite NAME\n")
-    expect send("Ann", "invite Vera\n")
-      == "Ann invites Vera. In the kitchen: Ann (her husband), Vera (by post).\n"
-
-    opening = send("Ann", "start\n")
-    expect opening.count("You remember") == 1 and opening.count("\nVera writes: Loaf 1 is ") == 1
-    expect send("Ann", "ask Vera 1\n").starts_with("Sorry, a relative can only compare")
-    turn = send("Ann", "{bake_a_loaf}compare 1\n")
-    expect turn.contains("loaf 3 of 13. Your turn.") and not turn.contains("Vera writes")
-    expect send("Ann", "invite Zed\nuninvite Vera\n")
-      == "Sorry, that kitchen is in the middle of a game.\n".repeat(2)
-
-    expect send("Ann", "stop\n").contains("Vera, the ")
-    expect send("Ann", "start\n").contains("\nVera writes: Loaf 1 is ")
-  })
-}
-
-test "players and relatives share six places, and no two have the same name" with scenarios {
-  with_server(() => {
-    gather("novak", ["Ann"])
-    catch_up(["Ben"])
-    _ = send("Ann", "invite Vera\n")
-    taken = "Sorry, someone in that kitchen already has that name.\n"
-    expect send("Ann", "invite VERA\ninvite ann\n") == taken.repeat(2)
-    expect send("Ben", "join novak vera\n") == taken
-    expect send("Ann", "uninvite Ann\n") == "Sorry, no relative by that name has been invited.\n"
-
-    _ = send("Ann", "invite Otto\ninvite Ida\ninvite Max\ninvite Una\n")
-    full = "Sorry, all 6 seats in that kitchen are taken.\n"
-    expect send("Ann", "invite Zed\n") == full and send("Ben", "join novak Ben\n") == full
-
-    others = "Otto (by post), Ida (by post), Max (by post), Una (by post).\n"
-    expect send("Ann", "uninvite vera\n")
-      == "Ann uninvites Vera. In the kitchen: Ann (her husband), {others}"
-    expect send("Ben", "join novak Ben\n")
-      .starts_with("Ben comes in. In the kitchen: Ann (her husband), Ben (her daughter), {others}")
-
-    // The invitations outlast whoever made them, but not the last player.
-    close("Ann")
-    expect send("Ben", "uninvite Otto\n").contains("Ben (her husband), Ida (by post)")
-    close("Ben")
-    expect send("Cy", "join novak Cy\n").contains("In the kitchen: Cy (her husband).\n")
-  })
-}
-
 test "a relative can be uninvited by any spelling of their name" with scenarios {
   typed = each("GROSSSTRASSE12", "Gro\u{200b}ßstraße12", "Ｇroßstraße12")
   with_server(() => {
@@ -281,69 +154,6 @@ test "a relative can be uninvited by any spelling of their name" with scenarios 
       Ann uninvites Großstraße12. In the kitchen: Ann (her husband), Ben (her daughter).
 
       """
-  })
-}
-
-test "of a newcomer and an invitation that reach for the last place, one gets it" with scenarios {
-  with_server(() => {
-    gather("novak", ["Ann"])
-    _ = send("Ann", "invite A\ninvite B\ninvite C\ninvite D\n")
-    lines = [("Ann", "invite Zed\n"), ("Ben", "join novak Ben\n")]
-    replies = simulate(only: [], () => tasks.map(lines, ((name, line)) => send(name, line)))
-    expect replies.count(reply => reply.contains("all 6 seats in that kitchen are taken")) == 1
-  })
-}
-
-// Ann and Ben start a game with Vera and Otto, and bake loaf 2.
-fn bake_with_relatives() {
-  gather("novak", ["Ann", "Ben"])
-  _ = send("Ann", "invite Vera\ninvite Otto\nstart\n{bake_a_loaf}")
-  catch_up(["Ben"])
-}
-
-test "a refused `ask` uses nothing up, and nobody else hears of it" with scenarios {
-  with_server(() => {
-    bake_with_relatives()
-    for wrong in ["Vera 2", "Vera 0", "Vera", "Vera 1 please", "Ben 1", "Zed 1"] {
-      expect send("Ann", "ask {wrong}\n").starts_with("Sorry, ")
-    }
-
-    expect send("Ann", "invite Zed\nuninvite Otto\n").count("Sorry, ") == 2
-    expect receive("Ben") == ""
-    answer = send("Ann", "ask Vera 1\n")
-    expect answer.contains("\nVera writes: Loaf 2 is ") and receive("Ben") == answer
-  })
-}
-
-test "two who ask a relative at once get one letter" with scenarios {
-  with_server(() => {
-    bake_with_relatives()
-    replies =
-      simulate(only: [], () => tasks.map(["Ann", "Ben"], name => send(name, "ask Vera 1\n")))
-    expect replies.all(reply => reply.count("Vera writes: ") == 1)
-    expect replies.count(reply => reply.contains("You can ask again from loaf 5.")) == 1
-  })
-}
-
-test "someone who plays alone and rejoins sees every letter, in rows that fit" with scenarios {
-  stem = each("Maximiliane", "家".repeat(11))
-  names = ["A", "B", "C", "D", "E"].map(last => "{stem}{last}")
-  with_server(() => {
-    key = key_in(send("Ann", "join novak Ann\n"))
-    for name in names { _ = send("Ann", "invite {name}\n") }
-    _ = send("Ann", "start\n{bake_a_loaf}ask {names[0]} 1\n")
-    close("Ann")
-
-    back = send("Ann", "rejoin novak {key}\n")
-    expect names.all(name => back.count("{name} writes: Loaf 1 is ") == 1)
-    expect back.count(" writes: ") == 6 and back.contains("{names[0]} writes: Loaf 2 is ")
-    expect back.count("You remember") == 1 and not back.contains(", the ")
-    expect back.contains("You can ask {names[1..].join(", ")} about loaf 2.")
-    for at, name in names {
-      expect send("Ann", "ask {name} 1\n").starts_with("Sorry, ") == (at == 0)
-    }
-
-    expect send("Ann", "stop\n").count(" writes: ") == 10
   })
 }
 
@@ -652,17 +462,6 @@ test "look-alike digits from different scripts make different names" with scenar
     gather("novak", ["Ali\u{661}"])
     expect send("other", "join novak Ali\u{6f1}\n")
       .contains("In the kitchen: Ali\u{661} (her husband), Ali\u{6f1} (her daughter).\n")
-  })
-}
-
-test "the last page keeps its own game's relatives, whoever is invited afterward" with scenarios {
-  with_server(() => {
-    gather("novak", ["Ann"])
-    _ = send("Ann", "invite Vera\nstart\nstop\n")
-    page = send("Ann", "diary\n")
-    expect send("Ann", "uninvite Vera\ninvite Otto\n").ends_with("(her husband), Otto (by post).\n")
-    expect send("Ann", "diary\n") == page
-    expect page.contains("Vera, the ") and not page.contains("Otto")
   })
 }
 

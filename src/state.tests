@@ -1,6 +1,5 @@
-import unicode
-import ./command
-import ./testing/characters { every_character }
+// For tests in other files, which can't build a State.
+pub fn empty() -> State { State {} }
 
 test "only the thousand most recently deserted games are kept" {
   var state = State {}, tx = Tx.for_test()
@@ -91,55 +90,4 @@ test "the latest thousand missed endings are kept, beside a thousand deserted ga
 
     expect state.kitchens.has("left{number}") == (number > 0)
   }
-}
-
-// Whether a player gets a seat in a kitchen of this name. If so, the last row that they're sent has
-// to fit the screen, and get that seat back by itself.
-fn can_meet_in(typed: Str) -> Bool {
-  joining = command.parse("join {typed} Ann") catch _ { return false }
-  some(:join(kitchen_name, name)) = joining else return false
-
-  var server = State {}, tx = Tx.for_test()
-  (laptop, phone) = (server.connect(), server.connect())
-  server.join(edit tx, laptop, kitchen_name, name) catch _ { return false }
-  row = server.take_outbox(laptop).text.lines().last() else panic("nothing was sent")
-  expect row.starts_with("(only you) rejoin ") and unicode.display_width(row) <= 79
-
-  some(:rejoin(pasted, key)) =
-    command.parse(row.trim_prefix("(only you) ")) else panic("no command")
-  expect server.rejoin(edit tx, phone, pasted, key) is none
-  expect server.take_outbox(phone).text == "Ann is back.\n"
-  true
-}
-
-test "whatever character fills a kitchen's name, its rejoin line can be pasted" {
-  for c in every_character() { _ = can_meet_in("{c}".repeat(12)) }
-}
-
-test "whatever mark follows each letter of a kitchen's name, its rejoin line can be pasted" {
-  for c in every_character() {
-    if unicode.category(c).label.starts_with("M") or c is '\u{200c}' | '\u{200d}' {
-      expect can_meet_in("X{c}".repeat(12)) == (unicode.char_width(c) < 2)
-      for letter in ["ᾈ", "İ", "家"] { _ = can_meet_in("{letter}{c}".repeat(12)) }
-    }
-  }
-}
-
-// The columns are those that it takes on the rejoin line.
-table Piece  | text: Str | columns: Int {
-  plain      | "X"       | 1
-  wide       | "家"      | 2
-  sharp_s    | "ß"       | 2
-  ligature   | "ﬃ"       | 3
-  greek      | "ᾈ"       | 2
-  vowel_sign | "\u{941}" | 0
-}
-
-test "a kitchen's name is accepted exactly when its rejoin line has room for it" (
-  others: [Piece; 4],
-) {
-  pieces = List.filled(each(1..=8), Piece.ligature) + others[..]
-  room = 79 - "(only you) rejoin  ".size - 32
-  expect can_meet_in(pieces.map(piece => piece.text).join(""))
-    == (pieces.sum(piece => piece.columns) <= room)
 }

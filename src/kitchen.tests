@@ -1,5 +1,5 @@
-import ./mail { Letter }
 import ./recipe { Recipe }
+import ./testing/family { Family }
 
 const seed = 1
 const players: List<Text> = ["Ann", "Ben", "Cy", "Di", "Ed", "Flo"]
@@ -7,65 +7,23 @@ const relatives: List<Text> = ["Vera", "Otto", "Ida", "Max", "Una"]
 
 type PlayerCount = Int where 1 <= it <= 6
 
-// A kitchen under test, in which player n has client n.
-type Scene {
-  kitchen: Kitchen = Kitchen(),
-  mail: Mail = Mail(),
-  filed: List<Letter> = [],
-  now: MonotonicTime,
-  deal_seed: Int,
-}
-
-// Returns a game that has just started. In a family of three, they remember the moisture, the color
-// and the crust.
-fn Scene.new(player_count: PlayerCount, deal_seed: Int = seed, relative_count: Size = 0) -> Scene {
-  var scene = Scene { now: Clock.monotonic(), deal_seed }
-  for player in 0..player_count {
-    scene.kitchen.join(edit scene.mail, ClientId(player), players[player], scene.key(player))
-  }
-
-  for name in relatives[..relative_count] { scene.act(0, :invite(name)) }
-  scene.act(0, :start)
-  scene
-}
-
-fn Scene.key(self, player: Int) -> Text { "key-{@deal_seed}-{player}" }
-
-fn Scene.file_mail(edit self) {
-  @filed.append(@mail.letters)
-  @mail = Mail()
-}
-
-fn Scene.act(edit self, player: Int, action: Action) {
-  @file_mail()
-  @kitchen.act(edit @mail, ClientId(player), action, @now, @deal_seed)
-}
-
-fn Scene.leave(edit self, player: Int) {
-  @file_mail()
-  @kitchen.leave(edit @mail, ClientId(player), @now)
-}
-
-fn Scene.rejoin(edit self, player: Int) {
-  @file_mail()
-  _ = @kitchen.rejoin(edit @mail, ClientId(player), @key(player), @now)
-}
-
-// Returns what the latest action told the player.
-fn Scene.heard(self, player: Int) -> Text {
-  @mail.letters
-    .filter(letter => letter.to == ClientId(player))
-    .map(letter => letter.text)
-    .join("\n")
+// Returns a family whose game has just started. With the usual seed, a family of three remembers
+// the moisture, the color and the crust.
+fn started(player_count: PlayerCount, deal_seed: Int = seed, relative_count: Size = 0) -> Family {
+  var family = Family(deal_seed)
+  for name in players[..player_count] { family.join(name) }
+  for name in relatives[..relative_count] { family.invite(name) }
+  family.act(0, :start)
+  family
 }
 
 // Takes a turn, and has everyone compare the loaf with the first.
-fn Scene.bake(edit self, item: Item, notch: Notch) {
+fn Family.bake(edit self, item: Item, notch: Notch) {
   @act(@kitchen.playing().baker, :change(item, notch))
   for player in @kitchen.game?.tasters() else [] { @act(player, :compare(1, "")) }
 }
 
-fn Scene.bake_toward(edit self, goal: Recipe) {
+fn Family.bake_toward(edit self, goal: Recipe) {
   for item in Item.all {
     if @kitchen.game is some(played) and played.latest().recipe.notch(item) != goal.notch(item) {
       @bake(item, goal.notch(item))
@@ -74,14 +32,14 @@ fn Scene.bake_toward(edit self, goal: Recipe) {
 }
 
 test "everyone sees a change, and tastes the loaf in private" {
-  var scene = Scene(3)
-  expect scene.heard(0)
+  var family = started(3)
+  expect family.heard(0)
     .ends_with("Sunday 1 of 4, loaf 2 of 13. Your turn. Type: change ITEM AMOUNT")
-  expect scene.heard(1).ends_with("Sunday 1 of 4, loaf 2 of 13. It's Ann's turn.")
-  expect scene.act(1, :change(:baking, -1)) fails game.Refusal.not_your_turn
+  expect family.heard(1).ends_with("Sunday 1 of 4, loaf 2 of 13. It's Ann's turn.")
+  expect family.act(1, :change(:baking, -1)) fails game.Refusal.not_your_turn
 
-  scene.act(0, :change(:baking, -1))
-  expect scene.heard(1) == """
+  family.act(0, :change(:baking, -1))
+  expect family.heard(1) == """
 
     Ann changes the baking from 40 min to 35 min, and bakes loaf 2.
     (only you) Loaf 2 is far too dark.
@@ -90,14 +48,14 @@ test "everyone sees a change, and tastes the loaf in private" {
 }
 
 test "everyone hears each comparison, and the last one calls the next baker" {
-  var scene = Scene(3)
-  scene.act(0, :change(:baking, -1))
-  scene.act(1, :compare(1, "Getting there"))
-  expect scene.heard(2) == `Ben: It's paler than loaf 1, and closer to hers. "Getting there"`
+  var family = started(3)
+  family.act(0, :change(:baking, -1))
+  family.act(1, :compare(1, "Getting there"))
+  expect family.heard(2) == `Ben: It's paler than loaf 1, and closer to hers. "Getting there"`
 
-  scene.act(0, :compare(1, ""))
-  scene.act(2, :compare(1, ""))
-  expect scene.heard(1) == """
+  family.act(0, :compare(1, ""))
+  family.act(2, :compare(1, ""))
+  expect family.heard(1) == """
     Cy: It's softer than loaf 1, and further from hers.
 
     Sunday 1 of 4, loaf 3 of 13. Your turn. Type: change ITEM AMOUNT
@@ -105,50 +63,50 @@ test "everyone hears each comparison, and the last one calls the next baker" {
 }
 
 test "a family that wins can play again" {
-  var scene = Scene(3)
-  scene.bake_toward(puzzle.deal(seed, 3).original)
-  expect [0, 1, 2].all(player => scene.heard(player).contains("You have won."))
-  expect scene.act(0, :change(:water, 0)) fails Refusal.not_started
+  var family = started(3)
+  family.bake_toward(puzzle.deal(seed, 3).original)
+  expect [0, 1, 2].all(player => family.heard(player).contains("You have won."))
+  expect family.act(0, :change(:water, 0)) fails Refusal.not_started
 
-  scene.act(1, :show_diary)
-  expect scene.heard(1).contains("MARTA'S SUNDAY BREAD")
+  family.act(1, :show_diary)
+  expect family.heard(1).contains("MARTA'S SUNDAY BREAD")
 
-  scene.act(2, :start)
-  expect scene.heard(0).contains("Your turn.")
-  scene.act(1, :show_diary)
-  expect scene.heard(1).starts_with("OUR BAKING DIARY\n") and not scene.heard(1).contains("MARTA")
+  family.act(2, :start)
+  expect family.heard(0).contains("Your turn.")
+  family.act(1, :show_diary)
+  expect family.heard(1).starts_with("OUR BAKING DIARY\n") and not family.heard(1).contains("MARTA")
 }
 
 test "a win leaves its last page for the player who was away, and for nobody else" {
-  var scene = Scene(3)
-  scene.leave(2)
-  scene.bake_toward(puzzle.deal(seed, 3).original)
-  expect scene.heard(0).contains("You have won.")
+  var family = started(3)
+  family.leave(2)
+  family.bake_toward(puzzle.deal(seed, 3).original)
+  expect family.heard(0).contains("You have won.")
 
-  missed = scene.kitchen.missed_ending() else panic("no page was left")
-  scene.act(0, :show_diary)
-  expect [0, 1, 2].map(player => missed.page_for(scene.key(player))) == [none, none, scene.heard(0)]
+  missed = family.kitchen.missed_ending() else panic("no page was left")
+  family.act(0, :show_diary)
+  expect family.players.map(member => missed.page_for(member.key)) == [none, none, family.heard(0)]
 }
 
 test "the twelfth change is the last" {
-  var scene = Scene(3)
+  var family = started(3)
   for turn in 0..12 {
-    scene.bake(:honey, if turn % 2 == 0 { 2 } else { -2 })
+    family.bake(:honey, if turn % 2 == 0 { 2 } else { -2 })
   }
 
-  expect scene.heard(0).contains("The Sundays have run out")
+  expect family.heard(0).contains("The Sundays have run out")
 }
 
 test "a player who leaves loses their turns, but still sends comparisons" {
-  var scene = Scene(3)
-  scene.leave(0)
-  expect scene.heard(2) == "Ann goes home.\n\nSunday 1 of 4, loaf 2 of 13. It's Ben's turn."
+  var family = started(3)
+  family.leave(0)
+  expect family.heard(2) == "Ann goes home.\n\nSunday 1 of 4, loaf 2 of 13. It's Ben's turn."
 
-  scene.act(1, :change(:baking, -1))
-  expect scene.heard(2).ends_with("Ann sends word: It's moister than loaf 1, and just like hers.")
-  scene.act(1, :compare(1, ""))
-  scene.leave(2)
-  expect scene.heard(1) == """
+  family.act(1, :change(:baking, -1))
+  expect family.heard(2).ends_with("Ann sends word: It's moister than loaf 1, and just like hers.")
+  family.act(1, :compare(1, ""))
+  family.leave(2)
+  expect family.heard(1) == """
     Cy goes home.
     Cy sends word: It's softer than loaf 1, and further from hers.
 
@@ -157,56 +115,56 @@ test "a player who leaves loses their turns, but still sends comparisons" {
 }
 
 test "after two minutes, anyone may skip a silent baker or taster" {
-  var scene = Scene(3)
-  scene.now += 119s
-  scene.act(0, :say("thinking"))
-  expect scene.act(1, :skip) fails Refusal.too_soon(1s)
-  scene.now += 1s
-  scene.act(2, :skip)
-  expect scene.heard(0)
+  var family = started(3)
+  family.now += 119s
+  family.act(0, :say("thinking"))
+  expect family.act(1, :skip) fails Refusal.too_soon(1s)
+  family.now += 1s
+  family.act(2, :skip)
+  expect family.heard(0)
     == "Cy won't wait any longer for Ann.\n\nSunday 1 of 4, loaf 2 of 13. It's Ben's turn."
-  expect scene.act(2, :skip) fails Refusal.too_soon(2m)
+  expect family.act(2, :skip) fails Refusal.too_soon(2m)
 
-  scene.act(1, :change(:baking, -1))
-  scene.act(1, :compare(1, ""))
-  scene.act(1, :show_card)
-  expect scene.heard(1).ends_with("Waiting for a comparison from Ann, Cy.")
-  scene.now += 2m
-  scene.act(1, :skip)
-  expect scene.heard(1).count("sends word") == 2
-  expect scene.heard(1).ends_with("It's Cy's turn.")
+  family.act(1, :change(:baking, -1))
+  family.act(1, :compare(1, ""))
+  family.act(1, :show_card)
+  expect family.heard(1).ends_with("Waiting for a comparison from Ann, Cy.")
+  family.now += 2m
+  family.act(1, :skip)
+  expect family.heard(1).count("sends word") == 2
+  expect family.heard(1).ends_with("It's Cy's turn.")
 }
 
 test "a game stands still while everyone is away, and goes on for the first one back" {
-  var scene = Scene(2)
-  scene.act(0, :change(:baking, -1))
-  for player in [0, 1] { scene.leave(player) }
+  var family = started(2)
+  family.act(0, :change(:baking, -1))
+  for player in [0, 1] { family.leave(player) }
 
-  scene.rejoin(1)
-  expect scene.heard(1).contains("Loaf 2. Ann changed the baking from 40 min to 35 min.")
-  expect scene.heard(1).ends_with("Type: compare 1")
-  scene.leave(1)
+  family.rejoin(1)
+  expect family.heard(1).contains("Loaf 2. Ann changed the baking from 40 min to 35 min.")
+  expect family.heard(1).ends_with("Type: compare 1")
+  family.leave(1)
 
-  scene.rejoin(0)
-  expect scene.heard(0).contains("Ben sends word: It's moister than loaf 1")
-  expect scene.heard(0).count("Your turn.") == 1
+  family.rejoin(0)
+  expect family.heard(0).contains("Ben sends word: It's moister than loaf 1")
+  expect family.heard(0).count("Your turn.") == 1
 }
 
 test "a game goes on, with its smudges, until the last player agrees to stop" {
-  var scene = Scene(3)
+  var family = started(3)
   for _ in 0..2 {
-    scene.act(0, :stop)
-    expect scene.heard(2)
+    family.act(0, :stop)
+    expect family.heard(2)
       == "Ann asks to call off the game.\nYet to agree: Ben, Cy. To agree, type: stop"
   }
 
-  scene.act(1, :stop)
-  expect [0, 1, 2].all(player => scene.heard(player).contains("Yet to agree: Cy."))
-  scene.act(0, :show_card)
-  expect scene.heard(0).count("~~~") == 5 and scene.heard(0).contains("Your turn.")
+  family.act(1, :stop)
+  expect [0, 1, 2].all(player => family.heard(player).contains("Yet to agree: Cy."))
+  family.act(0, :show_card)
+  expect family.heard(0).count("~~~") == 5 and family.heard(0).contains("Your turn.")
 
-  scene.act(2, :stop)
-  expect scene.heard(0).starts_with("""
+  family.act(2, :stop)
+  expect family.heard(0).starts_with("""
     Cy asks to call off the game.
 
     You have called off the game. Ann hangs her apron back on its hook.
@@ -217,39 +175,39 @@ test "a game goes on, with its smudges, until the last player agrees to stop" {
 }
 
 test "requests to stop lapse when a loaf is baked" {
-  var scene = Scene(2)
-  scene.act(1, :stop)
-  scene.act(0, :change(:honey, 2))
-  scene.act(0, :stop)
-  expect scene.kitchen.has_game() and scene.heard(0).contains("Yet to agree: Ben.")
+  var family = started(2)
+  family.act(1, :stop)
+  family.act(0, :change(:honey, 2))
+  family.act(0, :stop)
+  expect family.kitchen.has_game() and family.heard(0).contains("Yet to agree: Ben.")
 
-  scene.act(1, :stop)
-  expect not scene.kitchen.has_game()
-  expect ["Loaf 1.", "Loaf 2.", "Loaf 3."].map(loaf => scene.heard(0).count(loaf)) == [1, 1, 0]
+  family.act(1, :stop)
+  expect not family.kitchen.has_game()
+  expect ["Loaf 1.", "Loaf 2.", "Loaf 3."].map(loaf => family.heard(0).count(loaf)) == [1, 1, 0]
 }
 
 test "no request to stop carries into another game" {
-  var scene = Scene(2)
-  for player in [0, 1] { scene.act(player, :stop) }
-  scene.act(0, :start)
-  scene.act(0, :stop)
-  expect scene.kitchen.has_game() and scene.heard(0).contains("Yet to agree: Ben.")
+  var family = started(2)
+  for player in [0, 1] { family.act(player, :stop) }
+  family.act(0, :start)
+  family.act(0, :stop)
+  expect family.kitchen.has_game() and family.heard(0).contains("Yet to agree: Ben.")
 }
 
 test "being skipped isn't agreeing to stop, and asking doesn't put off a skip" {
-  var scene = Scene(2)
-  scene.now += 110s
-  scene.act(1, :stop)
-  scene.now += 10s
-  scene.act(1, :skip)
-  expect scene.heard(0).ends_with("It's Ben's turn.")
-  scene.act(1, :stop)
-  expect scene.kitchen.has_game() and scene.heard(0).contains("Yet to agree: Ann.")
+  var family = started(2)
+  family.now += 110s
+  family.act(1, :stop)
+  family.now += 10s
+  family.act(1, :skip)
+  expect family.heard(0).ends_with("It's Ben's turn.")
+  family.act(1, :stop)
+  expect family.kitchen.has_game() and family.heard(0).contains("Yet to agree: Ann.")
 }
 
 test "everyone gets the relatives' first letters, and hears no more from them, even after a skip" {
-  var scene = Scene(1, relative_count: 2)
-  expect scene.heard(0).ends_with("""
+  var family = started(1, relative_count: 2)
+  expect family.heard(0).ends_with("""
     (only you) Loaf 1 is a little too dry.
     Vera writes: Loaf 1 is far too dark.
     Otto writes: Loaf 1 is just like hers.
@@ -257,38 +215,38 @@ test "everyone gets the relatives' first letters, and hears no more from them, e
     Sunday 1 of 4, loaf 2 of 13. Your turn. Type: change ITEM AMOUNT
     """)
 
-  scene.act(0, :change(:baking, -1))
-  expect not scene.heard(0).contains("writes")
-  scene.now += 2m
-  scene.act(0, :skip)
-  expect scene.heard(0).starts_with("""
+  family.act(0, :change(:baking, -1))
+  expect not family.heard(0).contains("writes")
+  family.now += 2m
+  family.act(0, :skip)
+  expect family.heard(0).starts_with("""
     Ann won't wait any longer for Ann.
     Ann sends word: It's moister than loaf 1, and just like hers.
 
     Sunday 1 of 4, loaf 3 of 13. Your turn. Type: change ITEM AMOUNT
     """)
-  expect not scene.heard(0).contains("writes")
+  expect not family.heard(0).contains("writes")
 }
 
 test "a relative answers at once, and the asker still has to compare" {
-  var scene = Scene(1, deal_seed: 10, relative_count: 1)
-  expect scene.heard(0).contains("\nVera writes: Loaf 1 is far too crusty.\n")
-  expect scene.heard(0).count("You remember") == 1 and not scene.heard(0).contains("the crust:")
-  expect scene.act(0, :ask("Vera", 1)) fails game.Refusal.no_such_earlier_loaf
+  var family = started(1, deal_seed: 10, relative_count: 1)
+  expect family.heard(0).contains("\nVera writes: Loaf 1 is far too crusty.\n")
+  expect family.heard(0).count("You remember") == 1 and not family.heard(0).contains("the crust:")
+  expect family.act(0, :ask("Vera", 1)) fails game.Refusal.no_such_earlier_loaf
 
-  scene.act(0, :change(:baking, -1))
-  expect scene.heard(0).contains("the baking from 40 min to 35 min")
-  scene.act(0, :ask("vera", 1))
-  expect scene.heard(0) == """
+  family.act(0, :change(:baking, -1))
+  expect family.heard(0).contains("the baking from 40 min to 35 min")
+  family.act(0, :ask("vera", 1))
+  expect family.heard(0) == """
     Ann asks Vera about this loaf.
     Vera writes: Loaf 2 is softer than loaf 1, and closer to hers.
     """
-  expect scene.act(0, :change(:baking, -2)) fails game.Refusal.still_tasting
+  expect family.act(0, :change(:baking, -2)) fails game.Refusal.still_tasting
 
-  scene.act(0, :compare(1, ""))
-  expect scene.heard(0).contains("Your turn.") and not scene.heard(0).contains("Vera")
-  scene.act(0, :show_diary)
-  expect scene.heard(0).contains("""
+  family.act(0, :compare(1, ""))
+  expect family.heard(0).contains("Your turn.") and not family.heard(0).contains("Vera")
+  family.act(0, :show_diary)
+  expect family.heard(0).contains("""
       Vera writes: Loaf 1 is far too crusty.
 
     Sunday 1
@@ -299,108 +257,108 @@ test "a relative answers at once, and the asker still has to compare" {
 }
 
 // Bakes up to this loaf, changing only the honey, which never wins.
-fn Scene.bake_until(edit self, loaf: Int) {
+fn Family.bake_until(edit self, loaf: Int) {
   for number in @kitchen.playing().diary.size + 1..=loaf {
     @bake(:honey, if number % 2 == 0 { 2 } else { -2 })
   }
 }
 
-fn Scene.refusal_to_ask(edit self, player: Int, name: Str) -> Text {
+fn Family.refusal_to_ask(edit self, player: Int, name: Str) -> Text {
   @act(player, :ask(name, 1)) catch refusal { return "{refusal}" }
   ""
 }
 
 test "each relative answers once for each Sunday, whoever asks" {
-  var scene = Scene(2, relative_count: 2)
+  var family = started(2, relative_count: 2)
   answered = "they've answered for this Sunday"
-  scene.bake_until(2)
-  scene.act(1, :ask("Vera", 1))
-  expect scene.heard(0).starts_with("Ben asks Vera about this loaf.\nVera writes: Loaf 2 is ")
+  family.bake_until(2)
+  family.act(1, :ask("Vera", 1))
+  expect family.heard(0).starts_with("Ben asks Vera about this loaf.\nVera writes: Loaf 2 is ")
   for loaf in 2..=4 {
-    scene.bake_until(loaf)
-    expect scene.refusal_to_ask(0, "Vera") == "{answered}. You can ask again from loaf 5."
+    family.bake_until(loaf)
+    expect family.refusal_to_ask(0, "Vera") == "{answered}. You can ask again from loaf 5."
   }
 
-  scene.bake_until(5)
+  family.bake_until(5)
   for name in ["Vera", "Otto"] {
-    expect scene.refusal_to_ask(0, name) == ""
-    expect scene.refusal_to_ask(1, name) == "{answered}. You can ask again from loaf 8."
+    expect family.refusal_to_ask(0, name) == ""
+    expect family.refusal_to_ask(1, name) == "{answered}. You can ask again from loaf 8."
   }
 
-  scene.bake_until(11)
-  scene.act(0, :ask("Vera", 10))
+  family.bake_until(11)
+  family.act(0, :ask("Vera", 10))
   for loaf in 11..=12 {
-    scene.bake_until(loaf)
-    expect scene.refusal_to_ask(0, "Vera") == "{answered}, and can't be asked again this game."
+    family.bake_until(loaf)
+    expect family.refusal_to_ask(0, "Vera") == "{answered}, and can't be asked again this game."
   }
 }
 
 test "the calls to compare and to bake, and the card, name just the relatives who can be asked" {
-  var scene = Scene(2, relative_count: 2)
-  expect not scene.heard(0).contains("You can ask")
+  var family = started(2, relative_count: 2)
+  expect not family.heard(0).contains("You can ask")
 
   both = "\nYou can ask Vera, Otto about loaf 2. Type: ask NAME 1"
-  scene.act(0, :change(:honey, 2))
-  expect scene.heard(1).ends_with("Type: compare 1{both}")
-  scene.act(0, :compare(1, ""))
-  scene.act(0, :show_card)
-  expect scene.heard(0).ends_with("Waiting for a comparison from Ben.{both}")
-  scene.act(1, :compare(1, ""))
-  expect scene.heard(0).ends_with("It's Ben's turn.{both}")
-  expect scene.heard(1).ends_with("Type: change ITEM AMOUNT{both}")
+  family.act(0, :change(:honey, 2))
+  expect family.heard(1).ends_with("Type: compare 1{both}")
+  family.act(0, :compare(1, ""))
+  family.act(0, :show_card)
+  expect family.heard(0).ends_with("Waiting for a comparison from Ben.{both}")
+  family.act(1, :compare(1, ""))
+  expect family.heard(0).ends_with("It's Ben's turn.{both}")
+  expect family.heard(1).ends_with("Type: change ITEM AMOUNT{both}")
 
-  scene.act(1, :ask("Vera", 1))
+  family.act(1, :ask("Vera", 1))
   for (loaf, whom) in [(3, "Otto"), (4, "Otto"), (5, "Vera, Otto")] {
-    scene.bake_until(loaf)
-    scene.act(0, :show_card)
-    expect scene.heard(0)
+    family.bake_until(loaf)
+    family.act(0, :show_card)
+    expect family.heard(0)
       .ends_with("\nYou can ask {whom} about loaf {loaf}. Type: ask NAME N (from 1 to {loaf - 1})")
   }
 
-  for name in ["Vera", "Otto"] { scene.act(0, :ask(name, 1)) }
-  scene.act(0, :show_card)
-  expect scene.heard(0).ends_with("Your turn. Type: change ITEM AMOUNT")
+  for name in ["Vera", "Otto"] { family.act(0, :ask(name, 1)) }
+  family.act(0, :show_card)
+  expect family.heard(0).ends_with("Your turn. Type: change ITEM AMOUNT")
 }
 
 test "a family only wins with a loaf that satisfies its relative too, who stays for the next game" {
-  var scene = Scene(2, relative_count: 1)
+  var family = started(2, relative_count: 1)
   dealt = puzzle.deal(seed, 3)  // Of these qualities, kneading only affects Vera's.
-  scene.bake_toward(dealt.original.changed(:kneading, -1))
-  expect scene.heard(0).contains("loaf 5 of 13.")
+  family.bake_toward(dealt.original.changed(:kneading, -1))
+  expect family.heard(0).contains("loaf 5 of 13.")
   for player in [0, 1] {
-    scene.act(player, :show_memory)
-    expect scene.heard(player).ends_with("Loaf 4 is just like hers.")
+    family.act(player, :show_memory)
+    expect family.heard(player).ends_with("Loaf 4 is just like hers.")
   }
 
-  scene.act(0, :ask("Vera", 1))
-  scene.bake_toward(dealt.original)
-  ending = scene.heard(0)
+  family.act(0, :ask("Vera", 1))
+  family.bake_toward(dealt.original)
+  ending = family.heard(0)
   expect ending.contains("You have won.") and ending.count("Vera writes: ") == 2
   expect ["Ann, the moisture", "Ben, the color", "Vera, the crust"].all(own => ending.contains(own))
-  expect scene.act(0, :ask("Vera", 1)) fails Refusal.not_started
+  expect family.act(0, :ask("Vera", 1)) fails Refusal.not_started
 
-  scene.act(1, :start)
-  expect scene.heard(0).contains("Vera writes: Loaf 1 is ")
-  scene.bake_until(2)
-  expect scene.act(1, :ask("Vera", 1)) succeeds
+  family.act(1, :start)
+  expect family.heard(0).contains("Vera writes: Loaf 1 is ")
+  family.bake_until(2)
+  expect family.act(1, :ask("Vera", 1)) succeeds
 }
 
 test "asking a relative doesn't put off a skip or touch a request to stop" {
-  var scene = Scene(2, relative_count: 1)
-  scene.bake_until(2)
-  scene.act(0, :stop)
-  expect scene.heard(0).contains("Yet to agree: Ben. ")
-  scene.now += 110s
-  scene.act(0, :ask("Vera", 1))
-  scene.now += 10s
-  scene.act(0, :skip)
-  expect scene.heard(0).starts_with("Ann won't wait any longer for Ben.")
-  scene.act(1, :stop)
-  expect scene.heard(0).contains("You have called off the game.")
+  var family = started(2, relative_count: 1)
+  family.bake_until(2)
+  family.act(0, :stop)
+  expect family.heard(0).contains("Yet to agree: Ben. ")
+  family.now += 110s
+  family.act(0, :ask("Vera", 1))
+  family.now += 10s
+  family.act(0, :skip)
+  expect family.heard(0).starts_with("Ann won't wait any longer for Ben.")
+  family.act(1, :stop)
+  expect family.heard(0).contains("You have called off the game.")
 }
 
 // Returns the rows of the diary that the player is shown, without the last page's other column.
-fn Scene.diary_rows(edit self, player: Int = 0) -> List<Text> {
+fn Family.diary_rows(edit self, player: Int = 0) -> List<Text> {
   @act(player, :show_diary)
   width = if @kitchen.has_game() { 200 } else { 50 }
   rows = @heard(player).lines().map(row => copy row.first_bytes(width).trim_end())
@@ -408,7 +366,7 @@ fn Scene.diary_rows(edit self, player: Int = 0) -> List<Text> {
 }
 
 // Returns each score in the diary, after the loaf that it's under, and then any closing row.
-fn Scene.scores(edit self) -> List<Text> {
+fn Family.scores(edit self) -> List<Text> {
   var found = List<Text>(), loaf = ""
   for row in @diary_rows() {
     if row.starts_with("Loaf ") { loaf = copy row.cut('.').0 }
@@ -419,27 +377,27 @@ fn Scene.scores(edit self) -> List<Text> {
   found
 }
 
-fn Scene.call_off(edit self) {
+fn Family.call_off(edit self) {
   for player in 0..@kitchen.seats.size { @act(player, :stop) }
 }
 
 test "a loaf gets its score when the last player compares it, and the table hears nothing new" {
-  var scene = Scene(3, deal_seed: 6)
-  expect scene.scores() == []
-  scene.act(0, :change(:baking, -2))
+  var family = started(3, deal_seed: 6)
+  expect family.scores() == []
+  family.act(0, :change(:baking, -2))
   for player in [0, 1] {
-    scene.act(player, :compare(1, ""))
-    expect scene.heard(2).ends_with("and just like hers.")
-    expect scene.scores() == []
+    family.act(player, :compare(1, ""))
+    expect family.heard(2).ends_with("and just like hers.")
+    expect family.scores() == []
   }
 
-  scene.act(2, :compare(1, ""))
-  expect scene.heard(0) == """
+  family.act(2, :compare(1, ""))
+  expect family.heard(0) == """
     Cy: It's moister than loaf 1, and closer to hers.
 
     Sunday 1 of 4, loaf 3 of 13. It's Ben's turn.
     """
-  expect scene.diary_rows().last_items(4) == [
+  expect family.diary_rows().last_items(4) == [
     "  Cy: moister than loaf 1, and closer to hers.",
     "  Just like hers for 2 of 3.",
     "",
@@ -448,9 +406,9 @@ test "a loaf gets its score when the last player compares it, and the table hear
 }
 
 test "the best so far is the latest of equals, and a new loaf has no score" {
-  var scene = Scene(3)
-  for notch in [-2, 1, 2] { scene.bake(:rye, notch) }
-  scene.bake(:water, -2)
+  var family = started(3)
+  for notch in [-2, 1, 2] { family.bake(:rye, notch) }
+  family.bake(:water, -2)
   scores: List<Text> = [
     "Loaf 2: 1 of 3.",
     "Loaf 3: 2 of 3.",
@@ -458,60 +416,60 @@ test "the best so far is the latest of equals, and a new loaf has no score" {
     "Loaf 5: 0 of 3.",
     "Best so far: loaf 4, just like hers for 2 of 3.",
   ]
-  expect scene.scores() == scores
+  expect family.scores() == scores
 
-  scene.act(1, :change(:water, 0))
-  expect scene.scores() == scores
+  family.act(1, :change(:water, 0))
+  expect family.scores() == scores
 }
 
 test "a player's own words don't score, and a diary with no score above 0 names no best loaf" {
-  var scene = Scene(2)
-  scene.act(0, :change(:honey, 2))
-  scene.act(0, :compare(1, "just like hers"))
-  scene.act(1, :compare(1, ""))
-  expect scene.diary_rows().last() == "  Just like hers for 0 of 2."
+  var family = started(2)
+  family.act(0, :change(:honey, 2))
+  family.act(0, :compare(1, "just like hers"))
+  family.act(1, :compare(1, ""))
+  expect family.diary_rows().last() == "  Just like hers for 0 of 2."
 }
 
 test "a comparison that the server sends counts, and whoever rejoins sees the scores" {
-  var scene = Scene(2)
-  scene.act(0, :change(:rye, 2))  // This satisfies only Ben.
-  scene.act(0, :compare(1, ""))
-  scene.now += 2m
-  if each(true, false) { scene.act(0, :skip) }
-  scene.leave(1)
-  scene.rejoin(1)
-  recap = scene.heard(1)
+  var family = started(2)
+  family.act(0, :change(:rye, 2))  // This satisfies only Ben.
+  family.act(0, :compare(1, ""))
+  family.now += 2m
+  if each(true, false) { family.act(0, :skip) }
+  family.leave(1)
+  family.rejoin(1)
+  recap = family.heard(1)
 
-  expect scene.scores() == ["Loaf 2: 1 of 2.", "Best so far: loaf 2, just like hers for 1 of 2."]
-  expect recap.contains("\n{scene.diary_rows(0).join("\n")}\n\n")
+  expect family.scores() == ["Loaf 2: 1 of 2.", "Best so far: loaf 2, just like hers for 1 of 2."]
+  expect recap.contains("\n{family.diary_rows(0).join("\n")}\n\n")
 }
 
 test "no score tells of a relative who hasn't written about that loaf" {
-  var scene = Scene(2, relative_count: 1)
-  scene.bake(:rye, -2)  // This satisfies only Vera.
-  expect scene.scores() == []
-  scene.bake(:water, 2)  // This satisfies one of the players.
+  var family = started(2, relative_count: 1)
+  family.bake(:rye, -2)  // This satisfies only Vera.
+  expect family.scores() == []
+  family.bake(:water, 2)  // This satisfies one of the players.
   third = "Loaf 3: at least 1 of 3."
-  expect scene.scores() == [third, "Best so far: loaf 3, just like hers for at least 1 of 3."]
+  expect family.scores() == [third, "Best so far: loaf 3, just like hers for at least 1 of 3."]
 
-  scene.bake(:water, 0)  // This is loaf 2's recipe again.
-  expect scene.scores() == [third, "Best so far: loaf 3, just like hers for at least 1 of 3."]
-  scene.act(0, :ask("Vera", 1))
-  expect scene.scores()
+  family.bake(:water, 0)  // This is loaf 2's recipe again.
+  expect family.scores() == [third, "Best so far: loaf 3, just like hers for at least 1 of 3."]
+  family.act(0, :ask("Vera", 1))
+  expect family.scores()
     == [third, "Loaf 4: 1 of 3.", "Best so far: loaf 4, just like hers for 1 of 3."]
-  expect scene.diary_rows().last_items(4)[0].starts_with("  Vera writes: Loaf 4 is ")
+  expect family.diary_rows().last_items(4)[0].starts_with("  Vera writes: Loaf 4 is ")
 }
 
 test "a loaf that satisfies all but one silent relative is scored, since it hasn't won" {
-  var scene = Scene(1, deal_seed: 6, relative_count: 2)
-  scene.bake(:baking, -2)  // This satisfies Ann and Vera.
-  expect scene.scores()
+  var family = started(1, deal_seed: 6, relative_count: 2)
+  family.bake(:baking, -2)  // This satisfies Ann and Vera.
+  expect family.scores()
     == ["Loaf 2: at least 1 of 3.", "Best so far: loaf 2, just like hers for at least 1 of 3."]
-  scene.act(0, :ask("Vera", 1))
+  family.act(0, :ask("Vera", 1))
   scores: List<Text> = ["Loaf 2: 2 of 3.", "Best so far: loaf 2, just like hers for 2 of 3."]
-  expect scene.scores() == scores
-  scene.act(0, :ask("Otto", 1))
-  expect scene.scores() == scores
+  expect family.scores() == scores
+  family.act(0, :ask("Otto", 1))
+  expect family.scores() == scores
 }
 
 test "a loaf whose score is held back shows how many have found it just like hers" {
@@ -521,64 +479,64 @@ test "a loaf whose score is held back shows how many have found it just like her
     ((Item.honey, 0), (Item.water, 0), [0, 1, 3, 1, 2]),
   )
 
-  var scene = Scene(2, deal_seed: 49, relative_count: 2)
-  scene.bake(:water, 1)  // This satisfies only Ben.
-  for name in ["Vera", "Otto"] { scene.act(0, :ask(name, 1)) }
-  scene.act(1, :change(third.0, third.1))
-  scene.act(0, :compare(1, ""))
-  expect scene.scores() == ["Loaf 2: 1 of 4.", "Best so far: loaf 2, just like hers for 1 of 4."]
+  var family = started(2, deal_seed: 49, relative_count: 2)
+  family.bake(:water, 1)  // This satisfies only Ben.
+  for name in ["Vera", "Otto"] { family.act(0, :ask(name, 1)) }
+  family.act(1, :change(third.0, third.1))
+  family.act(0, :compare(1, ""))
+  expect family.scores() == ["Loaf 2: 1 of 4.", "Best so far: loaf 2, just like hers for 1 of 4."]
 
-  scene.act(1, :compare(1, ""))
+  family.act(1, :compare(1, ""))
   rows: List<Text> = ["Loaf 2: 1 of 4.", "Loaf 3: at least 2 of 4."]
   best = "Best so far: loaf 3, just like hers for at least 2 of 4."
-  expect scene.scores() == rows + [best]
+  expect family.scores() == rows + [best]
 
-  scene.bake(:water, -2)  // This satisfies neither player.
-  expect scene.scores() == rows + [best]
+  family.bake(:water, -2)  // This satisfies neither player.
+  expect family.scores() == rows + [best]
 
-  scene.bake(fifth.0, fifth.1)  // This satisfies Ann and Vera.
-  expect scene.scores() == rows + ["Loaf 5: at least 1 of 4.", best]
-  scene.act(0, :ask("Vera", 1))
-  expect scene.scores()
+  family.bake(fifth.0, fifth.1)  // This satisfies Ann and Vera.
+  expect family.scores() == rows + ["Loaf 5: at least 1 of 4.", best]
+  family.act(0, :ask("Vera", 1))
+  expect family.scores()
     == rows
       + ["Loaf 5: at least 2 of 4.", "Best so far: loaf 5, just like hers for at least 2 of 4."]
-  scene.act(0, :ask("Otto", 1))
-  expect scene.scores()
+  family.act(0, :ask("Otto", 1))
+  expect family.scores()
     == rows + ["Loaf 5: 2 of 4.", "Best so far: loaf 5, just like hers for 2 of 4."]
 
-  scene.call_off()
-  expect scene.scores()[..5] == List.filled_by(5, at => "Loaf {at + 1}: {final_scores[at]} of 4.")
-  expect not scene.heard(0).contains("at least")
+  family.call_off()
+  expect family.scores()[..5] == List.filled_by(5, at => "Loaf {at + 1}: {final_scores[at]} of 4.")
+  expect not family.heard(0).contains("at least")
 }
 
 test "the last page of a game that's called off scores even the loaves that nobody compared" {
-  var scene = Scene(2, deal_seed: 23)  // Loaf 1 satisfies only Ann.
-  scene.bake(:rye, -2)
-  scene.act(1, :change(:water, -1))  // This satisfies only Ben.
-  scene.call_off()
+  var family = started(2, deal_seed: 23)  // Loaf 1 satisfies only Ann.
+  family.bake(:rye, -2)
+  family.act(1, :change(:water, -1))  // This satisfies only Ben.
+  family.call_off()
   closing = "Our best: loaf 3, just like hers for 1 of 2."
-  expect scene.scores() == ["Loaf 1: 1 of 2.", "Loaf 2: 0 of 2.", "Loaf 3: 1 of 2.", closing]
-  expect scene.diary_rows().last_items(2) == ["", closing]
+  expect family.scores() == ["Loaf 1: 1 of 2.", "Loaf 2: 0 of 2.", "Loaf 3: 1 of 2.", closing]
+  expect family.diary_rows().last_items(2) == ["", closing]
 
-  scene.act(0, :start)
-  scene.call_off()
-  expect scene.scores() == ["Loaf 1: 1 of 2.", "Our best: loaf 1, just like hers for 1 of 2."]
+  family.act(0, :start)
+  family.call_off()
+  expect family.scores() == ["Loaf 1: 1 of 2.", "Our best: loaf 1, just like hers for 1 of 2."]
 }
 
 test "a last page with no score above 0 names no best loaf" {
-  var scene = Scene(2)
-  scene.call_off()
-  expect scene.diary_rows().last() == "  Just like hers for 0 of 2."
+  var family = started(2)
+  family.call_off()
+  expect family.diary_rows().last() == "  Just like hers for 0 of 2."
 }
 
 test "the last page counts a relative who was never asked, and names the winning loaf" {
-  var scene = Scene(2, deal_seed: 3, relative_count: 1)
-  for notch in [-1, -2] { scene.bake(:water, notch) }
-  scene.bake(:rye, -2)
-  scene.bake(:starter, -2)
-  scene.bake(:kneading, 0)
-  expect scene.heard(0).contains("You have won.")
-  expect scene.scores() == [
+  var family = started(2, deal_seed: 3, relative_count: 1)
+  for notch in [-1, -2] { family.bake(:water, notch) }
+  family.bake(:rye, -2)
+  family.bake(:starter, -2)
+  family.bake(:kneading, 0)
+  expect family.heard(0).contains("You have won.")
+  expect family.scores() == [
     "Loaf 1: 0 of 3.",
     "Loaf 2: 1 of 3.",
     "Loaf 3: 0 of 3.",
@@ -600,7 +558,7 @@ type Step =
   | wait
 
 // Some steps will be refused, and a refusal is only shown to the player who asked.
-fn Scene.try_step(edit self, step: Step) {
+fn Family.try_step(edit self, step: Step) {
   seat_count = @kitchen.seats.size
   match step {
     :bake(item, notch) => @try_action(@kitchen.playing().baker, :change(item, notch))
@@ -625,9 +583,9 @@ fn discreet(action: Action) -> Action {
   }
 }
 
-fn Scene.try_action(edit self, player: Size, action: Action) {
+fn Family.try_action(edit self, player: Size, action: Action) {
   if not @kitchen.is_away(player) {
-    @act(player, action) catch refusal { @mail.send(ClientId(player), "Sorry, {refusal}") }
+    @act(player, action) catch refusal { @mail.send(@players[player].client, "Sorry, {refusal}") }
   }
 }
 
@@ -636,22 +594,22 @@ test "whatever players do, secrets are kept and the game never waits for someone
   steps: List<Step>,
 ) {
   relative_count = each(0..family_size)
-  var scene = Scene(family_size - relative_count, seed, relative_count)
-  expect_secrets_kept(scene)
+  var family = started(family_size - relative_count, seed, relative_count)
+  expect_secrets_kept(family)
   for step in steps {
-    scene.try_step(step)
-    if not scene.kitchen.has_game() { return }
+    family.try_step(step)
+    if not family.kitchen.has_game() { return }
 
-    expect_secrets_kept(scene)
-    expect scene.kitchen.is_empty()
-      or scene.kitchen.awaited().all(player => not scene.kitchen.is_away(player))
+    expect_secrets_kept(family)
+    expect family.kitchen.is_empty()
+      or family.kitchen.awaited().all(player => not family.kitchen.is_away(player))
   }
 }
 
-fn expect_secrets_kept(scene: Scene) {
-  played = scene.kitchen.playing()
+fn expect_secrets_kept(family: Family) {
+  played = family.kitchen.playing()
   for player in 0..played.player_count {
-    heard = scene.heard(player)
+    heard = family.heard(player)
     expect not heard.contains("MARTA'S SUNDAY BREAD")
 
     own_notes = pages.private_notes(played.memory_of(player), played.diary)
@@ -661,8 +619,9 @@ fn expect_secrets_kept(scene: Scene) {
 
     for other in 0..played.family_size() {
       expect other == player or not heard.contains(wording.recollection(played.memory_of(other)))
-      expect not heard.contains(scene.key(other))
     }
+
+    expect not family.players.any(member => heard.contains(member.key))
   }
 }
 
@@ -675,21 +634,21 @@ test "a game is called off exactly when a `stop` finds that everyone here has as
 ) {
   relative_count = each(0..family_size)
   player_count = family_size - relative_count
-  var scene = Scene(player_count, seed, relative_count), asked = Set<Int>()
+  var family = started(player_count, seed, relative_count), asked = Set<Int>()
   for step in steps {
-    loaf_count = scene.kitchen.playing().diary.size
+    loaf_count = family.kitchen.playing().diary.size
     match step {
       :stop(drawn) | :other(:act(drawn, :stop)) => {
         player = drawn % player_count
-        here = List.filled_by(player_count, at => at).filter(at => not scene.kitchen.is_away(at))
+        here = List.filled_by(player_count, at => at).filter(at => not family.kitchen.is_away(at))
         if not here.has(player) { continue }
 
-        scene.act(player, :stop)
+        family.act(player, :stop)
         asked.add(player)
         missing = here.filter(at => not asked.has(at)).map(at => players[at]).join(", ")
-        expect scene.kitchen.has_game() == (missing != "")
+        expect family.kitchen.has_game() == (missing != "")
         for listener in here {
-          heard = scene.heard(listener)
+          heard = family.heard(listener)
           expect heard.starts_with("{players[player]} asks to call off the game.\n")
           expect heard.contains(if missing == "" { "called off" } else { "agree: {missing}. " })
         }
@@ -697,22 +656,21 @@ test "a game is called off exactly when a `stop` finds that everyone here has as
         if missing == "" { return }
       }
       :other(other) => {
-        scene.try_step(other)
-        expect not scene.mail.letters.any(letter => letter.text.contains("called off"))
-        if not scene.kitchen.has_game() { return }
+        family.try_step(other)
+        expect not family.mail.letters.any(letter => letter.text.contains("called off"))
+        if not family.kitchen.has_game() { return }
         if other is :come_or_go(drawn) { asked.swap_remove(drawn % player_count) }
-        if scene.kitchen.playing().diary.size > loaf_count { asked.clear() }
+        if family.kitchen.playing().diary.size > loaf_count { asked.clear() }
       }
     }
 
-    expect_secrets_kept(scene)
+    expect_secrets_kept(family)
   }
 }
 
 // Returns all that a player has been told, with each comparison and letter blanked out.
-fn Scene.transcript(self, player: Int) -> Text {
-  letters = (@filed + @mail.letters).filter(letter => letter.to == ClientId(player))
-  var text = @without_sums(letters.map(letter => letter.text).join("\n"))
+fn Family.transcript(self, player: Int) -> Text {
+  var text = @without_sums(@ever_heard(player))
   for entry in @kitchen.playing().diary {
     for letter in entry.first_letters {
       text = text.replace(wording.first_letter(@kitchen.names(), letter), "(a first letter)")
@@ -727,7 +685,7 @@ fn Scene.transcript(self, player: Int) -> Text {
 }
 
 // Leaves out each score that just adds up the loaf's comparisons. One that says more is left in.
-fn Scene.without_sums(self, take text: Text) -> Text {
+fn Family.without_sums(self, take text: Text) -> Text {
   played = @kitchen.playing()
   for at, entry in played.diary {
     // An earlier diary may have shown the sum before a letter added to it.
@@ -747,13 +705,13 @@ fn Scene.without_sums(self, take text: Text) -> Text {
 }
 
 // Returns the transcript, after the player has also asked for every page and tried their luck.
-fn Scene.pried(self, player: Size) -> Text {
-  var scene = copy self
+fn Family.pried(self, player: Size) -> Text {
+  var family = copy self
   for action in [Action.show_card, :show_diary, :show_memory, :start, :skip, :compare(0, "")] {
-    scene.try_action(player, action)
+    family.try_action(player, action)
   }
 
-  scene.transcript(player)
+  family.transcript(player)
 }
 
 // proofs/secrets.stet proves this of any two kitchens. If that proof fails, this may show the leak.
@@ -771,7 +729,7 @@ test "a player can't tell apart two games that differ only in what's hidden from
 
   // Those who come after the viewer may be players or relatives.
   posted = each(0..3 - viewer)
-  var one = Scene(3 - posted, seeds.0, posted), other = Scene(3 - posted, seeds.1, posted)
+  var one = started(3 - posted, seeds.0, posted), other = started(3 - posted, seeds.1, posted)
   expect one.pried(viewer) == other.pried(viewer)
   for step in steps {
     one.try_step(step)
@@ -783,12 +741,12 @@ test "a player can't tell apart two games that differ only in what's hidden from
 
 test "nor can they when a letter raises an `at least` that they've already seen" {
   seen = [4336, 4986].map(deal_seed => {
-    var scene = Scene(2, deal_seed, relative_count: 1)
-    scene.bake(:rye, 1)
-    scene.bake(:honey, -2)
-    scene.act(0, :show_diary)
-    scene.act(0, :ask("Vera", 1))
-    scene.pried(0)
+    var family = started(2, deal_seed, relative_count: 1)
+    family.bake(:rye, 1)
+    family.bake(:honey, -2)
+    family.act(0, :show_diary)
+    family.act(0, :ask("Vera", 1))
+    family.pried(0)
   })
 
   expect seen[0] == seen[1]

@@ -1,11 +1,10 @@
 // Plays generated games in a kitchen, and checks what its players read against a record that's kept
 // here. The record has its own amounts, words and judgments, and shares only the deal and the oven.
 import ./command { Action }
-import ./kitchen { Kitchen }
-import ./mail { ClientId, Mail }
 import ./oven { Quality }
 import ./puzzle { FamilySize, Puzzle }
 import ./recipe { Item, Notch, Recipe }
+import ./testing/family { Family }
 import ./wording
 
 table amounts(item: Item) -> ([Int; 5], Str) {
@@ -232,53 +231,6 @@ fn Record.revelation(self) -> Text {
   text
 }
 
-// Each player's name is also their key.
-type Family {
-  kitchen: Kitchen = Kitchen(),
-  mail: Mail = Mail(),
-  names: List<Text> = [],
-  relatives: List<Text> = [],
-  clients: Map<Text, ClientId> = Map(),
-  connection_count: Int = 0,
-}
-
-fn Family.connect(edit self, name: Str) -> ClientId {
-  @mail = Mail()
-  @connection_count += 1
-  @clients[name] = ClientId(@connection_count)
-  @clients[name]
-}
-
-fn Family.join(edit self, name: Str) {
-  client = @connect(name)
-  @kitchen.join(edit @mail, client, name, name)
-  @names.push(name)
-}
-
-fn Family.rejoin(edit self, player: Int) {
-  client = @connect(@names[player])
-  _ = @kitchen.rejoin(edit @mail, client, @names[player], Clock.monotonic())
-}
-
-fn Family.leave(edit self, player: Int) {
-  @kitchen.leave(edit @mail, @clients[@names[player]], Clock.monotonic())
-}
-
-fn Family.act(edit self, player: Int, action: Action, seed: Int = 0) {
-  @mail = Mail()
-  @kitchen.act(edit @mail, @clients[@names[player]], action, Clock.monotonic(), seed)
-}
-
-fn Family.invite(edit self, name: Str) {
-  @act(0, :invite(name))
-  @relatives.push(name)
-}
-
-fn Family.heard(self, player: Int) -> Text {
-  letters = @mail.letters.filter(letter => letter.to == @clients[@names[player]])
-  letters.map(letter => letter.text).join("\n")
-}
-
 // Returns what the player was last told, with one space between its words.
 fn Family.words(self, player: Int) -> Text { squeezed(@heard(player)) }
 
@@ -313,12 +265,13 @@ fn Round.change(self, record: Record) -> (Item, Notch) {
 }
 
 fn Family.play(edit self, play: Play) {
-  count = @names.size
+  count = @players.size
   dealt = puzzle.deal(play.seed, count + @relatives.size)
-  var record = Record(dealt, @names, @relatives), baker = 0
-  @act(count - 1, :start, play.seed)
+  var record = Record(dealt, @players.map(member => member.name), @relatives), baker = 0
+  @seed = play.seed
+  @act(count - 1, :start)
   for player in 0..count {
-    expect @words(player).contains("{@names[0]} baked loaf 1 alone")
+    expect @words(player).contains("{@name(0)} baked loaf 1 alone")
     expect @words(player).contains(record.card()) and @words(player).contains(record.notes(player))
     expect @words(player).contains(record.first_letters())
     expect @words(player).count(" writes: ") == @relatives.size
@@ -349,14 +302,14 @@ fn Family.play(edit self, play: Play) {
     loaf = record.recipes.size
     if is_called_off or record.is_won() or loaf == 13 {
       @expect_ending(record, present[0], is_called_off)
-      if away is some(player) { _ = @names.remove(player) }
+      if away is some(player) { _ = @players.remove(player) }
       return
     }
 
     call = "{wording.call_to_compare(loaf)}{record.whom_to_ask()}"
     expect present.all(player => @words(player).contains(call))
     if away is some(absent) {
-      word = "{@names[absent]} sends word: {record.compare(absent, loaf - 1, "")}"
+      word = "{@name(absent)} sends word: {record.compare(absent, loaf - 1, "")}"
       expect present.all(player => @words(player).ends_with(word))
     }
 
@@ -365,7 +318,7 @@ fn Family.play(edit self, play: Play) {
       earlier = 1 + round.earlier[taster] % (loaf - 1)
       own_words = if round.aim { "" } else { "says {taster}" }
       @act(taster, :compare(earlier, own_words))
-      said = "{@names[taster]}: {record.compare(taster, earlier, own_words)}"
+      said = "{@name(taster)}: {record.compare(taster, earlier, own_words)}"
       expect present.all(player => @heard(player).lines()[0] == said)
       expect not @heard(taster).contains("writes")
       @act(taster, :show_diary)
@@ -379,7 +332,7 @@ fn Family.play(edit self, play: Play) {
     if away is some(player) {
       @rejoin(player)
       pages = "{record.diary()} {record.card()} {record.notes(player)}"
-      expect @words(player) == "{@names[player]} is back. {pages} {@prompt(record, baker, player)}"
+      expect @words(player) == "{@name(player)} is back. {pages} {@prompt(record, baker, player)}"
     }
 
     @expect_pages(record, baker, present[0])
@@ -394,9 +347,9 @@ fn Family.try_asking(edit self, edit record: Record, present: [Int], drawn: Ques
   (asker, at) = (present[question.asker % present.size], question.relative % @relatives.size)
   earlier = 1 + question.earlier % record.recipes.size
   action = Action.ask(@relatives[at].upper_ascii(), earlier)
-  if record.ask(@names.size + at, earlier) is some(letter) {
+  if record.ask(@players.size + at, earlier) is some(letter) {
     @act(asker, action)
-    told = "{@names[asker]} asks {@relatives[at]} about this loaf.\n{letter}"
+    told = "{@name(asker)} asks {@relatives[at]} about this loaf.\n{letter}"
     expect present.all(player => @heard(player) == told)
   } else {
     expect @act(asker, action) fails _
@@ -408,7 +361,7 @@ fn Family.prompt(self, record: Record, baker: Int, player: Int) -> Text {
   call: Text = if player == baker {
     "Your turn. Type: change ITEM AMOUNT"
   } else {
-    "It's {@names[baker]}'s turn."
+    "It's {@name(baker)}'s turn."
   }
 
   loaf = record.recipes.size + 1
@@ -426,10 +379,10 @@ fn Family.expect_pages(edit self, record: Record, baker: Int, reader: Int) {
 
 fn Family.expect_ending(edit self, record: Record, reader: Int, is_called_off: Bool) {
   ending = @heard(reader)
-  expect ending.contains("Nobody speaks. {@names[0]} cuts") == record.is_won()
-  expect ending.contains("isn't quite hers. {@names[0]} wraps")
+  expect ending.contains("Nobody speaks. {@name(0)} cuts") == record.is_won()
+  expect ending.contains("isn't quite hers. {@name(0)} wraps")
     == not (record.is_won() or is_called_off)
-  expect ending.contains("called off the game. {@names[0]} hangs") == is_called_off
+  expect ending.contains("called off the game. {@name(0)} hangs") == is_called_off
 
   @act(reader, :show_diary)
   page = @heard(reader)
@@ -447,15 +400,15 @@ test "every page and every word that players read is true of their own game" (
   early_leaver: Player,
   plays: [Play; 2],
 ) {
-  var family = Family {}
+  var family = Family()
   for name in ["Ann", "Ben", "Cy", "Di", "Ed", "Flo"][..player_count] { family.join(name) }
 
   // The seats move up when someone leaves between games, so nobody's number is to be relied on.
   family.leave(early_leaver % player_count)
-  _ = family.names.remove(early_leaver % player_count)
+  _ = family.players.remove(early_leaver % player_count)
   family.join("Gus")
   family.play(plays[0])
-  if family.names.size < 6 { family.join("Maximiliane") }
+  if family.players.size < 6 { family.join("Maximiliane") }
   family.play(plays[1])
 }
 
@@ -465,7 +418,7 @@ test "every letter and every page is true of a game with relatives" (
   plays: [Play; 2],
 ) {
   relative_count = 1 + drawn % (family_size - 1)
-  var family = Family {}
+  var family = Family()
   family.join("Ann")
   for name in ["Vera", "Otto", "Ida", "Max", "Una"][..relative_count] { family.invite(name) }
   for name in ["Ben", "Cy", "Di", "Ed"][..family_size - relative_count - 1] { family.join(name) }

@@ -4,7 +4,7 @@ import ./names
 import ./recipe { Item, Notch }
 import ./wording
 
-const max_remark_length = 40
+const max_own_words_length = 40  // of what a player adds to a comparison
 
 pub type Command =
   | help
@@ -56,7 +56,7 @@ pub type BadLine =
   | bad_name
   | unknown_item
   | bad_amount(Item)
-  | long_remark
+  | long_own_words
 
 pub BadLine is Shown {
   fn text(self) -> Text {
@@ -66,7 +66,7 @@ pub BadLine is Shown {
       :usage(form) => "that command goes like this: {form}"
       :not_alone(verb) => "{verb} goes on a line by itself. To talk, type: say WORDS"
       :bad_name => "a name is one word of up to {names.max_length} letters or digits."
-      :long_remark => "keep it brief: {max_remark_length} characters at most."
+      :long_own_words => "keep it brief: {max_own_words_length} characters at most."
       :unknown_item => "you can change: {Item.all.map(item => item.name).join(", ")}."
       :bad_amount(item) => "the allowed amounts of {item.name} are {wording.allowed_amounts(item)}."
     }
@@ -145,9 +145,9 @@ fn parse_change(words: [Str]) -> Action {
 fn parse_compare(words: [Str]) -> Action {
   earlier =
     words.first()?.to_int() else fail BadLine.usage("compare N [WORDS], where N is a loaf's number")
-  remark = words[1..].join(" ")
-  if remark.char_count() > max_remark_length { fail BadLine.long_remark }
-  :compare(earlier, remark)
+  own_words = words[1..].join(" ")
+  if own_words.char_count() > max_own_words_length { fail BadLine.long_own_words }
+  :compare(earlier, own_words)
 }
 
 fn parse_ask(words: [Str]) -> Action {

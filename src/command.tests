@@ -32,8 +32,8 @@ expect parse("change rising 8 min") fails BadLine.bad_amount(:rising)
 expect parse("change rye 99999999999999999999") fails BadLine.bad_amount(:rye)
 expect parse(each("compare", "compare sourer")) fails BadLine.usage(_)
 expect parse("compare 1 {"é".repeat(40)}") succeeds
-expect parse("compare 1 {"é".repeat(41)}") fails BadLine.long_remark
-expect parse("compare 1 {"酸".repeat(41)}") fails BadLine.long_remark
+expect parse("compare 1 {"é".repeat(41)}") fails BadLine.long_own_words
+expect parse("compare 1 {"酸".repeat(41)}") fails BadLine.long_own_words
 expect parse("rejoin novak") fails BadLine.usage(_)
 
 expect parse(each("ask", "ask 1", "ask Vera", "ask Vera one", "ask Vera 1 2")) fails BadLine.usage(
@@ -58,12 +58,12 @@ expect parse(
 expect parse("say \u{1b}[2J") fails BadLine.not_text
 expect parse([0xff]) fails BadLine.not_text
 
-test "whatever character fills a remark, there's room for just 40" {
+test "whatever character fills a player's own words, there's room for just 40" {
   for c in every_character() {
     if c.is_space() or c.is_unsafe_to_print() { continue }
-    remark = "{c}".repeat(40)
-    expect parse("compare 1 {remark}") == :act(:compare(1, remark))
-    expect parse("compare 1 {remark}{c}") fails BadLine.long_remark
+    own_words = "{c}".repeat(40)
+    expect parse("compare 1 {own_words}") == :act(:compare(1, own_words))
+    expect parse("compare 1 {own_words}{c}") fails BadLine.long_own_words
   }
 }
 

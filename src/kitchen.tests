@@ -657,7 +657,7 @@ test "a game is called off exactly when a `stop` finds that everyone here has as
       }
       :other(other) => {
         family.try_step(other)
-        expect not family.mail.letters.any(letter => letter.text.contains("called off"))
+        expect not family.mail.messages.any(message => message.text.contains("called off"))
         if not family.kitchen.has_game() { return }
         if other is :come_or_go(drawn) { asked.swap_remove(drawn % player_count) }
         if family.kitchen.playing().diary.size > loaf_count { asked.clear() }

@@ -8,7 +8,7 @@ const hanging_indent = "    "
 pub fn fits(line: Str, width: Int) -> Bool { unicode.display_width(line) <= width }
 
 // Wraps each line that's wider than `width`, and indents what's carried over. So the end of a
-// player's long remark can't pass for a line from the server.
+// player's own words can't pass for a line from the server.
 pub fn wrap(text: Str, width: Int) -> List<Text> {
   var rows = List<Text>()
   for line in text.split('\n') {

@@ -3,15 +3,15 @@
 // One connection. Ids aren't used again.
 pub type ClientId = distinct Int
 
-pub data Letter { to: ClientId, text: Text }
-pub type Mail { pub readonly letters: List<Letter> = [] }
+pub data Message { to: ClientId, text: Text }
+pub type Mail { pub readonly messages: List<Message> = [] }
 
 pub fn Mail.new() -> Mail { Mail {} }
 
 pub spec fn Mail.texts_for(self, client: ClientId) -> [Text] {
   opaque
 
-  @letters.filter(letter => letter.to == client).map(letter => letter.text)
+  @messages.filter(message => message.to == client).map(message => message.text)
 }
 
 pub fn Mail.send(edit self, to: ClientId, text: Str) {
@@ -19,5 +19,5 @@ pub fn Mail.send(edit self, to: ClientId, text: Str) {
   claim @texts_for(to) == was.texts_for(to) + [text]
   claim every other: ClientId { other == to or @texts_for(other) == was.texts_for(other) }
 
-  @letters.push(Letter { to, text })
+  @messages.push(Message { to, text })
 }

@@ -3,9 +3,9 @@ import ./recipe { Notch, usual }
 // Each step of rising adds 7 to the sourness.
 fn risen(notch: Notch) -> Loaf { oven.bake(usual.changed(:rising, notch)) }
 
-fn sourness(score: Score) -> Memory { Memory { quality: :sourness, score } }
+fn sourness(strength: Strength) -> Memory { Memory { quality: :sourness, strength } }
 
-fn taste_of_usual(remembered: Score) -> Taste { sourness(remembered).taste(risen(0)) }
+fn taste_of_usual(remembered: Strength) -> Taste { sourness(remembered).taste(risen(0)) }
 
 test taste_of_usual {
   11  => :far_under
@@ -18,7 +18,7 @@ test taste_of_usual {
   -11 => :far_over
 }
 
-fn compared(remembered: Score, now: Notch, before: Notch) -> (Direction, Progress) {
+fn compared(remembered: Strength, now: Notch, before: Notch) -> (Direction, Progress) {
   comparison = sourness(remembered).compare(risen(now), risen(before))
   (comparison.direction, comparison.progress)
 }

@@ -11,12 +11,12 @@ pub table Quality | high: Str | more: Str  | low: Str | less: Str {
   moisture        | "moist"   | "moister"  | "dry"    | "drier"
 }
 
-// How much of a quality a loaf has. The usual recipe scores 0 in each.
-pub type Score = Int where -50 <= it <= 50
+// How much of a quality a loaf has. The usual recipe has 0 of each.
+pub type Strength = Int where -50 <= it <= 50
 
-pub type Loaf { scores: [Score; 6] }
+pub type Loaf { strengths: [Strength; 6] }
 
-pub fn Loaf.score(self, quality: Quality) -> Score { @scores[Int(quality)] }
+pub fn Loaf.strength(self, quality: Quality) -> Strength { @strengths[Int(quality)] }
 
 // What one more step of an item adds to each quality, before `height_adjustment`.
 pub fn effect(item: Item, quality: Quality) -> Int { effects(item)[Int(quality)] }
@@ -38,16 +38,16 @@ fn height_adjustment(recipe: Recipe) -> Int {
   recipe.notch(:water) * recipe.notch(:kneading) - 8 * overproofing
 }
 
-fn score(recipe: Recipe, quality: Quality) -> Score {
+fn strength(recipe: Recipe, quality: Quality) -> Strength {
   total = Item.all.sum(item => effect(item, quality) * recipe.notch(item))
   if quality is :height { total + height_adjustment(recipe) } else { total }
 }
 
 pub fn bake(recipe: Recipe) -> Loaf uses nothing {
-  claim every quality: Quality { result.score(quality) == score(recipe, quality) }
+  claim every quality: Quality { result.strength(quality) == strength(recipe, quality) }
 
-  var loaf = Loaf { scores: [0; 6] }
-  for quality in Quality.all { loaf.scores[Int(quality)] = score(recipe, quality) }
+  var loaf = Loaf { strengths: [0; 6] }
+  for quality in Quality.all { loaf.strengths[Int(quality)] = strength(recipe, quality) }
   loaf
 }
 
@@ -55,6 +55,6 @@ pub proof fn a_change_affects_several_qualities(recipe: Recipe, item: Item, notc
   require notch != recipe.notch(item)
 
   claim Quality.all.count(
-    quality => bake(recipe.changed(item, notch)).score(quality) != bake(recipe).score(quality)
+    quality => bake(recipe.changed(item, notch)).strength(quality) != bake(recipe).strength(quality)
   ) >= 2
 }

@@ -1,11 +1,11 @@
 import ./recipe { usual }
 
-expect bake(usual).scores == [0, 0, 0, 0, 0, 0]
-expect bake(usual.changed(:rye, 2).changed(:baking, -1)).scores == [-7, 8, -12, 0, 5, 15]
+expect bake(usual).strengths == [0, 0, 0, 0, 0, 0]
+expect bake(usual.changed(:rye, 2).changed(:baking, -1)).strengths == [-7, 8, -12, 0, 5, 15]
 
 test "a longer rise lifts the loaf, until the dough collapses" {
   lively = usual.changed(:starter, 1)
-  heights = recipe.notches.map(notch => bake(lively.changed(:rising, notch)).score(:height))
+  heights = recipe.notches.map(notch => bake(lively.changed(:rising, notch)).strength(:height))
   expect heights == [-2, 1, 4, -1, -6]
 }
 
@@ -15,13 +15,13 @@ test "more of an item does what the tips say" (start: Recipe, item: Item, qualit
   if quality is :height and item is :water | :starter | :rising { return }
 
   more = start.changed(item, start.notch(item) + 1)
-  gain = bake(more).score(quality) - bake(start).score(quality)
+  gain = bake(more).strength(quality) - bake(start).strength(quality)
   expect gain.sign() == effect(item, quality).sign()
 }
 
 // How much taller one more step of an item makes the loaf.
 fn lift(start: Recipe, item: Item) -> Int {
-  bake(start.changed(item, start.notch(item) + 1)).score(:height) - bake(start).score(:height)
+  bake(start.changed(item, start.notch(item) + 1)).strength(:height) - bake(start).strength(:height)
 }
 
 test "starter and rising make the loaf taller, until together they're too much" (start: Recipe) {

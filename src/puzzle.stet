@@ -27,7 +27,9 @@ pub type Puzzle {
   claim @card.is_true_of(@original)
 
   // Each memory is of her loaf, so a loaf that's closer to a memory is "closer to hers".
-  claim every memory in @memories { memory.score == oven.bake(@original).score(memory.quality) }
+  claim every memory in @memories {
+    memory.strength == oven.bake(@original).strength(memory.quality)
+  }
 
   // There's a winning recipe, and like any Recipe, it has only allowed amounts.
   claim every memory in @memories { memory.is_satisfied_by(oven.bake(@original)) }
@@ -62,7 +64,7 @@ fn draw(edit rng: Rng, family_size: FamilySize) -> Puzzle {
     original,
     card: card.smudge(edit rng, original, smudge_count),
     memories: rng.sample(Quality.all, family_size)
-      .map(quality => Memory { quality, score: loaf.score(quality) }),
+      .map(quality => Memory { quality, strength: loaf.strength(quality) }),
   }
 }
 

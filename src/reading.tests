@@ -64,7 +64,7 @@ fn Record.latest(self) -> Recipe { @recipes[@recipes.size - 1] }
 // How much more of the player's quality a loaf has than hers had.
 fn Record.excess(self, player: Int, loaf: Int) -> Int {
   quality = @dealt.memories[player].quality
-  oven.bake(@recipes[loaf - 1]).score(quality) - oven.bake(@dealt.original).score(quality)
+  oven.bake(@recipes[loaf - 1]).strength(quality) - oven.bake(@dealt.original).strength(quality)
 }
 
 fn Record.taste(self, player: Int, loaf: Int) -> Text {
@@ -353,7 +353,7 @@ fn Family.try_asking(edit self, edit record: Record, present: [Int], drawn: Ques
     expect present.all(player => @heard(player) == told)
   } else {
     expect @act(asker, action) fails _
-    expect @mail.letters.is_empty()
+    expect @mail.messages.is_empty()
   }
 }
 

@@ -6,7 +6,7 @@ import tasks
 import ./command { Action }
 import ./kitchen { Kitchen, MissedEnding }
 import ./layout
-import ./mail { ClientId, Letter, Mail }
+import ./mail { ClientId, Message, Mail }
 import ./names
 import ./pages
 
@@ -313,18 +313,18 @@ fn State.keep(edit self, kitchen_name: Str, take ending: MissedEnding) {
 }
 
 fn State.deliver(edit self, edit tx: Tx, mail: Mail) {
-  claim before State.post(_, _, letter) { mail.letters.has(letter) }
+  claim before State.post(_, _, message) { mail.messages.has(message) }
 
-  for letter in mail.letters { @post(edit tx, letter) }
+  for message in mail.messages { @post(edit tx, message) }
 }
 
-fn State.post(edit self, edit tx: Tx, letter: Letter) {
+fn State.post(edit self, edit tx: Tx, message: Message) {
   claim every other: ClientId {
-    other == letter.to or @clients.get(other) == (old self).clients.get(other)
+    other == message.to or @clients.get(other) == (old self).clients.get(other)
   }
 
-  @clients.at_to_edit(letter.to).outbox.add(layout.for_screen(letter.text))
-  tx.wake_all(mail_for(letter.to))
+  @clients.at_to_edit(message.to).outbox.add(layout.for_screen(message.text))
+  tx.wake_all(mail_for(message.to))
 }
 
 fn Outbox.add(edit self, text: Str) {

@@ -68,7 +68,7 @@ table recollections(quality: Quality) -> [Str; 5] {
 }
 
 pub fn recollection(remembered: Memory) -> Str {
-  band = match remembered.score {
+  band = match remembered.strength {
     -50..=-15 => 0
     -14..=-5 => 1
     -4..=4 => 2

@@ -13,8 +13,8 @@ test sourness_remark {
 }
 
 expect allowed_amounts(:rising) == "4 6 8 10 12 h"
-expect recollection(Memory { quality: :color, score: -15 }) == "as pale as the tablecloth"
-expect recollection(Memory { quality: :color, score: 5 }) == "as brown as a chestnut"
+expect recollection(Memory { quality: :color, strength: -15 }) == "as pale as the tablecloth"
+expect recollection(Memory { quality: :color, strength: 5 }) == "as brown as a chestnut"
 expect taste(:sourness, :far_under) == "far too mild"
 expect taste(:height, :over) == "a little too tall"
 
@@ -60,12 +60,12 @@ test "every comparison has its own words" {
     == "{opening} loaf 3, and {closing}. \"Oh!\""
 }
 
-// Returns each recollection after the score at which it begins.
-fn recollections_by_score(quality: Quality) -> Text {
+// Returns each recollection after the strength at which it begins.
+fn recollections_by_strength(quality: Quality) -> Text {
   var lines = List<Text>(), previous = ""
-  for score in -50..=50 {
-    words = recollection(Memory { quality, score })
-    if words != previous { lines.push("{score}: {words}") }
+  for strength in -50..=50 {
+    words = recollection(Memory { quality, strength })
+    if words != previous { lines.push("{strength}: {words}") }
     previous = words
   }
 
@@ -73,42 +73,42 @@ fn recollections_by_score(quality: Quality) -> Text {
 }
 
 test "recollections run from the least of a quality to the most" {
-  expect recollections_by_score(:crust) == """
+  expect recollections_by_strength(:crust) == """
     -50: so soft that it tore without a sound
     -14: thin and tender
     -4: firm, with a little give
     5: it crackled as it cooled
     15: so thick that it took the big knife
     """
-  expect recollections_by_score(:sourness) == """
+  expect recollections_by_strength(:sourness) == """
     -50: almost as sweet as cake
     -14: mild enough for the children
     -4: a quiet tang, once you'd swallowed
     5: sharp enough to stand up to cheese
     15: it made visitors blink
     """
-  expect recollections_by_score(:height) == """
+  expect recollections_by_strength(:height) == """
     -50: low and broad, like a doorstep
     -14: it never quite reached the rim of the tin
     -4: level with the rim of the tin
     5: a proud dome above the tin
     15: the slices stuck out of the toaster
     """
-  expect recollections_by_score(:crumb) == """
+  expect recollections_by_strength(:crumb) == """
     -50: so close that you could slice it like ham
     -14: fine and even, made for sandwiches
     -4: small holes, with a big one now and then
     5: open enough to hold pools of butter
     15: the jam fell straight through
     """
-  expect recollections_by_score(:color) == """
+  expect recollections_by_strength(:color) == """
     -50: as pale as the tablecloth
     -14: the color of straw
     -4: gold, like her wedding ring
     5: as brown as a chestnut
     15: so dark that guests thought she'd burned it
     """
-  expect recollections_by_score(:moisture) == """
+  expect recollections_by_strength(:moisture) == """
     -50: dry, and meant for dipping in soup
     -14: it left crumbs all over the table
     -4: just right until Tuesday

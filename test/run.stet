@@ -1,8 +1,8 @@
 // Plays a hundred of the longest games at once on the built server, over real sockets: six players
-// in each, long names and remarks, and all thirteen loaves. Each family then plays again,
+// in each, long names and words, and all thirteen loaves. Each family then plays again,
 // and calls that game off just before its last loaf. A hundred more families, with one to five
 // relatives among their six, play all thirteen loaves and get every letter that they can. The last
-// hundred have the widest names and remarks, and one of each family misses the ending.
+// hundred have the widest names and words, and one of each family misses the ending.
 // PROGRAM is the server's path, and PORT is a free port.
 import exec
 import net
@@ -57,14 +57,14 @@ fn gather(
 }
 
 // Only the honey ever changes, and no puzzle can be won with one item.
-fn play_turn(edit family: List<Player>, loaf: Int, letter: Str = "é") {
+fn play_turn(edit family: List<Player>, loaf: Int, character: Str = "é") {
   edit baker = family[(loaf - 2) % family.size]
   _ = baker.read_until("Your turn.")
   baker.send("change honey 10\nchange honey 30")  // Whichever is a change goes through.
 
   for edit player in family {
     _ = player.read_until("(only you) Loaf {loaf} is")
-    if loaf < 13 { player.send("compare {loaf - 1} {letter.repeat(40)}") }
+    if loaf < 13 { player.send("compare {loaf - 1} {character.repeat(40)}") }
   }
 }
 
@@ -97,7 +97,7 @@ fn check_ending(edit player: Player, verdict: Str, loaf_count: Int, relative_cou
   ending = player.read_until("To play again")
   if not ending.contains(verdict) { panic("the ending lacks: {verdict}") }
   if not ending.contains("MARTA'S SUNDAY BREAD") { panic("her card is missing") }
-  if ending.count("é".repeat(40)) != 11 * player_count { panic("the diary lacks a remark") }
+  if ending.count("é".repeat(40)) != 11 * player_count { panic("the diary lacks a player's words") }
   if ending.count(" writes: ") != 5 * relative_count { panic("the diary lacks a letter") }
   if ending.count("\n  Just like hers for ") != loaf_count { panic("the diary lacks a score") }
   if ending.lines().any(line => line.char_count() > 79) { panic("a line is too wide") }
@@ -122,7 +122,7 @@ fn play_with_relatives(port: net.Port) {
 }
 
 fn check_wide_page(page: Str) {
-  if page.count("🍞") != 11 * family_size * 40 { panic("the diary lacks part of a remark") }
+  if page.count("🍞") != 11 * family_size * 40 { panic("the diary lacks part of a player's words") }
   if page.lines().any(line => unicode.display_width(line) > 79) { panic("a line is too wide") }
   card_rows = page.lines().filter(line => line.ends_with(" |") or line.ends_with("-+"))
   if card_rows.count(line => unicode.display_width(line) == 79) != 14 {

@@ -69,8 +69,8 @@ test "a silent baker can be skipped after two minutes, and only once" with scena
   })
 }
 
-test "a remark of up to 40 characters is accepted and kept whole, however wide" with scenarios {
-  remark = each(
+test "up to 40 characters of a player's own words are kept whole, however wide" with scenarios {
+  own_words = each(
     "おばあちゃんのパンにだいぶ近づいてきたと思う",
     "🍞".repeat(21),
     "あ".repeat(40),
@@ -79,19 +79,19 @@ test "a remark of up to 40 characters is accepted and kept whole, however wide" 
   with_server(() => {
     start_game()
     _ = send("Ann", bake_a_loaf)
-    for letter in ["あ", "🍞", "x"] {
-      expect send("Ann", "compare 1 {letter.repeat(41)}\n")
+    for character in ["あ", "🍞", "x"] {
+      expect send("Ann", "compare 1 {character.repeat(41)}\n")
         == "Sorry, keep it brief: 40 characters at most.\n"
     }
 
-    for line in ["compare 1 {remark}\n", "diary\n"] {
-      expect send("Ann", line).replace(" ", "").contains("\"{remark}\"")
+    for line in ["compare 1 {own_words}\n", "diary\n"] {
+      expect send("Ann", line).replace(" ", "").contains("\"{own_words}\"")
     }
 
     for name in ["Ben", "Ann"] { _ = send(name, "stop\n") }
     rows = send_raw("Ann", "diary\n").lines()
     left = rows.map(row => unicode.truncate(row, 50, "")).join("")
-    expect left.replace(" ", "").contains("\"{remark}\"")
+    expect left.replace(" ", "").contains("\"{own_words}\"")
   })
 }
 

@@ -64,7 +64,7 @@ pub fn Family.ever_heard(self, player: Int) -> Text {
 }
 
 fn Member.share_of(self, mail: Mail) -> List<Text> {
-  mail.letters.filter(letter => letter.to == @client).map(letter => letter.text)
+  mail.messages.filter(message => message.to == @client).map(message => message.text)
 }
 
 fn Family.file_mail(edit self) {

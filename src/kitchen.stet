@@ -6,6 +6,7 @@ part proofs/secrets, proofs/secret_steps, proofs/telling
 import sha256
 import ./command { Action }
 import ./diary
+import ./ending { Ending }
 import ./game { Entry, Game, Outcome, Remark }
 import ./mail { ClientId, Mail }
 import ./names
@@ -28,8 +29,7 @@ pub type Kitchen {
   waiting_since: MonotonicTime = MonotonicTime.distant_past(),  // when the game last moved on
   stop_requests: List<ClientId> = [],  // who has asked to call off the game
   last_left_at: MonotonicTime = MonotonicTime.distant_past(),
-  last_page: Text? = none,       // of the latest game that ended
-  absent_keys: List<Text> = [],  // of the players who were away when it did
+  pub readonly ending: Ending? = none,  // of the latest game that ended
 }
   // There's a memory for each seat, and for each relative.
   claim if @game is some(played) {
@@ -72,14 +72,7 @@ spec fn Kitchen.has_same_requests_as(self, was: Kitchen, gone: ClientId?) -> Boo
   }
 }
 
-// The last page of a game, and the keys of the players who were away when it ended.
-pub type MissedEnding { keys: List<Text>, page: Text }
-
-pub fn MissedEnding.page_for(self, key: Str) -> Text? {
-  claim result == if @keys.has(key) { some(@page) } else { none }
-
-  if @keys.any(kept => sha256.constant_time_eq(kept, key)) { @page } else { none }
-}
+spec fn Kitchen.last_page(self) -> Text? { @ending?.page }
 
 pub type Refusal =
   | name_taken
@@ -125,12 +118,6 @@ fn Kitchen.playing(self) -> edit Game { @game else panic("no game is being playe
 
 pub fn Kitchen.is_abandoned(self, now: MonotonicTime) -> Bool {
   @is_empty() and now - @last_left_at >= hold_time
-}
-
-// Returns none unless someone was away when the latest game ended.
-pub fn Kitchen.missed_ending(self) -> MissedEnding? {
-  if @absent_keys.is_empty() { return none }
-  MissedEnding { keys: @absent_keys, page: try @last_page }
 }
 
 // The seed deals the puzzle, if the action starts a game.
@@ -255,6 +242,14 @@ pub fn Kitchen.act(
       and (played.dealt().is_solved_by(played.latest().recipe.changed(item, notch))
         or played.diary.size + 1 == game.max_loaves)
   }
+
+  // An ending is held for later exactly as its game ends, if anyone missed it.
+  claim mail.held
+    == if was.has_game() and not @has_game() and @ending?.was_missed() == true {
+      @ending
+    } else {
+      (old mail).held
+    }
 
   // Everyone keeps their seat, except that those who are away lose theirs when the game ends.
   claim @seats

@@ -83,7 +83,7 @@ test "a win leaves its last page for the player who was away, and for nobody els
   family.bake_toward(puzzle.deal(seed, 3).original)
   expect family.heard(0).contains("You have won.")
 
-  missed = family.kitchen.missed_ending() else panic("no page was left")
+  missed = family.mail.held else panic("no page was left")
   family.act(0, :show_diary)
   expect family.players.map(member => missed.page_for(member.key)) == [none, none, family.heard(0)]
 }

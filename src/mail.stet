@@ -1,10 +1,15 @@
 // What the rules have to tell the players. They only write it down, and state.stet delivers it.
+import ./ending { Ending }
 
 // One connection. Ids aren't used again.
 pub type ClientId = distinct Int
 
 pub data Message { to: ClientId, text: Text }
-pub type Mail { pub readonly messages: List<Message> = [] }
+
+pub type Mail {
+  pub readonly messages: List<Message> = [],
+  pub readonly held: Ending? = none,  // for the players who were away when their game ended
+}
 
 pub fn Mail.new() -> Mail { Mail {} }
 
@@ -20,4 +25,10 @@ pub fn Mail.send(edit self, to: ClientId, text: Str) {
   claim every other: ClientId { other == to or @texts_for(other) == was.texts_for(other) }
 
   @messages.push(Message { to, text })
+}
+
+pub fn Mail.hold(edit self, take missed: Ending) {
+  claim every client: ClientId { @texts_for(client) == (old self).texts_for(client) }
+
+  @held = missed
 }

@@ -4,7 +4,8 @@ import codec
 import shared_state { KeyQueue, Queue, SharedState, Table, Tx, Visitor }
 import tasks
 import ./command { Action }
-import ./kitchen { Kitchen, MissedEnding }
+import ./ending { Ending }
+import ./kitchen { Kitchen }
 import ./layout
 import ./mail { ClientId, Message, Mail }
 import ./names
@@ -26,10 +27,13 @@ pub data Outbox { text: Text = "", is_last: Bool = false }
 
 data Client { outbox: Outbox = Outbox {}, kitchen: Text? = none }
 
+// An ending that someone missed. It outlasts its kitchen, whose name is part of a `rejoin` line.
+data KeptEnding { kitchen: Text, ending: Ending }
+
 pub type State {
   kitchens: Table<Text, Kitchen> = Table(),
   deserted: KeyQueue<Text> = KeyQueue(),  // kitchens with a game but no players, oldest first
-  missed: Queue<(Text, MissedEnding)> = Queue(),  // each with its kitchen's name, oldest first
+  missed: Queue<KeptEnding> = Queue(),    // oldest first
   clients: Table<ClientId, Client> = Table(),
   connection_count: Int = 0,
 }
@@ -55,17 +59,17 @@ spec fn State.has_same_kitchens_as(self, other: State, but: Text?) -> Bool {
 // Whether a game in this kitchen left this page for this key.
 spec fn State.has_kept(self, kitchen_name: Str, key: Str, page: Text) -> Bool {
   any at in 0..@missed.size() {
-    @missed.get(at) is some((name, ending))
-      and name == kitchen_name
-      and ending.page_for(key) == page
+    @missed.get(at) is some(kept)
+      and kept.kitchen == kitchen_name
+      and kept.ending.page_for(key) == page
   }
 }
 
 spec fn State.has_missed(self, kitchen_name: Str, key: Str) -> Bool {
   any at in 0..@missed.size() {
-    @missed.get(at) is some((name, ending))
-      and name == kitchen_name
-      and ending.page_for(key) is not none
+    @missed.get(at) is some(kept)
+      and kept.kitchen == kitchen_name
+      and kept.ending.page_for(key) is not none
   }
 }
 
@@ -252,9 +256,9 @@ pub fn State.rejoin(
 
 fn State.missed_page(self, kitchen_name: Str, key: Str) -> Text? {
   for at in 0..@missed.size() {
-    if @missed.get(at) is some((name, ending))
-        and name == kitchen_name
-        and ending.page_for(key) is some(page) {
+    if @missed.get(at) is some(kept)
+        and kept.kitchen == kitchen_name
+        and kept.ending.page_for(key) is some(page) {
       return page
     }
   }
@@ -290,25 +294,21 @@ pub fn State.act(edit self, edit tx: Tx, client: ClientId, action: Action) {
     (old self).kitchens.get(kept_as)?.has_game() == true
       and state.kitchens.get(kept_as) is some(after)
       and not after.has_game()
-      and after.missed_ending() == ending
+      and after.ending == ending
+      and ending.was_missed()
   }
 
   name = @clients.at(client).kitchen else fail Refusal.not_seated
 
   var mail = Mail()
   seed = Random.below(Int.max_value())
-  edit joined = @kitchens.at_to_edit(name)
-  had_game = joined.has_game()
-  joined.act(edit mail, client, action, Clock.monotonic(), seed)
-  if had_game and not joined.has_game() and joined.missed_ending() is some(ending) {
-    @keep(name, ending)
-  }
-
+  @kitchens.at_to_edit(name).act(edit mail, client, action, Clock.monotonic(), seed)
+  if mail.held is some(ending) { @keep(name, ending) }
   @deliver(edit tx, mail)
 }
 
-fn State.keep(edit self, kitchen_name: Str, take ending: MissedEnding) {
-  @missed.push_back((kitchen_name, ending))
+fn State.keep(edit self, kitchen_name: Str, take ending: Ending) {
+  @missed.push_back(KeptEnding { kitchen: kitchen_name, ending })
   if @missed.size() > max_missed_endings { @missed.pop_front() }
 }
 

@@ -68,7 +68,7 @@ fn Kitchen.diary_so_far(self) -> Text { diary.entries(@playing().diary, @names()
 
 fn Kitchen.diary_page(self) -> Text {
   if @has_game() { return @diary_so_far() }
-  @last_page else fail Refusal.not_started
+  @ending?.page else fail Refusal.not_started
 }
 
 fn Kitchen.recap(self) -> Text { "\n{@diary_so_far()}\n\n{@card_page()}\n" }

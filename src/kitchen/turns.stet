@@ -168,7 +168,7 @@ fn Kitchen.ask_to_stop(edit self, edit mail: Mail, client: ClientId) {
     answer = if @has_game() {
       wording.yet_to_agree(@names(), @holdouts())
     } else {
-      wording.ending(:called_off, was.seats[0].name, @last_page else "")
+      wording.ending(:called_off, was.seats[0].name, @last_page() else "")
     }
 
     was.has_announced(old mail, mail, [asking, answer])
@@ -210,18 +210,20 @@ fn Kitchen.finish(edit self, edit mail: Mail, outcome: Outcome) {
   proved require @game is some(played) and played.outcome() == outcome
 
   // The last page is of this kitchen's game.
-  claim @last_page == diary.last_page((old self).playing(), (old self).names())
+  claim @last_page() == diary.last_page((old self).playing(), (old self).names())
 
   // It's left for the keys of those who are away, and for no others.
   claim every key: Text {
     was_away = any seat in old @seats { seat.client is none and seat.key == key }
-    @missed_ending()?.page_for(key) == if was_away { @last_page } else { none }
+    @ending?.page_for(key) == if was_away { @last_page() } else { none }
   }
 
-  page = diary.last_page(@playing(), @names())
-  @announce(edit mail, wording.ending(outcome, @seats[0].name, page))
-  @last_page = page
-  @absent_keys = @seats.filter(seat => seat.client is none).map(seat => seat.key)
+  absent_keys = @seats.filter(seat => seat.client is none).map(seat => seat.key)
+  ended = Ending(diary.last_page(@playing(), @names()), absent_keys)
+  @announce(edit mail, wording.ending(outcome, @seats[0].name, ended.page))
+  if ended.was_missed() { mail.hold(ended) }
+
+  @ending = ended
   @game = none
   @stop_requests.clear()
   @seats.retain(seat => seat.client is not none)

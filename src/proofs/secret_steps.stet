@@ -297,7 +297,7 @@ proof fn stopping(
   }
 
   prove if not ends(a, x) { x.mail.texts_for(viewer) == y.mail.texts_for(viewer) }
-  prove if ends(a, x) and a.game == b.game { x.kitchen.last_page == y.kitchen.last_page }
+  prove if ends(a, x) and a.game == b.game { x.kitchen.last_page() == y.kitchen.last_page() }
 }
 
 proof fn changing(

@@ -23,7 +23,7 @@ spec fn look_alike_but_for_diary(a: Kitchen, b: Kitchen, viewer: ClientId) -> Bo
     and a.waiting_since == b.waiting_since
     and a.stop_requests == b.stop_requests
     and a.last_left_at == b.last_left_at
-    and a.last_page == b.last_page
+    and a.last_page() == b.last_page()
     and a.has_game() == b.has_game()
     and if a.game is some(one) and b.game is some(other) {
       one.card() == other.card()

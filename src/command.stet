@@ -48,7 +48,10 @@ pub const help = """
   help, quit
   """
 
-pub type BadLine =
+// A line that isn't a command. One that was meant as a `join` still uses up a warning.
+pub data BadLine { mistake: Mistake, is_join: Bool }
+
+pub type Mistake =
   | not_text
   | unknown_command
   | usage(Text)
@@ -58,7 +61,7 @@ pub type BadLine =
   | bad_amount(Item)
   | long_own_words
 
-pub BadLine is Shown {
+pub Mistake is Shown {
   fn text(self) -> Text {
     match self {
       :not_text => "I can only read plain text."
@@ -75,14 +78,29 @@ pub BadLine is Shown {
 
 // Returns none for a blank line.
 pub fn parse(line: [u8]) -> Command? {
-  words = unicode.words(line.utf8() else fail BadLine.not_text)
+  text = line.utf8_lossy()  // Even a line that isn't UTF-8 may be meant as a `join`.
+  words = unicode.words(text)
+  verb = (try words.first()).lower_ascii()
+  is_join = verb == "join"
+  if not is_plain_text(line, words) { fail BadLine { mistake: :not_text, is_join } }
+  parse_words(verb, words) catch mistake { fail BadLine { mistake, is_join } }
+}
 
-  // With a control character, one player's words could redraw another's screen.
-  if words.any(word => word.char_list().any(c => c.is_unsafe_to_print())) { fail BadLine.not_text }
+// With a control character, one player's words could redraw another's screen.
+fn is_plain_text(line: [u8], words: [Str]) -> Bool {
+  for word in words {
+    for c in word.chars {
+      if c.is_unsafe_to_print() { return false }
+    }
+  }
 
-  verb = try words.first()
+  line.utf8() is not none
+}
+
+// The verb is the first of the words, in lower case.
+fn parse_words(verb: Str, words: [Str]) -> Command {
   rest = words[1..]
-  match verb.lower_ascii() {
+  match verb {
     "help" => :help
     "tips" => :tips
     "quit" => alone(:quit, words)
@@ -93,66 +111,61 @@ pub fn parse(line: [u8]) -> Command? {
     "card" => :act(:show_card)
     "memory" => :act(:show_memory)
     "join" => {
-      [kitchen, name] = rest else fail BadLine.usage("join KITCHEN NAME")
+      [kitchen, name] = rest else fail Mistake.usage("join KITCHEN NAME")
       :join(names.of_kitchen(parse_name(kitchen)), parse_name(name))
     }
     "rejoin" => {
-      [kitchen, key] = rest else fail BadLine.usage("rejoin KITCHEN KEY")
+      [kitchen, key] = rest else fail Mistake.usage("rejoin KITCHEN KEY")
 
       // The server spelled this name, and folding its case may have made it longer than a new one.
       :rejoin(names.of_kitchen(kitchen), key)
     }
     "invite" => {
-      [name] = rest else fail BadLine.usage("invite NAME")
+      [name] = rest else fail Mistake.usage("invite NAME")
       :act(:invite(parse_name(name)))
     }
     "uninvite" => {
       // Any spelling of a relative's name will do, even one that's too long for a new name.
-      [name] = rest else fail BadLine.usage("uninvite NAME")
+      [name] = rest else fail Mistake.usage("uninvite NAME")
       :act(:uninvite(name))
     }
     "change" => :act(parse_change(rest))
     "compare" => :act(parse_compare(rest))
     "ask" => :act(parse_ask(rest))
     "say" => {
-      if rest.is_empty() { fail BadLine.usage("say WORDS") }
+      if rest.is_empty() { fail Mistake.usage("say WORDS") }
       :act(:say(rest.join(" ")))
     }
-    else => fail BadLine.unknown_command
+    else => fail Mistake.unknown_command
   }
-}
-
-// Whether the line is meant as a `join`, whatever else is wrong with it.
-pub fn is_join(line: [u8]) -> Bool {
-  unicode.words(line.utf8_lossy()).first()?.lower_ascii() == "join"
 }
 
 // A line such as "start when Cy gets here" is talk that lacks its `say`, and mustn't be obeyed.
 fn alone(take command: Command, words: [Str]) -> Command {
-  if words.size > 1 { fail BadLine.not_alone(words[0].lower_ascii()) }
+  if words.size > 1 { fail Mistake.not_alone(words[0].lower_ascii()) }
   command
 }
 
 // The amount may be followed by its unit, as it is on the card.
 fn parse_change(words: [Str]) -> Action {
-  if words.size is not 2 | 3 { fail BadLine.usage("change ITEM AMOUNT") }
-  item = Item.from_name(words[0].lower_ascii()) else fail BadLine.unknown_item
+  if words.size is not 2 | 3 { fail Mistake.usage("change ITEM AMOUNT") }
+  item = Item.from_name(words[0].lower_ascii()) else fail Mistake.unknown_item
   typed = words[1..].join(" ").lower_ascii()
-  amount = typed.trim_suffix(item.unit).trim().to_int() else fail BadLine.bad_amount(item)
-  :change(item, item.notch_for(amount) else fail BadLine.bad_amount(item))
+  amount = typed.trim_suffix(item.unit).trim().to_int() else fail Mistake.bad_amount(item)
+  :change(item, item.notch_for(amount) else fail Mistake.bad_amount(item))
 }
 
 fn parse_compare(words: [Str]) -> Action {
   earlier =
-    words.first()?.to_int() else fail BadLine.usage("compare N [WORDS], where N is a loaf's number")
+    words.first()?.to_int() else fail Mistake.usage("compare N [WORDS], where N is a loaf's number")
   own_words = words[1..].join(" ")
-  if own_words.char_count() > max_own_words_length { fail BadLine.long_own_words }
+  if own_words.char_count() > max_own_words_length { fail Mistake.long_own_words }
   :compare(earlier, own_words)
 }
 
 fn parse_ask(words: [Str]) -> Action {
   if words is [name, number] and number.to_int() is some(earlier) { return :ask(name, earlier) }
-  fail BadLine.usage("ask NAME N, where N is an earlier loaf")
+  fail Mistake.usage("ask NAME N, where N is an earlier loaf")
 }
 
-fn parse_name(word: Str) -> Text { names.parse(word) else fail BadLine.bad_name }
+fn parse_name(word: Str) -> Text { names.parse(word) else fail Mistake.bad_name }

@@ -21,49 +21,50 @@ test parse {
   "say  more\trye?"      => :act(:say("more rye?"))
 }
 
-expect parse("dance") fails BadLine.unknown_command
-expect parse("join novak") fails BadLine.usage(_)
-expect parse("change rye") fails BadLine.usage(_)
-expect parse("change salt 5") fails BadLine.unknown_item
-expect parse("change rye 75") fails BadLine.bad_amount(:rye)
-expect parse("change rye -50") fails BadLine.bad_amount(:rye)
-expect parse("change rye 5 0") fails BadLine.bad_amount(:rye)
-expect parse("change rising 8 min") fails BadLine.bad_amount(:rising)
-expect parse("change rye 99999999999999999999") fails BadLine.bad_amount(:rye)
-expect parse(each("compare", "compare sourer")) fails BadLine.usage(_)
+fn mistake_in(line: [u8]) -> Mistake {
+  _ = parse(line) catch bad { return bad.mistake }
+  panic("the line was accepted")
+}
+
+expect mistake_in("dance") is :unknown_command
+expect mistake_in("join novak") is :usage(_)
+expect mistake_in("change rye") is :usage(_)
+expect mistake_in("change salt 5") is :unknown_item
+expect mistake_in("change rye 75") is :bad_amount(:rye)
+expect mistake_in("change rye -50") is :bad_amount(:rye)
+expect mistake_in("change rye 5 0") is :bad_amount(:rye)
+expect mistake_in("change rising 8 min") is :bad_amount(:rising)
+expect mistake_in("change rye 99999999999999999999") is :bad_amount(:rye)
+expect mistake_in(each("compare", "compare sourer")) is :usage(_)
 expect parse("compare 1 {"é".repeat(40)}") succeeds
-expect parse("compare 1 {"é".repeat(41)}") fails BadLine.long_own_words
-expect parse("compare 1 {"酸".repeat(41)}") fails BadLine.long_own_words
-expect parse("rejoin novak") fails BadLine.usage(_)
+expect mistake_in("compare 1 {"é".repeat(41)}") is :long_own_words
+expect mistake_in("compare 1 {"酸".repeat(41)}") is :long_own_words
+expect mistake_in("rejoin novak") is :usage(_)
 
-expect parse(each("ask", "ask 1", "ask Vera", "ask Vera one", "ask Vera 1 2")) fails BadLine.usage(
-  _
-)
+expect mistake_in(each("ask", "ask 1", "ask Vera", "ask Vera one", "ask Vera 1 2")) is :usage(_)
 
-expect parse(each("invite", "invite Aunt Vera", "uninvite", "uninvite A B")) fails BadLine.usage(_)
-expect parse(each("invite abcdefghijklm", "invite Vera:", "invite \u{301}")) fails BadLine.bad_name
+expect mistake_in(each("invite", "invite Aunt Vera", "uninvite", "uninvite A B")) is :usage(_)
+expect mistake_in(each("invite abcdefghijklm", "invite Vera:", "invite \u{301}")) is :bad_name
 
-expect parse(
-  each("start soon", "skip the rye", "quit it", "stop adding rye")
-) fails BadLine.not_alone(_)
+expect mistake_in(each("start soon", "skip the rye", "quit it", "stop adding rye")) is :not_alone(_)
 
-expect parse("say") fails BadLine.usage(_)
-expect parse("join novak abcdefghijklm") fails BadLine.bad_name
-expect parse("join novak Ann:") fails BadLine.bad_name
+expect mistake_in("say") is :usage(_)
+expect mistake_in("join novak abcdefghijklm") is :bad_name
+expect mistake_in("join novak Ann:") is :bad_name
 
-expect parse(
+expect mistake_in(
   "join novak {each("क".repeat(13), "क" + "ि".repeat(13), "\u{200c}Ann", "Anne-Marie")}"
-) fails BadLine.bad_name
+) is :bad_name
 
-expect parse("say \u{1b}[2J") fails BadLine.not_text
-expect parse([0xff]) fails BadLine.not_text
+expect mistake_in("say \u{1b}[2J") is :not_text
+expect mistake_in([0xff]) is :not_text
 
 test "whatever character fills a player's own words, there's room for just 40" {
   for c in every_character() {
     if c.is_space() or c.is_unsafe_to_print() { continue }
     own_words = "{c}".repeat(40)
     expect parse("compare 1 {own_words}") == :act(:compare(1, own_words))
-    expect parse("compare 1 {own_words}{c}") fails BadLine.long_own_words
+    expect mistake_in("compare 1 {own_words}{c}") is :long_own_words
   }
 }
 

@@ -214,13 +214,13 @@ fn can_meet_in(typed: Str) -> Bool {
 
   var server = state.empty(), tx = Tx.for_test()
   (laptop, phone) = (server.connect(), server.connect())
-  server.join(edit tx, laptop, kitchen_name, name) catch _ { return false }
+  _ = server.join(edit tx, laptop, kitchen_name, name) catch _ { return false }
   row = server.take_outbox(laptop).text.lines().last() else panic("nothing was sent")
   expect row.starts_with("(only you) rejoin ") and unicode.display_width(row) <= 79
 
   some(:rejoin(pasted, key)) =
     command.parse(row.trim_prefix("(only you) ")) else panic("no command")
-  expect server.rejoin(edit tx, phone, pasted, key) is none
+  expect server.rejoin(edit tx, phone, pasted, key) is :seated
   expect server.take_outbox(phone).text == "Ann is back.\n"
   true
 }

@@ -86,8 +86,8 @@ pub Refusal is Shown {
   }
 }
 
-// Refuses a `join` that would throw a game away. A refusal changes nothing here, so the connection
-// keeps this, and hands it back with its next `join`.
+// The answer to a `join` that would throw a game away. The connection keeps it, and hands it back
+// with its next `join`. It can't be kept here, since even a `join` that's refused uses it up.
 pub type Warning { kitchen: Text, given_at: MonotonicTime }
 
 pub Warning is Shown {
@@ -100,10 +100,8 @@ pub Warning is Shown {
   }
 }
 
-// A warning no longer counts if anyone has been in the kitchen since it was given.
-fn Warning.covers(self, name: Str, left: Kitchen) -> Bool {
-  @kitchen == name and left.is_abandoned(@given_at)
-}
+pub type Joining = seated | warned(Warning)
+pub type Rejoining = seated | missed_ending(last_page: Text)
 
 fn State.visit_tables(edit self, edit visitor: Visitor) {
   @kitchens.visit(edit visitor)
@@ -163,13 +161,13 @@ pub fn State.join(
   kitchen_name: Str,
   name: Str,
   warned: Warning? = none,
-) {
+) -> Joining {
   claim before Kitchen.join(_, _, joiner, named, _) { joiner == client and named == name }
   claim (old self).has_same_kitchens_as(self, but: kitchen_name)
 
   // A game is only thrown away after a warning about this kitchen, when it was already abandoned.
   claim if (old self).kitchens.get(kitchen_name) is some(left) and left.has_game() {
-    if succeeds {
+    if succeeds and result is :seated {
       warned is some(given) and given.kitchen == kitchen_name and left.is_abandoned(given.given_at)
     } else {
       identical(@kitchens.get(kitchen_name), some(left))
@@ -191,36 +189,59 @@ pub fn State.join(
   }
 
   if @clients.at(client).kitchen is not none { fail Refusal.already_seated }
-
-  key = codec.hex(Random.bytes(16))
+  key = new_key()
   if not names.fits_rejoin_line(kitchen_name, key) { fail Refusal.long_kitchen_name }
 
-  edit joined = @kitchens.get_or_insert(kitchen_name, Kitchen())
   now = Clock.monotonic()
-  if joined.has_game() and joined.is_abandoned(now) {
-    if warned?.covers(kitchen_name, joined) != true {
-      fail Warning { kitchen: kitchen_name, given_at: now }
-    }
+  if @warning_due(kitchen_name, warned, now) is some(warning) { return :warned(warning) }
+  @clear_if_abandoned(kitchen_name, now)
+  @seat_newcomer(edit tx, client, kitchen_name, name, key)
+  :seated
+}
 
-    joined = Kitchen()
-  }
+fn new_key() -> Text { codec.hex(Random.bytes(16)) }
+
+fn State.has_abandoned_game(self, name: Str, at: MonotonicTime) -> Bool {
+  @kitchens.get(name) is some(left) and left.has_game() and left.is_abandoned(at)
+}
+
+// An earlier warning doesn't count if anyone has been in the kitchen since it was given.
+fn State.warning_due(self, name: Str, earlier: Warning?, now: MonotonicTime) -> Warning? {
+  if not @has_abandoned_game(name, now) { return none }
+  is_warned =
+    earlier is some(given) and given.kitchen == name and @has_abandoned_game(name, given.given_at)
+  if is_warned { none } else { Warning { kitchen: name, given_at: now } }
+}
+
+fn State.clear_if_abandoned(edit self, name: Str, now: MonotonicTime) {
+  if @has_abandoned_game(name, now) { @kitchens.put(name, Kitchen()) }
+}
+
+fn State.seat_newcomer(
+  edit self,
+  edit tx: Tx,
+  client: ClientId,
+  kitchen_name: Str,
+  name: Str,
+  key: Str,
+) {
+  proved require @clients.get(client) is some(newcomer) and newcomer.kitchen is none
 
   var mail = Mail()
-  joined.join(edit mail, client, name, key)
+  @kitchens.get_or_insert(kitchen_name, Kitchen()).join(edit mail, client, name, key)
   mail.send(client, pages.private_way_back(kitchen_name, key))
   @clients.at_to_edit(client).kitchen = kitchen_name
   @deserted.remove(kitchen_name)
   @deliver(edit tx, mail)
 }
 
-// If the key's owner missed the end of their game, this only returns its last page.
 pub fn State.rejoin(
   edit self,
   edit tx: Tx,
   client: ClientId,
   kitchen_name: Str,
   key: Str,
-) -> Text? {
+) -> Rejoining {
   claim before Kitchen.rejoin(_, _, joiner, tried, _) { joiner == client and tried == key }
   claim (old self).has_same_kitchens_as(self, but: kitchen_name)
   claim before State.deliver(_, _, mail) {
@@ -231,14 +252,14 @@ pub fn State.rejoin(
   spec was = old self
   claim if was.has_missed(kitchen_name, key) {
     succeeds
-      and result is some(page)
+      and result is :missed_ending(page)
       and was.has_kept(kitchen_name, key, page)
       and identical(self, was)
   } else {
-    fails or result is none
+    fails or result is :seated
   }
 
-  if @missed_page(kitchen_name, key) is some(page) { return page }
+  if @missed_page(kitchen_name, key) is some(page) { return :missed_ending(page) }
   if @clients.at(client).kitchen is not none { fail Refusal.already_seated }
   edit joined = @kitchens.get_to_edit(kitchen_name) else fail Refusal.no_such_kitchen
 
@@ -251,7 +272,7 @@ pub fn State.rejoin(
   @clients.at_to_edit(client).kitchen = kitchen_name
   @deserted.remove(kitchen_name)
   @deliver(edit tx, mail)
-  none
+  :seated
 }
 
 fn State.missed_page(self, kitchen_name: Str, key: Str) -> Text? {

@@ -5,7 +5,10 @@ test "only the thousand most recently deserted games are kept" {
   var state = State {}, tx = Tx.for_test()
   for number in 0..1002 {
     clients = [state.connect(), state.connect()]
-    for at, client in clients { state.join(edit tx, client, "k{number}", "p{at}") }
+    for at, client in clients {
+      expect state.join(edit tx, client, "k{number}", "p{at}") is :seated
+    }
+
     state.act(edit tx, clients[0], :start)
 
     // The first family stays.
@@ -21,7 +24,7 @@ test "only the thousand most recently deserted games are kept" {
 test "a kitchen without a game goes when its last player does" {
   var state = State {}, tx = Tx.for_test()
   client = state.connect()
-  state.join(edit tx, client, "novak", "Ann")
+  expect state.join(edit tx, client, "novak", "Ann") is :seated
   for _ in 0..2 { state.disconnect(edit tx, client) }
   expect state.kitchens.is_empty() and state.clients.is_empty()
 }
@@ -30,13 +33,17 @@ test "a game that someone has come back to no longer counts as deserted" {
   var state = State {}, tx = Tx.for_test()
   for number in 0..1002 {
     clients = [state.connect(), state.connect()]
-    for at, client in clients { state.join(edit tx, client, "k{number}", "p{at}") }
+    for at, client in clients {
+      expect state.join(edit tx, client, "k{number}", "p{at}") is :seated
+    }
+
     joined = state.take_outbox(clients[1]).text
     state.act(edit tx, clients[0], :start)
     for client in clients { state.disconnect(edit tx, client) }
     if number == 0 {
       returning = state.connect()
-      _ = state.rejoin(edit tx, returning, "k0", joined.words().last() else panic("no key"))
+      key = joined.words().last() else panic("no key")
+      expect state.rejoin(edit tx, returning, "k0", key) is :seated
     }
   }
 
@@ -54,7 +61,7 @@ fn State.start_game(
   clients = [@connect(), @connect(), @connect()]
   var keys = List<Text>()
   for at, client in clients {
-    @join(edit tx, client, kitchen_name, "p{at}")
+    expect @join(edit tx, client, kitchen_name, "p{at}") is :seated
     if at > 0 {
       keys.push(@take_outbox(client).text.words().last() else panic("no key"))
     }
@@ -84,8 +91,11 @@ test "the latest thousand missed endings are kept, beside a thousand deserted ga
   finder = state.connect()
   for number, away in keys {
     for key in away {
-      page = state.rejoin(edit tx, finder, "missed{number}", key) catch :no_such_kitchen { none }
-      expect (page is none) == (number == 0)
+      if number == 0 {
+        expect state.rejoin(edit tx, finder, "missed0", key) fails Refusal.no_such_kitchen
+      } else {
+        expect state.rejoin(edit tx, finder, "missed{number}", key) is :missed_ending(_)
+      }
     }
 
     expect state.kitchens.has("left{number}") == (number > 0)

@@ -71,35 +71,48 @@ type Answer = by_mail | reply(Text) | farewell(Text)
 
 // A warning is kept for the connection's next `join`, which uses it up even if it's mistyped.
 fn answer(client: ClientId, line: [u8], edit warning: Warning?) -> Answer {
-  warned = if warning is not none and command.is_join(line) { warning.take() } else { none }
-  {
-    run(client, command.parse(line) else return :by_mail, warned)
-  } catch e {
-    if e is Warning(given) { warning = given }
-    :reply("Sorry, {e}")
+  typed = command.parse(line) catch bad {
+    if bad.is_join { warning = none }
+    return sorry("{bad.mistake}")
+  }
+
+  run(client, typed else return :by_mail, edit warning) catch refusal { sorry("{refusal}") }
+}
+
+fn sorry(reason: Str) -> Answer { :reply("Sorry, {reason}") }
+
+fn run(client: ClientId, typed: Command, edit warning: Warning?) -> Answer {
+  match typed {
+    :help => :reply(command.help)
+    :tips => :reply(pages.tips())
+    :quit => :farewell("Goodbye.")
+    :join(kitchen, name) => join(client, kitchen, name, edit warning)
+    :rejoin(kitchen, key) => rejoin(client, kitchen, key)
+    :act(action) => {
+      shared_state.change(Shared, (shared, tx) => shared.act(edit tx, client, action))
+      :by_mail
+    }
   }
 }
 
-fn run(client: ClientId, typed: Command, warned: Warning?) -> Answer {
-  match typed {
-    :help => return :reply(command.help)
-    :tips => return :reply(pages.tips())
-    :quit => return :farewell("Goodbye.")
-    :join(kitchen, name) => {
-      shared_state.change(
-        Shared,
-        (shared, tx) => shared.join(edit tx, client, kitchen, name, warned),
-      )
+fn join(client: ClientId, kitchen: Str, name: Str, edit warning: Warning?) -> Answer {
+  warned = warning.take()
+  joining =
+    shared_state.change(Shared, (shared, tx) => shared.join(edit tx, client, kitchen, name, warned))
+  match joining {
+    :seated => :by_mail
+    :warned(given) => {
+      warning = given
+      sorry("{given}")
     }
-    :rejoin(kitchen, key) => {
-      missed =
-        shared_state.change(Shared, (shared, tx) => shared.rejoin(edit tx, client, kitchen, key))
-      if missed is some(page) { return :reply(wording.game_over(page)) }
-    }
-    :act(action) => shared_state.change(Shared, (shared, tx) => shared.act(edit tx, client, action))
   }
+}
 
-  :by_mail
+fn rejoin(client: ClientId, kitchen: Str, key: Str) -> Answer {
+  match shared_state.change(Shared, (shared, tx) => shared.rejoin(edit tx, client, kitchen, key)) {
+    :seated => :by_mail
+    :missed_ending(last_page) => :reply(wording.game_over(last_page))
+  }
 }
 
 // The listener calls this whenever a connection ends, unless handle_connection returned normally.

@@ -1,6 +1,6 @@
 // A game that everyone has left: how long it keeps its kitchen, and the warning before it goes.
 import tasks
-import server/scenarios { close, wait }
+import server/scenarios { close, wait, write_bytes }
 import /src/main { with_server }
 import /src/testing/clients {
   bake_a_loaf, catch_up, gather, hang_up, key_in, receive, send, start_game,
@@ -91,6 +91,20 @@ test "a warning about one abandoned kitchen doesn't do for another" with scenari
     wait(61m, jumps: 2)
     catch_up(["Eve"])
     expect send("Eve", "join novak Eve\njoin silva Eve\njoin novak Eve\n") == warning.repeat(3)
+  })
+}
+
+test "a `join` that isn't plain text uses a warning up, and no other such line does"
+    with scenarios {
+  (verb, byte) = (each("join", "say"), each(u8(0xff), u8(0x1b)))
+  with_server(() => {
+    start_game()
+    hang_up(["Ben", "Ann"])
+    wait(61m, jumps: 2)
+    expect send("Eve", "join novak Eve\n").ends_with(warning)
+    reply = write_bytes("Eve", concat(["{verb} novak Eve", [byte], "\n"]), 200ms)
+    expect reply.bytes() == "Sorry, I can only read plain text.\n".bytes
+    expect (send("Eve", "join novak Eve\n") == warning) == (verb == "join")
   })
 }
 

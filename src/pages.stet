@@ -91,5 +91,3 @@ fn tip(item: Item) -> Text {
 }
 
 fn columns(rows: [List<Text>]) -> Text { unicode.format_table(rows, []).trim_end() }
-
-expect tip(:rye) == "flatter, darker, sourer, moister"

@@ -148,6 +148,7 @@ fn State.desert(edit self, name: Str) {
   }
 }
 
+// allow(slow-guard): The check looks at six seats at most.
 fn State.close(edit self, name: Str) {
   require @kitchens.at(name).is_empty()
 

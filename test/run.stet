@@ -1,8 +1,5 @@
-// Plays a hundred of the longest games at once on the built server, over real sockets: six players
-// in each, long names and words, and all thirteen loaves. Each family then plays again,
-// and calls that game off just before its last loaf. A hundred more families, with one to five
-// relatives among their six, play all thirteen loaves and get every letter that they can. The last
-// hundred have the widest names and words, and one of each family misses the ending.
+// Plays the longest games on the built server, over real sockets. Each of the rounds that `main`
+// lists has a hundred families of six at once, with the longest names and words.
 // PROGRAM is the server's path, and PORT is a free port.
 import exec
 import net
@@ -12,6 +9,9 @@ import unix
 
 const kitchen_count = 100
 const family_size = 6
+
+// Just one of these goes through, whatever the deal, and no puzzle can be won with one item.
+const bake_a_loaf = "change honey 10\nchange honey 30"
 
 type Player { socket: net.Conn, unread: List<u8> = [], rejoin_line: Text = "" }
 
@@ -56,11 +56,10 @@ fn gather(
   family
 }
 
-// Only the honey ever changes, and no puzzle can be won with one item.
 fn play_turn(edit family: List<Player>, loaf: Int, character: Str = "é") {
   edit baker = family[(loaf - 2) % family.size]
   _ = baker.read_until("Your turn.")
-  baker.send("change honey 10\nchange honey 30")  // Whichever is a change goes through.
+  baker.send(bake_a_loaf)
 
   for edit player in family {
     _ = player.read_until("(only you) Loaf {loaf} is")
@@ -103,6 +102,37 @@ fn check_ending(edit player: Player, verdict: Str, loaf_count: Int, relative_cou
   if ending.lines().any(line => line.char_count() > 79) { panic("a line is too wide") }
 }
 
+// Six players bake all thirteen loaves. Returns the families, who are still in their kitchens.
+fn play_and_lose(port: net.Port) -> List<List<Player>> {
+  var families = List<List<Player>>()
+  for kitchen in 0..kitchen_count { families.push(gather(port, kitchen)) }
+  for loaf in 2..=13 {
+    for edit family in families { play_turn(edit family, loaf) }
+  }
+
+  for edit family in families {
+    for edit player in family { check_ending(edit player, "The Sundays have run out", 13) }
+  }
+
+  families
+}
+
+// The same players start another game, and call it off just before its last loaf.
+fn play_again_and_call_off(edit families: List<List<Player>>) {
+  for family in families { family[0].send("start") }
+  for loaf in 2..=12 {
+    for edit family in families { play_turn(edit family, loaf) }
+  }
+
+  for edit family in families {
+    call_off(edit family)
+    for edit player in family {
+      check_ending(edit player, "You have called off the game", 12)
+    }
+  }
+}
+
+// One to five of each family are relatives, who are asked for every letter that they can write.
 fn play_with_relatives(port: net.Port) {
   var families = List<List<Player>>()
   for at in 0..kitchen_count { families.push(gather(port, kitchen_count + at, 1 + at % 5)) }
@@ -130,6 +160,7 @@ fn check_wide_page(page: Str) {
   }
 }
 
+// The names and words are the widest there can be, and one of each family misses the ending.
 fn play_widest(port: net.Port) {
   var families = List<List<Player>>()
   for at in 0..kitchen_count {
@@ -145,7 +176,7 @@ fn play_widest(port: net.Port) {
     _ = family[0].read_until("loaf 13 of 13.")
     family[0].send("quit")
     _ = family[5].read_until("home.")
-    family[5].send("change honey 10\nchange honey 30")
+    family[5].send(bake_a_loaf)
     for edit player in family[1..] {
       _ = player.read_until("The Sundays have run out")
       check_wide_page(player.read_until("To play again"))
@@ -166,28 +197,8 @@ fn main() {
     else panic("the server didn't start")
   if Exec.stream(server, :output)?.next() is none { panic("the server didn't start") }
 
-  var families = List<List<Player>>()
-  for kitchen in 0..kitchen_count { families.push(gather(port, kitchen)) }
-  for loaf in 2..=13 {
-    for edit family in families { play_turn(edit family, loaf) }
-  }
-
-  for edit family in families {
-    for edit player in family { check_ending(edit player, "The Sundays have run out", 13) }
-    family[0].send("start")
-  }
-
-  for loaf in 2..=12 {
-    for edit family in families { play_turn(edit family, loaf) }
-  }
-
-  for edit family in families {
-    call_off(edit family)
-    for edit player in family {
-      check_ending(edit player, "You have called off the game", 12)
-    }
-  }
-
+  var families = play_and_lose(port)
+  play_again_and_call_off(edit families)
   play_with_relatives(port)
   play_widest(port)
 

@@ -1,3 +1,4 @@
+import ./puzzle { Puzzle }
 import ./recipe { Recipe }
 import ./testing/family { Family }
 
@@ -714,18 +715,39 @@ fn Family.pried(self, player: Size) -> Text {
   family.transcript(player)
 }
 
+// Whether two deals share their card and the viewer's memory, and differ in all that's hidden.
+fn are_twins(first: Puzzle, second: Puzzle, viewer: Int) -> Bool {
+  first.card == second.card
+    and Item.all.count(item => first.original.notch(item) != second.original.notch(item)) == 5
+    and every player in 0..3 {
+      (first.memories[player] == second.memories[player]) == (player == viewer)
+    }
+}
+
+// Returns the first two seeds that deal twins to a family of three.
+fn find_twins(viewer: Int) -> (Int, Int) {
+  var deals = List<Puzzle>()
+  loop {
+    dealt = puzzle.deal(deals.size, 3)
+    if deals.find_where(other => are_twins(other, dealt, viewer)) is some(twin) {
+      return (twin, deals.size)
+    }
+
+    deals.push(dealt)
+  }
+}
+
+// A pair for each viewer. If dealing changes, get new ones with:
+//   stet eval src/kitchen.tests 'find_twins(each(0..3))'
+const twin_seeds: [(Int, Int); 3] = [(4336, 4986), (1657, 5609), (2807, 5817)]
+
 // proofs/secrets.stet proves this of any two kitchens. If that proof fails, this may show the leak.
 test "a player can't tell apart two games that differ only in what's hidden from them" (
   steps: List<Step>,
 ) {
-  // These seeds were found by a search. The expects below say what they have in common.
-  (viewer, seeds) = each((0, (4336, 4986)), (1, (1657, 5609)), (2, (2807, 5817)))
-  (first, second) = (puzzle.deal(seeds.0, 3), puzzle.deal(seeds.1, 3))
-  expect first.card == second.card
-  expect Item.all.count(item => first.original.notch(item) != second.original.notch(item)) == 5
-  expect every player in 0..3 {
-    (first.memories[player] == second.memories[player]) == (player == viewer)
-  }
+  viewer = each(0..3)
+  seeds = twin_seeds[viewer]
+  expect are_twins(puzzle.deal(seeds.0, 3), puzzle.deal(seeds.1, 3), viewer)
 
   // Those who come after the viewer may be players or relatives.
   posted = each(0..3 - viewer)
@@ -740,7 +762,7 @@ test "a player can't tell apart two games that differ only in what's hidden from
 }
 
 test "nor can they when a letter raises an `at least` that they've already seen" {
-  seen = [4336, 4986].map(deal_seed => {
+  seen = [twin_seeds[0].0, twin_seeds[0].1].map(deal_seed => {
     var family = started(2, deal_seed, relative_count: 1)
     family.bake(:rye, 1)
     family.bake(:honey, -2)

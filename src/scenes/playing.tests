@@ -1,9 +1,39 @@
 // Starting a game, and baking, comparing and skipping in it.
 import tasks
 import unicode
-import server/scenarios { wait }
+import server/scenarios { close, wait }
 import /src/main { with_server }
 import /src/testing/clients { bake_a_loaf, gather, receive, send, send_raw, start_game }
+
+test "the first game in README.md reaches its last page, whichever `change` the deal refuses"
+    with scenarios {
+  with_server(() => {
+    var refused = Set<Int>()
+    while refused.size < 2 { refused.add(play_first_game()) }
+  })
+}
+
+// Returns the baking time that was refused.
+fn play_first_game() -> Int {
+  gather("novak", ["Ann"])
+  expect send("Ann", "invite Vera\nstart\n").ends_with("Your turn. Type: change ITEM AMOUNT\n")
+
+  (short, long) = (send("Ann", "change baking 30\n"), send("Ann", "change baking 50\n"))
+  was_short = short == "Sorry, the last loaf already had that amount.\n"
+  if was_short {
+    expect long.contains("to 50 min, and bakes loaf 2.")
+  } else {
+    expect short.contains("to 30 min, and bakes loaf 2.")
+    expect long == "Sorry, everyone has to compare this loaf before the next is baked.\n"
+  }
+
+  expect send("Ann", "compare 1\n").starts_with("Ann: It's ")
+  expect send("Ann", "ask Vera 1\n").contains("\nVera writes: Loaf 2 is ")
+  expect send("Ann", "stop\n").contains("MARTA'S SUNDAY BREAD")
+  expect send("Ann", "quit\n") == "Goodbye.\n"
+  close("Ann")
+  if was_short { 30 } else { 50 }
+}
 
 test "talk that lacks its `say` doesn't start the game without the rest" with scenarios {
   with_server(() => {

@@ -1,5 +1,4 @@
-// The rules for the names of players, relatives and kitchens: which are allowed, and which are the
-// same.
+// Which names a player, a relative or a kitchen may have, and which of them count as the same.
 import unicode
 import ./layout
 import ./pages
@@ -53,8 +52,7 @@ fn as_read(name: Str) -> Text {
 // Returns the spelling that a kitchen is kept under. Unlike `as_read`, it ignores only case.
 pub fn of_kitchen(typed: Str) -> Text { unicode.name_key(typed) }
 
-// A `rejoin` line has to be pasted whole, and folding a kitchen's case may make its name much
-// wider.
+// A `rejoin` line has to be pasted whole, and folding a kitchen's case may widen its name.
 pub fn fits_rejoin_line(kitchen_name: Str, key: Str) -> Bool {
   layout.fits(pages.rejoin_line(kitchen_name, key), layout.screen_width)
 }

@@ -106,6 +106,7 @@ fn Kitchen.move_on(edit self, edit mail: Mail, now: MonotonicTime) {
   claim before Game.pass_turn(played) { was.is_seated(none, played.baker) }
   claim @has_moved_on(was, old mail, mail, now)
   claim @seats == was.seats and @has_game() == was.has_game()
+  claim mail.held == (old mail).held
   claim if @has_game() { @playing().extends(was.playing()) }
 
   if @game is none or @is_empty() { return }
@@ -217,6 +218,8 @@ fn Kitchen.finish(edit self, edit mail: Mail, outcome: Outcome) {
     was_away = any seat in old @seats { seat.client is none and seat.key == key }
     @ending?.page_for(key) == if was_away { @last_page() } else { none }
   }
+
+  claim mail.held == if @ending?.was_missed() == true { @ending } else { (old mail).held }
 
   absent_keys = @seats.filter(seat => seat.client is none).map(seat => seat.key)
   ended = Ending(diary.last_page(@playing(), @names()), absent_keys)

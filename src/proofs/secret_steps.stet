@@ -206,6 +206,7 @@ proof fn comparing(
 
     prove if a.player_at(request.client) is some(at) { a.seats[at].name == b.seats[at].name }
 
+    prove x.kitchen.ending == a.ending and y.kitchen.ending == b.ending
     prove look_alike_but_for_diary(x.kitchen, y.kitchen, viewer)
   }
 }
@@ -261,6 +262,7 @@ proof fn skipping(
       x.kitchen.playing().latest().remarks[said..] == y.kitchen.playing().latest().remarks[said..]
     }
 
+    prove x.kitchen.ending == a.ending and y.kitchen.ending == b.ending
     prove look_alike_but_for_diary(x.kitchen, y.kitchen, viewer)
   }
 }
@@ -394,6 +396,9 @@ proof fn serving(x: Run, y: Run, viewer: ClientId) {
 
   prove x.kitchen.seats[0].name == x.kitchen.names()[0]
     and y.kitchen.seats[0].name == y.kitchen.names()[0]
+  prove if x.kitchen.game == y.kitchen.game and not served(x).kitchen.has_game() {
+    served(x).kitchen.last_page() == served(y).kitchen.last_page()
+  }
 }
 
 // Leaving, up to where the game moves on.

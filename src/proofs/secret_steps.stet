@@ -415,9 +415,7 @@ proof fn unseating(a: Kitchen, b: Kitchen, viewer: ClientId, client: ClientId, n
   spec (x, y) = (unseated(a, client, now), unseated(b, client, now))
   claim seem_alike(x, y, viewer)
 
-  prove a.player_at(client) == b.player_at(client)
   prove if a.player_at(client) is some(at) { a.seats[at].name == b.seats[at].name }
-  prove look_alike(x.kitchen, y.kitchen, viewer)
   same_table(x.kitchen, y.kitchen, viewer)
 }
 
